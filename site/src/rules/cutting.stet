@@ -1,0 +1,147 @@
+// One cut: what limits it, and which of the lathe's speeds and feeds to take it with.
+must not panic
+
+import ./job { Diameter, Job }
+import ./lathe { Feed, Lathe, Rpm }
+import ./physics
+
+pub type Kind = rough | finish
+
+pub data Cut { kind: Kind, before: Diameter, after: Diameter } where after < before
+
+// Where the levers stand.
+pub data Setting { rpm: Rpm, feed: Feed }
+
+// How far the tool travels in a minute, in microns. Time falls and power rises in step with it.
+pub fn Setting.advance(self) -> Int { @rpm * @feed }
+
+// The most that a cut allows. The metal limits the speed, the metal and the finish limit the feed,
+// and the motor limits their product.
+pub data Limits { rpm: Int, feed: Int, advance: Int }
+
+pub type Verdict = allowed | over_power | too_fast | too_coarse
+
+// A cut's watts are its load times its advance, divided by this. It gathers the units, the 2 that
+// makes a depth of a diameter, and the 113 of π = 355/113.
+const load_per_watt: i128 = 2 * 113 * 60_000 * 1_000_000_000
+
+// The speed is taken at the outside of the cut, where it's highest.
+fn load(job: Job, cut: Cut) -> i128 {
+  i128(job.figures.force) * i128(cut.before - cut.after) * i128(cut.before) * 355
+}
+
+// The power that a cut draws, rounded up.
+pub fn watts(job: Job, cut: Cut, setting: Setting) -> Int {
+  Int((load(job, cut) * i128(setting.advance()) + load_per_watt - 1) / load_per_watt)
+}
+
+// The time that the tool takes to go the job's length, rounded up.
+pub fn seconds(job: Job, setting: Setting) -> Int {
+  claim (result - 1) * setting.rpm * setting.feed < job.length * 60
+  claim job.length * 60 <= result * setting.rpm * setting.feed
+
+  (job.length * 60).ceil_div(setting.advance())
+}
+
+// How fast the metal passes the tool, to the nearest meter a minute.
+pub fn surface_speed(diameter: Diameter, rpm: Rpm) -> Int {
+  (355 * diameter * rpm + 56_500_000) / 113_000_000
+}
+
+// The Ra that a feed leaves in theory, in nanometers, rounded up.
+pub fn roughness(job: Job, feed: Feed) -> Int {
+  claim (result <= job.roughness) == physics.is_smooth_enough(job, feed)
+
+  (1000 * feed * feed).ceil_div(32 * job.nose)
+}
+
+// The cutting speed that the metal's figures give for this kind of cut.
+pub fn wanted_speed(job: Job, kind: Kind) -> Int {
+  match kind {
+    :rough => job.figures.rough_speed
+    :finish => job.figures.finish_speed
+  }
+}
+
+// The highest spindle speed that keeps to the metal's cutting speed.
+pub fn top_rpm(job: Job, cut: Cut) -> Int {
+  wanted_speed(job, cut.kind) * 113_000_000 / (355 * cut.before)
+}
+
+// The heaviest feed that the metal allows, and that a finishing cut is smooth enough with.
+pub fn top_feed(job: Job, kind: Kind) -> Int {
+  match kind {
+    :rough => job.figures.heaviest_feed
+    :finish => min(job.figures.heaviest_feed, (32 * job.nose * job.roughness / 1000).isqrt())
+  }
+}
+
+// The slowest speed and the finest feed are always allowed, since a turner would use them and
+// take care. The motor's limit never gives way.
+pub fn limits(job: Job, lathe: Lathe, cut: Cut) -> Limits {
+  Limits {
+    rpm: max(top_rpm(job, cut), lathe.slowest()),
+    feed: max(top_feed(job, cut.kind), lathe.finest()),
+    advance: Int(i128(lathe.watts()) * load_per_watt / load(job, cut)),
+  }
+}
+
+pub fn Limits.verdict(self, setting: Setting) -> Verdict {
+  if setting.advance() > @advance { return :over_power }
+  if setting.rpm > @rpm { return :too_fast }
+  if setting.feed > @feed { return :too_coarse }
+  :allowed
+}
+
+// The quickest of the lathe's settings that's allowed. Of two that are as quick, it takes the one
+// with the slower spindle, which is kinder to the tool.
+pub fn Limits.quickest(self, lathe: Lathe) -> Setting? {
+  claim if result is some(chosen) {
+    lathe.speeds.has(chosen.rpm) and lathe.feeds.has(chosen.feed) and @verdict(chosen) is :allowed
+  }
+
+  claim every rpm in lathe.speeds {
+    every feed in lathe.feeds {
+      if @verdict(Setting { rpm, feed }) is :allowed {
+        result is some(chosen) and chosen.advance() >= rpm * feed
+      }
+    }
+  }
+
+  var best: Setting? = none
+  for rpm in lathe.speeds {
+    for feed in lathe.feeds {
+      setting = Setting { rpm, feed }
+      if @verdict(setting) is :allowed and beats(setting, best) { best = setting }
+    }
+  }
+
+  best
+}
+
+fn beats(setting: Setting, best: Setting?) -> Bool {
+  other = best else return true
+  if setting.advance() == other.advance() { return setting.rpm < other.rpm }
+  setting.advance() > other.advance()
+}
+
+// The setting for a cut, or none if the motor can't take it at any.
+pub fn choose(job: Job, lathe: Lathe, cut: Cut) -> Setting? {
+  claim if result is some(chosen) { is_fit(job, lathe, cut, chosen) }
+  claim if result is some(chosen) { watts(job, cut, chosen) <= lathe.watts() }
+
+  limits(job, lathe, cut).quickest(lathe)
+}
+
+// All that a setting has to be, for a cut to be taken with it.
+pub spec fn is_fit(job: Job, lathe: Lathe, cut: Cut, setting: Setting) -> Bool {
+  Setting { rpm, feed } = setting
+  speed = if cut.kind is :rough { job.figures.rough_speed } else { job.figures.finish_speed }
+  is_on_the_lathe = lathe.speeds.has(rpm) and lathe.feeds.has(feed)
+  is_fine_enough = feed <= job.figures.heaviest_feed
+    and (cut.kind is :rough or physics.is_smooth_enough(job, feed))
+  is_on_the_lathe
+    and physics.is_within_power(job, lathe, cut.before, cut.after, rpm, feed)
+    and (physics.is_within_speed(speed, cut.before, rpm) or rpm == lathe.slowest())
+    and (is_fine_enough or feed == lathe.finest())
+}
