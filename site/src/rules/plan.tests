@@ -1,0 +1,46 @@
+import ./dial { Dial }
+import ./samples { old_lathe, shaft }
+
+fn split(job: Job, lathe: Lathe, finishing: Divisions, rough_cuts: RoughCuts) -> Plan {
+  Plan.split(job, lathe, finishing, rough_cuts) else panic("that split can be cut")
+}
+
+test "95 divisions are shared among three rough cuts, and five are kept for the finish" {
+  plan = split(shaft, old_lathe, 5, 3)
+  expect plan.passes.map(pass => pass.divisions) == [31, 32, 32, 5]
+  expect plan.passes.map(pass => pass.cut.after) == [46_900, 43_700, 40_500, 40_000]
+  readings = plan.passes.map(pass => (pass.reading.turns, pass.reading.mark))
+  expect readings == [(0, 31), (0, 63), (1, 15), (1, 20)]
+  expect plan.remainder == 0
+}
+
+test "a diameter dial is wound twice as far for the same job" {
+  lathe = Lathe { ..old_lathe, dial: Dial { ..old_lathe.dial, scale: :diameter } }
+  plan = split(shaft, lathe, 10, 2)
+  expect plan.passes.map(pass => pass.divisions) == [95, 95, 10]
+  expect plan.finishing().reading == Reading { turns: 2, mark: 40 }
+  expect plan.finishing().cut.after == 40_000
+}
+
+test "what's less than a division is left on, even if one more would come closer" {
+  plan = split(Job { ..shaft, finished: 40_010 }, old_lathe, 5, 3)
+  expect (plan.finishing().cut.after, plan.remainder) == (40_100, 90)
+}
+
+test "the time and the power add up over the passes" {
+  // The rough cuts advance 160 mm a minute, and the finishing cut 80.
+  plan = split(shaft, old_lathe, 5, 3)
+  expect plan.cutting_seconds() == 38 + 38 + 38 + 75
+  expect plan.seconds() == 189 + 4 * 20
+
+  // 2000 × 1.55 × 0.4 is 1,240 N, at 1.047 m/s.
+  expect plan.peak_watts() == 1299
+}
+
+test "a split that can't be cut gives no plan" {
+  expect Plan.split(shaft, old_lathe, 5, 1) is none  // The rough cut would be 4.75 mm deep.
+  expect Plan.split(shaft, old_lathe, 5, 0) is none
+  expect Plan.split(shaft, old_lathe, 5, 96) is none
+  expect Plan.split(shaft, old_lathe, 0, 3) is none
+  expect Plan.split(shaft, old_lathe, 101, 0) is none
+}
