@@ -1,0 +1,92 @@
+import ./dial { Dial, Scale }
+import ./job { Figures }
+import ./samples { old_lathe, shaft, steel }
+
+fn divisions_of(way: Plan) -> List<Int> { way.passes.map(pass => pass.divisions) }
+
+test "the quickest way isn't always the one with the fewest cuts" {
+  // Two rough cuts are deep enough to need half the advance, at least for the first of them.
+  ways = Ways.find(shaft, Lathe { ..old_lathe, handling: 10 })
+  expect ways.plans[..3].map(way => (way.rough_cuts(), way.seconds()))
+    == [(2, 255), (3, 229), (4, 277)]
+  expect divisions_of(ways.quickest()) == [31, 32, 32, 5]
+}
+
+test "someone may ask for another number of rough cuts, if the job can be cut that way" {
+  ways = Ways.find(shaft, old_lathe)
+  expect divisions_of(ways.pick(5)) == [19, 19, 19, 19, 19, 5]
+  expect ways.pick(1) == ways.quickest()
+  expect ways.pick(none) == ways.quickest()
+}
+
+test "a skim is one finishing cut" {
+  ways = Ways.find(Job { ..shaft, finished: 49_650 }, old_lathe)
+  expect ways.plans.map(divisions_of) == [[3]]
+  expect ways.quickest().remainder == 50
+}
+
+test "the finishing cut is at least one division, and no more than the motor can take" {
+  light = Job { ..shaft, figures: Figures { ..steel, finish_depth: 10 } }
+  expect Ways.find(light, old_lathe).quickest().finishing().divisions == 1
+
+  // At the lightest setting, 2 mm deep takes 46 W, 1.6 mm takes 36.2 W and 1.65 mm takes 37.4 W.
+  heavy = Job { ..shaft, figures: Figures { ..steel, finish_depth: 2000 } }
+  expect Ways.find(heavy, Lathe { ..old_lathe, motor: 50 }).quickest().finishing().divisions == 32
+}
+
+test "each refusal has its reason" {
+  expect Ways.find(Job { ..shaft, finished: 49_901 }, old_lathe) fails Refusal.under_one_division
+
+  delicate = Job { ..shaft, figures: Figures { ..steel, deepest_cut: 49 } }
+  expect Ways.find(delicate, old_lathe) fails Refusal.dial_too_coarse
+
+  feeble = Lathe { ..old_lathe, motor: 50, speeds: [800], feeds: [400] }
+  expect Ways.find(shaft, feeble) fails Refusal.motor_too_weak
+
+  expect Ways.find(Job { ..shaft, start: 600_000 }, old_lathe) fails Refusal.too_many_cuts
+}
+
+test "99 rough cuts are allowed, and 100 are not" {
+  shallow = Figures { ..steel, deepest_cut: 50, finish_depth: 50 }
+  expect Ways.find(Job { ..shaft, figures: shallow }, old_lathe).quickest().rough_cuts() == 99
+
+  one_more = Job { ..shaft, finished: 39_900, figures: shallow }
+  expect Ways.find(one_more, old_lathe) fails Refusal.too_many_cuts
+}
+
+// A turner who follows a plan's dial readings and nothing else. Returns the diameter that's left.
+fn follow_the_dial(way: Plan) -> Int {
+  collar = way.lathe.dial
+  var radius = F64(way.job.start) / 2.0, turns = 0, mark = collar.touch
+  for pass in way.passes {
+    while (turns, mark) != (pass.reading.turns, pass.reading.mark) {
+      mark += 1
+      if mark == collar.marks { (turns, mark) = (turns + 1, 0) }
+      radius -= F64(collar.division) / (if collar.scale is :radius { 1.0 } else { 2.0 })
+    }
+  }
+
+  (radius * 2.0).to_int() else panic("a diameter is a number")
+}
+
+type Removal = Int where 1 <= it <= 1200
+type Motor = Int where 50 <= it <= 3000
+
+// A claim can't catch a planner that refuses too much, so this one has to answer.
+test "an everyday job is planned, and following the dial cuts it to size" (
+  removal: Removal,
+  motor: Motor,
+  collar: Dial,
+) {
+  order = Job { ..shaft, finished: shaft.start - removal * 10 }
+  lathe = Lathe { ..old_lathe, motor, dial: collar }
+  step = collar.division * (if collar.scale is :radius { 2 } else { 1 })
+  if removal * 10 < step {
+    expect Ways.find(order, lathe) fails Refusal.under_one_division
+    return
+  }
+
+  way = Ways.find(order, lathe).quickest()
+  expect follow_the_dial(way) == order.finished + removal * 10 % step
+  expect way.remainder == removal * 10 % step
+}
