@@ -1,0 +1,37 @@
+// How figures are written on the page.
+
+type Thousandths = Decimal(3)
+
+// With no more decimals than it needs, as in 1.6.
+pub fn thousandths(number: Int) -> Text {
+  Thousandths.units(number).text().without_trailing_zeros()
+}
+
+// Microns as millimeters, with two decimals, or three if it takes that to be exact.
+pub fn mm(microns: Int) -> Text { Thousandths.units(microns).text().trim_suffix("0") }
+
+// Half of a diameter, as millimeters. It's exact, even if that takes a fourth decimal.
+pub fn half_mm(microns: Int) -> Text {
+  if microns % 2 == 0 { mm(microns / 2) } else { "{Thousandths.units(microns / 2)}5" }
+}
+
+// Watts as kilowatts, to the nearest hundredth.
+pub fn kw(watts: Int) -> Text { mm((watts + 5) / 10 * 10) }
+
+// Nanometers as microns, rounded up, so that a surface is never said to be smoother than it is.
+pub fn ra(nanometers: Int) -> Text { thousandths(nanometers.ceil_div(10) * 10) }
+
+pub fn yen(amount: Int) -> Text { "¥{amount.with_commas()}" }
+
+// As a stopwatch shows it, such as 4:05 or 1:04:05.
+pub fn clock(seconds: Int) -> Text {
+  (hours, minutes, rest) = (seconds / 3600, seconds / 60 % 60, (seconds % 60).zero_pad(2))
+  if hours == 0 { "{minutes}:{rest}" } else { "{hours.with_commas()}:{minutes.zero_pad(2)}:{rest}" }
+}
+
+expect [thousandths(1600), thousandths(50_000), thousandths(5)] == ["1.6", "50", "0.005"]
+expect [mm(40_000), mm(40_100), mm(40_125), mm(0)] == ["40.00", "40.10", "40.125", "0.00"]
+expect [half_mm(3100), half_mm(50), half_mm(25)] == ["1.55", "0.025", "0.0125"]
+expect [kw(1294), kw(1295), kw(2000)] == ["1.29", "1.30", "2.00"]
+expect [ra(3125), ra(1600)] == ["3.13", "1.6"]
+expect [clock(5), clock(245), clock(3845)] == ["0:05", "4:05", "1:04:05"]
