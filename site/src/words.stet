@@ -16,10 +16,10 @@ pub fn half_mm(microns: Int) -> Text {
 }
 
 // Watts as kilowatts, to the nearest hundredth.
-pub fn kw(watts: Int) -> Text { mm((watts + 5) / 10 * 10) }
+pub fn kw(watts: Size) -> Text { mm((watts + 5) / 10 * 10) }
 
 // Nanometers as microns, rounded up, so that a surface is never said to be smoother than it is.
-pub fn ra(nanometers: Int) -> Text { thousandths(nanometers.ceil_div(10) * 10) }
+pub fn ra(nanometers: Size) -> Text { thousandths(nanometers.ceil_div(10) * 10) }
 
 pub fn yen(amount: Int) -> Text { "¥{amount.with_commas()}" }
 

@@ -2,9 +2,13 @@
 // microns, so that sums of them are exact.
 must not panic
 
+import json { Json }
+
 // What a dial's figures measure. A radius dial shows how far the tool moves, and the bar loses
 // twice that, since it's cut on both sides. A diameter dial shows what the bar loses.
 pub type Scale = radius | diameter
+
+pub Scale is Json
 
 pub type Division = Int where 1 <= it <= 500
 pub type Marks = Int where 10 <= it <= 500
