@@ -1,0 +1,39 @@
+// The page's state: the sheet as it's typed, and all that follows from it.
+import storage
+import ./entry/fields { Field, Part }
+import ./entry/handbook { Metal, Tool }
+import ./entry/sheet { Sheet }
+import ./rules/dial { Scale }
+import ./rules/job { Job }
+import ./rules/lathe { Lathe }
+import ./rules/planner { Refusal, Ways }
+
+pub type Outcome = incomplete | refused(Refusal, Job, Lathe) | planned(Ways)
+
+live saved = storage.slot("sheet", Sheet {})
+
+pub live sheet = @saved.value
+pub live mistakes = @sheet.mistakes()
+
+// These are apart from the search, so that a new price doesn't start it again.
+live job: Job? = @sheet.job() catch _ { none }
+live lathe: Lathe? = @sheet.lathe() catch _ { none }
+
+pub live outcome = work_out(@job, @lathe)
+
+// The part of the form that's open.
+pub var part = Part.job
+
+fn work_out(entered_job: Job?, entered_lathe: Lathe?) -> Outcome {
+  (some(order), some(machine)) = (entered_job, entered_lathe) else return :incomplete
+  ways = Ways.find(order, machine) catch refusal { return :refused(refusal, order, machine) }
+  :planned(ways)
+}
+
+pub fn open(chosen: Part) { @part = chosen }
+
+pub fn enter(field: Field, text: Str) { @saved.change(it => it.enter(field, text)) }
+
+pub fn look_up(metal: Metal, tool: Tool) { @saved.change(it => it.look_up(metal, tool)) }
+
+pub fn set_scale(scale: Scale) { @saved.change(it => it.scale = scale) }
