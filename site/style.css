@@ -6,10 +6,20 @@
 :root {
   --radius: 8px;
   --font-heading: "Iowan Old Style", "Palatino Linotype", Palatino, Georgia, "Liberation Serif", serif;
-  --paper: light-dark(#f1ede3, #141614);
-  --enamel: light-dark(#27493f, #1b332c);
-  --rule: light-dark(#d6cfbd, #3a3d38);
+  --paper: #f1ede3;
+  --enamel: #27493f;
+  --rule: #d6cfbd;
   --brass: #d9a833;
+  --brass-wash: #fdf3d3;
+}
+
+@media screen and (prefers-color-scheme: dark) {
+  :root {
+    --paper: #121412;
+    --enamel: #1b332c;
+    --rule: #3a3d38;
+    --brass-wash: #332a12;
+  }
 }
 
 html, body { background: var(--paper) }

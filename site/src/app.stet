@@ -3,6 +3,7 @@
 import ./bench
 import ./rules/planner { Ways }
 import ./views/form { Form }
+import ./views/notices { Cautions, Incomplete, Refused }
 import ./views/summary { Summary }
 
 view Page() {
@@ -18,7 +19,11 @@ view Page() {
     <div class="workbench">
       <Form/>
       <main>
-        if bench.outcome is :planned(ways) { <Results ways={ways}/> }
+        match bench.outcome {
+          :planned(ways) => <Results ways={ways}/>
+          :refused(refusal, job, lathe) => <Refused refusal={refusal} job={job} lathe={lathe}/>
+          :incomplete => <Incomplete/>
+        }
       </main>
     </div>
   </div>
@@ -28,4 +33,5 @@ view Results(ways: Ways) {
   live plan = ways.pick(bench.sheet.rough_cuts)
 
   <Summary plan={@plan}/>
+  <Cautions plan={@plan}/>
 }

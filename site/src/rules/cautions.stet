@@ -1,0 +1,39 @@
+// What a turner should be told about a plan, before cutting or quoting it.
+import ./cutting
+import ./job { Job }
+import ./physics
+import ./plan { Pass, Plan }
+
+// What holds the bar besides the chuck.
+pub type Support = chuck_only | tailstock | steady_rest
+
+// By the usual rule of thumb, a bar bends away from the tool once it's three diameters long, and
+// does so even between centers at twelve.
+pub fn support(job: Job) -> Support {
+  if job.length > 12 * job.finished { return :steady_rest }
+  if job.length > 3 * job.finished { :tailstock } else { :chuck_only }
+}
+
+// Whether even the slowest speed runs the metal past the tool faster than its figures allow.
+pub fn is_too_fast(job: Job, pass: Pass) -> Bool {
+  spec figure = if pass.cut.kind is :rough {
+    job.figures.rough_speed
+  } else {
+    job.figures.finish_speed
+  }
+
+  claim result == not physics.is_within_speed(figure, pass.cut.before, pass.setting.rpm)
+
+  pass.setting.rpm > cutting.top_rpm(job, pass.cut)
+}
+
+// Whether even the finest feed is heavier than the metal's figures allow.
+pub fn is_too_heavy(job: Job, pass: Pass) -> Bool { pass.setting.feed > job.figures.heaviest_feed }
+
+// Whether even the finest feed leaves the piece rougher than was asked.
+pub fn is_too_rough(plan: Plan) -> Bool {
+  claim result == not physics.is_smooth_enough(plan.job, plan.finishing().setting.feed)
+  claim if result { plan.finishing().setting.feed == plan.lathe.finest() }
+
+  cutting.roughness(plan.job, plan.finishing().setting.feed) > plan.job.roughness
+}

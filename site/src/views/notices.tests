@@ -1,0 +1,76 @@
+import test_tabs { BrowserTab, css }
+import ../workshop { fill, open_shaft, summary }
+
+with test_tabs
+
+fn warnings(tab: BrowserTab) -> List<Text> { tab.texts(css(".caution")) }
+
+test "a remainder is stated" {
+  tab = open_shaft()
+  expect warnings(tab) == []
+  tab.type("Finished diameter", "40.015")
+  expect warnings(tab) == [
+    "0.085 mm is left on the diameter. One more division would take off 0.10 mm and leave the piece under size.",
+  ]
+}
+
+test "a finish that the lathe can't give is owned up to" {
+  tab = open_shaft()
+  tab.type("Smoothness, Ra", "0.1")
+  expect warnings(tab)[0].starts_with("The finish won't reach Ra 0.1.")
+  expect summary(tab, "finish")[0] == "Ra 0.2"
+}
+
+test "a lathe that can't go slowly or finely enough says so" {
+  tab = open_shaft()
+  fill(tab, "Metal", [("Roughing speed", "10"), ("Heaviest feed", "0.04")])
+  expect warnings(tab) == [
+    "Even 100 rpm is too fast at Ø50.00. That's 16 m/min, where the metal allows 10, so the tool will wear quickly.",
+    "Even the finest feed is too heavy. The metal's figures allow 0.04 mm/rev.",
+  ]
+}
+
+test "a slender piece needs a steady rest" {
+  tab = open_shaft()
+  tab.type("Length to turn", "500")
+  expect warnings(tab)[0].starts_with("This piece is over 12 diameters long.")
+}
+
+test "a mistake takes the plan away until it's mended" {
+  tab = open_shaft()
+  tab.type("Finished diameter", each("", "4o", "50", "55"))
+  expect tab.attribute("Finished diameter", "aria-invalid") == "true"
+  expect tab.is_visible("A figure needs another look") and summary(tab, "size") == []
+  tab.type("Finished diameter", "45")
+  expect summary(tab, "size")[0] == "Ø45.00"
+}
+
+test "a mistake that was left on another tab can be found, even after a reload" {
+  tab = open_shaft()
+  fill(tab, "Lathe", [("Motor", "2,2")])
+  tab.reload()
+  expect tab.texts(css(".no-plan li"))
+    == ["Motor: Enter a number from 0.05 to 50, with up to 3 decimals."]
+  expect tab.count(css(".flag")) == 1
+  tab.click("Go to Motor")
+  expect tab.is_focused("Motor") and tab.value("Motor") == "2,2"
+}
+
+test "less than a division is all left over" {
+  tab = open_shaft()
+  tab.type("Finished diameter", "49.94")
+  expect tab.texts(css(".no-plan p")) == [
+    "There's 0.06 mm to come off the diameter, and one division takes 0.10 mm. All of it is left, for a file or emery cloth.",
+  ]
+}
+
+test "a job that can't be cut says why" {
+  tab = open_shaft()
+  tab.type("Starting diameter", "600")
+  expect tab.is_visible("That would take more than 99 rough cuts")
+  fill(tab, "Lathe", [("Motor", "0.05"), ("Spindle speeds", "800")])
+  expect tab.is_visible("The motor can't take this cut")
+  fill(tab, "Metal", [("Deepest cut", "0.04")])
+  expect tab.texts(css(".no-plan p"))
+    == ["One division cuts 0.05 mm deep, and the deepest cut is 0.04 mm."]
+}
