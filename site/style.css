@@ -48,6 +48,10 @@ html, body { background: var(--paper) }
 .workbench > aside { position: sticky; top: 1rem; max-height: calc(100dvh - 2rem); overflow-y: auto }
 .workbench > main { display: grid; grid-template-columns: minmax(0, 1fr); gap: 1rem }
 
+.workbench section.card { min-width: 0; padding: 1rem 1.1rem }
+.workbench h2 { margin: 0; font-size: 1.2rem }
+.lead { margin: 0.15rem 0 0.75rem; font-size: 0.86rem; color: var(--muted-foreground) }
+
 @media (max-width: 56rem) {
   .workbench { grid-template-columns: minmax(0, 1fr); padding-inline: 0.75rem }
   .workbench > aside { position: static; max-height: none }

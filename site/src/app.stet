@@ -4,6 +4,7 @@ import ./bench
 import ./rules/planner { Ways }
 import ./views/form { Form }
 import ./views/notices { Cautions, Incomplete, Refused }
+import ./views/passes { Passes }
 import ./views/summary { Summary }
 
 view Page() {
@@ -34,4 +35,5 @@ view Results(ways: Ways) {
 
   <Summary plan={@plan}/>
   <Cautions plan={@plan}/>
+  <Passes plan={@plan}/>
 }

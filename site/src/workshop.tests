@@ -23,3 +23,8 @@ pub fn fill(tab: BrowserTab, part: Str, entries: [(Str, Str)]) {
 
 // The two lines of one of the summary's figures.
 pub fn summary(tab: BrowserTab, id: Str) -> List<Text> { tab.texts(css("#{id} dd")) }
+
+// One column of the table of passes, where the first is 1.
+pub fn column(tab: BrowserTab, number: Int) -> List<Text> {
+  tab.texts(css(".passes tbody tr > :nth-child({number})"))
+}
