@@ -11,6 +11,8 @@
   --rule: #d6cfbd;
   --brass: #d9a833;
   --brass-wash: #fdf3d3;
+  --drawing: #f7f5ee;
+  --shown: #d4502a;
 }
 
 @media screen and (prefers-color-scheme: dark) {
@@ -19,6 +21,8 @@
     --enamel: #1b332c;
     --rule: #3a3d38;
     --brass-wash: #332a12;
+    --drawing: #222623;
+    --shown: #f0764f;
   }
 }
 
@@ -51,6 +55,12 @@ html, body { background: var(--paper) }
 .workbench section.card { min-width: 0; padding: 1rem 1.1rem }
 .workbench h2 { margin: 0; font-size: 1.2rem }
 .lead { margin: 0.15rem 0 0.75rem; font-size: 0.86rem; color: var(--muted-foreground) }
+
+/* A pass has the same color in every drawing. */
+.layer-even { fill: #4c8b77 }
+.layer-odd { fill: #86b7a5 }
+.layer-finish { fill: var(--brass) }
+.layer-shown { fill: var(--shown) }
 
 @media (max-width: 56rem) {
   .workbench { grid-template-columns: minmax(0, 1fr); padding-inline: 0.75rem }

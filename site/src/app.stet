@@ -5,6 +5,7 @@ import ./rules/planner { Ways }
 import ./views/form { Form }
 import ./views/notices { Cautions, Incomplete, Refused }
 import ./views/passes { Passes }
+import ./views/stage { Stage }
 import ./views/summary { Summary }
 
 view Page() {
@@ -35,5 +36,6 @@ view Results(ways: Ways) {
 
   <Summary plan={@plan}/>
   <Cautions plan={@plan}/>
+  <Stage plan={@plan}/>
   <Passes plan={@plan}/>
 }

@@ -8,8 +8,14 @@ test "the page opens with a job already planned" {
   expect summary(tab, "size") == ["Ø32.00", "Exactly to size"]
 }
 
-test "the summary gives the shaft's figures" {
-  tab = open_shaft()
+test "a lathe, a metal and a job are typed in, and summed up" {
+  tab = open_tab("/")
+  fill(tab, "Lathe", [
+    ("Spindle speeds", "100 200 400 800"), ("Feeds", "0.05 0.1 0.2 0.4"), ("Motor", "2"),
+  ])
+  fill(tab, "Metal", [("Roughing speed", "80"), ("Finishing speed", "120")])
+  fill(tab, "Metal", [("Cutting force", "2000"), ("Heaviest feed", "0.4")])
+  fill(tab, "Job", [("Finished diameter", "40"), ("Length to turn", "100")])
   expect summary(tab, "passes") == ["4", "3 rough, 1 finishing"]
   expect summary(tab, "size") == ["Ø40.00", "Exactly to size"]
   expect summary(tab, "finish") == ["Ra 0.79", "µm, in theory"]
@@ -47,9 +53,10 @@ test "a metal and a tool bring the handbook's figures, which can be changed and 
 
 test "what's typed is still there after a reload" {
   tab = open_shaft()
+  tab.type("Length to turn", "200")
   tab.reload()
-  expect tab.value("Finished diameter") == "40"
-  expect summary(tab, "time")[0] == "4:29"
+  expect tab.value("Length to turn") == "200"
+  expect summary(tab, "time")[0] == "7:35"
 }
 
 test "the page still works when the browser can't save" {

@@ -1,18 +1,25 @@
 // Steps that the page tests share.
-import test_tabs { BrowserTab, css, open_tab }
+import json
+import test_tabs { BrowserTab, css, open_blank_tab }
+import ./entry/sheet { Sheet }
 
-// Types in the lathe and the shaft of rules/samples.tests, whose round figures can be checked by
-// hand. Its quickest plan has rough cuts of 31, 32 and 32 divisions, and a finishing cut of 5.
+// Opens the page with the lathe and the shaft of rules/samples.tests, whose round figures can be
+// checked by hand. The quickest plan has rough cuts of 31, 32 and 32 divisions, and then one of 5.
 pub fn open_shaft() -> BrowserTab {
-  tab = open_tab("/")
-  fill(tab, "Lathe", [
-    ("Spindle speeds", "100 200 400 800"), ("Feeds", "0.05 0.1 0.2 0.4"), ("Motor", "2"),
-  ])
-  fill(tab, "Metal", [
-    ("Roughing speed", "80"), ("Finishing speed", "120"), ("Cutting force", "2000"),
-    ("Heaviest feed", "0.4"),
-  ])
-  fill(tab, "Job", [("Finished diameter", "40"), ("Length to turn", "100")])
+  var sheet = Sheet {}
+  sheet.enter(:speeds, "100 200 400 800")
+  sheet.enter(:feeds, "0.05 0.1 0.2 0.4")
+  sheet.enter(:motor, "2")
+  sheet.enter(:rough_speed, "80")
+  sheet.enter(:finish_speed, "120")
+  sheet.enter(:force, "2000")
+  sheet.enter(:heaviest_feed, "0.4")
+  sheet.enter(:finished, "40")
+  sheet.enter(:length, "100")
+
+  tab = open_blank_tab()
+  tab.store(:local, "sheet", json.encode(sheet))
+  tab.visit("/")
   tab
 }
 
@@ -27,4 +34,10 @@ pub fn summary(tab: BrowserTab, id: Str) -> List<Text> { tab.texts(css("#{id} dd
 // One column of the table of passes, where the first is 1.
 pub fn column(tab: BrowserTab, number: Int) -> List<Text> {
   tab.texts(css(".passes tbody tr > :nth-child({number})"))
+}
+
+// A number from the drawing, to the nearest hundredth.
+pub fn measure(tab: BrowserTab, selector: Str, attribute: Str) -> Text {
+  text = tab.attribute(css(selector), attribute) else panic("{selector} has no {attribute}")
+  (text.to_float() else panic("{text} isn't a number")).to_fixed(2)
 }

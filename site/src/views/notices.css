@@ -1,5 +1,5 @@
 .cautions { display: grid; gap: 0.5rem }
-.cautions:empty { display: none }
+.cautions:not(:has(.caution)) { display: none }
 .caution {
   display: flex;
   gap: 0.6rem;

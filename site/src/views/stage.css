@@ -1,0 +1,7 @@
+.stage { display: grid; grid-template-columns: minmax(0, 1fr) 17rem; gap: 0.75rem 1.25rem; align-items: center }
+header { display: flex; grid-column: 1 / -1; gap: 0.4rem; align-items: center }
+h2 { flex: 1 }
+
+@media (max-width: 44rem), (min-width: 56rem) and (max-width: 68rem) {
+  .stage { grid-template-columns: minmax(0, 1fr) }
+}
