@@ -2,6 +2,7 @@
 import icons { Icon }
 import ../playhead
 import ../rules/plan { Plan }
+import ./collar { Collar }
 import ./scene { Scene }
 
 pub view Stage(plan: Plan) {
@@ -31,5 +32,6 @@ pub view Stage(plan: Plan) {
       </button>
     </header>
     <Scene plan={plan}/>
+    <Collar dial={plan.lathe.dial} pass={plan.passes[@shown]}/>
   </section>
 }
