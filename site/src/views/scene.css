@@ -12,3 +12,8 @@ text { font-size: 14px; text-anchor: middle; fill: var(--foreground) }
 
 .axis { stroke: #59636a; stroke-width: 0.7; stroke-dasharray: 18 4 3 4 }
 .dimension { fill: none; stroke: var(--muted-foreground); stroke-width: 0.8 }
+
+@media (prefers-reduced-motion: no-preference) {
+  .curling { stroke-dasharray: 26 6; animation: curl 0.3s linear infinite }
+}
+@keyframes curl { to { stroke-dashoffset: -32 } }

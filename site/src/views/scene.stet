@@ -148,6 +148,12 @@ view Tool(x: F64, y: F64) {
     <path class="insert" d="M0 0l22 9l-20 15z"/>
     <rect class="enamel" x="-12" y="52" width="74" height="160" rx="5"/>
     <circle class="iron" cx="25" cy="72" r="8"/>
-    <path class="chip" d="M0 3c-16 0 -18 17 -8 16s-2 -14 -13 -4s-3 19 2 13s-6 -11 -14 0s0 16 3 11"/>
+    if playhead.is_cutting {
+      <path
+        class="chip"
+        class.curling={playhead.is_playing}
+        d="M0 3c-16 0 -18 17 -8 16s-2 -14 -13 -4s-3 19 2 13s-6 -11 -14 0s0 16 3 11"
+      />
+    }
   </g>
 }

@@ -9,11 +9,41 @@ pub view Stage(plan: Plan) {
   live shown = playhead.index_in(plan)
   live is_last = @shown == plan.rough_cuts()
 
+  // What was being played means nothing once the plan has changed.
+  task start_afresh {
+    restart on plan
+
+    playhead.show(@shown)
+  }
+
+  task run_the_lathe {
+    run while playhead.is_playing
+
+    var last_frame = await Window.next_frame()
+    loop {
+      now = await Window.next_frame()
+
+      // A hidden tab gets no frames, and shouldn't skip ahead when it comes back.
+      playhead.advance(plan, min(now - last_frame, 100.0))
+      last_frame = now
+    }
+  }
+
   <section class="card stage">
     <header>
       <h2 aria-live="polite">
         "Pass {@shown + 1} of {plan.passes.size}, {if @is_last { "the finishing cut" } else { "a rough cut" }}"
       </h2>
+      <button
+        class="primary"
+        on.click={if playhead.is_playing { playhead.pause() } else { playhead.play(plan) }}
+      >
+        if playhead.is_playing {
+          <Icon name={icons.square}/>"Stop"
+        } else {
+          <Icon name={icons.play}/>"Play"
+        }
+      </button>
       <button
         class="icon"
         aria-label="Previous pass"
