@@ -53,6 +53,7 @@ html, body { background: var(--paper) }
 .workbench > main { display: grid; grid-template-columns: minmax(0, 1fr); gap: 1rem }
 
 .workbench section.card { min-width: 0; padding: 1rem 1.1rem }
+.pair { display: grid; grid-template-columns: repeat(auto-fit, minmax(min(100%, 23rem), 1fr)); gap: 1rem }
 .workbench h2 { margin: 0; font-size: 1.2rem }
 .lead { margin: 0.15rem 0 0.75rem; font-size: 0.86rem; color: var(--muted-foreground) }
 

@@ -3,6 +3,7 @@
 import ./bench
 import ./rules/planner { Ways }
 import ./views/form { Form }
+import ./views/layers { Layers }
 import ./views/notices { Cautions, Incomplete, Refused }
 import ./views/passes { Passes }
 import ./views/stage { Stage }
@@ -38,4 +39,7 @@ view Results(ways: Ways) {
   <Cautions plan={@plan}/>
   <Stage plan={@plan}/>
   <Passes plan={@plan}/>
+  <div class="pair">
+    <Layers plan={@plan}/>
+  </div>
 }
