@@ -1,7 +1,9 @@
 // A turning calculator for an old lathe. The rules are in rules/, the reading of the form is in
 // entry/, the state is in bench.stet, and the parts of the page are in views/.
 import ./bench
+import ./playhead
 import ./rules/planner { Ways }
+import ./views/chart { Chart }
 import ./views/form { Form }
 import ./views/layers { Layers }
 import ./views/notices { Cautions, Incomplete, Refused }
@@ -34,6 +36,7 @@ view Page() {
 
 view Results(ways: Ways) {
   live plan = ways.pick(bench.sheet.rough_cuts)
+  live shown = playhead.index_in(@plan)
 
   <Summary plan={@plan}/>
   <Cautions plan={@plan}/>
@@ -41,5 +44,6 @@ view Results(ways: Ways) {
   <Passes plan={@plan}/>
   <div class="pair">
     <Layers plan={@plan}/>
+    <Chart job={@plan.job} lathe={@plan.lathe} pass={@plan.passes[@shown]} number={@shown + 1}/>
   </div>
 }

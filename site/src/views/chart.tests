@@ -1,0 +1,47 @@
+import test_tabs { BrowserTab, css }
+import ../workshop { measure, open_shaft }
+
+with test_tabs
+
+fn place(tab: BrowserTab, selector: Str) -> (Text, Text) {
+  (measure(tab, selector, "cx"), measure(tab, selector, "cy"))
+}
+
+test "a rough cut's limits are explained" {
+  tab = open_shaft()
+  expect tab.is_visible("Why 400 rpm and 0.40 mm/rev?")
+  expect tab.has_text(
+    css(".chart .lead"),
+    "Pass 1 can use 12 of the 16, and takes the quickest, at 160 mm/min.",
+  )
+  expect tab.count(css(".dot.allowed")) == 12
+  expect tab.texts(css(".legend li")) == [
+    "Speed. 80 m/min at Ø50.00 is 509 rpm.",
+    "Feed. The metal takes up to 0.40 mm/rev.",
+    "Power. At 1.55 mm deep, 1.50 kW allows 184.8 mm/min.",
+  ]
+}
+
+test "the finishing cut's feed is limited by the smoothness" {
+  tab = open_shaft()
+  tab.click("4 Finish")
+  expect tab.has_text(
+    css(".chart .lead"),
+    "Pass 4 can use 8 of the 16, and takes the quickest, at 80 mm/min.",
+  )
+  expect tab.texts(css(".legend li"))[..2] == [
+    "Speed. 120 m/min at Ø40.50 is 943 rpm.",
+    "Feed. Ra 1.6 with a 0.4 mm nose allows 0.143 mm/rev.",
+  ]
+}
+
+test "the chosen dot and the fences are where their figures put them" {
+  // Each axis spans ln 8 + 0.4. So 400 rpm is 380 × (ln 4 + 0.2) / 2.479 across, and so on.
+  tab = open_shaft()
+  expect place(tab, ".chosen") == ("243.12", "17.75")
+  expect measure(tab, ".fence.speed", "x") == "280.05"
+  expect measure(tab, ".fence.feed", "y") == "-9981.25"
+
+  // At the left edge, which is 81.9 rpm, the motor would allow a feed of 2.26 mm.
+  expect tab.attribute(css(".fence.power"), "d")?.starts_with("M0 -135.8") == true
+}
