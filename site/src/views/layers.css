@@ -1,5 +1,5 @@
 svg { display: block; width: min(100%, 28rem); margin-inline: auto }
-text { font-size: 13px; dominant-baseline: central; fill: var(--foreground) }
+text { font-size: 12px; dominant-baseline: central; fill: var(--foreground) }
 .edge, .left-on { fill: var(--muted-foreground) }
 .on-piece { font-weight: 600; fill: #1d2326 }
 .piece { fill: #c3c9cd }

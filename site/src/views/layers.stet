@@ -44,6 +44,7 @@ pub view Layers(plan: Plan) {
         top = level(plan, pass.cut.before)
         <g
           class="band"
+          role="presentation"
           class.is-shown={index == playhead.index_in(plan)}
           on.click={playhead.show(index)}
         >
@@ -56,7 +57,7 @@ pub view Layers(plan: Plan) {
           />
           if @has_room or index == @last or index == playhead.index_in(plan) {
             <text x="162" y={label_level(plan, index)}>
-              "{index + 1}. {words.half_mm(pass.cut.before - pass.cut.after)} deep, to Ø{words.mm(pass.cut.after)}"
+              "Pass {index + 1}: {words.half_mm(pass.cut.before - pass.cut.after)} deep, to Ø{words.mm(pass.cut.after)}"
             </text>
           }
         </g>

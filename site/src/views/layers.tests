@@ -10,10 +10,10 @@ test "each layer is as thick as its cut is deep" {
   expect heights == ["77.50", "80.00", "80.00", "12.50"]
   expect tab.is_visible("5.00 mm comes off each side of the bar.")
   expect tab.texts(css(".band text")) == [
-    "1. 1.55 deep, to Ø46.90",
-    "2. 1.60 deep, to Ø43.70",
-    "3. 1.60 deep, to Ø40.50",
-    "4. 0.25 deep, to Ø40.00",
+    "Pass 1: 1.55 deep, to Ø46.90",
+    "Pass 2: 1.60 deep, to Ø43.70",
+    "Pass 3: 1.60 deep, to Ø40.50",
+    "Pass 4: 0.25 deep, to Ø40.00",
   ]
 }
 
@@ -36,5 +36,6 @@ test "a click on a layer shows its pass" {
 test "when the layers are too thin to label, only the one on show and the last are" {
   tab = open_shaft()
   fill(tab, "Metal", [("Deepest cut", "0.25")])
-  expect tab.texts(css(".band text")) == ["1. 0.25 deep, to Ø49.50", "20. 0.25 deep, to Ø40.00"]
+  expect tab.texts(css(".band text"))
+    == ["Pass 1: 0.25 deep, to Ø49.50", "Pass 20: 0.25 deep, to Ø40.00"]
 }
