@@ -8,6 +8,7 @@ import ./views/form { Form }
 import ./views/layers { Layers }
 import ./views/notices { Cautions, Incomplete, Refused }
 import ./views/passes { Passes }
+import ./views/splits { Choice, Splits }
 import ./views/stage { Stage }
 import ./views/summary { Summary }
 
@@ -39,11 +40,15 @@ view Results(ways: Ways) {
   live shown = playhead.index_in(@plan)
 
   <Summary plan={@plan}/>
+  <Choice ways={ways} current={@plan}/>
   <Cautions plan={@plan}/>
   <Stage plan={@plan}/>
   <Passes plan={@plan}/>
   <div class="pair">
     <Layers plan={@plan}/>
     <Chart job={@plan.job} lathe={@plan.lathe} pass={@plan.passes[@shown]} number={@shown + 1}/>
+  </div>
+  <div class="pair">
+    <Splits ways={ways} current={@plan}/>
   </div>
 }

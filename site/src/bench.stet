@@ -37,3 +37,5 @@ pub fn enter(field: Field, text: Str) { @saved.change(it => it.enter(field, text
 pub fn look_up(metal: Metal, tool: Tool) { @saved.change(it => it.look_up(metal, tool)) }
 
 pub fn set_scale(scale: Scale) { @saved.change(it => it.scale = scale) }
+
+pub fn set_rough_cuts(count: Int?) { @saved.change(it => it.rough_cuts = count) }
