@@ -3,6 +3,7 @@
 import ./bench
 import ./playhead
 import ./rules/planner { Ways }
+import ./views/bill { Bill }
 import ./views/chart { Chart }
 import ./views/form { Form }
 import ./views/layers { Layers }
@@ -39,7 +40,7 @@ view Results(ways: Ways) {
   live plan = ways.pick(bench.sheet.rough_cuts)
   live shown = playhead.index_in(@plan)
 
-  <Summary plan={@plan}/>
+  <Summary plan={@plan} quote={bench.quote}/>
   <Choice ways={ways} current={@plan}/>
   <Cautions plan={@plan}/>
   <Stage plan={@plan}/>
@@ -50,5 +51,6 @@ view Results(ways: Ways) {
   </div>
   <div class="pair">
     <Splits ways={ways} current={@plan}/>
+    <Bill plan={@plan}/>
   </div>
 }

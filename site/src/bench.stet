@@ -7,6 +7,7 @@ import ./rules/dial { Scale }
 import ./rules/job { Job }
 import ./rules/lathe { Lathe }
 import ./rules/planner { Refusal, Ways }
+import ./rules/quote { Quote, Terms }
 
 pub type Outcome = incomplete | refused(Refusal, Job, Lathe) | planned(Ways)
 
@@ -20,6 +21,14 @@ live job: Job? = @sheet.job() catch _ { none }
 live lathe: Lathe? = @sheet.lathe() catch _ { none }
 
 pub live outcome = work_out(@job, @lathe)
+
+// A mistake in the terms takes away the quote, and leaves the plan.
+pub live terms: Terms? = @sheet.terms() catch _ { none }
+pub live quote: Quote? = if @outcome is :planned(ways) and @terms is some(agreed) {
+  Quote(agreed, ways.pick(@sheet.rough_cuts).seconds())
+} else {
+  none
+}
 
 // The part of the form that's open.
 pub var part = Part.job

@@ -53,12 +53,16 @@ view Caution(children: view()) {
 pub view Incomplete() {
   <section class="card no-plan">
     <h2>"A figure needs another look"</h2>
-    <ul>
-      for mistake in bench.mistakes key mistake.field {
-        <li><FieldLink field={mistake.field}/>": {mistake.advice}"</li>
-      }
-    </ul>
+    <Mistakes/>
   </section>
+}
+
+pub view Mistakes() {
+  <ul>
+    for mistake in bench.mistakes key mistake.field {
+      <li><FieldLink field={mistake.field}/>": {mistake.advice}"</li>
+    }
+  </ul>
 }
 
 pub view Refused(refusal: Refusal, job: Job, lathe: Lathe) {

@@ -1,9 +1,10 @@
 // The figures that sum up a plan.
 import ../rules/cutting
 import ../rules/plan { Plan }
+import ../rules/quote { Quote }
 import ../words
 
-pub view Summary(plan: Plan) {
+pub view Summary(plan: Plan, quote: Quote?) {
   <dl class="stats summary">
     <div id="passes">
       <dt>"Passes"</dt>
@@ -39,6 +40,16 @@ pub view Summary(plan: Plan) {
       <dt>"Time a piece"</dt>
       <dd>{words.clock(plan.seconds())}</dd>
       <dd>"{words.clock(plan.cutting_seconds())} of it cutting"</dd>
+    </div>
+    <div id="price">
+      <dt>"Quote"</dt>
+      if quote is some(priced) {
+        <dd>{words.yen(priced.total)}</dd>
+        <dd>"{words.yen(priced.each)} a piece"</dd>
+      } else {
+        <dd>"—"</dd>
+        <dd class="danger">"See the Price tab"</dd>
+      }
     </div>
   </dl>
 }

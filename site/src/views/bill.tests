@@ -1,0 +1,35 @@
+import test_tabs { css }
+import ../workshop { fill, open_shaft, summary }
+
+with test_tabs
+
+test "the quote shows its working, and adds up" {
+  tab = open_shaft()
+  fill(tab, "Price", [
+    ("Pieces", "7"),
+    ("Shop rate", "4000"),
+    ("Loading each piece", "45"),
+    ("Material for each piece", "350"),
+  ])
+  expect tab.is_visible("Quote for 7 pieces")
+  expect tab.has_text(css(".bill .lead"), "56:38 in the shop at ¥4,000 an hour")
+  expect tab.texts(css(".working"))
+    == ["20 min", "7 × 4:29", "7 × 0:45", "7 × ¥350", "¥890 a piece"]
+  expect tab.texts(css(".amount")) == ["¥1,334", "¥2,093", "¥350", "¥2,450", "¥6,227"]
+  expect summary(tab, "price") == ["¥6,227", "¥890 a piece"]
+}
+
+test "the quote follows the way that's picked" {
+  // 12 pieces at ¥1.25 a second, with ¥1,500 to set up, ¥900 to load and ¥7,200 of metal.
+  tab = open_shaft()
+  expect summary(tab, "price")[0] == "¥13,635"
+  tab.click("2 rough cuts, 4:45")
+  expect summary(tab, "price")[0] == "¥13,875"
+}
+
+test "a mistake in the price takes away the quote, and leaves the plan" {
+  tab = open_shaft()
+  fill(tab, "Price", [("Pieces", "0")])
+  expect summary(tab, "price")[0] == "—" and summary(tab, "time")[0] == "4:29"
+  expect tab.texts(css(".bill li")) == ["Pieces: Enter a whole number from 1 to 100,000."]
+}
