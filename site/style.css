@@ -41,6 +41,9 @@ html, body { background: var(--paper) }
 }
 .masthead h1 { font-size: 1.6rem; color: inherit }
 .masthead p { margin: 0; font-size: 0.88rem; color: #cddbd3 }
+.masthead button { border: 1px solid #ffffff55; background: transparent; color: inherit }
+.masthead button:hover:enabled { background: #ffffff1f }
+.masthead button:focus-visible { outline-color: var(--brass) }
 
 .workbench {
   display: grid;

@@ -1,11 +1,14 @@
 // A turning calculator for an old lathe. The rules are in rules/, the reading of the form is in
 // entry/, the state is in bench.stet, and the parts of the page are in views/.
+import icons { Icon }
+import widgets/toasts
 import ./bench
 import ./playhead
 import ./rules/planner { Ways }
 import ./views/bill { Bill }
 import ./views/chart { Chart }
 import ./views/form { Form }
+import ./views/job_book { JobBook }
 import ./views/layers { Layers }
 import ./views/notices { Cautions, Incomplete, Refused }
 import ./views/passes { Passes }
@@ -14,6 +17,8 @@ import ./views/stage { Stage }
 import ./views/summary { Summary }
 
 view Page() {
+  var is_book_open = false
+
   <div class="page">
     <header class="masthead">
       <hgroup>
@@ -22,6 +27,9 @@ view Page() {
           "Cuts, dial readings and a price, from the speeds and feeds that your lathe really has."
         </p>
       </hgroup>
+      <div class="row">
+        <button on.click={@is_book_open = true}><Icon name={icons.book_open}/>"Job book"</button>
+      </div>
     </header>
     <div class="workbench">
       <Form/>
@@ -33,6 +41,8 @@ view Page() {
         }
       </main>
     </div>
+    if @is_book_open { <JobBook on.close={@is_book_open = false}/> }
+    <toasts.ToastList/>
   </div>
 }
 

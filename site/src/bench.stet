@@ -24,6 +24,7 @@ pub live outcome = work_out(@job, @lathe)
 
 // A mistake in the terms takes away the quote, and leaves the plan.
 pub live terms: Terms? = @sheet.terms() catch _ { none }
+
 pub live quote: Quote? = if @outcome is :planned(ways) and @terms is some(agreed) {
   Quote(agreed, ways.pick(@sheet.rough_cuts).seconds())
 } else {
@@ -48,3 +49,5 @@ pub fn look_up(metal: Metal, tool: Tool) { @saved.change(it => it.look_up(metal,
 pub fn set_scale(scale: Scale) { @saved.change(it => it.scale = scale) }
 
 pub fn set_rough_cuts(count: Int?) { @saved.change(it => it.rough_cuts = count) }
+
+pub fn take_up(other: Sheet) { @saved.change(it => it = it.with_job_of(other)) }

@@ -18,7 +18,9 @@ pub live is_cutting = 0.0 < @phase < 1.0
 // A new plan may have fewer passes than the one that the choice was made in.
 pub fn index_in(plan: Plan) -> Int { min(@chosen, plan.rough_cuts()) }
 
-pub fn show(index: Int) { (@chosen, @phase, @is_playing) = (index, resting_phase, false) }
+pub fn show(index: Int) {
+  (@chosen, @phase, @is_playing) = (index, resting_phase, false)
+}
 
 pub fn pause() { @is_playing = false }
 

@@ -133,3 +133,14 @@ pub fn Sheet.terms(self) -> Terms {
     material: @number(:material),
   }
 }
+
+// Another sheet's job, metal and price, on this sheet's lathe. Every field is written out, so that
+// the result means the same even if the handbook changes.
+pub fn Sheet.with_job_of(self, other: Sheet) -> Sheet {
+  var typed = Map<Field, Text>()
+  for field in Field.all {
+    typed[field] = if field.part is :lathe { @text(field) } else { other.text(field) }
+  }
+
+  Sheet { ..other, scale: @scale, typed }
+}

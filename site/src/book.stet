@@ -1,0 +1,65 @@
+// The job book: quotes that have been given, to look up when a customer orders again.
+import fields
+import json { Json }
+import page
+import storage
+import widgets/toasts
+import ./bench
+import ./entry/sheet { Sheet }
+import ./words
+
+// `yen` is the price as it was quoted, whatever has changed about the lathe since.
+pub data Entry {
+  id: Text,
+  name: Text,
+  quoted: Moment,
+  work: Text,
+  pieces: Int,
+  yen: Int,
+  sheet: Sheet = Sheet {},
+}
+
+pub Entry is Json
+pub Entry is fields.Fields { skip sheet }
+
+live records = storage.records<Entry>("jobs")
+
+pub live entries: List<Entry>? = if @records.is_loading { none } else { @records.all.values() }
+
+// Files the job on the bench, if it has a quote.
+pub fn add(name: Str) {
+  (:planned(ways), some(terms), some(priced)) =
+    (bench.outcome, bench.terms, bench.quote) else return
+  job = ways.quickest().job
+  sizes = [job.start, job.finished, job.length].map(size => words.thousandths(size))
+  entry = Entry {
+    id: page.uuid(),
+    name,
+    quoted: Clock.now(),
+    work: "{bench.sheet.metal.grade} Ø{sizes[0]} → Ø{sizes[1]} × {sizes[2]}",
+    pieces: terms.pieces,
+    yen: priced.total,
+    sheet: bench.sheet.with_job_of(bench.sheet),
+  }
+
+  @records.set(entry.id, entry)
+}
+
+pub action open(entry: Entry) {
+  restart if running
+
+  before = bench.sheet
+  bench.take_up(entry.sheet)
+  if await toasts.show_with_button("Opened “{entry.name}”, on the lathe as it is now.", "Undo") {
+    bench.take_up(before)
+  }
+}
+
+pub action remove(entry: Entry) {
+  overlap if running
+
+  @records.remove(entry.id)
+  if await toasts.show_with_button("Deleted “{entry.name}”.", "Undo") {
+    @records.set(entry.id, entry)
+  }
+}

@@ -1,0 +1,96 @@
+// The job book's dialog.
+import icons { Icon }
+import locale
+import unicode
+import extra/data_table
+import widgets/dialog
+import ../bench
+import ../book
+import ../words
+
+fn columns() -> List<data_table.Column> {
+  [
+    data_table.column("name", "Job", cell_class: "wrap", also_shows: ["work"]),
+    data_table.column("quoted", "Quoted"),
+    data_table.column("pieces", "Pieces"),
+    data_table.column("yen", "Price"),
+    data_table.actions_column("Delete"),
+  ]
+}
+
+pub view JobBook(on.close) {
+  live table = data_table.table(book.entries, entry => entry.id, columns(), default_sort: "-quoted")
+
+  <dialog.Dialog class="book" aria-label="Job book" on.close={on.close()}>
+    <header>
+      <h2>"Job book"</h2>
+      <button class="ghost icon" aria-label="Close" on.click={on.close()}>
+        <Icon name={icons.x}/>
+      </button>
+    </header>
+    <NewEntry/>
+    if book.entries?.is_empty() == true {
+      <p class="empty">
+        "Jobs that you save are kept in this browser, with the price that you quoted."
+      </p>
+    } else {
+      <data_table.Search table={@table} label="Search the book"/>
+      <data_table.Table table={@table} label="Saved jobs">
+        view cell(entry, field) {
+          match field {
+            "name" => {
+              <button
+                class="link"
+                aria-label="Open {entry.name}"
+                on.click={
+                  book.open(entry)
+                  on.close()
+                }
+              >
+                {entry.name}
+              </button>
+              <small class="work">{entry.work}</small>
+            }
+            "quoted" => "{locale.moment_date(entry.quoted)}"
+            "yen" => "{words.yen(entry.yen)}"
+            "actions" => {
+              <button
+                class="ghost icon"
+                aria-label="Delete {entry.name}"
+                on.click={book.remove(entry)}
+              >
+                <Icon name={icons.trash}/>
+              </button>
+            }
+            else => "{@table.cell_text(entry, field)}"
+          }
+        }
+      </data_table.Table>
+      if @table.page_count > 1 { <data_table.Footer table={@table}/> }
+    }
+  </dialog.Dialog>
+}
+
+view NewEntry() {
+  var name = ""
+  live trimmed = unicode.trim(@name)
+
+  fn save() {
+    book.add(@trimmed)
+    @name = ""
+  }
+
+  if bench.quote is some(priced) {
+    <form on.submit={save()}>
+      <label>
+        "Name this job"
+        <input autofocus maxlength="80" placeholder="Pump shafts for Tanaka" value={edit @name}/>
+      </label>
+      <button class="primary" disabled={@trimmed.is_empty()}>
+        "Save at {words.yen(priced.total)}"
+      </button>
+    </form>
+  } else {
+    <p class="muted">"The job on the bench has no quote, so it can't be saved yet."</p>
+  }
+}

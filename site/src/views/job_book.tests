@@ -1,0 +1,77 @@
+import test_tabs { BrowserTab, css, open_tab, wait }
+import ../workshop { column, fill, open_shaft, summary }
+
+with test_tabs
+
+fn save_as(tab: BrowserTab, name: Str) {
+  tab.click("Job book")
+  tab.type("Name this job", name)
+  tab.press("enter")
+  wait(1s)
+  tab.click("Close")
+}
+
+fn names(tab: BrowserTab) -> List<Text> { tab.texts(css(".book tbody .link")) }
+
+test "saved jobs are listed, newest first, at the prices that were quoted" {
+  tab = open_shaft()
+  save_as(tab, "Shafts")
+  fill(tab, "Price", [("Pieces", "1")])
+  save_as(tab, "One spare")
+  fill(tab, "Lathe", [("Time between passes", "90")])
+  tab.reload()
+  tab.click("Job book")
+  expect names(tab) == ["One spare", "Shafts"]
+  expect tab.texts(css(".work"))[0] == "S45C Ø50 → Ø40 × 100"
+  expect tab.texts(css(".book tbody tr > :nth-child(3)")) == ["1", "12"]
+  expect tab.texts(css(".book tbody tr > :nth-child(4)")) == ["¥2,512", "¥13,635"]
+}
+
+test "a job opens on the lathe as it is now, and Undo brings back the one that was on the bench" {
+  tab = open_shaft()
+  save_as(tab, "Shafts")
+  fill(tab, "Job", [("Finished diameter", "45")])
+  fill(tab, "Lathe", [("One division", "0.025")])
+  tab.click("Job book")
+  tab.click("Open Shafts")
+  expect summary(tab, "size")[0] == "Ø40.00" and column(tab, 4) == ["+63", "+63", "+64", "+10"]
+  tab.click("Undo")
+  expect summary(tab, "size")[0] == "Ø45.00" and tab.value("One division") == "0.025"
+}
+
+test "a deleted job can be brought back" {
+  tab = open_shaft()
+  save_as(tab, "Shafts")
+  tab.click("Job book")
+  tab.click("Delete Shafts")
+  expect names(tab) == [] and tab.count(css(".book .empty")) == 1
+  tab.click("Undo")
+  expect names(tab) == ["Shafts"]
+}
+
+test "a job isn't saved twice, or without a name or a quote" {
+  tab = open_shaft()
+  tab.click("Job book")
+  tab.type("Name this job", "  ")
+  expect tab.is_disabled("Save at ¥13,635")
+  tab.type("Name this job", "Shafts")
+  tab.press("enter")
+  tab.press("enter")
+  expect names(tab) == ["Shafts"]
+  tab.click("Close")
+  tab.type("Length to turn", "")
+  tab.click("Job book")
+  expect tab.is_visible("The job on the bench has no quote, so it can't be saved yet.")
+}
+
+test "two tabs share the sheet and the book, and neither loses the other's work" {
+  office = open_shaft()
+  shop = open_tab("/")
+  office.type("Length to turn", "80")
+  shop.type("Finished diameter", "44")
+  save_as(office, "From the office")
+  save_as(shop, "From the shop")
+  office.click("Job book")
+  expect names(office) == ["From the shop", "From the office"]
+  expect office.texts(css(".work"))[1] == "S45C Ø50 → Ø44 × 80"
+}
