@@ -66,7 +66,22 @@ html, body { background: var(--paper) }
 .layer-finish { fill: var(--brass) }
 .layer-shown { fill: var(--shown) }
 
-@media (max-width: 56rem) {
+@media screen and (max-width: 56rem) {
   .workbench { grid-template-columns: minmax(0, 1fr); padding-inline: 0.75rem }
   .workbench > aside { position: static; max-height: none }
+}
+
+@media screen {
+  .paper-only { display: none }
+}
+
+/* On paper the page is a job card, with the drawing, the passes and the quote. */
+@media print {
+  html, body { background: none; font-size: 12px }
+  .masthead { padding: 0 0 0.3rem; background: none; color: inherit }
+  .masthead p, .screen-only, .workbench > aside { display: none !important }
+  .workbench { display: block; padding: 0.75rem 0 0 }
+  .workbench > main { gap: 0.6rem }
+  .workbench section.card { padding: 0; border: 0; box-shadow: none }
+  .workbench section.card:not(.passes) { break-inside: avoid }
 }

@@ -4,6 +4,7 @@ import icons { Icon }
 import widgets/toasts
 import ./bench
 import ./playhead
+import ./rules/job { Job }
 import ./rules/planner { Ways }
 import ./views/bill { Bill }
 import ./views/chart { Chart }
@@ -15,6 +16,7 @@ import ./views/passes { Passes }
 import ./views/splits { Choice, Splits }
 import ./views/stage { Stage }
 import ./views/summary { Summary }
+import ./words
 
 view Page() {
   var is_book_open = false
@@ -27,8 +29,11 @@ view Page() {
           "Cuts, dial readings and a price, from the speeds and feeds that your lathe really has."
         </p>
       </hgroup>
-      <div class="row">
+      <div class="row screen-only">
         <button on.click={@is_book_open = true}><Icon name={icons.book_open}/>"Job book"</button>
+        <button disabled={bench.outcome is not :planned(_)} on.click={Window.print()}>
+          <Icon name={icons.printer}/>"Print"
+        </button>
       </div>
     </header>
     <div class="workbench">
@@ -50,12 +55,13 @@ view Results(ways: Ways) {
   live plan = ways.pick(bench.sheet.rough_cuts)
   live shown = playhead.index_in(@plan)
 
+  <Heading job={@plan.job}/>
   <Summary plan={@plan} quote={bench.quote}/>
   <Choice ways={ways} current={@plan}/>
   <Cautions plan={@plan}/>
   <Stage plan={@plan}/>
   <Passes plan={@plan}/>
-  <div class="pair">
+  <div class="pair screen-only">
     <Layers plan={@plan}/>
     <Chart job={@plan.job} lathe={@plan.lathe} pass={@plan.passes[@shown]} number={@shown + 1}/>
   </div>
@@ -63,4 +69,12 @@ view Results(ways: Ways) {
     <Splits ways={ways} current={@plan}/>
     <Bill plan={@plan}/>
   </div>
+}
+
+// The form isn't printed, so this says on paper what the job is.
+view Heading(job: Job) {
+  <h2 class="paper-only">
+    "{words.work(bench.sheet.metal.grade, job)} mm, Ra {words.thousandths(job.roughness)}. "
+    "{bench.sheet.tool.label} tool, {words.thousandths(job.nose)} mm nose."
+  </h2>
 }

@@ -66,3 +66,24 @@ test "the page still works when the browser can't save" {
   tab.type("Length to turn", "80")
   expect summary(tab, "size")[0] == "Ø45.00"
 }
+
+test "a printout says what the job is, and there's nothing to print without a plan" {
+  tab = open_shaft()
+  expect not tab.is_disabled("Print")
+  heading = "S45C Ø50 → Ø40 × 100 mm, Ra 1.6. Carbide tool, 0.4 mm nose."
+  expect not tab.is_visible(heading)
+  tab.set_printing(true)
+  expect tab.is_visible(heading) and not tab.is_visible("Length to turn")
+  tab.set_printing(false)
+  tab.type("Length to turn", "")
+  expect tab.is_disabled("Print")
+}
+
+test "every part of the page fits a phone" {
+  tab = open_tab("/")
+  tab.resize(360, 740)
+  for part in ["Job", "Metal", "Lathe", "Price"] {
+    fill(tab, part, [])
+    expect not tab.overflows_horizontally(css("html"))
+  }
+}

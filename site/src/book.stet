@@ -30,13 +30,11 @@ pub live entries: List<Entry>? = if @records.is_loading { none } else { @records
 pub fn add(name: Str) {
   (:planned(ways), some(terms), some(priced)) =
     (bench.outcome, bench.terms, bench.quote) else return
-  job = ways.quickest().job
-  sizes = [job.start, job.finished, job.length].map(size => words.thousandths(size))
   entry = Entry {
     id: page.uuid(),
     name,
     quoted: Clock.now(),
-    work: "{bench.sheet.metal.grade} Ø{sizes[0]} → Ø{sizes[1]} × {sizes[2]}",
+    work: words.work(bench.sheet.metal.grade, ways.quickest().job),
     pieces: terms.pieces,
     yen: priced.total,
     sheet: bench.sheet.with_job_of(bench.sheet),

@@ -1,4 +1,5 @@
 // How figures are written on the page.
+import ./rules/job { Job }
 
 type Thousandths = Decimal(3)
 
@@ -22,6 +23,11 @@ pub fn kw(watts: Size) -> Text { mm((watts + 5) / 10 * 10) }
 pub fn ra(nanometers: Size) -> Text { thousandths(nanometers.ceil_div(10) * 10) }
 
 pub fn yen(amount: Int) -> Text { "¥{amount.with_commas()}" }
+
+// A job in a few words, such as "S45C Ø50 → Ø32 × 120".
+pub fn work(grade: Str, job: Job) -> Text {
+  "{grade} Ø{thousandths(job.start)} → Ø{thousandths(job.finished)} × {thousandths(job.length)}"
+}
 
 // As a stopwatch shows it, such as 4:05 or 1:04:05.
 pub fn clock(seconds: Int) -> Text {

@@ -2,6 +2,8 @@
 text { font-size: 14px; text-anchor: middle; fill: var(--foreground) }
 .on-metal { font-weight: 700; fill: #1d2326; stroke: #eef1f2; stroke-width: 3px; stroke-linejoin: round; paint-order: stroke }
 
+@media (max-width: 36rem) { text { font-size: 21px } }
+
 .metal, .iron, .insert { stroke: #3d454a; stroke-width: 0.8; stroke-linejoin: round }
 .iron { fill: #59636a }
 .chuck { filter: brightness(0.68) }

@@ -26,7 +26,7 @@ pub view Splits(ways: Ways, current: Plan) {
   live listed = neighbors(ways, current)
   live longest = F64(@listed.map(way => way.seconds()).max() else 1)
 
-  <section class="card splits">
+  <section class="card splits screen-only">
     <h2>"Other ways to cut it"</h2>
     <p class="lead">
       if ways.plans.size == 1 {
@@ -71,7 +71,7 @@ pub view Choice(ways: Ways, current: Plan) {
   live quickest = ways.quickest()
 
   if current.rough_cuts() != @quickest.rough_cuts() {
-    <p class="choice">
+    <p class="choice screen-only">
       "You've picked {name(current)}. With {@quickest.rough_cuts()}, a piece takes {words.clock(@quickest.seconds())}. "
       <button class="link" on.click={bench.set_rough_cuts(none)}>"Use the quickest"</button>
     </p>

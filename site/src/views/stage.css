@@ -2,6 +2,11 @@
 header { display: flex; grid-column: 1 / -1; gap: 0.4rem; align-items: center }
 h2 { flex: 1 }
 
-@media (max-width: 44rem), (min-width: 56rem) and (max-width: 68rem) {
+@media screen and (max-width: 44rem), screen and (min-width: 56rem) and (max-width: 68rem) {
   .stage { grid-template-columns: minmax(0, 1fr) }
+}
+
+@media print {
+  button { display: none }
+  .stage { grid-template-columns: minmax(0, 1fr) 12rem }
 }
