@@ -35,9 +35,16 @@ pub fn clock(seconds: Int) -> Text {
   if hours == 0 { "{minutes}:{rest}" } else { "{hours.with_commas()}:{minutes.zero_pad(2)}:{rest}" }
 }
 
+// A longer time, rounded up to a minute, such as 1 h 5 min.
+pub fn span(seconds: Int) -> Text {
+  minutes = seconds.ceil_div(60)
+  if minutes < 60 { "{minutes} min" } else { "{(minutes / 60).with_commas()} h {minutes % 60} min" }
+}
+
 expect [thousandths(1600), thousandths(50_000), thousandths(5)] == ["1.6", "50", "0.005"]
 expect [mm(40_000), mm(40_100), mm(40_125), mm(0)] == ["40.00", "40.10", "40.125", "0.00"]
 expect [half_mm(3100), half_mm(50), half_mm(25)] == ["1.55", "0.025", "0.0125"]
 expect [kw(1294), kw(1295), kw(2000)] == ["1.29", "1.30", "2.00"]
 expect [ra(3125), ra(1600)] == ["3.13", "1.6"]
 expect [clock(5), clock(245), clock(3845)] == ["0:05", "4:05", "1:04:05"]
+expect [span(3540), span(3541), span(3900)] == ["59 min", "1 h 0 min", "1 h 5 min"]

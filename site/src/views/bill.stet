@@ -21,7 +21,7 @@ view Lines(terms: Terms, priced: Quote, pass_seconds: Int) {
 
   <h2>"Quote for {@pieces} {if terms.pieces == 1 { "piece" } else { "pieces" }}"</h2>
   <p class="lead">
-    "{words.clock(priced.seconds)} in the shop at {words.yen(terms.hourly_rate)} an hour, before tax. "
+    "{words.span(priced.seconds)} in the shop at {words.yen(terms.hourly_rate)} an hour, before tax. "
     <span class="screen-only"><FieldLink field={:hourly_rate}/></span>
   </p>
   <dl>
@@ -37,7 +37,12 @@ view Lines(terms: Terms, priced: Quote, pass_seconds: Int) {
       yen={priced.loading.yen}
     />
     <Line name="Material" working="{@pieces} × {words.yen(terms.material)}" yen={priced.material}/>
-    <Line class="total" name="Total" working="{words.yen(priced.each)} a piece" yen={priced.total}/>
+    <Line
+      class="total"
+      name="Total"
+      working="{words.yen(priced.each)} a piece, rounded up"
+      yen={priced.total}
+    />
   </dl>
 }
 

@@ -12,9 +12,9 @@ test "the quote shows its working, and adds up" {
     ("Material for each piece", "350"),
   ])
   expect tab.is_visible("Quote for 7 pieces")
-  expect tab.has_text(css(".bill .lead"), "56:38 in the shop at ¥4,000 an hour")
+  expect tab.has_text(css(".bill .lead"), "57 min in the shop at ¥4,000 an hour")
   expect tab.texts(css(".working"))
-    == ["20 min", "7 × 4:29", "7 × 0:45", "7 × ¥350", "¥890 a piece"]
+    == ["20 min", "7 × 4:29", "7 × 0:45", "7 × ¥350", "¥890 a piece, rounded up"]
   expect tab.texts(css(".amount")) == ["¥1,334", "¥2,093", "¥350", "¥2,450", "¥6,227"]
   expect summary(tab, "price") == ["¥6,227", "¥890 a piece"]
 }

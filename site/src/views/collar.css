@@ -8,6 +8,7 @@ text { text-anchor: middle }
 .hub { fill: #27493f; stroke: #a9b0b4; stroke-width: 5 }
 .index { fill: var(--brass); stroke: #14181a; stroke-linejoin: round }
 .reading { font: 700 42px var(--font-heading); fill: #fff }
+.scale-name { font-size: 10px; letter-spacing: 0.08em; text-transform: uppercase; fill: var(--brass) }
 .figured { font-size: 13px; fill: #cddbd3 }
 
 .scale line { stroke: #14181a; stroke-width: 1.2 }

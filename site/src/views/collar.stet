@@ -23,8 +23,9 @@ pub view Collar(dial: Dial, pass: Pass) {
       <g class="scale" style.rotate="{@angle}deg"><Engraving marks={dial.marks}/></g>
       <circle class="hub" r="58"/>
       <path class="index" d="M0 -107l-9 -27h18z"/>
-      <text class="reading" y="9">"{pass.reading.mark}"</text>
-      <text class="figured" y="30">"{words.mm(pass.reading.mark * dial.division)} mm"</text>
+      <text class="scale-name" y="-29">{dial.scale.name}</text>
+      <text class="reading" y="13">"{pass.reading.mark}"</text>
+      <text class="figured" y="33">"{words.mm(pass.reading.mark * dial.division)} mm"</text>
     </svg>
     <p class="order">{order(dial, pass)}</p>
     <dl class="levers">

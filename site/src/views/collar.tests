@@ -8,7 +8,7 @@ test "the dial shows the reading, the way there and the levers" {
   expect tab.is_visible("Wind in 31 divisions, from 0 to 31.")
   tab.click("3 Rough")
   expect tab.is_visible("Wind in 32 divisions, from 63 to 15.")
-  expect tab.texts(css(".reading, .figured")) == ["15", "0.75 mm"]
+  expect tab.texts(css(".scale-name, .reading, .figured")) == ["radius", "15", "0.75 mm"]
   expect tab.texts(css(".levers dd")) == ["400", "0.40", "Ø40.50"]
   expect tab.attribute(css(".wound"), "stroke-dasharray") == "32 80"
 }

@@ -7,8 +7,8 @@
 .entry, .choice { display: grid; gap: 0.3rem; min-width: 0 }
 label, .choice > span { font-size: 0.82rem; font-weight: 600 }
 input, textarea { min-width: 0; width: 100%; font-variant-numeric: tabular-nums }
-textarea { min-height: 0; resize: none; word-spacing: 0.3em }
-.input { min-width: 0 }
+textarea { flex: 1; min-height: 0; resize: none; word-spacing: 0.3em }
+.input { flex-wrap: nowrap; min-width: 0 }
 .input > span { font-size: 0.8rem; white-space: nowrap }
 
 .hint { margin: 0; font-size: 0.78rem; line-height: 1.35 }

@@ -2,6 +2,7 @@
 import fields
 import extra/data_table { Query }
 import ../playhead
+import ../rules/cautions
 import ../rules/cutting
 import ../rules/plan { Plan, max_rough_cuts }
 import ../words
@@ -73,6 +74,7 @@ pub view Passes(plan: Plan) {
   <section class="card passes">
     <h2>"Pass by pass"</h2>
     <p class="lead">
+      if cautions.support(plan.job) is not :chuck_only { "Support the end with the tailstock. " }
       "Touch the tool on the Ø{words.mm(plan.job.start)} bar with the dial at {@dial.touch}. It shows "
       "{@dial.scale.name}, so a division takes {words.mm(@dial.step())} mm off the diameter. Turns counts how often "
       "zero has gone by."

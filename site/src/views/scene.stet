@@ -7,7 +7,7 @@ import ../words
 
 // The drawing's origin is on the lathe's axis, at the shoulder where each pass ends.
 const longest = 390.0
-const shortest = 120.0
+const shortest = 190.0
 const widest = 190.0
 const thinnest = 90.0
 

@@ -35,6 +35,7 @@ test "a long bar gets the tailstock, and says when it's drawn short" {
   expect tab.count(css("#tailstock")) == 0
   tab.type("Length to turn", "450")
   expect tab.count(css("#tailstock")) == 1
+  expect tab.has_text(css(".passes .lead"), "Support the end with the tailstock.")
   expect tab.texts(css(".scene .length")) == ["450 mm, not to scale"]
 }
 

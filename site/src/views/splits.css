@@ -1,6 +1,6 @@
 .way {
   display: grid;
-  grid-template-columns: 6.4rem 1fr auto 3.3rem;
+  grid-template-columns: 6.4rem 1fr 3.8rem 3.3rem;
   gap: 0.5rem;
   align-items: center;
   width: 100%;
@@ -12,7 +12,7 @@
 .way:hover { background: var(--drawing) }
 .way[aria-pressed=true] { background: var(--brass-wash); font-weight: 600 }
 .way small { color: var(--primary-text); font-weight: 600 }
-.time { min-width: 2.6rem; font-variant-numeric: tabular-nums; text-align: right }
+.time { font-variant-numeric: tabular-nums; text-align: right }
 
 .bar { display: flex; height: 0.85rem }
 .cutting { background: #4c8b77 }

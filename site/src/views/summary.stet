@@ -13,7 +13,7 @@ pub view Summary(plan: Plan, quote: Quote?) {
         if plan.rough_cuts() == 0 {
           "One finishing cut"
         } else {
-          "{plan.rough_cuts()} rough, 1 finishing"
+          "{plan.rough_cuts()} rough, 1 finish"
         }
       </dd>
     </div>
@@ -34,10 +34,10 @@ pub view Summary(plan: Plan, quote: Quote?) {
     <div id="power">
       <dt>"Most power"</dt>
       <dd>"{words.kw(plan.peak_watts())} kW"</dd>
-      <dd>"of {words.kw(plan.lathe.watts())} at the spindle"</dd>
+      <dd>"of {words.kw(plan.lathe.watts())} available"</dd>
     </div>
     <div id="time">
-      <dt>"Time a piece"</dt>
+      <dt>"Turning a piece"</dt>
       <dd>{words.clock(plan.seconds())}</dd>
       <dd>"{words.clock(plan.cutting_seconds())} of it cutting"</dd>
     </div>
