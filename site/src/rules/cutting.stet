@@ -70,6 +70,11 @@ pub fn top_rpm(job: Job, cut: Cut) -> Int {
 
 // The heaviest feed that the metal allows, and that a finishing cut is smooth enough with.
 pub fn top_feed(job: Job, kind: Kind) -> Int {
+  claim every feed: Feed {
+    is_smooth = kind is :rough or physics.is_smooth_enough(job, feed)
+    (feed <= result) == (feed <= job.figures.heaviest_feed and is_smooth)
+  }
+
   match kind {
     :rough => job.figures.heaviest_feed
     :finish => min(job.figures.heaviest_feed, (32 * job.nose * job.roughness / 1000).isqrt())
@@ -130,7 +135,45 @@ pub fn choose(job: Job, lathe: Lathe, cut: Cut) -> Setting? {
   claim if result is some(chosen) { is_fit(job, lathe, cut, chosen) }
   claim if result is some(chosen) { watts(job, cut, chosen) <= lathe.watts() }
 
-  limits(job, lathe, cut).quickest(lathe)
+  // No fit setting is quicker, apart from any that needs the motor's last fraction of a watt.
+  claim every rpm in lathe.speeds {
+    every feed in lathe.feeds {
+      other = Setting { rpm, feed }
+      if is_fit(job, lathe, cut, other) and watts(job, cut, other) <= lathe.watts() {
+        result is some(chosen) and chosen.advance() >= other.advance()
+      }
+    }
+  }
+
+  allowed = limits(job, lathe, cut)
+  prove every rpm in lathe.speeds {
+    every feed in lathe.feeds {
+      other = Setting { rpm, feed }
+      if is_fit(job, lathe, cut, other) and watts(job, cut, other) <= lathe.watts() {
+        allowed.verdict(other) is :allowed
+      }
+    }
+  } by {
+    limits_are_no_tighter_than_needed(job, lathe, cut)
+  }
+
+  allowed.quickest(lathe)
+}
+
+proof fn limits_are_no_tighter_than_needed(job: Job, lathe: Lathe, cut: Cut) {
+  claim every setting: Setting {
+    if is_fit(job, lathe, cut, setting) { setting.rpm <= limits(job, lathe, cut).rpm }
+  }
+
+  claim every setting: Setting {
+    if is_fit(job, lathe, cut, setting) { setting.feed <= limits(job, lathe, cut).feed }
+  }
+
+  claim every setting: Setting {
+    if watts(job, cut, setting) <= lathe.watts() {
+      setting.advance() <= limits(job, lathe, cut).advance
+    }
+  }
 }
 
 // All that a setting has to be, for a cut to be taken with it.
