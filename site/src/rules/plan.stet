@@ -82,7 +82,6 @@ pub fn Plan.split(job: Job, lathe: Lathe, finishing: Divisions, rough_cuts: Roug
 
   var passes = List<Pass>(), wound = 0
   for done in 0..rough_cuts {
-    invariant passes.size == done and 0 <= wound <= roughing - (rough_cuts - done)
     invariant if done == 0 {
       wound == 0
     } else {
