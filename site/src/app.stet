@@ -2,6 +2,7 @@
 // entry/, the state is in bench.stet, and the parts of the page are in views/.
 import icons { Icon }
 import widgets/toasts
+import widgets/tooltips
 import ./bench
 import ./playhead
 import ./rules/job { Job }
@@ -48,6 +49,7 @@ view Page() {
     </div>
     if @is_book_open { <JobBook on.close={@is_book_open = false}/> }
     <toasts.ToastList/>
+    <tooltips.Tooltips/>
   </div>
 }
 

@@ -38,6 +38,11 @@ table describe(verdict: Verdict) -> Str {
   :too_coarse => "too coarse a feed"
 }
 
+fn tip(job: Job, cut: Cut, setting: Setting, verdict: Verdict) -> Text {
+  power = words.kw(cutting.watts(job, cut, setting))
+  "{setting.rpm} rpm, {words.mm(setting.feed)} mm/rev: {power} kW, {describe(verdict)}"
+}
+
 pub view Chart(job: Job, lathe: Lathe, pass: Pass, number: Int) {
   live limits = cutting.limits(job, lathe, pass.cut)
   live speeds: List<Int> = lathe.speeds.map(rpm => rpm)
@@ -75,11 +80,8 @@ pub view Chart(job: Job, lathe: Lathe, pass: Pass, number: Int) {
           cx={@across.at(setting.rpm)}
           cy={height - @up.at(setting.feed)}
           r={if @settings.size > 150 { 2 } else { 4 }}
-        >
-          <title>
-            "{setting.rpm} rpm, {words.mm(setting.feed)} mm/rev: {words.kw(cutting.watts(job, pass.cut, setting))} kW, {describe(verdict)}"
-          </title>
-        </circle>
+          data-tip={tip(job, pass.cut, setting, verdict)}
+        />
       }
       <circle
         class="chosen"

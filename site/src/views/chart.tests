@@ -1,4 +1,4 @@
-import test_tabs { BrowserTab, css }
+import test_tabs { BrowserTab, css, wait }
 import ../workshop { measure, open_shaft }
 
 with test_tabs
@@ -44,4 +44,16 @@ test "the chosen dot and the fences are where their figures put them" {
 
   // At the left edge, which is 81.9 rpm, the motor would allow a feed of 2.26 mm.
   expect tab.attribute(css(".fence.power"), "d")?.starts_with("M0 -135.8") == true
+}
+
+test "each dot is in its place, and says what it would take" {
+  // The dots go through the feeds for each speed in turn, so the twelfth is the chosen one.
+  tab = open_shaft()
+  expect place(tab, ".dot:nth-of-type(12)") == place(tab, ".chosen")
+  tab.hover(css(".dot:nth-of-type(13)"))
+  wait(1s)
+  expect tab.is_visible("800 rpm, 0.05 mm/rev: 0.33 kW, too fast for the metal")
+  tab.hover(css(".dot:nth-of-type(16)"))
+  wait(1s)
+  expect tab.is_visible("800 rpm, 0.40 mm/rev: 2.60 kW, too much for the motor")
 }

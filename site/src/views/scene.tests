@@ -48,3 +48,8 @@ test "a pass that's picked from the table stays in range when the plan shrinks" 
   tab.click("Previous pass")
   expect tab.attribute("1 Rough", "aria-current") == "true"
 }
+
+test "a layer's lower band mirrors its upper one" {
+  tab = open_shaft()
+  expect measure(tab, ".scene > g:nth-of-type(1) > rect:nth-child(4)", "y") == "89.11"
+}

@@ -41,3 +41,19 @@ test "a skim has only one way" {
   expect tab.is_visible("There's only one way to divide this job.")
   expect tab.is_visible("No rough cut, 2:50")
 }
+
+test "a bar's parts are as long as their times" {
+  // Three rough cuts spend 189 s cutting and 80 s between passes, and the longest way takes 501 s.
+  tab = open_shaft()
+  expect tab.attribute(css("[aria-pressed=true] .cutting"), "style")?.contains("width: 37.72")
+    == true
+  expect tab.attribute(css("[aria-pressed=true] .handling"), "style")?.contains("width: 15.96")
+    == true
+}
+
+test "picking the quickest way goes on following whichever is quickest" {
+  tab = open_shaft()
+  tab.click("3 rough cuts, 4:29")
+  fill(tab, "Lathe", [("Time between passes", "60")])
+  expect column(tab, 4) == ["+47", "+48", "+5"]
+}
