@@ -1,4 +1,4 @@
-.scene { display: block; width: 100%; overflow: hidden; border-radius: var(--radius); background: var(--drawing) }
+.scene { display: block; width: 100%; height: 100%; overflow: hidden; border-radius: var(--radius); background: var(--drawing) }
 text { font-size: 14px; text-anchor: middle; fill: var(--foreground) }
 .on-metal { font-weight: 700; fill: #1d2326; stroke: #eef1f2; stroke-width: 3px; stroke-linejoin: round; paint-order: stroke }
 
