@@ -32,6 +32,9 @@ fn load(job: Job, cut: Cut) -> i128 {
 
 // The power that a cut draws, rounded up.
 pub fn watts(job: Job, cut: Cut, setting: Setting) -> Int {
+  spec exact = physics.power(job, cut.before, cut.after, setting.rpm, setting.feed)
+  claim (result - 1) * physics.watt() < exact <= result * physics.watt()
+
   Int((load(job, cut) * i128(setting.advance()) + load_per_watt - 1) / load_per_watt)
 }
 
@@ -45,11 +48,15 @@ pub fn seconds(job: Job, setting: Setting) -> Int {
 
 // How fast the metal passes the tool, to the nearest meter a minute.
 pub fn surface_speed(diameter: Diameter, rpm: Rpm) -> Int {
+  spec error = result * physics.meter_a_minute() - physics.surface_speed(diameter, rpm)
+  claim 2 * error.abs() <= physics.meter_a_minute()
+
   (355 * diameter * rpm + 56_500_000) / 113_000_000
 }
 
 // The Ra that a feed leaves in theory, in nanometers, rounded up.
 pub fn roughness(job: Job, feed: Feed) -> Int {
+  claim (result - 1) * 32 * job.nose < 1000 * feed * feed <= result * 32 * job.nose
   claim (result <= job.roughness) == physics.is_smooth_enough(job, feed)
 
   (1000 * feed * feed).ceil_div(32 * job.nose)
@@ -134,30 +141,33 @@ fn beats(setting: Setting, best: Setting?) -> Bool {
 pub fn choose(job: Job, lathe: Lathe, cut: Cut) -> Setting? {
   claim if result is some(chosen) { is_fit(job, lathe, cut, chosen) }
   claim if result is some(chosen) { watts(job, cut, chosen) <= lathe.watts() }
-
-  // No fit setting is quicker, apart from any that needs the motor's last fraction of a watt.
-  claim every rpm in lathe.speeds {
-    every feed in lathe.feeds {
-      other = Setting { rpm, feed }
-      if is_fit(job, lathe, cut, other) and watts(job, cut, other) <= lathe.watts() {
-        result is some(chosen) and chosen.advance() >= other.advance()
-      }
-    }
-  }
+  claim if result is some(chosen) { is_quickest(job, lathe, cut, chosen) }
+  claim (result is none) == stalls(job, lathe, cut.before, cut.after)
 
   allowed = limits(job, lathe, cut)
   prove every rpm in lathe.speeds {
     every feed in lathe.feeds {
       other = Setting { rpm, feed }
-      if is_fit(job, lathe, cut, other) and watts(job, cut, other) <= lathe.watts() {
-        allowed.verdict(other) is :allowed
-      }
+      if is_candidate(job, lathe, cut, other) { allowed.verdict(other) is :allowed }
     }
   } by {
     limits_are_no_tighter_than_needed(job, lathe, cut)
   }
 
-  allowed.quickest(lathe)
+  found = allowed.quickest(lathe)
+  if found is some(Setting { rpm, feed }) {
+    proof physics.power_rises(
+      job,
+      cut.before,
+      cut.after,
+      lathe.slowest(),
+      lathe.finest(),
+      rpm,
+      feed,
+    )
+  }
+
+  found
 }
 
 proof fn limits_are_no_tighter_than_needed(job: Job, lathe: Lathe, cut: Cut) {
@@ -170,7 +180,7 @@ proof fn limits_are_no_tighter_than_needed(job: Job, lathe: Lathe, cut: Cut) {
   }
 
   claim every setting: Setting {
-    if watts(job, cut, setting) <= lathe.watts() {
+    if physics.is_within_whole_watts(job, lathe, cut.before, cut.after, setting.rpm, setting.feed) {
       setting.advance() <= limits(job, lathe, cut).advance
     }
   }
@@ -187,4 +197,27 @@ pub spec fn is_fit(job: Job, lathe: Lathe, cut: Cut, setting: Setting) -> Bool {
     and physics.is_within_power(job, lathe, cut.before, cut.after, rpm, feed)
     and (physics.is_within_speed(speed, cut.before, rpm) or rpm == lathe.slowest())
     and (is_fine_enough or feed == lathe.finest())
+}
+
+// A setting that the planner has to consider, which is any fit one that doesn't need the motor's
+// last fraction of a watt.
+spec fn is_candidate(job: Job, lathe: Lathe, cut: Cut, setting: Setting) -> Bool {
+  is_fit(job, lathe, cut, setting)
+    and physics.is_within_whole_watts(job, lathe, cut.before, cut.after, setting.rpm, setting.feed)
+}
+
+// The setting is a candidate, and no other is quicker.
+pub spec fn is_quickest(job: Job, lathe: Lathe, cut: Cut, setting: Setting) -> Bool {
+  is_candidate(job, lathe, cut, setting) and every rpm in lathe.speeds {
+    every feed in lathe.feeds {
+      if is_candidate(job, lathe, cut, Setting { rpm, feed }) {
+        rpm * feed <= setting.rpm * setting.feed
+      }
+    }
+  }
+}
+
+// Whether a cut is too much for the motor even at the slowest speed and the finest feed.
+pub spec fn stalls(job: Job, lathe: Lathe, before: Int, after: Int) -> Bool {
+  not physics.is_within_whole_watts(job, lathe, before, after, lathe.slowest(), lathe.finest())
 }

@@ -4,7 +4,38 @@
 import ./job { Job }
 import ./lathe { Lathe }
 
+// What `power` gives for one watt.
+pub spec fn watt() -> Int { 2_000_000 * 113 * 60_000_000 }
+
 // Power is the force on the tool times the speed of the metal past it.
+pub spec fn power(job: Job, before: Int, after: Int, rpm: Int, feed: Int) -> Int {
+  // These are newtons times 2,000,000, since the depth is half of what the diameter loses.
+  force = job.figures.force * (before - after) * feed
+
+  // These are meters a second times 113 × 60,000,000.
+  speed = 355 * before * rpm
+  force * speed
+}
+
+// No setting takes less power than one that's both slower and finer.
+pub proof fn power_rises(
+  job: Job,
+  before: Int,
+  after: Int,
+  rpm: Int,
+  feed: Int,
+  higher_rpm: Int,
+  heavier_feed: Int,
+) {
+  require 0 <= after <= before and 0 <= rpm <= higher_rpm and 0 <= feed <= heavier_feed
+  claim power(job, before, after, rpm, feed) <= power(job, before, after, higher_rpm, heavier_feed)
+
+  spec load = job.figures.force * (before - after) * before
+  prove load >= 0
+  prove rpm * feed <= higher_rpm * heavier_feed
+  prove load * (rpm * feed) <= load * (higher_rpm * heavier_feed)
+}
+
 pub spec fn is_within_power(
   job: Job,
   lathe: Lathe,
@@ -13,17 +44,29 @@ pub spec fn is_within_power(
   rpm: Int,
   feed: Int,
 ) -> Bool {
-  // These are newtons times 2,000,000, since the depth is half of what the diameter loses.
-  force = job.figures.force * (before - after) * feed
-
-  // These are meters a second times 113 × 60,000,000.
-  speed = 355 * before * rpm
-  force * speed * 100 <= lathe.motor * lathe.efficiency * 2_000_000 * 113 * 60_000_000
+  power(job, before, after, rpm, feed) * 100 <= lathe.motor * lathe.efficiency * watt()
 }
 
+// The same, without the last fraction of a watt that reaches the spindle. A plan needn't use that.
+pub spec fn is_within_whole_watts(
+  job: Job,
+  lathe: Lathe,
+  before: Int,
+  after: Int,
+  rpm: Int,
+  feed: Int,
+) -> Bool {
+  power(job, before, after, rpm, feed) <= lathe.motor * lathe.efficiency / 100 * watt()
+}
+
+// What `surface_speed` gives for one meter a minute.
+pub spec fn meter_a_minute() -> Int { 1_000_000 * 113 }
+
 // The metal passes the tool at π × diameter × rpm.
+pub spec fn surface_speed(diameter: Int, rpm: Int) -> Int { 355 * diameter * rpm }
+
 pub spec fn is_within_speed(meters_a_minute: Int, diameter: Int, rpm: Int) -> Bool {
-  355 * diameter * rpm <= meters_a_minute * 1_000_000 * 113
+  surface_speed(diameter, rpm) <= meters_a_minute * meter_a_minute()
 }
 
 // A round nose leaves ridges whose Ra is feed² / (32 × nose radius).

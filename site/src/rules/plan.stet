@@ -43,6 +43,7 @@ spec fn is_sound(job: Job, lathe: Lathe, pass: Pass) -> Bool {
     and 0 <= reading.mark < lathe.dial.marks
     and cut.before - cut.after <= 2 * job.figures.deepest_cut
     and cutting.is_fit(job, lathe, cut, setting)
+    and cutting.is_quickest(job, lathe, cut, setting)
 }
 
 // How many whole divisions fit in what has to come off.
@@ -110,7 +111,15 @@ pub fn Plan.finishing(self) -> Pass { @passes[@passes.size - 1] }
 
 pub fn Plan.watts(self, pass: Pass) -> Int { cutting.watts(@job, pass.cut, pass.setting) }
 
-pub fn Plan.peak_watts(self) -> Int { @passes.map(pass => @watts(pass)).max() else never }
+pub fn Plan.peak_watts(self) -> Int {
+  claim any pass in @passes { cutting.watts(@job, pass.cut, pass.setting) == result }
+  claim every pass in @passes { cutting.watts(@job, pass.cut, pass.setting) <= result }
+
+  // The page never shows more power in use than it shows as available.
+  claim result <= @lathe.watts()
+
+  @passes.map(pass => @watts(pass)).max() else never
+}
 
 pub fn Plan.cutting_seconds(self) -> Int {
   @passes.sum(pass => cutting.seconds(@job, pass.setting))
