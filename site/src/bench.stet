@@ -26,7 +26,7 @@ pub live outcome = work_out(@job, @lathe)
 pub live terms: Terms? = @sheet.terms() catch _ { none }
 
 pub live quote: Quote? = if @outcome is :planned(ways) and @terms is some(agreed) {
-  Quote(agreed, ways.pick(@sheet.rough_cuts).seconds())
+  Quote(agreed, ways.pick(@sheet.rough_cuts))
 } else {
   none
 }

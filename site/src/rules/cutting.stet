@@ -42,6 +42,7 @@ pub fn watts(job: Job, cut: Cut, setting: Setting) -> Int {
 pub fn seconds(job: Job, setting: Setting) -> Int {
   claim (result - 1) * setting.rpm * setting.feed < job.length * 60
   claim job.length * 60 <= result * setting.rpm * setting.feed
+  claim result == physics.cutting_seconds(job, setting.rpm, setting.feed)
 
   (job.length * 60).ceil_div(setting.advance())
 }

@@ -73,3 +73,8 @@ pub spec fn is_within_speed(meters_a_minute: Int, diameter: Int, rpm: Int) -> Bo
 pub spec fn is_smooth_enough(job: Job, feed: Int) -> Bool {
   1000 * feed * feed <= 32 * job.nose * job.roughness
 }
+
+// The tool goes one feed in each turn. The time is rounded up to a second.
+pub spec fn cutting_seconds(job: Job, rpm: Int, feed: Int) -> Int {
+  (60 * job.length + rpm * feed - 1) / (rpm * feed)
+}

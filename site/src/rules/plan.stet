@@ -5,10 +5,14 @@ import ./cutting { Cut, Kind, Setting }
 import ./dial { Divisions, Reading }
 import ./job { Diameter, Job }
 import ./lathe { Lathe }
+import ./physics
 
 pub const max_rough_cuts = 99
 
 pub type RoughCuts = Int where 0 <= it <= max_rough_cuts
+
+// The slowest job that can be entered takes less than this.
+pub type PassSeconds = Int where 0 <= it <= 1_000_000_000
 
 // `divisions` is how far the dial is wound in for this pass, and `reading` is where that leaves it.
 pub data Pass { cut: Cut, divisions: Divisions, reading: Reading, setting: Setting }
@@ -122,10 +126,24 @@ pub fn Plan.peak_watts(self) -> Int {
 }
 
 pub fn Plan.cutting_seconds(self) -> Int {
+  claim result
+    == @passes.sum(pass => physics.cutting_seconds(@job, pass.setting.rpm, pass.setting.feed))
+
   @passes.sum(pass => cutting.seconds(@job, pass.setting))
 }
 
 pub fn Plan.handling_seconds(self) -> Int { @passes.size * @lathe.handling }
 
 // The time that all the passes take on one piece.
-pub fn Plan.seconds(self) -> Int { @cutting_seconds() + @handling_seconds() }
+pub fn Plan.seconds(self) -> PassSeconds {
+  claim result == @work_seconds()
+
+  @cutting_seconds() + @handling_seconds()
+}
+
+// Each pass takes its own cutting time, and then the time to wind back and set the dial.
+pub spec fn Plan.work_seconds(self) -> Int {
+  @passes.sum(
+    pass => physics.cutting_seconds(@job, pass.setting.rpm, pass.setting.feed) + @lathe.handling
+  )
+}

@@ -1,7 +1,10 @@
+import ./planner { Ways }
+import ./samples { old_lathe, shaft }
+
 const batch = Terms { pieces: 7, setup: 20, loading: 45, hourly_rate: 4000, material: 350 }
 
 test "a batch pays for one setup, and for the rest by the piece" {
-  expect Quote(batch, 269) == Quote {
+  expect price(batch, 269) == Quote {
     setup: Labor { seconds: 1200, yen: 1334 },
     turning: Labor { seconds: 1883, yen: 2093 },
     loading: Labor { seconds: 315, yen: 350 },
@@ -13,10 +16,15 @@ test "a batch pays for one setup, and for the rest by the piece" {
 }
 
 test "a favor costs nothing" {
-  expect Quote(Terms { ..batch, hourly_rate: 0, material: 0 }, 269).total == 0
+  expect price(Terms { ..batch, hourly_rate: 0, material: 0 }, 269).total == 0
 }
 
 test "the largest batch of the slowest job has a price" {
   largest = Terms { pieces: 100_000, setup: 0, loading: 0, hourly_rate: 1_000_000, material: 0 }
-  expect Quote(largest, 900_000_000).total == 25_000_000_000_000_000
+  expect price(largest, 900_000_000).total == 25_000_000_000_000_000
+}
+
+test "a plan is priced for its cutting, and for the time between its passes" {
+  // It spends 189 s cutting, and 20 s besides on each of four passes.
+  expect Quote(batch, Ways.find(shaft, old_lathe).quickest()) == price(batch, 269)
 }
