@@ -34,6 +34,12 @@ pub type Plan {
   // The last pass, and no other, is the finishing cut.
   claim every i, pass in @passes { (pass.cut.kind is :finish) == (i == @passes.size - 1) }
   claim every pass in @passes { is_sound(@job, @lathe, pass) }
+  // The rough cuts are even, to within a division, and the odd divisions go to the later ones.
+  claim every later in 0..@passes.size - 1 {
+    every earlier in 0..later {
+      0 <= @passes[later].divisions - @passes[earlier].divisions <= 1
+    }
+  }
   // The harm that mustn't happen: metal can't be put back, so no pass may go under size.
   claim every pass in @passes { pass.cut.after >= @job.finished }
 
@@ -52,15 +58,25 @@ spec fn is_sound(job: Job, lathe: Lathe, pass: Pass) -> Bool {
 
 // How many whole divisions fit in what has to come off.
 pub fn whole_divisions(job: Job, lathe: Lathe) -> Divisions {
+  claim 0 <= job.start - job.finished - result * lathe.dial.step() < lathe.dial.step()
+
   (job.start - job.finished) / lathe.dial.step()
 }
 
-// The pass that winds the dial on from one count of divisions to another. It's none if that's too
-// deep for the metal or the motor.
+// Whether the metal and the motor allow a cut from one count of divisions to another.
+pub spec fn can_cut(job: Job, lathe: Lathe, from: Int, to: Int) -> Bool {
+  step = lathe.dial.step()
+  (to - from) * step <= 2 * job.figures.deepest_cut
+    and not cutting.stalls(job, lathe, job.start - from * step, job.start - to * step)
+}
+
+// The pass that winds the dial on from one count of divisions to another, if it can be cut.
 pub fn pass_between(job: Job, lathe: Lathe, kind: Kind, from: Divisions, to: Divisions) -> Pass? {
   proved require from < to <= whole_divisions(job, lathe)
+  claim (result is not none) == can_cut(job, lathe, from, to)
   claim if result is some(pass) {
     is_sound(job, lathe, pass)
+      and pass.divisions == to - from
       and pass.cut.kind == kind
       and pass.cut.before == job.start - from * lathe.dial.step()
       and pass.cut.after == job.start - to * lathe.dial.step()
@@ -74,11 +90,39 @@ pub fn pass_between(job: Job, lathe: Lathe, kind: Kind, from: Divisions, to: Div
   Pass { cut, divisions: to - from, reading: lathe.dial.reading(to), setting }
 }
 
+// How far the dial is wound in after some of a number of even cuts.
+spec fn wound_after(done: Int, cuts: Int, divisions: Int) -> Int {
+  if cuts == 0 { return 0 }
+  lighter_cuts = cuts - divisions % cuts
+  done * (divisions / cuts) + max(done - lighter_cuts, 0)
+}
+
+// Whether a job can be cut with this finishing cut, after this many even rough cuts.
+pub spec fn can_split(job: Job, lathe: Lathe, finishing: Int, rough_cuts: Int) -> Bool {
+  total = whole_divisions(job, lathe)
+  roughing = total - finishing
+  finishing > 0
+    and (if rough_cuts == 0 { roughing == 0 } else { roughing >= rough_cuts })
+    and can_cut(job, lathe, roughing, total)
+    and every done in 0..rough_cuts {
+      can_cut(
+        job,
+        lathe,
+        wound_after(done, rough_cuts, roughing),
+        wound_after(done + 1, rough_cuts, roughing),
+      )
+    }
+}
+
 // Takes the last `finishing` divisions in one cut, and shares the others evenly among the rough
 // cuts. Any odd divisions go to the later ones, where the bar is thinner and takes less power.
 pub fn Plan.split(job: Job, lathe: Lathe, finishing: Divisions, rough_cuts: RoughCuts) -> Plan? {
+  claim (result is not none) == can_split(job, lathe, finishing, rough_cuts)
   claim if result is some(plan) {
-    plan.job == job and plan.lathe == lathe and plan.passes.size == rough_cuts + 1
+    plan.job == job
+      and plan.lathe == lathe
+      and plan.passes.size == rough_cuts + 1
+      and plan.passes[rough_cuts].divisions == finishing
   }
 
   total = whole_divisions(job, lathe)
@@ -99,7 +143,23 @@ pub fn Plan.split(job: Job, lathe: Lathe, finishing: Divisions, rough_cuts: Roug
       pass.cut.kind is :rough and is_sound(job, lathe, pass) and pass.cut.after >= job.finished
     }
 
+    invariant wound == wound_after(done, rough_cuts, roughing)
+    invariant every i in 0..done {
+      passes[i].divisions
+        == roughing / rough_cuts + (if i < rough_cuts - roughing % rough_cuts { 0 } else { 1 })
+    }
+
+    invariant every i in 0..done {
+      can_cut(
+        job,
+        lathe,
+        wound_after(i, rough_cuts, roughing),
+        wound_after(i + 1, rough_cuts, roughing),
+      )
+    }
+
     share = (roughing - wound) / (rough_cuts - done)
+    proof even_share(done, rough_cuts, roughing)
     passes.push(try pass_between(job, lathe, :rough, wound, wound + share))
     wound += share
   }
@@ -107,6 +167,17 @@ pub fn Plan.split(job: Job, lathe: Lathe, finishing: Divisions, rough_cuts: Roug
   passes.push(try pass_between(job, lathe, :finish, wound, total))
   remainder = job.start - job.finished - total * lathe.dial.step()
   Plan { job, lathe, passes, remainder }
+}
+
+// Sharing out what's left, a cut at a time, comes to the same as sharing it all at once.
+proof fn even_share(done: Int, cuts: Int, divisions: Int) {
+  require 0 <= done < cuts <= divisions
+
+  spec wound = wound_after(done, cuts, divisions)
+  spec share = divisions / cuts + (if done < cuts - divisions % cuts { 0 } else { 1 })
+  claim wound_after(done + 1, cuts, divisions) == wound + share
+  claim (divisions - wound) / (cuts - done) == share
+  claim 0 <= wound < wound + share <= divisions
 }
 
 pub fn Plan.rough_cuts(self) -> RoughCuts { @passes.size - 1 }
