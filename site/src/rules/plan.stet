@@ -199,7 +199,14 @@ pub fn Plan.peak_watts(self) -> Int {
 pub fn Plan.cutting_seconds(self) -> Int {
   claim result
     == @passes.sum(pass => physics.cutting_seconds(@job, pass.setting.rpm, pass.setting.feed))
+  claim 0 <= result <= 600_000_000
 
+  proof sum_bounds(
+    @passes,
+    pass => physics.cutting_seconds(@job, pass.setting.rpm, pass.setting.feed),
+    0,
+    6_000_000,
+  )
   @passes.sum(pass => cutting.seconds(@job, pass.setting))
 }
 

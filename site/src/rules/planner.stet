@@ -4,7 +4,7 @@ must not panic
 import ./dial { Divisions }
 import ./job { Job }
 import ./lathe { Lathe }
-import ./plan { Plan, max_rough_cuts, pass_between, whole_divisions }
+import ./plan { Plan, can_cut, can_split, max_rough_cuts, pass_between, whole_divisions }
 
 pub type Refusal =
   | under_one_division  // There's less to take off than the dial can show.
@@ -15,10 +15,45 @@ pub type Refusal =
 // Every way to cut a job, from the fewest rough cuts to the most.
 pub type Ways { pub readonly plans: List<Plan> }
   claim @plans.size > 0
+  claim every later in 0..@plans.size {
+    every earlier in 0..later { @plans[earlier].passes.size < @plans[later].passes.size }
+  }
+  claim every way in @plans {
+    is_finishing_cut(way.job, way.lathe, way.passes[way.passes.size - 1].divisions)
+  }
+
+// The finishing cut is the most whole divisions that are within the finishing depth and can be cut,
+// or else one.
+spec fn is_finishing_cut(job: Job, lathe: Lathe, divisions: Int) -> Bool {
+  total = whole_divisions(job, lathe)
+  1 <= divisions <= total
+    and (divisions == 1 or can_finish_with(job, lathe, divisions))
+    and every deeper in divisions + 1..=total { not can_finish_with(job, lathe, deeper) }
+}
+
+spec fn can_finish_with(job: Job, lathe: Lathe, divisions: Int) -> Bool {
+  total = whole_divisions(job, lathe)
+  divisions * lathe.dial.step() <= 2 * job.figures.finish_depth
+    and can_cut(job, lathe, total - divisions, total)
+}
+
+// Whether a job can be cut with this many even rough cuts, and then its finishing cut.
+spec fn is_a_way(job: Job, lathe: Lathe, rough_cuts: Int) -> Bool {
+  any finishing in 1..=whole_divisions(job, lathe) {
+    is_finishing_cut(job, lathe, finishing) and can_split(job, lathe, finishing, rough_cuts)
+  }
+}
 
 pub fn Ways.find(job: Job, lathe: Lathe) -> Ways {
   claim if succeeds {
     every way in result.plans { way.job == job and way.lathe == lathe }
+  }
+
+  // No way is missed, so a job is refused only if there's none.
+  claim every rough_cuts in 0..=max_rough_cuts {
+    if is_a_way(job, lathe, rough_cuts) {
+      succeeds and any way in result.plans { way.passes.size == rough_cuts + 1 }
+    }
   }
 
   if whole_divisions(job, lathe) == 0 { fail Refusal.under_one_division }
@@ -38,6 +73,9 @@ pub fn Ways.find(job: Job, lathe: Lathe) -> Ways {
 // The finishing cut is as near to the wanted depth as the dial allows without going over, but at
 // least one division. It's lighter still if the motor needs that.
 fn finishing_divisions(job: Job, lathe: Lathe) -> Divisions {
+  proved require whole_divisions(job, lathe) > 0
+  claim is_finishing_cut(job, lathe, result)
+
   total = whole_divisions(job, lathe)
   wanted = min(2 * job.figures.finish_depth / lathe.dial.step(), total)
   for divisions in reverse 2..=wanted {
@@ -49,14 +87,20 @@ fn finishing_divisions(job: Job, lathe: Lathe) -> Divisions {
 
 // Of two that are as quick, it's the one with fewer cuts.
 pub fn Ways.quickest(self) -> Plan {
-  claim @plans.has(result) and every way in @plans { result.seconds() <= way.seconds() }
+  claim never panics
+  claim @plans.has(result) and every way in @plans { result.work_seconds() <= way.work_seconds() }
+  claim every way in @plans {
+    if way.work_seconds() == result.work_seconds() { result.passes.size <= way.passes.size }
+  }
 
   @plans.min_by(way => way.seconds()) else never
 }
 
 // The plan with as many rough cuts as someone has asked for, or the quickest if there's none.
 pub fn Ways.pick(self, rough_cuts: Int?) -> Plan {
+  spec is_offered = any way in @plans { rough_cuts == some(way.passes.size - 1) }
   claim @plans.has(result)
+  claim if is_offered { rough_cuts == some(result.passes.size - 1) } else { result == @quickest() }
 
   @plans.first_where(way => way.rough_cuts() == rough_cuts) else @quickest()
 }
