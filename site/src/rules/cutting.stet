@@ -157,7 +157,7 @@ pub fn choose(job: Job, lathe: Lathe, cut: Cut) -> Setting? {
 
   found = allowed.quickest(lathe)
   if found is some(Setting { rpm, feed }) {
-    proof physics.power_rises(
+    proof physics.power_rises_with_the_setting(
       job,
       cut.before,
       cut.after,

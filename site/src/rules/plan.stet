@@ -180,6 +180,53 @@ proof fn even_share(done: Int, cuts: Int, divisions: Int) {
   claim 0 <= wound < wound + share <= divisions
 }
 
+// If one cut can be taken off the raw bar, so can any that's no deeper, as the bar gets thinner.
+proof fn later_cut_is_lighter(job: Job, lathe: Lathe, depth: Int, from: Int, to: Int) {
+  require 0 <= from < to <= whole_divisions(job, lathe) and to - from <= depth
+  require can_cut(job, lathe, 0, depth)
+  claim can_cut(job, lathe, from, to)
+
+  spec step = lathe.dial.step()
+  prove (to - from) * step <= depth * step
+  physics.power_rises_with_the_cut(
+    job,
+    job.start - from * step,
+    job.start - to * step,
+    job.start,
+    job.start - depth * step,
+    lathe.slowest(),
+    lathe.finest(),
+  )
+}
+
+// If 99 such cuts are enough for a job, it can be split.
+pub proof fn light_cuts_will_do(job: Job, lathe: Lathe, finishing: Int, depth: Int) {
+  spec total = whole_divisions(job, lathe)
+  spec roughing = total - finishing
+  spec cuts = min(roughing, max_rough_cuts)
+
+  require 1 <= finishing <= total and depth >= 1 and can_cut(job, lathe, 0, depth)
+  require finishing == 1 or can_cut(job, lathe, roughing, total)
+
+  claim if total <= max_rough_cuts * depth + 1 { can_split(job, lathe, finishing, cuts) }
+
+  later_cut_is_lighter(job, lathe, depth, total - 1, total)
+  if total <= max_rough_cuts * depth + 1 {
+    prove every done in 0..cuts {
+      can_cut(job, lathe, wound_after(done, cuts, roughing), wound_after(done + 1, cuts, roughing))
+    } by {
+      even_share(done, cuts, roughing)
+      later_cut_is_lighter(
+        job,
+        lathe,
+        depth,
+        wound_after(done, cuts, roughing),
+        wound_after(done + 1, cuts, roughing),
+      )
+    }
+  }
+}
+
 pub fn Plan.rough_cuts(self) -> RoughCuts { @passes.size - 1 }
 
 pub fn Plan.finishing(self) -> Pass { @passes[@passes.size - 1] }

@@ -1,6 +1,7 @@
 // The search for a plan. It only proposes splits, so it can't break a Plan's rules.
 must not panic
 
+import ./cutting
 import ./dial { Divisions }
 import ./job { Job }
 import ./lathe { Lathe }
@@ -56,6 +57,23 @@ pub fn Ways.find(job: Job, lathe: Lathe) -> Ways {
     }
   }
 
+  // Each refusal's reason is true.
+  spec step = lathe.dial.step()
+  claim if fails :under_one_division { job.start - job.finished < step }
+  claim if fails :dial_too_coarse { step > 2 * job.figures.deepest_cut }
+  claim if fails :motor_too_weak { cutting.stalls(job, lathe, job.start, job.start - step) }
+  claim if fails :too_many_cuts {
+    can_cut(job, lathe, 0, 1) and whole_divisions(job, lathe) > max_rough_cuts + 1
+  }
+
+  // The harm that mustn't happen: turning away work that the lathe can plainly do. If it can take
+  // some cut off the raw bar, and 99 of those would be enough, there's a plan.
+  claim every depth in 1..=whole_divisions(job, lathe) {
+    if can_cut(job, lathe, 0, depth) and whole_divisions(job, lathe) <= max_rough_cuts * depth + 1 {
+      succeeds
+    }
+  }
+
   if whole_divisions(job, lathe) == 0 { fail Refusal.under_one_division }
   if lathe.dial.step() > 2 * job.figures.deepest_cut { fail Refusal.dial_too_coarse }
 
@@ -66,6 +84,14 @@ pub fn Ways.find(job: Job, lathe: Lathe) -> Ways {
   }
 
   if not plans.is_empty() { return Ways { plans } }
+  spec enough = min(whole_divisions(job, lathe) - finishing, max_rough_cuts)
+  prove not can_split(job, lathe, finishing, enough)
+  prove every depth in 1..=whole_divisions(job, lathe) {
+    if can_cut(job, lathe, 0, depth) { whole_divisions(job, lathe) > max_rough_cuts * depth + 1 }
+  } by {
+    plan.light_cuts_will_do(job, lathe, finishing, depth)
+  }
+
   if pass_between(job, lathe, :rough, 0, 1) is none { fail Refusal.motor_too_weak }
   fail Refusal.too_many_cuts
 }
