@@ -14,21 +14,35 @@ pub fn support(job: Job) -> Support {
   if job.length > 3 * job.finished { :tailstock } else { :chuck_only }
 }
 
-// Whether even the slowest speed runs the metal past the tool faster than its figures allow.
-pub fn is_too_fast(job: Job, pass: Pass) -> Bool {
-  spec figure = if pass.cut.kind is :rough {
-    job.figures.rough_speed
-  } else {
-    job.figures.finish_speed
+// The first pass in which even the slowest speed is more than the metal's figures allow.
+pub fn first_too_fast(plan: Plan) -> Pass? {
+  claim (result is none) == every pass in plan.passes { keeps_to_speed(plan.job, pass) }
+  claim if result is some(pass) {
+    plan.passes.has(pass)
+      and not keeps_to_speed(plan.job, pass)
+      and pass.setting.rpm == plan.lathe.slowest()
   }
 
-  claim result == not physics.is_within_speed(figure, pass.cut.before, pass.setting.rpm)
+  plan.passes.first_where(pass => is_too_fast(plan.job, pass))
+}
+
+fn is_too_fast(job: Job, pass: Pass) -> Bool {
+  claim result == not keeps_to_speed(job, pass)
 
   pass.setting.rpm > cutting.top_rpm(job, pass.cut)
 }
 
+spec fn keeps_to_speed(job: Job, pass: Pass) -> Bool {
+  figure = if pass.cut.kind is :rough { job.figures.rough_speed } else { job.figures.finish_speed }
+  physics.is_within_speed(figure, pass.cut.before, pass.setting.rpm)
+}
+
 // Whether even the finest feed is heavier than the metal's figures allow.
-pub fn is_too_heavy(job: Job, pass: Pass) -> Bool { pass.setting.feed > job.figures.heaviest_feed }
+pub fn is_too_heavy(plan: Plan) -> Bool {
+  claim result == any pass in plan.passes { pass.setting.feed > plan.job.figures.heaviest_feed }
+
+  plan.lathe.finest() > plan.job.figures.heaviest_feed
+}
 
 // Whether even the finest feed leaves the piece rougher than was asked.
 pub fn is_too_rough(plan: Plan) -> Bool {

@@ -73,6 +73,9 @@ pub fn wanted_speed(job: Job, kind: Kind) -> Int {
 
 // The highest spindle speed that keeps to the metal's cutting speed.
 pub fn top_rpm(job: Job, cut: Cut) -> Int {
+  claim physics.is_within_speed(wanted_speed(job, cut.kind), cut.before, result)
+  claim not physics.is_within_speed(wanted_speed(job, cut.kind), cut.before, result + 1)
+
   wanted_speed(job, cut.kind) * 113_000_000 / (355 * cut.before)
 }
 
@@ -169,6 +172,27 @@ pub fn choose(job: Job, lathe: Lathe, cut: Cut) -> Setting? {
   }
 
   found
+}
+
+// What the chart says of each of the lathe's settings is true.
+pub proof fn verdicts_are_true(job: Job, lathe: Lathe, cut: Cut, setting: Setting) {
+  spec rpm = setting.rpm
+  spec feed = setting.feed
+  spec verdict = limits(job, lathe, cut).verdict(setting)
+  spec speed = if cut.kind is :rough { job.figures.rough_speed } else { job.figures.finish_speed }
+
+  require lathe.speeds.has(rpm) and lathe.feeds.has(feed)
+
+  claim (verdict is :allowed) == is_candidate(job, lathe, cut, setting)
+  claim (verdict is :over_power)
+    == not physics.is_within_whole_watts(job, lathe, cut.before, cut.after, rpm, feed)
+  claim if verdict is :too_fast { not physics.is_within_speed(speed, cut.before, rpm) }
+  claim if verdict is :too_coarse {
+    feed > job.figures.heaviest_feed
+      or (cut.kind is :finish and not physics.is_smooth_enough(job, feed))
+  }
+
+  limits_are_no_tighter_than_needed(job, lathe, cut)
 }
 
 proof fn limits_are_no_tighter_than_needed(job: Job, lathe: Lathe, cut: Cut) {

@@ -227,9 +227,18 @@ pub proof fn light_cuts_will_do(job: Job, lathe: Lathe, finishing: Int, depth: I
   }
 }
 
-pub fn Plan.rough_cuts(self) -> RoughCuts { @passes.size - 1 }
+pub fn Plan.rough_cuts(self) -> RoughCuts {
+  claim result + 1 == @passes.size
 
-pub fn Plan.finishing(self) -> Pass { @passes[@passes.size - 1] }
+  @passes.size - 1
+}
+
+pub fn Plan.finishing(self) -> Pass {
+  claim @passes.has(result) and result.cut.kind is :finish
+  claim result.cut.after == @job.finished + @remainder
+
+  @passes[@passes.size - 1]
+}
 
 pub fn Plan.watts(self, pass: Pass) -> Int { cutting.watts(@job, pass.cut, pass.setting) }
 

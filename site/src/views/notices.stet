@@ -24,14 +24,14 @@ pub view Cautions(plan: Plan) {
         "Even the finest feed is too coarse, so use a larger nose radius, or allow for polishing."
       </Caution>
     }
-    if plan.passes.first_where(pass => cautions.is_too_fast(plan.job, pass)) is some(pass) {
+    if cautions.first_too_fast(plan) is some(pass) {
       <Caution>
         <strong>"Even {pass.setting.rpm} rpm is too fast at Ø{words.mm(pass.cut.before)}. "</strong>
         "That's {cutting.surface_speed(pass.cut.before, pass.setting.rpm)} m/min, where the metal allows "
         "{cutting.wanted_speed(plan.job, pass.cut.kind)}, so the tool will wear quickly."
       </Caution>
     }
-    if plan.passes.any(pass => cautions.is_too_heavy(plan.job, pass)) {
+    if cautions.is_too_heavy(plan) {
       <Caution>
         <strong>"Even the finest feed is too heavy. "</strong>
         "The metal's figures allow {words.mm(plan.job.figures.heaviest_feed)} mm/rev."
