@@ -17,6 +17,9 @@ pub type PassSeconds = Int where 0 <= it <= 1_000_000_000
 // `divisions` is how far the dial is wound in for this pass, and `reading` is where that leaves it.
 pub data Pass { cut: Cut, divisions: Divisions, reading: Reading, setting: Setting }
 
+// How to get from one reading to the next: from this mark, some full turns and then some divisions.
+pub data Winding { from: Int, turns: Int, divisions: Int }
+
 // `remainder` is the diameter that's left on the piece, because it's less than one division.
 pub type Plan {
   pub readonly job: Job,
@@ -238,6 +241,37 @@ pub fn Plan.finishing(self) -> Pass {
   claim result.cut.after == @job.finished + @remainder
 
   @passes[@passes.size - 1]
+}
+
+pub fn Plan.winding(self, index: Int) -> Winding {
+  require 0 <= index < @passes.size
+  spec collar = @lathe.dial
+  spec pass = @passes[index]
+  spec last = if index == 0 {
+    Reading { turns: 0, mark: collar.touch }
+  } else {
+    @passes[index - 1].reading
+  }
+
+  spec wound = result.turns * collar.marks + result.divisions
+
+  // It starts where the dial was left, takes off this pass's cut, and ends at its reading.
+  claim result.from == last.mark
+  claim wound * collar.step() == pass.cut.before - pass.cut.after
+  claim last.turns * collar.marks + last.mark + wound
+    == pass.reading.turns * collar.marks + pass.reading.mark
+  claim result.turns >= 0 and 0 <= result.divisions < collar.marks
+
+  spec from_touch = last.turns * collar.marks + last.mark - collar.touch
+  spec to_touch = pass.reading.turns * collar.marks + pass.reading.mark - collar.touch
+  prove pass.cut.before == @job.start - from_touch * collar.step()
+  prove pass.cut.after == @job.start - to_touch * collar.step()
+  prove (to_touch - from_touch - pass.divisions) * collar.step() == 0
+  prove to_touch - from_touch == pass.divisions
+
+  (divisions, marks) = (@passes[index].divisions, @lathe.dial.marks)
+  from = if index == 0 { @lathe.dial.touch } else { @passes[index - 1].reading.mark }
+  Winding { from, turns: divisions / marks, divisions: divisions % marks }
 }
 
 pub fn Plan.watts(self, pass: Pass) -> Int { cutting.watts(@job, pass.cut, pass.setting) }

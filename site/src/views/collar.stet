@@ -1,9 +1,9 @@
 // The cross-slide dial as it stands for one pass, and what to do to get it there.
 import ../rules/dial { Dial }
-import ../rules/plan { Pass }
+import ../rules/plan { Pass, Winding }
 import ../words
 
-pub view Collar(dial: Dial, pass: Pass) {
+pub view Collar(dial: Dial, pass: Pass, winding: Winding) {
   live per_mark = 360.0 / F64(dial.marks)
 
   // Whole turns are counted in, so that the dial is seen to go all the way round.
@@ -27,7 +27,7 @@ pub view Collar(dial: Dial, pass: Pass) {
       <text class="reading" y="13">"{pass.reading.mark}"</text>
       <text class="figured" y="33">"{words.mm(pass.reading.mark * dial.division)} mm"</text>
     </svg>
-    <p class="order">{order(dial, pass)}</p>
+    <p class="order">{order(winding, pass.reading.mark)}</p>
     <dl class="levers">
       <div><dt>"Spindle"</dt><dd>"{pass.setting.rpm}"</dd></div>
       <div><dt>"Feed"</dt><dd>{words.mm(pass.setting.feed)}</dd></div>
@@ -54,11 +54,10 @@ view Engraving(marks: Int) {
   }
 }
 
-fn order(dial: Dial, pass: Pass) -> Text {
-  (turns, rest) = (pass.divisions / dial.marks, pass.divisions % dial.marks)
-  from = (pass.reading.mark - rest).floor_mod(dial.marks)
+fn order(winding: Winding, to: Int) -> Text {
+  Winding { from, turns, divisions } = winding
   var amounts = List<Text>()
   if turns > 0 { amounts.push(turns.with_noun("full turn", "full turns")) }
-  if rest > 0 { amounts.push(rest.with_noun("division", "divisions")) }
-  "Wind in {amounts.join(" and ")}, from {from} to {pass.reading.mark}."
+  if divisions > 0 { amounts.push(divisions.with_noun("division", "divisions")) }
+  "Wind in {amounts.join(" and ")}, from {from} to {to}."
 }

@@ -62,6 +62,6 @@ pub view Stage(plan: Plan) {
       </button>
     </header>
     <Scene plan={plan}/>
-    <Collar dial={plan.lathe.dial} pass={plan.passes[@shown]}/>
+    <Collar dial={plan.lathe.dial} pass={plan.passes[@shown]} winding={plan.winding(@shown)}/>
   </section>
 }
