@@ -73,8 +73,34 @@ pub fn Field.read_list(self, typed: Str) -> List<Int> {
     result.size > 0 and every number in result { @low <= number <= @high }
   }
 
+  // No speed or feed is made up, and none is dropped.
+  claim if succeeds {
+    every number in result {
+      any word in listed(typed) { @read(word) returns found and found == number }
+    }
+  }
+
+  claim if succeeds {
+    every word in listed(typed) { @read(word) returns number and result.has(number) }
+  }
+
+  // The chart takes the last for the highest, and draws one dot for each.
+  claim if succeeds {
+    result.size <= max_list_size and every i in 1..result.size { result[i - 1] < result[i] }
+  }
+
   var numbers = List<Int>()
-  for word in half_width(typed).replace(",", " ").words() {
+  entries = listed(typed)
+  for at, word in entries {
+    invariant every number in numbers {
+      any done in entries[..at] { @read(done) returns found and found == number }
+    }
+
+    invariant every done in entries[..at] { @read(done) returns found and numbers.has(found) }
+    invariant every j in 0..numbers.size {
+      every i in 0..j { numbers[i] != numbers[j] }
+    }
+
     number = @read(word) catch _ {
       fail Mistake { field: self, advice: "“{word.first_chars(12)}” won't do. {@advice()}" }
     }
@@ -90,6 +116,10 @@ pub fn Field.read_list(self, typed: Str) -> List<Int> {
   }
 
   numbers.sorted()
+}
+
+fn listed(typed: Str) -> List<Text> {
+  half_width(typed).replace(",", " ").words().list().map(word => word)
 }
 
 fn Field.advice(self) -> Text {

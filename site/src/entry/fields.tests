@@ -42,3 +42,26 @@ test "a number reads back as it's written" (field: Field, offset: u32) {
   number = field.low + offset % (field.high - field.low + 1)
   expect field.read(field.write(number)) == number
 }
+
+type Millimeters = Int where 1 <= it <= 999
+type Microns = Int where 0 <= it <= 999
+
+test "a diameter is read digit for digit, however it's typed" (whole: Millimeters, part: Microns) {
+  decimals = part.zero_pad(3)
+  typed = each("{whole}.{decimals}", " 0{whole}.{decimals.trim_end_chars("0")} ")
+  var full_width = ""
+  for byte in typed.bytes {
+    full_width.add(
+      if byte.is_digit() {
+        "０１２３４５６７８９".char_list()[byte - '0'].text()
+      } else if byte == '.' {
+        "．"
+      } else {
+        "\u{3000}"
+      }
+    )
+  }
+
+  expect Field.start.read(typed) == whole * 1000 + part
+  expect Field.start.read(full_width) == whole * 1000 + part
+}
