@@ -1,5 +1,6 @@
 import ./dial { Dial, Scale }
 import ./job { Figures }
+import ./model { Row }
 import ./samples { old_lathe, shaft, steel }
 
 fn divisions_of(way: Plan) -> List<Int> { way.passes.map(pass => pass.divisions) }
@@ -89,4 +90,51 @@ test "an everyday job is planned, and following the dial cuts it to size" (
   way = Ways.find(order, lathe).quickest()
   expect follow_the_dial(way) == order.finished + removal * 10 % step
   expect way.remainder == removal * 10 % step
+}
+
+fn rows_of(way: Plan) -> List<Row> {
+  collar = way.lathe.dial
+  way.passes.map(pass => Row {
+    is_finish: pass.cut.kind is :finish,
+    divisions: pass.divisions,
+    wound: pass.reading.turns * collar.marks + pass.reading.mark - collar.touch,
+    before: pass.cut.before,
+    after: pass.cut.after,
+    rpm: pass.setting.rpm,
+    feed: pass.setting.feed,
+    watts: way.watts(pass),
+    seconds: cutting.seconds(way.job, pass.setting),
+  })
+}
+
+fn expect_the_models_answer(job: Job, lathe: Lathe) {
+  wanted = model.answer(job, lathe)
+  ways = Ways.find(job, lathe) catch refusal {
+    expect wanted == :refused(refusal)
+    return
+  }
+
+  all_rows = ways.plans.map(rows_of)
+  expect wanted == :ways(all_rows)
+  expect rows_of(ways.quickest()) == model.quickest(all_rows, lathe)
+  expect ways.plans.map(way => way.seconds()) == all_rows.map(rows => model.seconds(rows, lathe))
+}
+
+test "a workshop's jobs are planned or refused as a plain model has it" (seed: u32) {
+  (job, lathe) = samples.draw(seed)
+  expect_the_models_answer(job, lathe)
+}
+
+test "so are jobs and lathes at the ends of their ranges" (job: Job, lathe: Lathe) {
+  expect_the_models_answer(job, lathe)
+}
+
+test "the drawn jobs are mostly planned, and meet every refusal" {
+  var refusals = List<Refusal>()
+  for seed in 0..200 {
+    (job, lathe) = samples.draw(seed)
+    _ = Ways.find(job, lathe) catch refusal { refusals.push(refusal) }
+  }
+
+  expect refusals.size < 100 and Refusal.all.all(refusal => refusals.has(refusal))
 }

@@ -1,4 +1,6 @@
-// A lathe and a job with round figures, for tests whose answers are worked out by hand.
+// A lathe and a job with round figures, for tests whose answers are worked out by hand, and others
+// that are drawn at random.
+import random { Rng }
 import ./dial { Dial }
 import ./job { Figures, Job }
 import ./lathe { Lathe }
@@ -29,4 +31,58 @@ pub const shaft = Job {
   roughness: 1600,
   nose: 400,
   figures: steel,
+}
+
+// A job and a lathe that a workshop might have, or a little worse. Values that are drawn from the
+// whole of their types are nearly always refused, and these are mostly planned.
+pub fn draw(seed: Int) -> (Job, Lathe) {
+  var rng = random.new(seed)
+  start = spread(edit rng, 8000, 500_000)
+  job = Job {
+    start,
+    finished: max(start - spread(edit rng, 80, start * 3 / 4), 500),
+    length: spread(edit rng, 5000, 900_000),
+    roughness: spread(edit rng, 200, 25_000),
+    nose: spread(edit rng, 200, 1600),
+    figures: Figures {
+      rough_speed: spread(edit rng, 10, 300),
+      finish_speed: spread(edit rng, 10, 400),
+      force: spread(edit rng, 600, 4000),
+      heaviest_feed: spread(edit rng, 60, 800),
+      deepest_cut: spread(edit rng, 40, 6000),
+      finish_depth: spread(edit rng, 20, 1500),
+    },
+  }
+
+  marks = spread(edit rng, 10, 300)
+  lathe = Lathe {
+    speeds: gears(edit rng, 30, 2000).map(rpm => rpm),
+    feeds: gears(edit rng, 30, 600).map(feed => feed),
+    motor: spread(edit rng, 50, 4000),
+    efficiency: spread(edit rng, 20, 100),
+    dial: Dial {
+      scale: if rng.chance(0.5) { :radius } else { :diameter },
+      division: spread(edit rng, 5, 150),
+      marks,
+      touch: rng.below(marks),
+    },
+    handling: rng.below(60),
+  }
+
+  (job, lathe)
+}
+
+// Any number in a range, with each tenfold step as likely as the next.
+fn spread(edit rng: Rng, low: Int, high: Int) -> Int {
+  (F64(low) * (rng.float() * (F64(high) / F64(low)).ln()).exp()).to_int_clamped(low, high)
+}
+
+fn gears(edit rng: Rng, low: Int, high: Int) -> List<Int> {
+  var found = List<Int>()
+  for _ in 0..=rng.below(8) {
+    gear = spread(edit rng, low, high)
+    if not found.has(gear) { found.push(gear) }
+  }
+
+  found
 }

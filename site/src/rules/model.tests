@@ -1,0 +1,112 @@
+// A slow, plain planner, written from README.md. It calls none of the code that it checks, and none
+// of physics.stet, so keep it that way.
+import ./job { Job }
+import ./lathe { Lathe }
+import ./planner { Refusal }
+
+// One pass. `wound` counts divisions from the touch, and `seconds` is the time spent cutting.
+pub data Row {
+  is_finish: Bool,
+  divisions: Int,
+  wound: Int,
+  before: Int,
+  after: Int,
+  rpm: Int,
+  feed: Int,
+  watts: Int,
+  seconds: Int,
+}
+
+// Each way is a list of its passes.
+pub type Answer = refused(Refusal) | ways(List<List<Row>>)
+
+pub fn step(lathe: Lathe) -> Int {
+  if lathe.dial.scale is :diameter { lathe.dial.division } else { lathe.dial.division * 2 }
+}
+
+pub fn available_watts(lathe: Lathe) -> Int { lathe.motor * lathe.efficiency / 100 }
+
+// In microns a minute, rounded up.
+pub fn surface_speed(diameter: Int, rpm: Int) -> Int { (diameter * rpm * 355).ceil_div(113) }
+
+pub fn speed_limit(job: Job, is_finish: Bool) -> Int {
+  if is_finish { job.figures.finish_speed } else { job.figures.rough_speed }
+}
+
+// In nanometers, rounded up.
+pub fn ra(job: Job, feed: Int) -> Int { (feed * feed * 1000).ceil_div(job.nose * 32) }
+
+// Force × depth × feed is in micronewtons, so with microns a minute there are 60 × 10¹² to a watt.
+fn watts(job: Job, before: Int, after: Int, rpm: Int, feed: Int) -> Int {
+  above = i128(job.figures.force * (before - after) * feed) * i128(before * rpm * 355)
+  below = i128(2 * 113) * i128(60_000_000_000_000)
+  Int(above / below) + if above % below == 0 { 0 } else { 1 }
+}
+
+fn row(job: Job, lathe: Lathe, is_finish: Bool, from: Int, to: Int) -> Row? {
+  (before, after) = (job.start - from * step(lathe), job.start - to * step(lathe))
+  if before - after > job.figures.deepest_cut * 2 { return none }
+
+  var best: Row? = none
+  for i, rpm in lathe.speeds.sorted() {
+    if i > 0 and surface_speed(before, rpm) > speed_limit(job, is_finish) * 1_000_000 { break }
+    for j, feed in lathe.feeds.sorted() {
+      is_coarse = feed > job.figures.heaviest_feed or (is_finish and ra(job, feed) > job.roughness)
+      power = watts(job, before, after, rpm, feed)
+      if (j > 0 and is_coarse) or power > available_watts(lathe) { break }
+      if best is some(other) and other.rpm * other.feed >= rpm * feed { continue }
+      seconds = (job.length * 60).ceil_div(rpm * feed)
+      best = Row {
+        is_finish,
+        divisions: to - from,
+        wound: to,
+        before,
+        after,
+        rpm,
+        feed,
+        watts: power,
+        seconds,
+      }
+    }
+  }
+
+  best
+}
+
+fn way(job: Job, lathe: Lathe, total: Int, finishing: Int, rough_cuts: Int) -> List<Row>? {
+  roughing = total - finishing
+  if rough_cuts > roughing or (rough_cuts == 0 and roughing > 0) { return none }
+
+  var rows = List<Row>(), wound = 0
+  for i in 0..rough_cuts {
+    share = (roughing + i) / rough_cuts
+    rows.push(try row(job, lathe, false, wound, wound + share))
+    wound += share
+  }
+
+  rows.push(try row(job, lathe, true, wound, total))
+  rows
+}
+
+pub fn answer(job: Job, lathe: Lathe) -> Answer {
+  total = (job.start - job.finished) / step(lathe)
+  if total == 0 { return :refused(:under_one_division) }
+  if step(lathe) > job.figures.deepest_cut * 2 { return :refused(:dial_too_coarse) }
+  if row(job, lathe, false, 0, 1) is none { return :refused(:motor_too_weak) }
+
+  var finishing = (job.figures.finish_depth * 2 / step(lathe)).clamp(1, total)
+  while finishing > 1 and row(job, lathe, true, total - finishing, total) is none { finishing -= 1 }
+
+  var found = List<List<Row>>()
+  for rough_cuts in 0..100 {
+    if way(job, lathe, total, finishing, rough_cuts) is some(rows) { found.push(rows) }
+  }
+
+  if found.is_empty() { :refused(:too_many_cuts) } else { :ways(found) }
+}
+
+pub fn seconds(rows: [Row], lathe: Lathe) -> Int { rows.sum(it => it.seconds + lathe.handling) }
+
+pub fn quickest(ways: [List<Row>], lathe: Lathe) -> List<Row> {
+  ways.sorted_by(rows => (seconds(rows, lathe), rows.size))[0]
+}
