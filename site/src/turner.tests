@@ -1,0 +1,267 @@
+// The turner follows the page, and not the Plan. So these tests type in drawn jobs and lathes, and
+// compare what shows with the plain model's answer. They write figures without words.stet.
+import json
+import test_tabs { BrowserTab, css, open_blank_tab }
+import ./entry/fields { Field }
+import ./entry/sheet { Sheet }
+import ./rules/job { Figures, Job }
+import ./rules/lathe { Lathe }
+import ./rules/model { Row }
+import ./rules/planner { Refusal }
+import ./rules/samples
+import ./workshop { column, measure, summary }
+
+with test_tabs
+
+fn mm(microns: Int) -> Text {
+  (F64(microns) / 1000.0).to_fixed(if microns % 10 == 0 { 2 } else { 3 })
+}
+
+fn plain(thousandths: Int) -> Text { mm(thousandths).without_trailing_zeros() }
+
+fn depth(diameter: Int) -> Text {
+  if diameter % 2 == 0 { mm(diameter / 2) } else { (F64(diameter) / 2000.0).to_fixed(4) }
+}
+
+// Half a watt is added so that a tie goes up.
+fn kw(watts: Int) -> Text { ((F64(watts) + 0.5) / 1000.0).to_fixed(2) }
+
+fn clock(seconds: Int) -> Text {
+  if seconds < 3600 { return "{seconds / 60}:{(seconds % 60).zero_pad(2)}" }
+  "{(seconds / 3600).with_commas()}:{clock(seconds % 3600).pad_start(5, '0')}"
+}
+
+fn meters_a_minute(row: Row) -> Text {
+  (355.0 / 113.0 * F64(row.before) * F64(row.rpm) / 1e6 + 1e-9).to_fixed(0)
+}
+
+fn open_job(job: Job, lathe: Lathe) -> BrowserTab {
+  (figures, collar) = (job.figures, lathe.dial)
+  entries: List<(Field, Text)> = [
+    (:start, mm(job.start)),
+    (:finished, mm(job.finished)),
+    (:length, mm(job.length)),
+    (:roughness, mm(job.roughness)),
+    (:nose, mm(job.nose)),
+    (:force, "{figures.force}"),
+    (:rough_speed, "{figures.rough_speed}"),
+    (:finish_speed, "{figures.finish_speed}"),
+    (:deepest_cut, mm(figures.deepest_cut)),
+    (:finish_depth, mm(figures.finish_depth)),
+    (:heaviest_feed, mm(figures.heaviest_feed)),
+    (:handling, "{lathe.handling}"),
+    (:speeds, lathe.speeds.map(rpm => "{rpm}").join(" ")),
+    (:feeds, lathe.feeds.map(feed => mm(feed)).join(", ")),
+    (:motor, mm(lathe.motor)),
+    (:efficiency, "{lathe.efficiency}"),
+    (:division, mm(collar.division)),
+    (:marks, "{collar.marks}"),
+    (:touch, "{collar.touch}"),
+  ]
+
+  var sheet = Sheet { scale: collar.scale }
+  for (field, text) in entries { sheet.enter(field, text) }
+  tab = open_blank_tab()
+  tab.store(:local, "sheet", json.encode(sheet))
+  tab.visit("/")
+  tab
+}
+
+fn expect_table(tab: BrowserTab, job: Job, lathe: Lathe, rows: [Row]) {
+  (touch, marks) = (lathe.dial.touch, lathe.dial.marks)
+  expect column(tab, 1) == List.filled_by(
+    rows.size,
+    i => "{i + 1} {if rows[i].is_finish { "Finish" } else { "Rough" }}",
+  )
+  expect column(tab, 2) == rows.map(row => "{(touch + row.wound) % marks}")
+  expect column(tab, 3) == rows.map(row => "{(touch + row.wound) / marks}")
+  expect column(tab, 4) == rows.map(row => "+{row.divisions}")
+  expect column(tab, 5) == rows.map(row => depth(row.before - row.after))
+  expect column(tab, 6) == rows.map(row => mm(row.after))
+  expect column(tab, 7) == rows.map(row => "{row.rpm}")
+  expect column(tab, 8) == rows.map(row => mm(row.feed))
+  expect column(tab, 9) == rows.map(meters_a_minute)
+  expect column(tab, 10) == rows.map(row => kw(row.watts))
+  expect column(tab, 11) == rows.map(row => clock(row.seconds))
+
+  support = if job.length > 3 * job.finished { "Support the end with the tailstock. " } else { "" }
+  scale = if lathe.dial.scale is :radius { "radius" } else { "diameter" }
+  expect tab.texts(css(".passes .lead")) == [
+    "{support}Touch the tool on the Ø{mm(job.start)} bar with the dial at {touch}. It shows {scale}, so a division takes {mm(model.step(lathe))} mm off the diameter. Turns counts how often zero has gone by.",
+  ]
+}
+
+fn expect_summary(tab: BrowserTab, job: Job, lathe: Lathe, rows: [Row]) {
+  last = rows[rows.size - 1]
+  over = last.after - job.finished
+  seconds = model.seconds(rows, lathe)
+  peak = rows.map(row => row.watts).max() else never
+  expect summary(tab, "passes") == [
+    "{rows.size}",
+    if rows.size == 1 { "One finishing cut" } else { "{rows.size - 1} rough, 1 finish" },
+  ]
+  expect summary(tab, "size")
+    == ["Ø{mm(last.after)}", if over == 0 { "Exactly to size" } else { "{mm(over)} mm over" }]
+  expect summary(tab, "finish")[0] == "Ra {plain(model.ra(job, last.feed).round_up(10))}"
+  expect summary(tab, "power")
+    == ["{kw(peak)} kW", "of {kw(model.available_watts(lathe))} available"]
+  expect summary(tab, "time")
+    == [clock(seconds), "{clock(rows.sum(row => row.seconds))} of it cutting"]
+
+  // The first sheet has 12 pieces at ¥1.25 a second, and ¥9,600 to set up, load and buy the metal.
+  expect summary(tab, "price")[0] == "¥{(9600 + 15 * seconds).with_commas()}"
+  expect tab.texts(css(".working"))[1] == "12 × {clock(seconds)}"
+}
+
+// What the turner has to be told about these passes.
+fn warnings(job: Job, lathe: Lathe, rows: [Row]) -> List<Text> {
+  var due = List<Text>()
+  last = rows[rows.size - 1]
+  if last.after != job.finished {
+    due.push(
+      "{mm(last.after - job.finished)} mm is left on the diameter. One more division would take off {mm(model.step(lathe))} mm and leave the piece under size."
+    )
+  }
+
+  if model.ra(job, last.feed) > job.roughness {
+    due.push(
+      "The finish won't reach Ra {plain(job.roughness)}. Even the finest feed is too coarse, so use a larger nose radius, or allow for polishing."
+    )
+  }
+
+  for row in rows {
+    limit = model.speed_limit(job, row.is_finish)
+    if model.surface_speed(row.before, row.rpm) <= limit * 1_000_000 { continue }
+    due.push(
+      "Even {row.rpm} rpm is too fast at Ø{mm(row.before)}. That's {meters_a_minute(row)} m/min, where the metal allows {limit}, so the tool will wear quickly."
+    )
+    break
+  }
+
+  if rows.any(row => row.feed > job.figures.heaviest_feed) {
+    due.push(
+      "Even the finest feed is too heavy. The metal's figures allow {mm(job.figures.heaviest_feed)} mm/rev."
+    )
+  }
+
+  if job.length > 12 * job.finished {
+    due.push(
+      "This piece is over 12 diameters long. It needs a steady rest as well as the tailstock, and may need lighter cuts."
+    )
+  }
+
+  due
+}
+
+// The whole of what has to come off is drawn 250 high, and a figure is read to a hundredth.
+fn expect_layers(tab: BrowserTab, job: Job, rows: [Row]) {
+  scale = 250.0 / F64(job.start - job.finished)
+  expect tab.count(css(".band")) == rows.size
+  for i in [0, rows.size / 2, rows.size - 1] {
+    for (attribute, microns) in [
+      ("y", job.start - rows[i].before),
+      ("height", rows[i].before - rows[i].after),
+    ] {
+      drawn = measure(tab, ".band:nth-of-type({i + 1}) rect", attribute).to_float() else never
+      expect (drawn - F64(microns) * scale).abs() < 0.006
+    }
+  }
+
+  over = rows[rows.size - 1].after - job.finished
+  stated: List<Text> = if over == 0 { [] } else { ["{mm(over)} left on the diameter"] }
+  expect tab.texts(css(".left-on")) == stated
+}
+
+fn expect_plan(tab: BrowserTab, job: Job, lathe: Lathe, rows: [Row]) {
+  expect_table(tab, job, lathe, rows)
+  expect_summary(tab, job, lathe, rows)
+  expect tab.texts(css(".caution")) == warnings(job, lathe, rows)
+  expect_layers(tab, job, rows)
+}
+
+fn reason(refusal: Refusal, job: Job, lathe: Lathe) -> List<Text> {
+  step = model.step(lathe)
+  match refusal {
+    :under_one_division => [
+      "That's less than one division",
+      "There's {mm(job.start - job.finished)} mm to come off the diameter, and one division takes {mm(step)} mm. All of it is left, for a file or emery cloth.",
+    ]
+    :dial_too_coarse => [
+      "The dial is too coarse for this metal",
+      "One division cuts {depth(step)} mm deep, and the deepest cut is {mm(job.figures.deepest_cut)} mm.",
+    ]
+    :motor_too_weak => [
+      "The motor can't take this cut",
+      "Even one division, at the slowest speed and the finest feed, needs more than the {kw(model.available_watts(lathe))} kW that reaches the spindle.",
+    ]
+    :too_many_cuts => [
+      "That would take more than 99 rough cuts",
+      "Start from a bar that's nearer the finished size, or plan the job in two stages.",
+    ]
+  }
+}
+
+// Reads the quickest way off the page, and then picks the last one that's listed and reads that.
+fn expect_the_models_answer(job: Job, lathe: Lathe) {
+  tab = open_job(job, lathe)
+  match model.answer(job, lathe) {
+    :refused(refusal) => {
+      expect tab.texts(css(".no-plan h2, .no-plan p")) == reason(refusal, job, lathe)
+      expect tab.count(css(".passes, .collar, .summary")) == 0
+    }
+    :ways(ways) => {
+      expect_plan(tab, job, lathe, model.quickest(ways, lathe))
+      expect tab.count(css(".way")) == min(ways.size, 6)
+      name = tab.texts(css(".way > span:first-child")).last() else never
+      rough_cuts = if name == "No rough cut" { 0 } else { name.cut(' ').0.to_int() else never }
+      picked = ways.first_where(rows => rows.size == rough_cuts + 1) else panic("{name} won't do")
+      tab.click("{name}, {clock(model.seconds(picked, lathe))}")
+      expect_plan(tab, job, lathe, picked)
+    }
+  }
+
+  tab.close()
+}
+
+test "the page shows what a plain model works out" (seed: u32) {
+  set_time_limit(5m)
+  (job, lathe) = samples.draw(seed)
+  expect_the_models_answer(job, lathe)
+}
+
+test "so it does at the ends of every range" (job: Job, lathe: Lathe) {
+  set_time_limit(5m)
+
+  // The form takes 48 of each, and a chart of that many is slow to draw.
+  speeds = lathe.speeds[..min(lathe.speeds.size, 6)]
+  feeds = lathe.feeds[..min(lathe.feeds.size, 6)]
+  expect_the_models_answer(job, Lathe { ..lathe, speeds, feeds })
+}
+
+test "so it does for the slowest job, a micron left on, and a motor that stalls" {
+  (shaft, lathe) = (samples.shaft, samples.old_lathe)
+  shallow = Figures { ..samples.steel, deepest_cut: 50, finish_depth: 50 }
+  (job, machine) = each(
+    (
+      Job { ..shaft, length: 5_000_000, figures: shallow },
+      Lathe { ..lathe, speeds: [10], feeds: [5], handling: 3600 },
+    ),
+    (Job { ..shaft, finished: 39_999 }, lathe),
+    (shaft, Lathe { ..lathe, motor: 50, speeds: [800], feeds: [400] }),
+  )
+  expect_the_models_answer(job, machine)
+}
+
+test "the drawn jobs meet every warning, and some have none" {
+  var seen = List<Text>()
+  for seed in 0..100 {
+    (job, lathe) = samples.draw(seed)
+    :ways(ways) = model.answer(job, lathe) else continue
+    seen.push(warnings(job, lathe, model.quickest(ways, lathe)).join(" "))
+  }
+
+  expect seen.has("")
+  for words in ["is left on", "won't reach", "too fast", "too heavy", "steady rest"] {
+    expect seen.any(text => text.contains(words))
+  }
+}
