@@ -4,6 +4,7 @@ import json
 import test_tabs { BrowserTab, css, open_blank_tab }
 import ./entry/fields { Field }
 import ./entry/sheet { Sheet }
+import ./rules/dial { Dial }
 import ./rules/job { Figures, Job }
 import ./rules/lathe { Lathe }
 import ./rules/model { Row }
@@ -264,4 +265,57 @@ test "the drawn jobs meet every warning, and some have none" {
   for words in ["is left on", "won't reach", "too fast", "too heavy", "steady rest"] {
     expect seen.any(text => text.contains(words))
   }
+}
+
+// A lathe that's worked by the words beside the dial, and knows nothing of any plan.
+type Slide { collar: Dial, mark: Int, diameter: Int }
+
+fn Slide.turn(edit self, divisions: Int) {
+  for _ in 0..divisions {
+    @mark = if @mark + 1 == @collar.marks { 0 } else { @mark + 1 }
+    @diameter -= @collar.division
+    if @collar.scale is :radius { @diameter -= @collar.division }
+  }
+}
+
+// Follows a sentence such as "Wind in 1 full turn and 15 divisions, from 3 to 2."
+fn Slide.obey(edit self, order: Str) {
+  (amounts, some(marks)) = order.trim_prefix("Wind in ").cut_text(", ") else panic("{order}")
+  from = @mark
+  for amount in amounts.split_text(" and ") {
+    (count, some(unit)) = amount.cut(' ') else panic("{order}")
+    expect ["full turn", "division"].has(unit.trim_suffix("s"))
+    size = if unit.starts_with("full turn") { @collar.marks } else { 1 }
+    @turn(size * (count.to_int() else panic("{order}")))
+  }
+
+  expect marks == "from {from} to {@mark}."
+}
+
+test "a turner who does just what the dial says ends at size, or over by what's stated" {
+  set_time_limit(5m)
+
+  // Stepping through every pass is slow, so this takes fewer jobs.
+  (job, lathe) = samples.draw(each(0..50))
+  if model.answer(job, lathe) is :refused(_) { return }
+
+  tab = open_job(job, lathe)
+  (speeds, feeds) = (column(tab, 7), column(tab, 8))
+  var slide = Slide { collar: lathe.dial, mark: lathe.dial.touch, diameter: job.start }
+  for i in 0..speeds.size {
+    if i > 0 { tab.click("Next pass") }
+    slide.obey(tab.texts(css(".order"))[0])
+    expect slide.diameter >= job.finished
+    expect tab.texts(css(".reading, .figured, .levers dd")) == [
+      "{slide.mark}",
+      "{mm(slide.mark * lathe.dial.division)} mm",
+      speeds[i],
+      feeds[i],
+      "Ø{mm(slide.diameter)}",
+    ]
+  }
+
+  over = slide.diameter - job.finished
+  expect tab.is_disabled("Next pass") and over < model.step(lathe)
+  expect tab.is_visible(if over == 0 { "Exactly to size" } else { "{mm(over)} mm over" })
 }
