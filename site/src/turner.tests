@@ -202,7 +202,6 @@ fn reason(refusal: Refusal, job: Job, lathe: Lathe) -> List<Text> {
   }
 }
 
-// Reads the quickest way off the page, and then picks the last one that's listed and reads that.
 fn expect_the_models_answer(job: Job, lathe: Lathe) {
   tab = open_job(job, lathe)
   match model.answer(job, lathe) {
@@ -210,29 +209,16 @@ fn expect_the_models_answer(job: Job, lathe: Lathe) {
       expect tab.texts(css(".no-plan h2, .no-plan p")) == reason(refusal, job, lathe)
       expect tab.count(css(".passes, .collar, .summary")) == 0
     }
-    :ways(ways) => {
-      expect_plan(tab, job, lathe, model.quickest(ways, lathe))
-      expect tab.count(css(".way")) == min(ways.size, 6)
-      name = tab.texts(css(".way > span:first-child")).last() else never
-      rough_cuts = if name == "No rough cut" { 0 } else { name.cut(' ').0.to_int() else never }
-      picked = ways.first_where(rows => rows.size == rough_cuts + 1) else panic("{name} won't do")
-      tab.click("{name}, {clock(model.seconds(picked, lathe))}")
-      expect_plan(tab, job, lathe, picked)
-    }
+    :ways(ways) => expect_plan(tab, job, lathe, model.quickest(ways, lathe))
   }
-
-  tab.close()
 }
 
 test "the page shows what a plain model works out" (seed: u32) {
-  set_time_limit(5m)
   (job, lathe) = samples.draw(seed)
   expect_the_models_answer(job, lathe)
 }
 
 test "so it does at the ends of every range" (job: Job, lathe: Lathe) {
-  set_time_limit(5m)
-
   // The form takes 48 of each, and a chart of that many is slow to draw.
   speeds = lathe.speeds[..min(lathe.speeds.size, 6)]
   feeds = lathe.feeds[..min(lathe.feeds.size, 6)]
@@ -251,6 +237,18 @@ test "so it does for the slowest job, a micron left on, and a motor that stalls"
     (shaft, Lathe { ..lathe, motor: 50, speeds: [800], feeds: [400] }),
   )
   expect_the_models_answer(job, machine)
+}
+
+test "picking another way changes all of that to match" {
+  (job, lathe) = samples.draw(each(0..40))
+  :ways(ways) = model.answer(job, lathe) else return
+  tab = open_job(job, lathe)
+  expect tab.count(css(".way")) == min(ways.size, 6)
+  name = tab.texts(css(".way > span:first-child")).last() else never
+  rough_cuts = if name == "No rough cut" { 0 } else { name.cut(' ').0.to_int() else never }
+  picked = ways.first_where(rows => rows.size == rough_cuts + 1) else panic("{name} won't do")
+  tab.click("{name}, {clock(model.seconds(picked, lathe))}")
+  expect_plan(tab, job, lathe, picked)
 }
 
 test "the drawn jobs meet every warning, and some have none" {
@@ -293,7 +291,7 @@ fn Slide.obey(edit self, order: Str) {
 }
 
 test "a turner who does just what the dial says ends at size, or over by what's stated" {
-  set_time_limit(5m)
+  set_time_limit(120s)
 
   // Stepping through every pass is slow, so this takes fewer jobs.
   (job, lathe) = samples.draw(each(0..50))
