@@ -168,7 +168,11 @@ fn expect_layers(tab: BrowserTab, job: Job, rows: [Row]) {
     }
   }
 
-  over = rows[rows.size - 1].after - job.finished
+  last = rows[rows.size - 1]
+  expect tab.texts(css(".band text")).last()
+    == "Pass {rows.size}: {depth(last.before - last.after)} deep, to Ø{mm(last.after)}"
+
+  over = last.after - job.finished
   stated: List<Text> = if over == 0 { [] } else { ["{mm(over)} left on the diameter"] }
   expect tab.texts(css(".left-on")) == stated
 }

@@ -1,5 +1,5 @@
 import test_tabs { BrowserTab, css, wait }
-import ../workshop { measure, open_shaft }
+import ../workshop { fill, measure, open_shaft }
 
 with test_tabs
 
@@ -56,4 +56,26 @@ test "each dot is in its place, and says what it would take" {
   tab.hover(css(".dot:nth-of-type(16)"))
   wait(1s)
   expect tab.is_visible("800 rpm, 0.40 mm/rev: 2.60 kW, too much for the motor")
+}
+
+test "the chart follows a late pass, and a light cut's limit has its thousands" {
+  // There are 19 rough cuts of 0.25 mm, and the last of them starts at Ø41.
+  tab = open_shaft()
+  fill(tab, "Metal", [("Deepest cut", "0.25"), ("Heaviest feed", "0.2")])
+  tab.click("19 Rough")
+  expect tab.has_text(
+    css(".chart .lead"),
+    "Pass 19 can use 9 of the 16, and takes the quickest, at 80 mm/min.",
+  )
+
+  // 1,500 W ÷ (2000 N/mm² × 0.25 mm × π × 41 mm) is 23.29 mm/s.
+  expect tab.texts(css(".legend li")) == [
+    "Speed. 80 m/min at Ø41.00 is 621 rpm.",
+    "Feed. The metal takes up to 0.20 mm/rev.",
+    "Power. At 0.25 mm deep, 1.50 kW allows 1,397.4 mm/min.",
+  ]
+
+  tab.hover(css(".dot:nth-of-type(4)"))
+  wait(1s)
+  expect tab.is_visible("100 rpm, 0.40 mm/rev: 0.04 kW, too coarse a feed")
 }

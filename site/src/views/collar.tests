@@ -22,6 +22,17 @@ test "the drawn dial has its reading under the index" {
   expect tab.count(css(".scale line")) == 80
 }
 
+test "a dial with other marks is drawn to match" {
+  // 200 divisions of 7.2° are four turns, and they start from the 10, which is engraved 72° back.
+  tab = open_shaft()
+  fill(tab, "Lathe", [("Divisions in a turn", "50"), ("Reading at touch", "10")])
+  tab.click("Diameter")
+  tab.click("4 Finish")
+  expect tab.texts(css(".scale-name, .reading, .figured")) == ["diameter", "10", "0.50 mm"]
+  expect tab.attribute(css(".scale"), "style")?.contains("rotate: 1512deg") == true
+  expect tab.attribute(css(".scale > g", text: "10"), "transform") == "rotate(-72)"
+}
+
 test "a cut of a turn or more is given in turns" {
   tab = open_shaft()
   fill(tab, "Lathe", [("Divisions in a turn", "16"), ("Reading at touch", "3")])

@@ -53,3 +53,10 @@ test "a layer's lower band mirrors its upper one" {
   tab = open_shaft()
   expect measure(tab, ".scene > g:nth-of-type(1) > rect:nth-child(4)", "y") == "89.11"
 }
+
+test "the piece is drawn and labeled as it ends up, with any remainder" {
+  tab = open_shaft()
+  tab.type("Finished diameter", "40.01")
+  expect measure(tab, "#core", "height") == "152.38"
+  expect tab.texts(css(".scene text")) == ["Ø50", "Ø40.1", "100 mm"]
+}
