@@ -78,3 +78,12 @@ test "taking up another job leaves the lathe as it is" (today: Sheet, filed: She
   expect [opened.text(:speeds), opened.text(:touch)] == [today.text(:speeds), today.text(:touch)]
   expect [opened.text(:start), opened.text(:force)] == [filed.text(:start), filed.text(:force)]
 }
+
+test "a filed job has every figure written out, and none from the lathe that it was quoted on" (
+  today: Sheet,
+  filed: Sheet,
+  field: Field,
+) {
+  source = if field.part is :lathe { today } else { filed }
+  expect today.with_job_of(filed).typed.get(field) == source.text(field)
+}

@@ -75,3 +75,14 @@ test "two tabs share the sheet and the book, and neither loses the other's work"
   expect names(office) == ["From the shop", "From the office"]
   expect office.texts(css(".work"))[1] == "S45C Ø50 → Ø44 × 80"
 }
+
+test "a job is saved at the price of the way that was picked, and opens that way" {
+  tab = open_shaft()
+  tab.click("2 rough cuts, 4:45")
+  save_as(tab, "Shafts")
+  tab.click("Use the quickest")
+  tab.click("Job book")
+  expect tab.texts(css(".book tbody tr > :nth-child(4)")) == ["¥13,875"]
+  tab.click("Open Shafts")
+  expect column(tab, 4) == ["+47", "+48", "+5"] and summary(tab, "price")[0] == "¥13,875"
+}
