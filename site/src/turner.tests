@@ -200,7 +200,7 @@ fn reason(refusal: Refusal, job: Job, lathe: Lathe) -> List<Text> {
       "Even one division, at the slowest speed and the finest feed, needs more than the {kw(model.available_watts(lathe))} kW that reaches the spindle.",
     ]
     :too_many_cuts => [
-      "That would take more than 99 rough cuts",
+      "That would take more than 99 equal rough cuts",
       "Start from a bar that's nearer the finished size, or plan the job in two stages.",
     ]
   }

@@ -11,7 +11,7 @@ pub type Refusal =
   | under_one_division  // There's less to take off than the dial can show.
   | dial_too_coarse     // One division is deeper than the metal's deepest cut.
   | motor_too_weak      // One division off the bar is too much for the motor.
-  | too_many_cuts
+  | too_many_cuts       // It would take more than 99 rough cuts, if they're even.
 
 // Every way to cut a job, from the fewest rough cuts to the most.
 pub type Ways { pub readonly plans: List<Plan> }

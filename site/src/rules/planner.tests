@@ -138,3 +138,22 @@ test "the drawn jobs are mostly planned, and meet every refusal" {
 
   expect refusals.size < 100 and Refusal.all.all(refusal => refusals.has(refusal))
 }
+
+test "only equal cuts count toward a refusal, though ones that deepen as the bar thins would do" {
+  order = Job { ..shaft, start: 200_000, finished: 20_000 }
+  lathe = Lathe { ..old_lathe, motor: 80 }
+  expect Ways.find(order, lathe) fails Refusal.too_many_cuts
+
+  total = whole_divisions(order, lathe)
+  var wound = 0, cuts = 0
+  while wound < total {
+    from = wound
+    while wound < total and pass_between(order, lathe, :rough, from, wound + 1) is not none {
+      wound += 1
+    }
+
+    cuts += 1
+  }
+
+  expect cuts == 92
+}

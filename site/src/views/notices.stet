@@ -93,7 +93,7 @@ pub view Refused(refusal: Refusal, job: Job, lathe: Lathe) {
         <FieldLink field={:motor}/>
       }
       :too_many_cuts => {
-        <h2>"That would take more than {max_rough_cuts} rough cuts"</h2>
+        <h2>"That would take more than {max_rough_cuts} equal rough cuts"</h2>
         <p>"Start from a bar that's nearer the finished size, or plan the job in two stages."</p>
         <FieldLink field={:start}/>
       }

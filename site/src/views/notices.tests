@@ -67,7 +67,7 @@ test "less than a division is all left over" {
 test "a job that can't be cut says why" {
   tab = open_shaft()
   tab.type("Starting diameter", "600")
-  expect tab.is_visible("That would take more than 99 rough cuts")
+  expect tab.is_visible("That would take more than 99 equal rough cuts")
   fill(tab, "Lathe", [("Motor", "0.05"), ("Spindle speeds", "800")])
   expect tab.is_visible("The motor can't take this cut")
   fill(tab, "Metal", [("Deepest cut", "0.04")])
