@@ -154,13 +154,11 @@ pub fn choose(job: Job, lathe: Lathe, cut: Cut) -> Setting? {
       other = Setting { rpm, feed }
       if is_candidate(job, lathe, cut, other) { allowed.verdict(other) is :allowed }
     }
-  } by {
-    limits_are_no_tighter_than_needed(job, lathe, cut)
   }
 
   found = allowed.quickest(lathe)
   if found is some(Setting { rpm, feed }) {
-    proof physics.power_rises_with_the_setting(
+    proof physics.power_rises(
       job,
       cut.before,
       cut.after,

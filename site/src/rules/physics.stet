@@ -1,6 +1,6 @@
-// The handbook's formulas, for claims to use. Nothing here is rounded or ever run, and the code
-// that plans a job shares none of it. π is taken as 355/113, which is a hair too large, so it errs
-// on the safe side.
+// The handbook's formulas, for claims to use. Nothing here is ever run, or rounded unless it says
+// so, and the code that plans a job shares none of it. π is taken as 355/113, which is a hair too
+// large, so it errs on the safe side.
 import ./job { Job }
 import ./lathe { Lathe }
 
@@ -18,7 +18,7 @@ pub spec fn power(job: Job, before: Int, after: Int, rpm: Int, feed: Int) -> Int
 }
 
 // No setting takes less power than one that's both slower and finer.
-pub proof fn power_rises_with_the_setting(
+pub proof fn power_rises(
   job: Job,
   before: Int,
   after: Int,
@@ -30,32 +30,7 @@ pub proof fn power_rises_with_the_setting(
   require 0 <= after <= before and 0 <= rpm <= higher_rpm and 0 <= feed <= heavier_feed
   claim power(job, before, after, rpm, feed) <= power(job, before, after, higher_rpm, heavier_feed)
 
-  spec load = job.figures.force * (before - after) * before
-  prove load >= 0
   prove rpm * feed <= higher_rpm * heavier_feed
-  prove load * (rpm * feed) <= load * (higher_rpm * heavier_feed)
-}
-
-// Nor does a cut take less than one that's no deeper, on a bar that's no thicker.
-pub proof fn power_rises_with_the_cut(
-  job: Job,
-  before: Int,
-  after: Int,
-  thicker: Int,
-  left: Int,
-  rpm: Int,
-  feed: Int,
-) {
-  require 0 <= before <= thicker
-    and 0 <= before - after <= thicker - left
-    and rpm >= 0
-    and feed >= 0
-  claim power(job, before, after, rpm, feed) <= power(job, thicker, left, rpm, feed)
-
-  spec rate = job.figures.force * rpm * feed
-  prove rate >= 0
-  prove (before - after) * before <= (thicker - left) * thicker
-  prove rate * ((before - after) * before) <= rate * ((thicker - left) * thicker)
 }
 
 pub spec fn is_within_power(

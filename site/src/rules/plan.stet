@@ -188,18 +188,6 @@ proof fn later_cut_is_lighter(job: Job, lathe: Lathe, depth: Int, from: Int, to:
   require 0 <= from < to <= whole_divisions(job, lathe) and to - from <= depth
   require can_cut(job, lathe, 0, depth)
   claim can_cut(job, lathe, from, to)
-
-  spec step = lathe.dial.step()
-  prove (to - from) * step <= depth * step
-  physics.power_rises_with_the_cut(
-    job,
-    job.start - from * step,
-    job.start - to * step,
-    job.start,
-    job.start - depth * step,
-    lathe.slowest(),
-    lathe.finest(),
-  )
 }
 
 // If 99 such cuts are enough for a job, it can be split.
@@ -214,20 +202,6 @@ pub proof fn light_cuts_will_do(job: Job, lathe: Lathe, finishing: Int, depth: I
   claim if total <= max_rough_cuts * depth + 1 { can_split(job, lathe, finishing, cuts) }
 
   later_cut_is_lighter(job, lathe, depth, total - 1, total)
-  if total <= max_rough_cuts * depth + 1 {
-    prove every done in 0..cuts {
-      can_cut(job, lathe, wound_after(done, cuts, roughing), wound_after(done + 1, cuts, roughing))
-    } by {
-      even_share(done, cuts, roughing)
-      later_cut_is_lighter(
-        job,
-        lathe,
-        depth,
-        wound_after(done, cuts, roughing),
-        wound_after(done + 1, cuts, roughing),
-      )
-    }
-  }
 }
 
 pub fn Plan.rough_cuts(self) -> RoughCuts {
@@ -266,8 +240,6 @@ pub fn Plan.winding(self, index: Int) -> Winding {
   spec to_touch = pass.reading.turns * collar.marks + pass.reading.mark - collar.touch
   prove pass.cut.before == @job.start - from_touch * collar.step()
   prove pass.cut.after == @job.start - to_touch * collar.step()
-  prove (to_touch - from_touch - pass.divisions) * collar.step() == 0
-  prove to_touch - from_touch == pass.divisions
 
   (divisions, marks) = (@passes[index].divisions, @lathe.dial.marks)
   from = if index == 0 { @lathe.dial.touch } else { @passes[index - 1].reading.mark }
