@@ -51,6 +51,14 @@ test "a metal and a tool bring the handbook's figures, which can be changed and 
   expect tab.value("Roughing speed") == "60"
 }
 
+test "the workshop's own figures can be had back, after a slip in the list of metals" {
+  tab = open_shaft()
+  fill(tab, "Metal", [("Metal to cut", "SS400 mild steel")])
+  expect tab.value("Roughing speed") == "120"
+  tab.click("Undo")
+  expect (tab.value("Metal to cut"), tab.value("Roughing speed")) == ("s45c", "80")
+}
+
 test "what's typed is still there after a reload" {
   tab = open_shaft()
   tab.type("Length to turn", "200")

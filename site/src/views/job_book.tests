@@ -86,3 +86,45 @@ test "a job is saved at the price of the way that was picked, and opens that way
   tab.click("Open Shafts")
   expect column(tab, 4) == ["+47", "+48", "+5"] and summary(tab, "price")[0] == "¥13,875"
 }
+
+test "a job that wasn't saved can be had back, after looking through two others" {
+  tab = open_shaft()
+  save_as(tab, "Shafts")
+  tab.type("Finished diameter", "41")
+  save_as(tab, "Pins")
+  tab.type("Finished diameter", "45")
+  for name in ["Shafts", "Pins"] {
+    tab.click("Job book")
+    tab.click("Open {name}")
+  }
+
+  for diameter in ["40", "45"] {
+    tab.click("Undo")
+    expect tab.value("Finished diameter") == diameter
+  }
+
+  expect not tab.is_visible("Undo")
+}
+
+test "it can be had back after a long look, too" {
+  tab = open_shaft()
+  save_as(tab, "Shafts")
+  tab.type("Finished diameter", "45")
+  tab.click("Job book")
+  tab.click("Open Shafts")
+  wait(5m)
+  tab.click("Undo")
+  expect tab.value("Finished diameter") == "45"
+}
+
+test "Undo isn't left to erase what has since been typed in another tab" {
+  office = open_shaft()
+  shop = open_tab("/")
+  save_as(office, "Shafts")
+  office.type("Finished diameter", "45")
+  office.click("Job book")
+  office.click("Open Shafts")
+  expect office.is_visible("Undo")
+  shop.type("Length to turn", "77")
+  expect not office.is_visible("Undo")
+}
