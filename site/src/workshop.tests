@@ -1,6 +1,6 @@
 // Steps that the page tests share.
 import json
-import test_tabs { BrowserTab, css, open_blank_tab }
+import test_tabs { BrowserTab, css, open_blank_tab, wait }
 import ./entry/sheet { Sheet }
 
 // Opens the page with the lathe and the shaft of rules/samples.tests, whose round figures can be
@@ -26,6 +26,14 @@ pub fn open_shaft() -> BrowserTab {
 pub fn fill(tab: BrowserTab, part: Str, entries: [(Str, Str)]) {
   tab.click(css("[role=tab]", text: part))
   for (label, text) in entries { tab.type(label, text) }
+}
+
+pub fn save_as(tab: BrowserTab, name: Str) {
+  tab.click("Job book")
+  tab.type("Name this job", name)
+  tab.press("enter")
+  wait(1s)
+  tab.click("Close")
 }
 
 // The two lines of one of the summary's figures.

@@ -1,15 +1,7 @@
 import test_tabs { BrowserTab, css, open_tab, wait }
-import ../workshop { column, fill, open_shaft, summary }
+import ../workshop { column, fill, open_shaft, save_as, summary }
 
 with test_tabs
-
-fn save_as(tab: BrowserTab, name: Str) {
-  tab.click("Job book")
-  tab.type("Name this job", name)
-  tab.press("enter")
-  wait(1s)
-  tab.click("Close")
-}
 
 fn names(tab: BrowserTab) -> List<Text> { tab.texts(css(".book tbody .link")) }
 
