@@ -43,14 +43,8 @@ pub fn add(name: Str) {
   @records.set(entry.id, entry)
 }
 
-pub action open(entry: Entry) {
-  restart if running
-
-  before = bench.sheet
-  bench.take_up(entry.sheet)
-  if await toasts.show_with_button("Opened “{entry.name}”, on the lathe as it is now.", "Undo") {
-    bench.take_up(before)
-  }
+pub fn open(entry: Entry) {
+  bench.take_up(entry.sheet, "Opened “{entry.name}”, on the lathe as it is now.")
 }
 
 pub action remove(entry: Entry) {

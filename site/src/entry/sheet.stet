@@ -144,3 +144,6 @@ pub fn Sheet.with_job_of(self, other: Sheet) -> Sheet {
 
   Sheet { ..other, scale: @scale, typed }
 }
+
+// Whether two sheets differ in nothing but their lathes.
+pub fn Sheet.has_job_of(self, other: Sheet) -> Bool { @with_job_of(self) == @with_job_of(other) }
