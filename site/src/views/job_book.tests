@@ -120,3 +120,12 @@ test "Undo isn't left to erase what has since been typed in another tab" {
   shop.type("Length to turn", "77")
   expect not office.is_visible("Undo")
 }
+
+test "a book whose jobs can't be read doesn't pass for an empty one" {
+  tab = open_shaft()
+  tab.store_file("jobs/old", `{"id": 3}`.bytes)
+  tab.reload()
+  tab.click("Job book")
+  wait(1s)
+  expect tab.has_text(css(".book"), "1 saved job can't be read")
+}
