@@ -129,3 +129,19 @@ test "a book whose jobs can't be read doesn't pass for an empty one" {
   wait(1s)
   expect tab.has_text(css(".book"), "1 saved job can't be read")
 }
+
+test "every job that's stored is either listed or counted as unreadable" {
+  (sound, damaged) = (each(0, 1), each(0..=3))
+  tab = open_shaft()
+  for i in 0..sound { save_as(tab, "Job {i}") }
+  for i, text in ["", `{"id": "x", "name": "Pi`, "[]"][..damaged] {
+    tab.store_file("jobs/{i}", text.bytes)
+  }
+
+  tab.reload()
+  tab.click("Job book")
+  wait(1s)
+  counted = tab.texts(css(".book .unread")).sum(text => text.cut(' ').0.to_int() else never)
+  expect (names(tab).size, counted) == (sound, damaged)
+  expect tab.count(css(".book .empty")) == (if sound + damaged == 0 { 1 } else { 0 })
+}

@@ -81,3 +81,23 @@ test "a plan for the made-up lathe says so, when the saved one can't be read" {
   tab.reload()
   expect tab.has_text(css("main"), "This is a made-up lathe.")
 }
+
+fn owns_up(tab: BrowserTab) -> Bool { tab.has_text(css("main"), "This is a made-up lathe.") }
+
+test "however it came to be in use, the made-up lathe is owned up to until another is typed in" {
+  tab = open_shaft()
+  expect not owns_up(tab)
+  tab.store(:local, "sheet", each(none, some(""), some(`{"typed": [["speeds", "10`), some("[]")))
+  tab.reload()
+  expect owns_up(tab)
+
+  // Saving a job, or one that's refused, doesn't make the lathe anyone's own.
+  tab.type("Finished diameter", each("40", "49.99"))
+  fill(tab, "Lathe", [("Reading at touch", "5")])
+  tab.reload()
+  expect owns_up(tab)
+  tab.click("Go to Spindle speeds")
+  (label, list) = each(("Spindle speeds", "90 180"), ("Feeds", "0.1"))
+  tab.type(label, list)
+  expect not owns_up(tab)
+}
