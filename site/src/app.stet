@@ -12,7 +12,7 @@ import ./views/chart { Chart }
 import ./views/form { Form }
 import ./views/job_book { JobBook }
 import ./views/layers { Layers }
-import ./views/notices { Cautions, Incomplete, Refused }
+import ./views/notices { Cautions, Incomplete, MadeUpLathe, Refused }
 import ./views/passes { Passes }
 import ./views/splits { Choice, Splits }
 import ./views/stage { Stage }
@@ -40,6 +40,7 @@ view Page() {
     <div class="workbench">
       <Form/>
       <main>
+        if bench.sheet.has_made_up_lathe() { <MadeUpLathe/> }
         match bench.outcome {
           :planned(ways) => <Results ways={ways}/>
           :refused(refusal, job, lathe) => <Refused refusal={refusal} job={job} lathe={lathe}/>

@@ -26,6 +26,10 @@ live records = storage.records<Entry>("jobs")
 
 pub live entries: List<Entry>? = if @records.is_loading { none } else { @records.all.values() }
 
+// What's saved, but isn't among the entries.
+pub live unreadable = @records.unreadable.size
+pub live is_unavailable = @records.is_unavailable
+
 // Files the job on the bench, if it has a quote.
 pub fn add(name: Str) {
   (:planned(ways), some(terms), some(priced)) =

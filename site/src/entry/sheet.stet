@@ -41,6 +41,11 @@ pub fn Sheet.has_changes(self, part: Part) -> Bool {
   @typed.any((field, text) => field.part == part and text != @usual_text(field))
 }
 
+// Whether the speeds and feeds are still the ones that the page began with.
+pub fn Sheet.has_made_up_lathe(self) -> Bool {
+  @text(:speeds) == Field.speeds.initial and @text(:feeds) == Field.feeds.initial
+}
+
 pub fn Sheet.enter(edit self, field: Field, text: Str) {
   @typed[field] = text
 

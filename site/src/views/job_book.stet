@@ -29,10 +29,20 @@ pub view JobBook(on.close) {
       </button>
     </header>
     <NewEntry/>
-    if book.entries?.is_empty() == true {
-      <p class="empty">
-        "Jobs that you save are kept in this browser, with the price that you quoted."
+    if book.is_unavailable {
+      <p class="danger">"The browser wouldn't read the book, so some jobs may be missing here."</p>
+    }
+    if book.unreadable > 0 {
+      <p class="unread danger">
+        "{book.unreadable.with_noun("saved job", "saved jobs")} can't be read by this page."
       </p>
+    }
+    if book.entries?.is_empty() == true {
+      if book.unreadable == 0 and not book.is_unavailable {
+        <p class="empty">
+          "Jobs that you save are kept in this browser, with the price that you quoted."
+        </p>
+      }
     } else {
       <data_table.Search table={@table} label="Search the book"/>
       <data_table.Table table={@table} label="Saved jobs">

@@ -46,6 +46,15 @@ pub view Cautions(plan: Plan) {
   </div>
 }
 
+// The page falls back on this lathe whenever the browser has no sheet that it can read.
+pub view MadeUpLathe() {
+  <Caution>
+    <strong>"This is a made-up lathe. "</strong>
+    "Copy in your own speeds, feeds, motor and dial before you cut or quote. "
+    <span class="screen-only"><FieldLink field={:speeds}/></span>
+  </Caution>
+}
+
 view Caution(children: view()) {
   <p class="caution"><Icon name={icons.triangle_alert}/><span>children()</span></p>
 }
