@@ -101,3 +101,20 @@ test "however it came to be in use, the made-up lathe is owned up to until anoth
   tab.type(label, list)
   expect not owns_up(tab)
 }
+
+test "a small motor's power isn't overstated in a refusal" {
+  // 37 W reach the spindle, and one division takes 39.
+  tab = open_shaft()
+  fill(tab, "Lathe", [("Motor", "0.05"), ("Spindle speeds", "370"), ("Feeds", "0.4")])
+  expect tab.has_text(css(".no-plan p"), "more than the 0.037 kW that reaches")
+}
+
+test "a speed that's just too fast isn't given as the one that's allowed" {
+  // 100 rpm is 15.08 m/min at Ø48.
+  tab = open_shaft()
+  tab.type("Starting diameter", "48")
+  fill(tab, "Metal", [("Roughing speed", "15")])
+  expect warnings(tab) == [
+    "Even 100 rpm is too fast at Ø48.00. That's just over the 15 m/min that the metal allows, so the tool will wear quickly.",
+  ]
+}
