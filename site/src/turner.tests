@@ -197,7 +197,7 @@ fn reason(refusal: Refusal, job: Job, lathe: Lathe) -> List<Text> {
     ]
     :motor_too_weak => [
       "The motor can't take this cut",
-      "Even one division, at the slowest speed and the finest feed, needs more than the {kw(model.available_watts(lathe))} kW that reaches the spindle.",
+      "Even one division, at the slowest speed and the finest feed, needs more than the {mm(model.available_watts(lathe))} kW that reaches the spindle.",
     ]
     :too_many_cuts => [
       "That would take more than 99 equal rough cuts",
@@ -266,6 +266,43 @@ test "the drawn jobs meet every warning, and some have none" {
   expect seen.has("")
   for words in ["is left on", "won't reach", "too fast", "too heavy", "steady rest"] {
     expect seen.any(text => text.contains(words))
+  }
+}
+
+// The number that comes just before this unit, if the text has one.
+fn figure_before(unit: Str, text: Str) -> F64? {
+  (before, some(_)) = text.cut_text(" {unit}") else return none
+  (try before.words().list().last()).replace(",", "").to_float()
+}
+
+fn expect_the_chart_to_add_up(tab: BrowserTab) {
+  legend = tab.texts(css(".legend .power"))[0]
+  available = figure_before("kW", legend) else never
+  for i in 1..=tab.count(css(".dot")) {
+    tip = tab.attribute(css(".dot:nth-of-type({i})"), "data-tip") else never
+    needed = figure_before("kW", tip) else never
+    expect tip.contains("too much for the motor") == (needed > available)
+  }
+
+  taken = figure_before("mm/min", tab.texts(css(".chart .lead"))[0]) else never
+  expect taken <= (figure_before("mm/min", legend) else never)
+}
+
+test "a figure is shown on the side of its limit that it's said to be on, however near it is" {
+  (job, lathe) = samples.draw(each(0..20))
+  :ways(ways) = model.answer(job, lathe) else return
+
+  // The motor has just what the first pass needs, or a watt less.
+  motor = max(model.quickest(ways, lathe)[0].watts - each(0, 1), 50)
+  tab = open_job(job, Lathe { ..lathe, motor, efficiency: 100 })
+  if tab.count(css(".chart")) > 0 { expect_the_chart_to_add_up(tab) }
+
+  // The metal allows a little less than the slowest speed.
+  limit = max(model.surface_speed(job.start, lathe.slowest()) / 1_000_000, 1)
+  figures = Figures { ..job.figures, rough_speed: limit, finish_speed: limit }
+  for warning in open_job(Job { ..job, figures }, lathe).texts(css(".caution", showing: "m/min")) {
+    expect warning.contains("over the {limit} m/min")
+      or (figure_before("m/min", warning) else never) > F64(limit)
   }
 }
 
