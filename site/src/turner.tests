@@ -133,8 +133,14 @@ fn warnings(job: Job, lathe: Lathe, rows: [Row]) -> List<Text> {
   for row in rows {
     limit = model.speed_limit(job, row.is_finish)
     if model.surface_speed(row.before, row.rpm) <= limit * 1_000_000 { continue }
+    excess = if meters_a_minute(row) == "{limit}" {
+      "just over the {limit} m/min that the metal allows"
+    } else {
+      "{meters_a_minute(row)} m/min, where the metal allows {limit}"
+    }
+
     due.push(
-      "Even {row.rpm} rpm is too fast at Ø{mm(row.before)}. That's {meters_a_minute(row)} m/min, where the metal allows {limit}, so the tool will wear quickly."
+      "Even {row.rpm} rpm is too fast at Ø{mm(row.before)}. That's {excess}, so the tool will wear quickly."
     )
     break
   }

@@ -19,6 +19,9 @@ pub fn half_mm(microns: Int) -> Text {
 // Watts as kilowatts, to the nearest hundredth.
 pub fn kw(watts: Size) -> Text { mm((watts + 5) / 10 * 10) }
 
+// Watts as kilowatts, for where one figure is said to be more than another.
+pub fn exact_kw(watts: Int) -> Text { mm(watts) }
+
 // Nanometers as microns, rounded up, so that a surface is never said to be smoother than it is.
 pub fn ra(nanometers: Size) -> Text { thousandths(nanometers.ceil_div(10) * 10) }
 

@@ -39,7 +39,7 @@ table describe(verdict: Verdict) -> Str {
 }
 
 fn tip(job: Job, cut: Cut, setting: Setting, verdict: Verdict) -> Text {
-  power = words.kw(cutting.watts(job, cut, setting))
+  power = words.exact_kw(cutting.watts(job, cut, setting))
   "{setting.rpm} rpm, {words.mm(setting.feed)} mm/rev: {power} kW, {describe(verdict)}"
 }
 
@@ -128,8 +128,8 @@ view Legend(job: Job, lathe: Lathe, cut: Cut, advance: Int) {
     </li>
     <li class="power">
       <strong>"Power. "</strong>
-      "At {words.half_mm(cut.before - cut.after)} mm deep, {words.kw(lathe.watts())} kW allows "
-      "{words.thousandths(advance / 100 * 100).with_commas()} mm/min."
+      "At {words.half_mm(cut.before - cut.after)} mm deep, {words.exact_kw(lathe.watts())} kW allows "
+      "{words.thousandths(advance).with_commas()} mm/min."
     </li>
   </ul>
 }

@@ -18,7 +18,7 @@ test "a rough cut's limits are explained" {
   expect tab.texts(css(".legend li")) == [
     "Speed. 80 m/min at Ø50.00 is 509 rpm.",
     "Feed. The metal takes up to 0.40 mm/rev.",
-    "Power. At 1.55 mm deep, 1.50 kW allows 184.8 mm/min.",
+    "Power. At 1.55 mm deep, 1.50 kW allows 184.825 mm/min.",
   ]
 }
 
@@ -52,10 +52,10 @@ test "each dot is in its place, and says what it would take" {
   expect place(tab, ".dot:nth-of-type(12)") == place(tab, ".chosen")
   tab.hover(css(".dot:nth-of-type(13)"))
   wait(1s)
-  expect tab.is_visible("800 rpm, 0.05 mm/rev: 0.33 kW, too fast for the metal")
+  expect tab.is_visible("800 rpm, 0.05 mm/rev: 0.325 kW, too fast for the metal")
   tab.hover(css(".dot:nth-of-type(16)"))
   wait(1s)
-  expect tab.is_visible("800 rpm, 0.40 mm/rev: 2.60 kW, too much for the motor")
+  expect tab.is_visible("800 rpm, 0.40 mm/rev: 2.598 kW, too much for the motor")
 }
 
 test "the chart follows a late pass, and a light cut's limit has its thousands" {
@@ -72,10 +72,10 @@ test "the chart follows a late pass, and a light cut's limit has its thousands" 
   expect tab.texts(css(".legend li")) == [
     "Speed. 80 m/min at Ø41.00 is 621 rpm.",
     "Feed. The metal takes up to 0.20 mm/rev.",
-    "Power. At 0.25 mm deep, 1.50 kW allows 1,397.4 mm/min.",
+    "Power. At 0.25 mm deep, 1.50 kW allows 1,397.457 mm/min.",
   ]
 
   tab.hover(css(".dot:nth-of-type(4)"))
   wait(1s)
-  expect tab.is_visible("100 rpm, 0.40 mm/rev: 0.04 kW, too coarse a feed")
+  expect tab.is_visible("100 rpm, 0.40 mm/rev: 0.043 kW, too coarse a feed")
 }

@@ -25,10 +25,16 @@ pub view Cautions(plan: Plan) {
       </Caution>
     }
     if cautions.first_too_fast(plan) is some(pass) {
+      speed = cutting.surface_speed(pass.cut.before, pass.setting.rpm)
+      allowed = cutting.wanted_speed(plan.job, pass.cut.kind)
       <Caution>
         <strong>"Even {pass.setting.rpm} rpm is too fast at Ø{words.mm(pass.cut.before)}. "</strong>
-        "That's {cutting.surface_speed(pass.cut.before, pass.setting.rpm)} m/min, where the metal allows "
-        "{cutting.wanted_speed(plan.job, pass.cut.kind)}, so the tool will wear quickly."
+        if speed > allowed {
+          "That's {speed} m/min, where the metal allows {allowed}, "
+        } else {
+          "That's just over the {allowed} m/min that the metal allows, "
+        }
+        "so the tool will wear quickly."
       </Caution>
     }
     if cautions.is_too_heavy(plan) {
@@ -97,7 +103,7 @@ pub view Refused(refusal: Refusal, job: Job, lathe: Lathe) {
         <h2>"The motor can't take this cut"</h2>
         <p>
           "Even one division, at the slowest speed and the finest feed, needs more than the "
-          "{words.kw(lathe.watts())} kW that reaches the spindle."
+          "{words.exact_kw(lathe.watts())} kW that reaches the spindle."
         </p>
         <FieldLink field={:motor}/>
       }
