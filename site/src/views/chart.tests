@@ -79,3 +79,10 @@ test "the chart follows a late pass, and a light cut's limit has its thousands" 
   wait(1s)
   expect tab.is_visible("100 rpm, 0.40 mm/rev: 0.043 kW, too coarse a feed")
 }
+
+test "what a dot would take can be found out with the keyboard" {
+  tab = open_shaft()
+  tab.type("Try a speed", "800")
+  expect tab.texts(css(".chart output"))
+    == ["800 rpm, 0.40 mm/rev: 2.598 kW, too much for the motor"]
+}
