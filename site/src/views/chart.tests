@@ -86,3 +86,17 @@ test "what a dot would take can be found out with the keyboard" {
   expect tab.texts(css(".chart output"))
     == ["800 rpm, 0.40 mm/rev: 2.598 kW, too much for the motor"]
 }
+
+test "every tooltip on the page can be had from the chart's two lists, for any pass" {
+  tab = open_shaft()
+  tab.click(each("1 Rough", "4 Finish"))
+  expect tab.count(css("[data-tip]")) == 16
+  for i, rpm in ["100", "200", "400", "800"] {
+    for j, feed in ["0.05", "0.10", "0.20", "0.40"] {
+      tab.type("Try a speed", rpm)
+      tab.type("Try a feed", feed)
+      tip = tab.attribute(css(".dot:nth-of-type({4 * i + j + 1})"), "data-tip") else never
+      expect tab.texts(css(".chart output")) == [tip]
+    }
+  }
+}
