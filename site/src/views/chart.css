@@ -15,3 +15,7 @@ text { font-size: 11.5px; dominant-baseline: central; fill: var(--muted-foregrou
 
 .legend { display: grid; gap: 0.3rem; margin: 0.6rem 0 0; padding: 0; list-style: none; font-size: 0.86rem }
 .legend li { margin: 0; padding-left: 0.6rem; border-left: 4px solid var(--limit) }
+
+.trial { display: grid; grid-template-columns: 1fr 1fr; gap: 0.4rem 0.75rem; margin-top: 0.75rem; font-size: 0.86rem }
+.trial label { min-width: 0; font-size: 0.82rem }
+.trial output { grid-column: 1 / -1 }

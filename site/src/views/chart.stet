@@ -91,7 +91,31 @@ pub view Chart(job: Job, lathe: Lathe, pass: Pass, number: Int) {
       />
     </svg>
     <Legend job={job} lathe={lathe} cut={pass.cut} advance={@limits.advance}/>
+    <Trial job={job} lathe={lathe} pass={pass} key={lathe}/>
   </section>
+}
+
+// What any dot's tooltip says, for someone who has no mouse to hover with.
+view Trial(job: Job, lathe: Lathe, pass: Pass) {
+  var tried: Setting? = none
+  live setting = @tried else pass.setting
+  live verdict = cutting.limits(job, lathe, pass.cut).verdict(@setting)
+
+  <div class="trial">
+    <label>
+      "Try a speed"
+      <select value={@setting.rpm} on.change={@tried = Setting { ..@setting, rpm: value }}>
+        for rpm in lathe.speeds { <option value={rpm}>"{rpm}"</option> }
+      </select>
+    </label>
+    <label>
+      "Try a feed"
+      <select value={@setting.feed} on.change={@tried = Setting { ..@setting, feed: value }}>
+        for feed in lathe.feeds { <option value={feed}>{words.mm(feed)}</option> }
+      </select>
+    </label>
+    <output>{tip(job, pass.cut, @setting, @verdict)}</output>
+  </div>
 }
 
 // The three limits, with what's beyond each shaded. The inner <svg> cuts them off at its edges.

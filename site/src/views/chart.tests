@@ -100,3 +100,12 @@ test "every tooltip on the page can be had from the chart's two lists, for any p
     }
   }
 }
+
+test "a setting that was tried is dropped when the lathe no longer has it" {
+  tab = open_shaft()
+  tab.type("Try a speed", "800")
+  fill(tab, "Lathe", [])
+  tab.press_in("Spindle speeds", "backspace")
+  expect tab.value("Spindle speeds") == "100 200 400 80"
+  expect tab.value("Try a speed") == "400"
+}
