@@ -145,3 +145,13 @@ test "every job that's stored is either listed or counted as unreadable" {
   expect (names(tab).size, counted) == (sound, damaged)
   expect tab.count(css(".book .empty")) == (if sound + damaged == 0 { 1 } else { 0 })
 }
+
+test "opening a job doesn't put the shop back on an old rate without saying so" {
+  tab = open_shaft()
+  save_as(tab, "Shafts")
+  fill(tab, "Price", [("Shop rate", "6000")])
+  tab.click("Job book")
+  tab.click("Open Shafts")
+  expect tab.value("Shop rate") == "4,500"
+  expect tab.has_text(css("body"), "Its shop rate of ¥4,500 has replaced your ¥6,000.")
+}
