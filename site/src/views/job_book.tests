@@ -155,3 +155,18 @@ test "opening a job doesn't put the shop back on an old rate without saying so" 
   expect tab.value("Shop rate") == "4,500"
   expect tab.has_text(css("body"), "Its shop rate of ¥4,500 has replaced your ¥6,000.")
 }
+
+test "the notice speaks of the rate just when opening a job changes it" {
+  // Each is the rate as it's typed, and its amount.
+  (filed, today) =
+    (each(("4500", 4500), ("7,000", 7000)), each(("４,５００", 4500), ("7000", 7000), ("0", 0)))
+  tab = open_shaft()
+  fill(tab, "Price", [("Shop rate", filed.0)])
+  save_as(tab, "Shafts")
+  fill(tab, "Price", [("Shop rate", today.0), ("Pieces", "")])
+  tab.click("Job book")
+  tab.click("Open Shafts")
+  expect tab.has_text(css(".bill .lead"), "at ¥{filed.1.with_commas()} an hour")
+  expect tab.has_text(css("body"), "has replaced your ¥{today.1.with_commas()}.")
+    == (filed.1 != today.1)
+}
