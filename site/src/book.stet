@@ -48,7 +48,15 @@ pub fn add(name: Str) {
 }
 
 pub fn open(entry: Entry) {
-  bench.take_up(entry.sheet, "Opened “{entry.name}”, on the lathe as it is now.")
+  var notice = "Opened “{entry.name}”, on the lathe as it is now."
+
+  // The rate stays on the bench for the jobs that come after this one.
+  if (entry.sheet.hourly_rate(), bench.sheet.hourly_rate()) is (some(filed), some(today))
+      and filed != today {
+    notice.add(" Its shop rate of {words.yen(filed)} has replaced your {words.yen(today)}.")
+  }
+
+  bench.take_up(entry.sheet, notice)
 }
 
 pub action remove(entry: Entry) {
