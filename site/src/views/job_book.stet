@@ -52,6 +52,7 @@ pub view JobBook(on.close) {
               <button
                 class="link"
                 aria-label="Open {entry.name}"
+                data-id={entry.id}
                 on.click={
                   book.open(entry)
                   on.close()

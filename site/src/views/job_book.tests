@@ -1,4 +1,7 @@
+import json
 import test_tabs { BrowserTab, css, open_tab, wait }
+import ../book { Entry }
+import ../entry/fields { Field }
 import ../workshop { column, fill, open_shaft, save_as, summary }
 
 with test_tabs
@@ -169,4 +172,15 @@ test "the notice speaks of the rate just when opening a job changes it" {
   expect tab.has_text(css(".bill .lead"), "at ¥{filed.1.with_commas()} an hour")
   expect tab.has_text(css("body"), "has replaced your ¥{today.1.with_commas()}.")
     == (filed.1 != today.1)
+}
+
+test "a job is filed with every figure written out, so that a new handbook can't change it" {
+  tab = open_tab("/")
+  save_as(tab, "Shafts")
+  tab.click("Job book")
+  id = tab.attribute("Open Shafts", "data-id") else never
+  file = tab.stored_file("jobs/{id}") else panic("the job wasn't stored")
+  filed = json.decode<Entry>(file.text()).sheet.typed
+  expect Field.all.all(field => filed.has(field))
+  expect filed.get(:force) == "2,200" and filed.get(:rough_speed) == "100"
 }
