@@ -140,7 +140,9 @@ pub fn Sheet.terms(self) -> Terms {
 }
 
 // The shop's rate, if it can be read, whatever is wrong with the other terms.
-pub fn Sheet.hourly_rate(self) -> Int? { @number(:hourly_rate) catch _ { none } }
+pub fn Sheet.hourly_rate(self) -> Int? {
+  @number(:hourly_rate) catch _ { none }
+}
 
 // Another sheet's job, metal and price, on this sheet's lathe. Every field is written out, so that
 // the result means the same even if the handbook changes.
