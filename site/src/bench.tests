@@ -1,6 +1,6 @@
 import random
 import test_tabs { BrowserTab, open_tab, wait }
-import ./workshop { fill, open_shaft, save_as }
+import ./workshop { fill, open_job, open_shaft, save_as }
 
 with test_tabs
 
@@ -20,11 +20,6 @@ type Step =
 fn type_work(tab: BrowserTab, figure: Int) {
   fill(tab, "Metal", [("Roughing speed", "{figure}")])
   fill(tab, "Job", [("Length to turn", "{figure}")])
-}
-
-fn open_job(tab: BrowserTab, name: Str) {
-  tab.click("Job book")
-  tab.click("Open {name}")
 }
 
 test "whatever is done, the job that was last typed is on the bench, or Undo leads back to it" {

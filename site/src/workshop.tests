@@ -36,6 +36,14 @@ pub fn save_as(tab: BrowserTab, name: Str) {
   tab.click("Close")
 }
 
+pub fn open_job(tab: BrowserTab, name: Str) {
+  tab.click("Job book")
+  tab.click("Open {name}")
+}
+
+// What each toast says, oldest first.
+pub fn notices(tab: BrowserTab) -> List<Text> { tab.texts(css("[data-kind] > span")) }
+
 // The two lines of one of the summary's figures.
 pub fn summary(tab: BrowserTab, id: Str) -> List<Text> { tab.texts(css("#{id} dd")) }
 
