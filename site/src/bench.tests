@@ -1,6 +1,6 @@
 import random
-import test_tabs { BrowserTab, open_tab, wait }
-import ./workshop { fill, open_job, open_shaft, save_as }
+import test_tabs { BrowserTab, css, open_tab, wait }
+import ./workshop { fill, notices, open_job, open_shaft, save_as, summary }
 
 with test_tabs
 
@@ -12,7 +12,7 @@ type Step =
   | choose_metal
   | choose_tool
   | use_handbook
-  | change_lathe
+  | change_lathe_and_rate
   | look_away
   | undo
 
@@ -51,9 +51,10 @@ test "whatever is done, the job that was last typed is on the bench, or Undo lea
         fill(office, "Job", [])
         if office.is_visible("Use the handbook's") { office.click("Use the handbook's") }
       }
-      :change_lathe => {
+      :change_lathe_and_rate => {
         last_touch += 1
         fill(shop, "Lathe", [("Reading at touch", "{last_touch}")])
+        fill(shop, "Price", [("Shop rate", "{5000 + last_touch}")])
       }
       :look_away => wait(1m)
       :undo => if office.is_visible("Undo") { office.click("Undo") }
@@ -72,4 +73,72 @@ test "whatever is done, the job that was last typed is on the bench, or Undo lea
     fill(office, part, [])
     expect office.value(label) == "{figure}"
   }
+}
+
+type PricingStep =
+  | type_rate
+  | type_pieces
+  | change_lathe
+  | choose_metal
+  | open_shafts
+  | open_pins
+  | delete_and_restore
+  | undo
+  | reload
+
+// What the notice of an opened job has to say, from the two prices as the page shows them.
+fn opening_notice(name: Str, quoted: Str, today: Str) -> Text {
+  opened = "Opened “{name}”, on the lathe as it is now."
+  if today == quoted { return opened }
+  now = if today == "—" { "has no quote" } else { "comes to {today}" }
+  "{opened} It was quoted at {quoted}, and {now} today."
+}
+
+test "whatever is done, the rate is as it was last typed, and each job keeps its quoted price" {
+  set_time_limit(120s)
+
+  var rng = random.new(each(0..12))
+  tabs = [open_shaft(), open_tab("/")]
+  office = tabs[0]
+  save_as(office, "Shafts")
+  fill(office, "Price", [("Pieces", "1"), ("Shop rate", "9000")])
+  save_as(office, "Pins")
+  quoted: List<(Text, Text)> = [("Pins", "¥4,423"), ("Shafts", "¥13,635")]
+
+  rates = ["4500", "9,000", "６０００", "0", "", "60,00"]
+  var rate = "9000"
+  for _ in 0..10 {
+    tab = tabs[rng.below(2)]
+    match PricingStep.all[rng.below(PricingStep.all.size)] {
+      :type_rate => {
+        rate = rates[rng.below(rates.size)]
+        fill(tab, "Price", [("Shop rate", rate)])
+      }
+      :type_pieces => fill(tab, "Price", [("Pieces", "{rng.below(3)}")])
+      :change_lathe => fill(tab, "Lathe", [("Time between passes", "{20 + rng.below(2)}")])
+      :choose_metal => fill(office, "Job", [("Metal to cut", "FC250 cast iron")])
+      :open_shafts => open_job(office, "Shafts")
+      :open_pins => open_job(office, "Pins")
+      :delete_and_restore => {
+        tabs[1].click("Job book")
+        for label in ["Delete Shafts", "Undo", "Close"] { tabs[1].click(label) }
+      }
+      :undo => if office.is_visible("Undo") { office.click("Undo") }
+      :reload => tab.reload()
+    }
+
+    fill(tab, "Price", [])
+    expect tab.value("Shop rate") == rate
+
+    // A notice that stays, for its Undo, has to stay true.
+    wait(6s)
+    today = summary(office, "price")[0]
+    for notice in notices(office) {
+      expect notice.starts_with("Took the handbook's")
+        or quoted.any(((name, price)) => notice == opening_notice(name, price, today))
+    }
+  }
+
+  office.click("Job book")
+  expect office.texts(css(".book tbody tr > :nth-child(4)")) == quoted.map(job => job.1)
 }

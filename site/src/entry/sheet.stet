@@ -47,6 +47,8 @@ pub fn Sheet.has_made_up_lathe(self) -> Bool {
 }
 
 pub fn Sheet.enter(edit self, field: Field, text: Str) {
+  claim field is :hourly_rate or @text(:hourly_rate) == old @text(:hourly_rate)
+
   @typed[field] = text
 
   // A number of cuts that suited one pair of diameters says nothing about another.
@@ -55,6 +57,8 @@ pub fn Sheet.enter(edit self, field: Field, text: Str) {
 
 // Takes the handbook's figures for this metal and tool, in place of any that were typed.
 pub fn Sheet.look_up(edit self, metal: Metal, tool: Tool) {
+  claim @text(:hourly_rate) == old @text(:hourly_rate)
+
   (@metal, @tool) = (metal, tool)
   @typed.retain((field, _) => field.part is not :metal)
 }
@@ -147,6 +151,8 @@ pub fn Sheet.hourly_rate(self) -> Int? {
 // Another sheet's job, metal and price, on this sheet's lathe. Every field is written out, so that
 // the result means the same even if the handbook changes.
 pub fn Sheet.with_job_of(self, other: Sheet) -> Sheet {
+  claim result.text(:hourly_rate) == @text(:hourly_rate)
+
   var typed = Map<Field, Text>()
   for field in Field.all {
     typed[field] = if field.part is :lathe { @text(field) } else { other.text(field) }
