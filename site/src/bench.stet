@@ -9,11 +9,15 @@ import ./rules/job { Job }
 import ./rules/lathe { Lathe }
 import ./rules/planner { Refusal, Ways }
 import ./rules/quote { Quote, Terms }
+import ./words
 
 pub type Outcome = incomplete | refused(Refusal, Job, Lathe) | planned(Ways)
 
-// One job put in place of another at a stroke, and what the page says about that.
-data Replacement { before: Sheet, after: Sheet, notice: Text }
+// What the page says of a job that it has put on the bench. One from the book has a quoted price.
+data Notice { news: Text, quoted: Int? = none }
+
+// One job put in place of another at a stroke.
+data Replacement { before: Sheet, after: Sheet, notice: Notice }
 
 live saved = storage.slot("sheet", Sheet {})
 
@@ -43,16 +47,26 @@ var replacements = List<Replacement>()
 // Undo is offered only while the job is as it was left, so it can't erase work done in any tab.
 live undoable = if_untouched(@replacements.last(), @sheet)
 
-task offer_undo {
-  restart on @undoable
+// Undo outlasts a change to the lathe or the rate, so the price in its notice has to follow them.
+live undo_text = @undoable.map(last => last.notice.text(@quote))
 
-  Replacement { before, notice, .. } = @undoable else return
-  if await toasts.show_with_button(notice, "Undo", duration: 0s) {
+task offer_undo {
+  restart on @undoable, @undo_text
+
+  (some(Replacement { before, .. }), some(text)) = (@undoable, @undo_text) else return
+  if await toasts.show_with_button(text, "Undo", duration: 0s) {
     _ = @replacements.pop()
     @saved.change(it => it = it.with_job_of(before))
   } else {
     @replacements.clear()
   }
+}
+
+fn Notice.text(self, today: Quote?) -> Text {
+  quoted = @quoted else return @news
+  if today?.total == quoted { return @news }
+  now = if today is some(priced) { "comes to {words.yen(priced.total)}" } else { "has no quote" }
+  "{@news} It was quoted at {words.yen(quoted)}, and {now} today."
 }
 
 fn if_untouched(replacement: Replacement?, current: Sheet) -> Replacement? {
@@ -75,23 +89,23 @@ pub fn look_up(metal: Metal, tool: Tool) {
   is_work_at_stake = @sheet.has_changes(:metal) or @undoable is not none
   before = @sheet
   @saved.change(it => it.look_up(metal, tool))
-  notice = "Took the handbook's figures for {metal.grade} and {tool.label.lower_ascii()}."
-  if is_work_at_stake { set_aside(before, notice) }
+  news = "Took the handbook's figures for {metal.grade} and {tool.label.lower_ascii()}."
+  if is_work_at_stake { set_aside(before, Notice { news }) }
 }
 
 pub fn set_scale(scale: Scale) { @saved.change(it => it.scale = scale) }
 
 pub fn set_rough_cuts(count: Int?) { @saved.change(it => it.rough_cuts = count) }
 
-pub fn take_up(other: Sheet, notice: Str) {
+pub fn take_up(other: Sheet, quoted: Int, news: Str) {
   before = @sheet
   @saved.change(it => it = it.with_job_of(other))
-  set_aside(before, notice)
+  set_aside(before, Notice { news, quoted })
 }
 
-fn set_aside(before: Sheet, notice: Str) {
+fn set_aside(before: Sheet, notice: Notice) {
   if @sheet.has_job_of(before) {
-    toasts.show(notice)
+    toasts.show(notice.text(@quote))
   } else {
     @replacements.push(Replacement { before, after: @sheet, notice })
   }

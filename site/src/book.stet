@@ -48,15 +48,7 @@ pub fn add(name: Str) {
 }
 
 pub fn open(entry: Entry) {
-  var notice = "Opened “{entry.name}”, on the lathe as it is now."
-
-  // The rate stays on the bench for the jobs that come after this one.
-  if (entry.sheet.hourly_rate(), bench.sheet.hourly_rate()) is (some(filed), some(today))
-      and filed != today {
-    notice.add(" Its shop rate of {words.yen(filed)} has replaced your {words.yen(today)}.")
-  }
-
-  bench.take_up(entry.sheet, notice)
+  bench.take_up(entry.sheet, entry.yen, "Opened “{entry.name}”, on the lathe as it is now.")
 }
 
 pub action remove(entry: Entry) {

@@ -56,7 +56,7 @@ test "the notice gives no price until the total differs, as it does on a slower 
   expect notices(tab) == [opened]
   fill(tab, "Lathe", [("Time between passes", "30")])
   open_job(tab, "Pump shaft")
-  expect notices(tab).last() == "{opened} It was quoted at ¥15,105, and comes to ¥15,855 today."
+  expect notices(tab)[0] == "{opened} It was quoted at ¥15,105, and comes to ¥15,855 today."
 }
 
 test "a rate that's empty or mistaken stays so, and the notice gives the quoted price alone" {
@@ -71,7 +71,9 @@ test "a rate that's empty or mistaken stays so, and the notice gives the quoted 
 
 test "a job that today's lathe can't cut gives the quoted price alone" {
   tab = open_with_pump_shaft()
-  fill(tab, "Lathe", [("Motor", "0.05"), ("Spindle speeds", each("1100", "fast"))])
+  fill(tab, "Lathe", [
+    ("Motor", "0.05"), ("Feeds", "0.4"), ("Spindle speeds", each("1100", "fast")),
+  ])
   open_job(tab, "Pump shaft")
   expect notices(tab) == ["{opened} It was quoted at ¥15,105, and has no quote today."]
 }

@@ -41,7 +41,7 @@ pub fn open_job(tab: BrowserTab, name: Str) {
   tab.click("Open {name}")
 }
 
-// What each toast says, oldest first.
+// What each toast says, newest first.
 pub fn notices(tab: BrowserTab) -> List<Text> { tab.texts(css("[data-kind] > span")) }
 
 // The two lines of one of the summary's figures.

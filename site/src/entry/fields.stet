@@ -52,6 +52,9 @@ pub data Mistake { field: Field, advice: Text }
 
 pub fn Field.is_list(self) -> Bool { self is :speeds | :feeds }
 
+// The lathe and the rate are the shop's, and stay as they are whichever job is on the bench.
+pub fn Field.belongs_to_shop(self) -> Bool { @part is :lathe or self is :hourly_rate }
+
 // Writes a number as someone would type it in this field.
 pub fn Field.write(self, number: Int) -> Text {
   if @is_fine { words.thousandths(number) } else { number.with_commas() }

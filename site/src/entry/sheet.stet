@@ -143,23 +143,18 @@ pub fn Sheet.terms(self) -> Terms {
   }
 }
 
-// The shop's rate, if it can be read, whatever is wrong with the other terms.
-pub fn Sheet.hourly_rate(self) -> Int? {
-  @number(:hourly_rate) catch _ { none }
-}
-
-// Another sheet's job, metal and price, on this sheet's lathe. Every field is written out, so that
-// the result means the same even if the handbook changes.
+// Another sheet's job, metal and batch, on this sheet's lathe and at its rate. Every field is
+// written out, so that the result means the same even if the handbook changes.
 pub fn Sheet.with_job_of(self, other: Sheet) -> Sheet {
   claim result.text(:hourly_rate) == @text(:hourly_rate)
 
   var typed = Map<Field, Text>()
   for field in Field.all {
-    typed[field] = if field.part is :lathe { @text(field) } else { other.text(field) }
+    typed[field] = if field.belongs_to_shop() { @text(field) } else { other.text(field) }
   }
 
   Sheet { ..other, scale: @scale, typed }
 }
 
-// Whether two sheets differ in nothing but their lathes.
+// Whether two sheets differ in nothing but their lathes and their rates.
 pub fn Sheet.has_job_of(self, other: Sheet) -> Bool { @with_job_of(self) == @with_job_of(other) }

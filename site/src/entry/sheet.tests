@@ -79,11 +79,11 @@ test "taking up another job leaves the lathe as it is" (today: Sheet, filed: She
   expect [opened.text(:start), opened.text(:force)] == [filed.text(:start), filed.text(:force)]
 }
 
-test "a filed job has every figure written out, and none from the lathe that it was quoted on" (
+test "a filed job has every figure written out, and none from the shop as it was then" (
   today: Sheet,
   filed: Sheet,
   field: Field,
 ) {
-  source = if field.part is :lathe { today } else { filed }
+  source = if field.part is :lathe or field is :hourly_rate { today } else { filed }
   expect today.with_job_of(filed).typed.get(field) == source.text(field)
 }

@@ -2,7 +2,7 @@ import json
 import test_tabs { BrowserTab, css, open_tab, wait }
 import ../book { Entry }
 import ../entry/fields { Field }
-import ../workshop { column, fill, open_shaft, save_as, summary }
+import ../workshop { column, fill, notices, open_shaft, save_as, summary }
 
 with test_tabs
 
@@ -149,29 +149,22 @@ test "every job that's stored is either listed or counted as unreadable" {
   expect tab.count(css(".book .empty")) == (if sound + damaged == 0 { 1 } else { 0 })
 }
 
-test "opening a job doesn't put the shop back on an old rate without saying so" {
-  tab = open_shaft()
-  save_as(tab, "Shafts")
-  fill(tab, "Price", [("Shop rate", "6000")])
-  tab.click("Job book")
-  tab.click("Open Shafts")
-  expect tab.value("Shop rate") == "4,500"
-  expect tab.has_text(css("body"), "Its shop rate of ¥4,500 has replaced your ¥6,000.")
-}
-
-test "the notice speaks of the rate just when opening a job changes it" {
-  // Each is the rate as it's typed, and its amount.
-  (filed, today) =
-    (each(("4500", 4500), ("7,000", 7000)), each(("４,５００", 4500), ("7000", 7000), ("0", 0)))
+test "the notice gives prices just when the total differs, however the rates were typed" {
+  // Each is the rate as it's typed, and the total at that rate.
+  (filed, today) = (
+    each(("4500", "¥13,635"), ("7,000", "¥17,211")),
+    each(("４,５００", "¥13,635"), ("7000", "¥17,211"), ("0", "¥7,200")),
+  )
   tab = open_shaft()
   fill(tab, "Price", [("Shop rate", filed.0)])
   save_as(tab, "Shafts")
   fill(tab, "Price", [("Shop rate", today.0), ("Pieces", "")])
   tab.click("Job book")
   tab.click("Open Shafts")
-  expect tab.has_text(css(".bill .lead"), "at ¥{filed.1.with_commas()} an hour")
-  expect tab.has_text(css("body"), "has replaced your ¥{today.1.with_commas()}.")
-    == (filed.1 != today.1)
+  expect tab.value("Shop rate") == today.0 and summary(tab, "price")[0] == today.1
+  prices = " It was quoted at {filed.1}, and comes to {today.1} today."
+  expect notices(tab)
+    == ["Opened “Shafts”, on the lathe as it is now.{if filed.1 == today.1 { "" } else { prices }}"]
 }
 
 test "a job is filed with every figure written out, so that a new handbook can't change it" {
