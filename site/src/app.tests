@@ -1,5 +1,5 @@
 import test_tabs { css, open_tab }
-import ./workshop { fill, open_shaft, summary }
+import ./workshop { column, fill, open_shaft, summary }
 
 with test_tabs
 
@@ -21,6 +21,38 @@ test "a lathe, a metal and a job are typed in, and summed up" {
   expect summary(tab, "finish") == ["Ra 0.79", "µm, in theory"]
   expect summary(tab, "power") == ["1.30 kW", "of 1.50 available"]
   expect summary(tab, "time") == ["4:29", "3:09 of it cutting"]
+}
+
+test "a speed may have a thousands comma" {
+  tab = open_tab("/")
+  speeds = each("45 70 1,100", "45, 70, 1,100", "45、70、1100", "４５　７０　１，１００")
+  fill(tab, "Lathe", [("Spindle speeds", speeds)])
+  expect column(tab, 7) == ["70", "70", "70", "70", "1100"]
+  expect summary(tab, "passes") == ["5", "4 rough, 1 finish"]
+  expect summary(tab, "time")[0] == "24:03" and summary(tab, "price")[0] == "¥31,245"
+}
+
+test "speeds with only commas between them are refused, and stay to be corrected" {
+  tab = open_tab("/")
+  speeds = each("45,70,110", "110,175", "45,70,110,175,280,440,700,1100")
+  tab.store(:local, "sheet", `{"typed": [["speeds", "` + speeds + `"]]}`)
+  tab.reload()
+  advice = "Put spaces between numbers. Enter a whole number from 10 to 5,000."
+  expect tab.texts(css(".no-plan li")) == ["Spindle speeds: “{speeds}” won't do. {advice}"]
+  tab.click("Go to Spindle speeds")
+  expect tab.value("Spindle speeds") == speeds and summary(tab, "size") == []
+}
+
+test "a feed with a comma is refused, and never read as two" {
+  tab = open_tab("/")
+  (feeds, quoted) = each(("0.1 0.2 1,2", "1,2"), ("0,12", "0,12"), ("0.1,0.2", "0.1,0.2"))
+  fill(tab, "Lathe", [("Feeds", feeds)])
+  advice = "Put spaces between numbers, and use a point for decimals. "
+    + "Enter a number from 0.005 to 3, with up to 3 decimals."
+  expect tab.texts(css(".no-plan li")) == ["Feeds: “{quoted}” won't do. {advice}"]
+  expect summary(tab, "size") == []
+  tab.type("Feeds", "0.1, 0.2,")
+  expect column(tab, 8) == ["0.20", "0.20", "0.20", "0.20", "0.10"]
 }
 
 test "a diameter dial reaches a size that a radius dial can't" {
