@@ -65,3 +65,58 @@ test "a diameter is read digit for digit, however it's typed" (whole: Millimeter
   expect Field.start.read(typed) == whole * 1000 + part
   expect Field.start.read(full_width) == whole * 1000 + part
 }
+
+// The README's rule, a key at a time. It gives each number with its commas and digits half-width.
+fn numbers_typed(keys: [Str]) -> List<Text> {
+  is_digit = keys.map(key => key is "1" | "100" | "５")
+  var numbers: List<Text> = [""]
+  for at, key in keys {
+    is_between_digits = 0 < at < keys.size - 1 and is_digit[at - 1] and is_digit[at + 1]
+    match key {
+      "," | "，" if is_between_digits => numbers[numbers.size - 1].add(",")
+      "," | "，" | "、" | " " => numbers.push("")
+      else => numbers[numbers.size - 1].add(if key == "５" { "5" } else { key })
+    }
+  }
+
+  numbers.filter(number => not number.is_empty())
+}
+
+test "every short list holds just the numbers typed, or is refused for the first bad one" {
+  keyboard = ["1", "100", "５", ".", ",", "，", "、", " "]
+  (field, length) = (each(Field.speeds, Field.feeds), each(1..=5))
+  for draw in 0..keyboard.size.pow(length) {
+    keys = List.filled_by(length, at => keyboard[draw / keyboard.size.pow(at) % keyboard.size])
+    (typed, numbers) = (keys.join(""), numbers_typed(keys))
+    advice = {
+      _ = field.read_list(typed)
+      ""
+    } catch mistake {
+      mistake.advice
+    }
+
+    if numbers.first_where(number => is_refused(field, number)) is some(bad) {
+      quoted = if bad.has(',') { bad } else { bad.first_chars(12) }
+      expect advice.starts_with("“{quoted}” won't do.")
+      expect advice.contains("Put spaces between numbers") == bad.has(',')
+      expect advice.contains("a point for decimals") == (bad.has(',') and field is :feeds)
+    } else if numbers.is_empty() {
+      expect advice.starts_with("List from 1 to 48")
+    } else {
+      expect Set.of(field.read_list(typed)) == Set.of(numbers.map(number => field.read(number)))
+    }
+  }
+}
+
+fn is_refused(field: Field, number: Str) -> Bool {
+  _ = field.read(number) catch _ { return true }
+  false
+}
+
+test "a list reads back as it's written, whatever separates its numbers" (offsets: [u16; 6]) {
+  field = each(Field.speeds, Field.feeds)
+  separator = each(" ", ", ", " ,", ",,", "，　", "、", ",\n")
+  numbers = offsets.map(offset => field.high - offset % (field.high - field.low + 1))
+  typed = numbers.map(number => field.write(number)).join(separator)
+  expect Set.of(field.read_list(typed)) == Set.of(numbers)
+}
