@@ -128,6 +128,14 @@ test "every part of the page fits a phone" {
   }
 }
 
+test "a long list that's refused for its commas fits a phone" {
+  tab = open_tab("/")
+  tab.resize(360, 740)
+  fill(tab, "Lathe", [("Spindle speeds", List.filled_by(48, i => "{100 + i}").join(","))])
+  expect tab.has_text(css(".no-plan"), "146,147” won't do.")
+  expect not tab.overflows_horizontally(css("html"))
+}
+
 test "clicking and typing at random never breaks the page" {
   set_time_limit(120s)
   tab = open_tab("/")

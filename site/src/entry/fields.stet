@@ -70,7 +70,7 @@ pub fn Field.read(self, typed: Str) -> Int {
   number
 }
 
-// Reads numbers that have spaces or commas between them, and puts them in order without repeats.
+// Reads a list of numbers, and puts them in order without repeats.
 pub fn Field.read_list(self, typed: Str) -> List<Int> {
   claim if succeeds {
     result.size > 0 and every number in result { @low <= number <= @high }
@@ -104,10 +104,7 @@ pub fn Field.read_list(self, typed: Str) -> List<Int> {
       every i in 0..j { numbers[i] != numbers[j] }
     }
 
-    number = @read(word) catch _ {
-      fail Mistake { field: self, advice: "“{word.first_chars(12)}” won't do. {@advice()}" }
-    }
-
+    number = @read(word) catch _ { fail Mistake { field: self, advice: @advice_on(word) } }
     if not numbers.has(number) { numbers.push(number) }
   }
 
@@ -121,8 +118,23 @@ pub fn Field.read_list(self, typed: Str) -> List<Int> {
   numbers.sorted()
 }
 
+// A comma with a digit on each side is part of its number. Spaces, "、" and other commas separate.
 fn listed(typed: Str) -> List<Text> {
-  half_width(typed).replace(",", " ").words().list().map(word => word)
+  chars = half_width(typed.replace("、", " ")).char_list()
+  var spaced = ""
+  for at, char in chars {
+    is_in_number = 0 < at < chars.size - 1 and chars[at - 1].is_digit() and chars[at + 1].is_digit()
+    spaced.push_char(if char == ',' and not is_in_number { ' ' } else { char })
+  }
+
+  spaced.words().list().map(word => word)
+}
+
+// A word with commas is quoted whole, since a part of it could hide them, or pass for a good list.
+fn Field.advice_on(self, word: Str) -> Text {
+  if not word.has(',') { return "“{word.first_chars(12)}” won't do. {@advice()}" }
+  decimals = if @is_fine { ", and use a point for decimals" } else { "" }
+  "“{word}” won't do. Put spaces between numbers{decimals}. {@advice()}"
 }
 
 fn Field.advice(self) -> Text {

@@ -29,7 +29,7 @@ test "a list is put in order, without repeats" {
 
 test "a list with one bad number is refused, and names it" {
   advice = "“1” won't do. Enter a whole number from 10 to 5,000."
-  expect Field.speeds.read_list("600 1,200") fails Mistake { field: :speeds, advice }
+  expect Field.speeds.read_list("600 1, 200") fails Mistake { field: :speeds, advice }
 }
 
 test "a list has from 1 to 48 numbers" {

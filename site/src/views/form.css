@@ -11,7 +11,7 @@ textarea { flex: 1; min-height: 0; resize: none; word-spacing: 0.3em }
 .input { flex-wrap: nowrap; min-width: 0 }
 .input > span { font-size: 0.8rem; white-space: nowrap }
 
-.hint { margin: 0; font-size: 0.78rem; line-height: 1.35 }
+.hint { margin: 0; font-size: 0.78rem; line-height: 1.35; overflow-wrap: anywhere }
 .hint:not(.danger) { color: var(--muted-foreground) }
 .hint:empty { display: none }
 .hint button { font-size: inherit }

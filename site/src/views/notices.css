@@ -14,4 +14,4 @@
 
 .no-plan { display: grid; gap: 0.75rem; place-content: center; justify-items: start; min-height: 22rem; padding: 2rem }
 .no-plan p, .no-plan ul { max-width: 34rem; margin: 0 }
-.no-plan ul { padding-left: 1.1rem }
+.no-plan ul { padding-left: 1.1rem; overflow-wrap: anywhere }
