@@ -34,6 +34,18 @@ test "a job opens on the lathe as it is now, and Undo brings back the one that w
   expect summary(tab, "size")[0] == "Ø45.00" and tab.value("One division") == "0.025"
 }
 
+test "a price finds its job, with or without a yen sign" {
+  tab = open_tab("/")
+  save_as(tab, "Pump shaft")
+  tab.click("Job book")
+  for search in ["¥15,105", "￥15,105", "pump ¥15,105", "15,105", "15105"] {
+    tab.type("Search the book", search)
+    expect names(tab) == ["Pump shaft"]
+    tab.type("Search the book", "¥15,106")
+    expect names(tab) == []
+  }
+}
+
 test "a deleted job can be brought back" {
   tab = open_shaft()
   save_as(tab, "Shafts")
