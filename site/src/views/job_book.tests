@@ -1,5 +1,6 @@
 import json
-import test_tabs { BrowserTab, css, open_tab, wait }
+import test_tabs { BrowserTab, css, open_blank_tab, open_tab, wait }
+import time
 import ../book { Entry }
 import ../entry/fields { Field }
 import ../workshop { column, fill, notices, open_shaft, save_as, summary }
@@ -44,6 +45,46 @@ test "a price finds its job, with or without a yen sign" {
     tab.type("Search the book", "¥15,106")
     expect names(tab) == []
   }
+}
+
+fn search_for(tab: BrowserTab, search: Str) -> List<Text> {
+  tab.type("Search the book", search)
+  names(tab)
+}
+
+// Files an entry, and opens the book in Osaka.
+fn open_book_of(entry: Entry) -> BrowserTab {
+  tab = open_blank_tab()
+  tab.set_time_zone("Asia/Tokyo")
+  tab.visit("/")
+  tab.store_file("jobs/{entry.id}", json.encode(entry).bytes)
+  tab.reload()
+  tab.click("Job book")
+  wait(1s)
+  tab
+}
+
+test "all that a row shows finds it, and so does its price, however that's typed" {
+  (yen, price) = each((0, "0"), (980, "980"), (20_450, "20,450"), (123_456_789, "123,456,789"))
+  name = each("Pins at ¥75", "田中 ￥3,000x2")
+
+  // In Osaka, this is already the next year.
+  quoted = time.parse("2026-12-31T20:00:00Z") else never
+  tab = open_book_of(Entry { id: "1", name, quoted, work: "S45C Ø50 → Ø4", pieces: 6100, yen })
+  cells = tab.texts(css(".book tbody tr > *"))
+  expect cells.has("¥{price}")
+
+  var searches = cells + cells.flat_map(cell => cell.words().list().map(word => "{word}"))
+  for sign in ["", "¥", "￥", "¥ "] {
+    for digits in [price, "{yen}", price.replace("0", "０").replace(",", "，")] {
+      searches.push("{sign}{digits}")
+    }
+  }
+
+  expect searches.filter(search => search_for(tab, search) != [name]) == []
+
+  // A yen sign says that it's a price, so it doesn't find a number of pieces.
+  expect search_for(tab, "¥6100") == []
 }
 
 test "a deleted job can be brought back" {
