@@ -1,25 +1,37 @@
 // The job book's dialog.
+import fields
 import icons { Icon }
 import locale
 import unicode
 import extra/data_table
 import widgets/dialog
 import ../bench
-import ../book
+import ../book { Entry }
 import ../words
+
+// The search reads a row's fields, and not its cells, so `prices` has each way to type the price.
+data Row { entry: Entry, prices: Text }
+Row is fields.Fields
+
+fn Row.new(entry: Entry) -> Row {
+  (plain, grouped) = (entry.yen, entry.yen.with_commas())
+  Row { entry, prices: "¥{plain} ¥{grouped} ￥{plain} ￥{grouped}" }
+}
 
 fn columns() -> List<data_table.Column> {
   [
-    data_table.column("name", "Job", cell_class: "wrap", also_shows: ["work"]),
-    data_table.column("quoted", "Quoted"),
-    data_table.column("pieces", "Pieces"),
-    data_table.column("yen", "Price"),
+    data_table.column("entry.name", "Job", cell_class: "wrap", also_shows: ["entry.work"]),
+    data_table.column("entry.quoted", "Quoted"),
+    data_table.column("entry.pieces", "Pieces"),
+    data_table.column("entry.yen", "Price", also_shows: ["prices"]),
     data_table.actions_column("Delete"),
   ]
 }
 
 pub view JobBook(on.close) {
-  live table = data_table.table(book.entries, entry => entry.id, columns(), default_sort: "-quoted")
+  live rows = book.entries.map(entries => entries.map(entry => Row(entry)))
+  live table =
+    data_table.table(@rows, row => row.entry.id, columns(), default_sort: "-entry.quoted")
 
   <dialog.Dialog class="book" aria-label="Job book" on.close={on.close()}>
     <header>
@@ -46,9 +58,10 @@ pub view JobBook(on.close) {
     } else {
       <data_table.Search table={@table} label="Search the book"/>
       <data_table.Table table={@table} label="Saved jobs">
-        view cell(entry, field) {
+        view cell(row, field) {
+          entry = row.entry
           match field {
-            "name" => {
+            "entry.name" => {
               <button
                 class="link"
                 aria-label="Open {entry.name}"
@@ -62,8 +75,8 @@ pub view JobBook(on.close) {
               </button>
               <small class="work">{entry.work}</small>
             }
-            "quoted" => "{locale.moment_date(entry.quoted)}"
-            "yen" => "{words.yen(entry.yen)}"
+            "entry.quoted" => "{locale.moment_date(entry.quoted)}"
+            "entry.yen" => "{words.yen(entry.yen)}"
             "actions" => {
               <button
                 class="ghost icon"
@@ -73,7 +86,7 @@ pub view JobBook(on.close) {
                 <Icon name={icons.trash}/>
               </button>
             }
-            else => "{@table.cell_text(entry, field)}"
+            else => "{@table.cell_text(row, field)}"
           }
         }
       </data_table.Table>

@@ -2,7 +2,7 @@ import json
 import test_tabs { BrowserTab, css, open_blank_tab, open_tab, wait }
 import time
 import ../book { Entry }
-import ../entry/fields { Field }
+import ../entry/fields as form_fields { Field }
 import ../workshop { column, fill, notices, open_shaft, save_as, summary }
 
 with test_tabs
@@ -21,6 +21,10 @@ test "saved jobs are listed, newest first, at the prices that were quoted" {
   expect tab.texts(css(".work"))[0] == "S45C Ø50 → Ø40 × 100"
   expect tab.texts(css(".book tbody tr > :nth-child(3)")) == ["1", "12"]
   expect tab.texts(css(".book tbody tr > :nth-child(4)")) == ["¥2,512", "¥13,635"]
+  for order in [["One spare", "Shafts"], ["Shafts", "One spare"]] {
+    tab.click(css(".book th button", text: "Price"))
+    expect names(tab) == [order[0], order[1]]
+  }
 }
 
 test "a job opens on the lathe as it is now, and Undo brings back the one that was on the bench" {
