@@ -29,6 +29,7 @@ fn columns() -> List<data_table.Column> {
 }
 
 pub view JobBook(on.close) {
+  live is_empty = book.entries?.is_empty() == true
   live rows = book.entries.map(entries => entries.map(entry => Row(entry)))
   live table =
     data_table.table(@rows, row => row.entry.id, columns(), default_sort: "-entry.quoted")
@@ -41,21 +42,12 @@ pub view JobBook(on.close) {
       </button>
     </header>
     <NewEntry/>
-    if book.is_unavailable {
-      <p class="danger">"The browser wouldn't read the book, so some jobs may be missing here."</p>
-    }
-    if book.unreadable > 0 {
-      <p class="unread danger">
-        "{book.unreadable.with_noun("saved job", "saved jobs")} can't be read by this page."
-      </p>
-    }
-    if book.entries?.is_empty() == true {
-      if book.unreadable == 0 and not book.is_unavailable {
-        <p class="empty">
-          "Jobs that you save are kept in this browser, with the price that you quoted."
-        </p>
-      }
-    } else {
+    <Condition
+      is_empty={@is_empty}
+      is_unavailable={book.is_unavailable}
+      unreadable={book.unreadable}
+    />
+    if not @is_empty {
       <data_table.Search table={@table} label="Search the book"/>
       <data_table.Table table={@table} label="Saved jobs">
         view cell(row, field) {
@@ -93,6 +85,23 @@ pub view JobBook(on.close) {
       if @table.page_count > 1 { <data_table.Footer table={@table}/> }
     }
   </dialog.Dialog>
+}
+
+// This takes the book's state as parameters, since a page test can't have the browser refuse.
+view Condition(is_empty: Bool, is_unavailable: Bool, unreadable: Int) {
+  if is_unavailable {
+    <p class="danger">"The browser wouldn't read the book, so some jobs may be missing here."</p>
+  }
+  if unreadable > 0 {
+    <p class="unread danger">
+      "{unreadable.with_noun("saved job", "saved jobs")} can't be read by this page."
+    </p>
+  }
+  if is_empty and unreadable == 0 and not is_unavailable {
+    <p class="empty">
+      "Jobs that you save are kept in this browser, with the price that you quoted."
+    </p>
+  }
 }
 
 view NewEntry() {

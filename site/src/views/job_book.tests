@@ -190,6 +190,14 @@ test "a book whose jobs can't be read doesn't pass for an empty one" {
   expect tab.has_text(css(".book"), "1 saved job can't be read")
 }
 
+test "a book that the browser won't read says so, and doesn't pass for an empty one" {
+  (is_empty, is_unavailable, unreadable) = (each(true, false), each(true, false), each(0, 2))
+  drawn = Condition.html(is_empty, is_unavailable, unreadable).text()
+  expect drawn.contains("read the book, so some jobs may be missing") == is_unavailable
+  expect drawn.contains("Jobs that you save are kept")
+    == (is_empty and not is_unavailable and unreadable == 0)
+}
+
 test "every job that's stored is either listed or counted as unreadable" {
   (sound, damaged) = (each(0, 1), each(0..=3))
   tab = open_shaft()
