@@ -88,7 +88,7 @@ fn expect_table(tab: BrowserTab, job: Job, lathe: Lathe, rows: [Row]) {
   support = if job.length > 3 * job.finished { "Support the end with the tailstock. " } else { "" }
   scale = if lathe.dial.scale is :radius { "radius" } else { "diameter" }
   expect tab.texts(css(".passes .lead")) == [
-    "{support}Touch the tool on the Ø{mm(job.start)} bar with the dial at {touch}. It shows {scale}, so a division takes {mm(model.step(lathe))} mm off the diameter. Turns counts how often zero has gone by.",
+    "{support}Touch the tool on the Ø{mm(job.start)} bar with the dial at {touch}. It shows {scale}, so a division takes {mm(model.bite(lathe))} mm off the diameter. Turns counts how often zero has gone by.",
   ]
 }
 
@@ -120,7 +120,7 @@ fn warnings(job: Job, lathe: Lathe, rows: [Row]) -> List<Text> {
   last = rows[rows.size - 1]
   if last.after != job.finished {
     due.push(
-      "{mm(last.after - job.finished)} mm is left on the diameter. One more division would take off {mm(model.step(lathe))} mm and leave the piece under size."
+      "{mm(last.after - job.finished)} mm is left on the diameter. One more division would take off {mm(model.bite(lathe))} mm and leave the piece under size."
     )
   }
 
@@ -191,15 +191,15 @@ fn expect_plan(tab: BrowserTab, job: Job, lathe: Lathe, rows: [Row]) {
 }
 
 fn reason(refusal: Refusal, job: Job, lathe: Lathe) -> List<Text> {
-  step = model.step(lathe)
+  bite = model.bite(lathe)
   match refusal {
     :under_one_division => [
       "That's less than one division",
-      "There's {mm(job.start - job.finished)} mm to come off the diameter, and one division takes {mm(step)} mm. All of it is left, for a file or emery cloth.",
+      "There's {mm(job.start - job.finished)} mm to come off the diameter, and one division takes {mm(bite)} mm. All of it is left, for a file or emery cloth.",
     ]
     :dial_too_coarse => [
       "The dial is too coarse for this metal",
-      "One division cuts {depth(step)} mm deep, and the deepest cut is {mm(job.figures.deepest_cut)} mm.",
+      "One division cuts {depth(bite)} mm deep, and the deepest cut is {mm(job.figures.deepest_cut)} mm.",
     ]
     :motor_too_weak => [
       "The motor can't take this cut",
@@ -361,6 +361,6 @@ test "a turner who does just what the dial says ends at size, or over by what's 
   }
 
   over = slide.diameter - job.finished
-  expect tab.is_disabled("Next pass") and over < model.step(lathe)
+  expect tab.is_disabled("Next pass") and over < model.bite(lathe)
   expect tab.is_visible(if over == 0 { "Exactly to size" } else { "{mm(over)} mm over" })
 }

@@ -25,7 +25,7 @@ pub data Dial { scale: Scale, division: Division, marks: Marks, touch: Int }
 pub data Reading { turns: Int, mark: Int }
 
 // How much diameter one division takes off.
-pub fn Dial.step(self) -> Int {
+pub fn Dial.bite(self) -> Int {
   claim if @scale is :radius { result == 2 * @division } else { result == @division }
 
   match @scale {

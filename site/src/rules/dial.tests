@@ -1,8 +1,8 @@
 const collar = Dial { scale: :radius, division: 50, marks: 80, touch: 0 }
 
 test "a division of a radius dial takes off twice what one of a diameter dial does" {
-  expect collar.step() == 100
-  expect Dial { ..collar, scale: :diameter }.step() == 50
+  expect collar.bite() == 100
+  expect Dial { ..collar, scale: :diameter }.bite() == 50
 }
 
 test "the reading starts again from zero after a full turn" {

@@ -20,7 +20,7 @@ pub data Row {
 // Each way is a list of its passes.
 pub type Answer = refused(Refusal) | ways(List<List<Row>>)
 
-pub fn step(lathe: Lathe) -> Int {
+pub fn bite(lathe: Lathe) -> Int {
   if lathe.dial.scale is :diameter { lathe.dial.division } else { lathe.dial.division * 2 }
 }
 
@@ -44,7 +44,7 @@ fn watts(job: Job, before: Int, after: Int, rpm: Int, feed: Int) -> Int {
 }
 
 fn row(job: Job, lathe: Lathe, is_finish: Bool, from: Int, to: Int) -> Row? {
-  (before, after) = (job.start - from * step(lathe), job.start - to * step(lathe))
+  (before, after) = (job.start - from * bite(lathe), job.start - to * bite(lathe))
   if before - after > job.figures.deepest_cut * 2 { return none }
 
   var best: Row? = none
@@ -89,12 +89,12 @@ fn way(job: Job, lathe: Lathe, total: Int, finishing: Int, rough_cuts: Int) -> L
 }
 
 pub fn answer(job: Job, lathe: Lathe) -> Answer {
-  total = (job.start - job.finished) / step(lathe)
+  total = (job.start - job.finished) / bite(lathe)
   if total == 0 { return :refused(:under_one_division) }
-  if step(lathe) > job.figures.deepest_cut * 2 { return :refused(:dial_too_coarse) }
+  if bite(lathe) > job.figures.deepest_cut * 2 { return :refused(:dial_too_coarse) }
   if row(job, lathe, false, 0, 1) is none { return :refused(:motor_too_weak) }
 
-  var finishing = (job.figures.finish_depth * 2 / step(lathe)).clamp(1, total)
+  var finishing = (job.figures.finish_depth * 2 / bite(lathe)).clamp(1, total)
   while finishing > 1 and row(job, lathe, true, total - finishing, total) is none { finishing -= 1 }
 
   var found = List<List<Row>>()

@@ -33,7 +33,7 @@ pub type Plan {
   claim every i in 1..@passes.size { @passes[i].cut.before == @passes[i - 1].cut.after }
   // They end at the finished diameter, or above it by a remainder of less than one division.
   claim @passes[@passes.size - 1].cut.after == @job.finished + @remainder
-  claim 0 <= @remainder < @lathe.dial.step()
+  claim 0 <= @remainder < @lathe.dial.bite()
   // The last pass, and no other, is the finishing cut.
   claim every i, pass in @passes { (pass.cut.kind is :finish) == (i == @passes.size - 1) }
   claim every pass in @passes { is_sound(@job, @lathe, pass) }
@@ -61,16 +61,16 @@ spec fn is_sound(job: Job, lathe: Lathe, pass: Pass) -> Bool {
 
 // How many whole divisions fit in what has to come off.
 pub fn whole_divisions(job: Job, lathe: Lathe) -> Divisions {
-  claim 0 <= job.start - job.finished - result * lathe.dial.step() < lathe.dial.step()
+  claim 0 <= job.start - job.finished - result * lathe.dial.bite() < lathe.dial.bite()
 
-  (job.start - job.finished) / lathe.dial.step()
+  (job.start - job.finished) / lathe.dial.bite()
 }
 
 // Whether the metal and the motor allow a cut from one count of divisions to another.
 pub spec fn can_cut(job: Job, lathe: Lathe, from: Int, to: Int) -> Bool {
-  step = lathe.dial.step()
-  (to - from) * step <= 2 * job.figures.deepest_cut
-    and not cutting.stalls(job, lathe, job.start - from * step, job.start - to * step)
+  bite = lathe.dial.bite()
+  (to - from) * bite <= 2 * job.figures.deepest_cut
+    and not cutting.stalls(job, lathe, job.start - from * bite, job.start - to * bite)
 }
 
 // The pass that winds the dial on from one count of divisions to another, if it can be cut.
@@ -81,13 +81,13 @@ pub fn pass_between(job: Job, lathe: Lathe, kind: Kind, from: Divisions, to: Div
     is_sound(job, lathe, pass)
       and pass.divisions == to - from
       and pass.cut.kind == kind
-      and pass.cut.before == job.start - from * lathe.dial.step()
-      and pass.cut.after == job.start - to * lathe.dial.step()
+      and pass.cut.before == job.start - from * lathe.dial.bite()
+      and pass.cut.after == job.start - to * lathe.dial.bite()
       and pass.cut.after >= job.finished
   }
 
-  step = lathe.dial.step()
-  cut = Cut { kind, before: job.start - from * step, after: job.start - to * step }
+  bite = lathe.dial.bite()
+  cut = Cut { kind, before: job.start - from * bite, after: job.start - to * bite }
   if cut.before - cut.after > 2 * job.figures.deepest_cut { return none }
   setting = try cutting.choose(job, lathe, cut)
   Pass { cut, divisions: to - from, reading: lathe.dial.reading(to), setting }
@@ -138,7 +138,7 @@ pub fn Plan.split(job: Job, lathe: Lathe, finishing: Divisions, rough_cuts: Roug
       wound == 0
     } else {
       passes[0].cut.before == job.start
-        and passes[done - 1].cut.after == job.start - wound * lathe.dial.step()
+        and passes[done - 1].cut.after == job.start - wound * lathe.dial.bite()
     }
 
     invariant every i in 1..done { passes[i].cut.before == passes[i - 1].cut.after }
@@ -168,7 +168,7 @@ pub fn Plan.split(job: Job, lathe: Lathe, finishing: Divisions, rough_cuts: Roug
   }
 
   passes.push(try pass_between(job, lathe, :finish, wound, total))
-  remainder = job.start - job.finished - total * lathe.dial.step()
+  remainder = job.start - job.finished - total * lathe.dial.bite()
   Plan { job, lathe, passes, remainder }
 }
 
@@ -231,15 +231,15 @@ pub fn Plan.winding(self, index: Int) -> Winding {
 
   // It starts where the dial was left, takes off this pass's cut, and ends at its reading.
   claim result.from == last.mark
-  claim wound * collar.step() == pass.cut.before - pass.cut.after
+  claim wound * collar.bite() == pass.cut.before - pass.cut.after
   claim last.turns * collar.marks + last.mark + wound
     == pass.reading.turns * collar.marks + pass.reading.mark
   claim result.turns >= 0 and 0 <= result.divisions < collar.marks
 
   spec from_touch = last.turns * collar.marks + last.mark - collar.touch
   spec to_touch = pass.reading.turns * collar.marks + pass.reading.mark - collar.touch
-  prove pass.cut.before == @job.start - from_touch * collar.step()
-  prove pass.cut.after == @job.start - to_touch * collar.step()
+  prove pass.cut.before == @job.start - from_touch * collar.bite()
+  prove pass.cut.after == @job.start - to_touch * collar.bite()
 
   (divisions, marks) = (@passes[index].divisions, @lathe.dial.marks)
   from = if index == 0 { @lathe.dial.touch } else { @passes[index - 1].reading.mark }

@@ -34,7 +34,7 @@ spec fn is_finishing_cut(job: Job, lathe: Lathe, divisions: Int) -> Bool {
 
 spec fn can_finish_with(job: Job, lathe: Lathe, divisions: Int) -> Bool {
   total = whole_divisions(job, lathe)
-  divisions * lathe.dial.step() <= 2 * job.figures.finish_depth
+  divisions * lathe.dial.bite() <= 2 * job.figures.finish_depth
     and can_cut(job, lathe, total - divisions, total)
 }
 
@@ -58,10 +58,10 @@ pub fn Ways.find(job: Job, lathe: Lathe) -> Ways {
   }
 
   // Each refusal's reason is true.
-  spec step = lathe.dial.step()
-  claim if fails :under_one_division { job.start - job.finished < step }
-  claim if fails :dial_too_coarse { step > 2 * job.figures.deepest_cut }
-  claim if fails :motor_too_weak { cutting.stalls(job, lathe, job.start, job.start - step) }
+  spec bite = lathe.dial.bite()
+  claim if fails :under_one_division { job.start - job.finished < bite }
+  claim if fails :dial_too_coarse { bite > 2 * job.figures.deepest_cut }
+  claim if fails :motor_too_weak { cutting.stalls(job, lathe, job.start, job.start - bite) }
   claim if fails :too_many_cuts {
     can_cut(job, lathe, 0, 1) and whole_divisions(job, lathe) > max_rough_cuts + 1
   }
@@ -75,7 +75,7 @@ pub fn Ways.find(job: Job, lathe: Lathe) -> Ways {
   }
 
   if whole_divisions(job, lathe) == 0 { fail Refusal.under_one_division }
-  if lathe.dial.step() > 2 * job.figures.deepest_cut { fail Refusal.dial_too_coarse }
+  if lathe.dial.bite() > 2 * job.figures.deepest_cut { fail Refusal.dial_too_coarse }
 
   finishing = finishing_divisions(job, lathe)
   var plans = List<Plan>()
@@ -103,7 +103,7 @@ fn finishing_divisions(job: Job, lathe: Lathe) -> Divisions {
   claim is_finishing_cut(job, lathe, result)
 
   total = whole_divisions(job, lathe)
-  wanted = min(2 * job.figures.finish_depth / lathe.dial.step(), total)
+  wanted = min(2 * job.figures.finish_depth / lathe.dial.bite(), total)
   for divisions in reverse 2..=wanted {
     if pass_between(job, lathe, :finish, total - divisions, total) is not none { return divisions }
   }

@@ -81,15 +81,15 @@ test "an everyday job is planned, and following the dial cuts it to size" (
 ) {
   order = Job { ..shaft, finished: shaft.start - removal * 10 }
   lathe = Lathe { ..old_lathe, motor, dial: collar }
-  step = collar.division * (if collar.scale is :radius { 2 } else { 1 })
-  if removal * 10 < step {
+  bite = collar.division * (if collar.scale is :radius { 2 } else { 1 })
+  if removal * 10 < bite {
     expect Ways.find(order, lathe) fails Refusal.under_one_division
     return
   }
 
   way = Ways.find(order, lathe).quickest()
-  expect follow_the_dial(way) == order.finished + removal * 10 % step
-  expect way.remainder == removal * 10 % step
+  expect follow_the_dial(way) == order.finished + removal * 10 % bite
+  expect way.remainder == removal * 10 % bite
 }
 
 fn rows_of(way: Plan) -> List<Row> {

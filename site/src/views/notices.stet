@@ -15,7 +15,7 @@ pub view Cautions(plan: Plan) {
     if plan.remainder > 0 {
       <Caution>
         <strong>"{words.mm(plan.remainder)} mm is left on the diameter. "</strong>
-        "One more division would take off {words.mm(plan.lathe.dial.step())} mm and leave the piece under size."
+        "One more division would take off {words.mm(plan.lathe.dial.bite())} mm and leave the piece under size."
       </Caution>
     }
     if cautions.is_too_rough(plan) {
@@ -87,14 +87,14 @@ pub view Refused(refusal: Refusal, job: Job, lathe: Lathe) {
         <h2>"That's less than one division"</h2>
         <p>
           "There's {words.mm(job.start - job.finished)} mm to come off the diameter, and one division takes "
-          "{words.mm(lathe.dial.step())} mm. All of it is left, for a file or emery cloth."
+          "{words.mm(lathe.dial.bite())} mm. All of it is left, for a file or emery cloth."
         </p>
         <FieldLink field={:finished}/>
       }
       :dial_too_coarse => {
         <h2>"The dial is too coarse for this metal"</h2>
         <p>
-          "One division cuts {words.half_mm(lathe.dial.step())} mm deep, and the deepest cut is "
+          "One division cuts {words.half_mm(lathe.dial.bite())} mm deep, and the deepest cut is "
           "{words.mm(job.figures.deepest_cut)} mm."
         </p>
         <FieldLink field={:deepest_cut}/>

@@ -76,7 +76,7 @@ pub view Passes(plan: Plan) {
     <p class="lead">
       if cautions.support(plan.job) is not :chuck_only { "Support the end with the tailstock. " }
       "Touch the tool on the Ø{words.mm(plan.job.start)} bar with the dial at {@dial.touch}. It shows "
-      "{@dial.scale.name}, so a division takes {words.mm(@dial.step())} mm off the diameter. Turns counts how often "
+      "{@dial.scale.name}, so a division takes {words.mm(@dial.bite())} mm off the diameter. Turns counts how often "
       "zero has gone by."
     </p>
     <data_table.Table table={@table} label="Passes" cards={false} class="pin-first">
