@@ -27,7 +27,7 @@ test "a speed may have a thousands comma" {
   tab = open_tab("/")
   speeds = each("45 70 1,100", "45, 70, 1,100", "45、70、1100", "４５　７０　１，１００")
   fill(tab, "Lathe", [("Spindle speeds", speeds)])
-  expect column(tab, 7) == ["70", "70", "70", "70", "1100"]
+  expect column(tab, "rpm") == ["70", "70", "70", "70", "1100"]
   expect summary(tab, "passes") == ["5", "4 rough, 1 finish"]
   expect summary(tab, "time")[0] == "24:03" and summary(tab, "price")[0] == "¥31,245"
 }
@@ -52,7 +52,7 @@ test "a feed with a comma is refused, and never read as two" {
   expect tab.texts(css(".no-plan li")) == ["Feeds: “{quoted}” won't do. {advice}"]
   expect summary(tab, "size") == []
   tab.type("Feeds", "0.1, 0.2,")
-  expect column(tab, 8) == ["0.20", "0.20", "0.20", "0.20", "0.10"]
+  expect column(tab, "mm/rev") == ["0.20", "0.20", "0.20", "0.20", "0.10"]
 }
 
 test "a diameter dial reaches a size that a radius dial can't" {

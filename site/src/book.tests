@@ -65,7 +65,7 @@ test "a rate that's empty or mistaken stays so, and the notice gives the quoted 
   fill(tab, "Price", [("Shop rate", rate)])
   open_job(tab, "Pump shaft")
   expect figures(tab) == ["32", "12", "600", rate, "—"]
-  expect tab.attribute("Shop rate", "aria-invalid") == "true" and column(tab, 4).size == 5
+  expect tab.attribute("Shop rate", "aria-invalid") == "true" and column(tab, "Wind in").size == 5
   expect notices(tab) == ["{opened} It was quoted at ¥15,105, and has no quote today."]
 }
 

@@ -70,20 +70,20 @@ fn open_job(job: Job, lathe: Lathe) -> BrowserTab {
 
 fn expect_table(tab: BrowserTab, job: Job, lathe: Lathe, rows: [Row]) {
   (touch, marks) = (lathe.dial.touch, lathe.dial.marks)
-  expect column(tab, 1) == List.filled_by(
+  expect column(tab, "Pass") == List.filled_by(
     rows.size,
     i => "{i + 1} {if rows[i].is_finish { "Finish" } else { "Rough" }}",
   )
-  expect column(tab, 2) == rows.map(row => "{(touch + row.wound) % marks}")
-  expect column(tab, 3) == rows.map(row => "{(touch + row.wound) / marks}")
-  expect column(tab, 4) == rows.map(row => "+{row.divisions}")
-  expect column(tab, 5) == rows.map(row => depth(row.before - row.after))
-  expect column(tab, 6) == rows.map(row => mm(row.after))
-  expect column(tab, 7) == rows.map(row => "{row.rpm}")
-  expect column(tab, 8) == rows.map(row => mm(row.feed))
-  expect column(tab, 9) == rows.map(meters_a_minute)
-  expect column(tab, 10) == rows.map(row => kw(row.watts))
-  expect column(tab, 11) == rows.map(row => clock(row.seconds))
+  expect column(tab, "Dial") == rows.map(row => "{(touch + row.wound) % marks}")
+  expect column(tab, "Turns") == rows.map(row => "{(touch + row.wound) / marks}")
+  expect column(tab, "Wind in") == rows.map(row => "+{row.divisions}")
+  expect column(tab, "Depth mm") == rows.map(row => depth(row.before - row.after))
+  expect column(tab, "To Ø mm") == rows.map(row => mm(row.after))
+  expect column(tab, "rpm") == rows.map(row => "{row.rpm}")
+  expect column(tab, "mm/rev") == rows.map(row => mm(row.feed))
+  expect column(tab, "m/min") == rows.map(meters_a_minute)
+  expect column(tab, "kW") == rows.map(row => kw(row.watts))
+  expect column(tab, "Cutting") == rows.map(row => clock(row.seconds))
 
   support = if job.length > 3 * job.finished { "Support the end with the tailstock. " } else { "" }
   scale = if lathe.dial.scale is :radius { "radius" } else { "diameter" }
@@ -345,7 +345,7 @@ test "a turner who does just what the dial says ends at size, or over by what's 
   if model.answer(job, lathe) is :refused(_) { return }
 
   tab = open_job(job, lathe)
-  (speeds, feeds) = (column(tab, 7), column(tab, 8))
+  (speeds, feeds) = (column(tab, "rpm"), column(tab, "mm/rev"))
   var slide = Slide { collar: lathe.dial, mark: lathe.dial.touch, diameter: job.start }
   for i in 0..speeds.size {
     if i > 0 { tab.click("Next pass") }

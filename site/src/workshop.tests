@@ -47,9 +47,10 @@ pub fn notices(tab: BrowserTab) -> List<Text> { tab.texts(css("[data-kind] > spa
 // The two lines of one of the summary's figures.
 pub fn summary(tab: BrowserTab, id: Str) -> List<Text> { tab.texts(css("#{id} dd")) }
 
-// One column of the table of passes, where the first is 1.
-pub fn column(tab: BrowserTab, number: Int) -> List<Text> {
-  tab.texts(css(".passes tbody tr > :nth-child({number})"))
+// The column of the table of passes that has this heading.
+pub fn column(tab: BrowserTab, heading: Str) -> List<Text> {
+  at = tab.texts(css(".passes thead th")).find(heading) else panic("no column is headed {heading}")
+  tab.texts(css(".passes tbody tr > :nth-child({at + 1})"))
 }
 
 // A number from the drawing, to the nearest hundredth.

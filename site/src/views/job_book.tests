@@ -34,7 +34,8 @@ test "a job opens on the lathe as it is now, and Undo brings back the one that w
   fill(tab, "Lathe", [("One division", "0.025")])
   tab.click("Job book")
   tab.click("Open Shafts")
-  expect summary(tab, "size")[0] == "Ø40.00" and column(tab, 4) == ["+63", "+63", "+64", "+10"]
+  expect summary(tab, "size")[0] == "Ø40.00"
+    and column(tab, "Wind in") == ["+63", "+63", "+64", "+10"]
   tab.click("Undo")
   expect summary(tab, "size")[0] == "Ø45.00" and tab.value("One division") == "0.025"
 }
@@ -136,7 +137,7 @@ test "a job is saved at the price of the way that was picked, and opens that way
   tab.click("Job book")
   expect tab.texts(css(".book tbody tr > :nth-child(4)")) == ["¥13,875"]
   tab.click("Open Shafts")
-  expect column(tab, 4) == ["+47", "+48", "+5"] and summary(tab, "price")[0] == "¥13,875"
+  expect column(tab, "Wind in") == ["+47", "+48", "+5"] and summary(tab, "price")[0] == "¥13,875"
 }
 
 test "a job that wasn't saved can be had back, after looking through two others" {

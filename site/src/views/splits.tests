@@ -16,7 +16,7 @@ test "picking a way plans by it, until the quickest is asked for again" {
   tab = open_shaft()
   tab.click("2 rough cuts, 4:45")
   tab.reload()
-  expect column(tab, 4) == ["+47", "+48", "+5"] and summary(tab, "time")[0] == "4:45"
+  expect column(tab, "Wind in") == ["+47", "+48", "+5"] and summary(tab, "time")[0] == "4:45"
   expect tab.has_text(css("p.choice"), "You've picked 2 rough cuts. With 3, a piece takes 4:29.")
   tab.click("Use the quickest")
   expect summary(tab, "time")[0] == "4:29"
@@ -32,7 +32,7 @@ test "a picked way that can no longer be cut gives way to the quickest" {
   tab = open_shaft()
   tab.click("2 rough cuts, 4:45")
   fill(tab, "Metal", [("Deepest cut", "2")])
-  expect column(tab, 4) == ["+31", "+32", "+32", "+5"]
+  expect column(tab, "Wind in") == ["+31", "+32", "+32", "+5"]
 }
 
 test "a skim has only one way" {
@@ -55,5 +55,5 @@ test "picking the quickest way goes on following whichever is quickest" {
   tab = open_shaft()
   tab.click("3 rough cuts, 4:29")
   fill(tab, "Lathe", [("Time between passes", "60")])
-  expect column(tab, 4) == ["+47", "+48", "+5"]
+  expect column(tab, "Wind in") == ["+47", "+48", "+5"]
 }
