@@ -232,7 +232,10 @@ test "so it does at the ends of every range" (job: Job, lathe: Lathe) {
   // The form takes 48 of each, and a chart of that many is slow to draw.
   speeds = lathe.speeds[..min(lathe.speeds.size, 6)]
   feeds = lathe.feeds[..min(lathe.feeds.size, 6)]
-  expect_the_models_answer(job, Lathe { ..lathe, speeds, feeds })
+  expect_the_models_answer(
+    Job { ..job, step: 0, next_shoulder: 0 },
+    Lathe { ..lathe, speeds, feeds },
+  )
 }
 
 test "so it does for the slowest job, a micron left on, and a motor that stalls" {

@@ -1,7 +1,7 @@
 // One cut: what limits it, and which of the lathe's speeds and feeds to take it with.
 must not panic
 
-import ./job { Diameter, Job }
+import ./job { Diameter, Distance, Job }
 import ./lathe { Feed, Lathe, Rpm }
 import ./physics
 
@@ -38,13 +38,13 @@ pub fn watts(job: Job, cut: Cut, setting: Setting) -> Int {
   Int((load(job, cut) * i128(setting.advance()) + load_per_watt - 1) / load_per_watt)
 }
 
-// The time that the tool takes to go the job's length, rounded up.
-pub fn seconds(job: Job, setting: Setting) -> Int {
-  claim (result - 1) * setting.rpm * setting.feed < job.length * 60
-  claim job.length * 60 <= result * setting.rpm * setting.feed
-  claim result == physics.cutting_seconds(job, setting.rpm, setting.feed)
+// The time that the tool takes to go this far along the bar, rounded up.
+pub fn seconds(travel: Distance, setting: Setting) -> Int {
+  claim (result - 1) * setting.rpm * setting.feed < travel * 60
+  claim travel * 60 <= result * setting.rpm * setting.feed
+  claim result == physics.cutting_seconds(travel, setting.rpm, setting.feed)
 
-  (job.length * 60).ceil_div(setting.advance())
+  (travel * 60).ceil_div(setting.advance())
 }
 
 // How fast the metal passes the tool, to the nearest meter a minute.

@@ -12,7 +12,7 @@ test "the formulas agree with a handbook's arithmetic" {
   expect watts(shaft, first_cut, setting) == 838
 
   // 100 mm at 80 mm a minute.
-  expect seconds(shaft, setting) == 75
+  expect seconds(shaft.length, setting) == 75
 
   // 0.2² / (32 × 0.4) mm is 3.125 µm.
   expect roughness(shaft, 200) == 3125

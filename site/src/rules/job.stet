@@ -2,6 +2,7 @@
 
 pub type Diameter = Int where 500 <= it <= 1_000_000
 pub type Length = Int where 100 <= it <= 5_000_000
+pub type Distance = Int where 0 <= it <= 5_000_000
 pub type NoseRadius = Int where 50 <= it <= 5000
 
 // The average roughness of a surface, Ra, in nanometers.
@@ -27,6 +28,9 @@ pub data Figures {
   finish_depth: Depth,
 }
 
+// One diameter to turn on a raw bar, whose own is `start`. Both lengths are from the bar's free
+// end. If this is part of a shaft, `step` counts from 0 at the chuck, and `next_shoulder` is where
+// the next step ends.
 pub data Job {
   start: Diameter,
   finished: Diameter,
@@ -34,4 +38,6 @@ pub data Job {
   roughness: Roughness,
   nose: NoseRadius,
   figures: Figures,
-} where finished < start
+  step: Int = 0,
+  next_shoulder: Distance = 0,
+} where finished < start and next_shoulder < length

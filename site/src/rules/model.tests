@@ -6,6 +6,9 @@ import ./planner { Refusal }
 
 // One pass. `wound` counts divisions from the touch, and `seconds` is the time spent cutting.
 pub data Row {
+  step: Int,
+  starts_at: Int,
+  stops_at: Int,
   is_finish: Bool,
   divisions: Int,
   wound: Int,
@@ -47,6 +50,7 @@ fn row(job: Job, lathe: Lathe, is_finish: Bool, from: Int, to: Int) -> Row? {
   (before, after) = (job.start - from * bite(lathe), job.start - to * bite(lathe))
   if before - after > job.figures.deepest_cut * 2 { return none }
 
+  starts_at = if is_finish { job.next_shoulder } else { 0 }
   var best: Row? = none
   for i, rpm in lathe.speeds.sorted() {
     if i > 0 and surface_speed(before, rpm) > speed_limit(job, is_finish) * 1_000_000 { break }
@@ -55,8 +59,11 @@ fn row(job: Job, lathe: Lathe, is_finish: Bool, from: Int, to: Int) -> Row? {
       power = watts(job, before, after, rpm, feed)
       if (j > 0 and is_coarse) or power > available_watts(lathe) { break }
       if best is some(other) and other.rpm * other.feed >= rpm * feed { continue }
-      seconds = (job.length * 60).ceil_div(rpm * feed)
+      seconds = ((job.length - starts_at) * 60).ceil_div(rpm * feed)
       best = Row {
+        step: job.step,
+        starts_at,
+        stops_at: job.length,
         is_finish,
         divisions: to - from,
         wound: to,
@@ -73,11 +80,18 @@ fn row(job: Job, lathe: Lathe, is_finish: Bool, from: Int, to: Int) -> Row? {
   best
 }
 
-fn way(job: Job, lathe: Lathe, total: Int, finishing: Int, rough_cuts: Int) -> List<Row>? {
-  roughing = total - finishing
+fn way(
+  job: Job,
+  lathe: Lathe,
+  roughed: Int,
+  total: Int,
+  finishing: Int,
+  rough_cuts: Int,
+) -> List<Row>? {
+  roughing = total - finishing - roughed
   if rough_cuts > roughing or (rough_cuts == 0 and roughing > 0) { return none }
 
-  var rows = List<Row>(), wound = 0
+  var rows = List<Row>(), wound = roughed
   for i in 0..rough_cuts {
     share = (roughing + i) / rough_cuts
     rows.push(try row(job, lathe, false, wound, wound + share))
@@ -88,18 +102,18 @@ fn way(job: Job, lathe: Lathe, total: Int, finishing: Int, rough_cuts: Int) -> L
   rows
 }
 
-pub fn answer(job: Job, lathe: Lathe) -> Answer {
+pub fn answer(job: Job, lathe: Lathe, roughed: Int = 0) -> Answer {
   total = (job.start - job.finished) / bite(lathe)
-  if total == 0 { return :refused(:under_one_division) }
+  if total <= roughed { return :refused(:under_one_division) }
   if bite(lathe) > job.figures.deepest_cut * 2 { return :refused(:dial_too_coarse) }
   if row(job, lathe, false, 0, 1) is none { return :refused(:motor_too_weak) }
 
-  var finishing = (job.figures.finish_depth * 2 / bite(lathe)).clamp(1, total)
+  var finishing = (job.figures.finish_depth * 2 / bite(lathe)).clamp(1, total - roughed)
   while finishing > 1 and row(job, lathe, true, total - finishing, total) is none { finishing -= 1 }
 
   var found = List<List<Row>>()
   for rough_cuts in 0..100 {
-    if way(job, lathe, total, finishing, rough_cuts) is some(rows) { found.push(rows) }
+    if way(job, lathe, roughed, total, finishing, rough_cuts) is some(rows) { found.push(rows) }
   }
 
   if found.is_empty() { :refused(:too_many_cuts) } else { :ways(found) }

@@ -72,6 +72,6 @@ pub spec fn is_smooth_enough(job: Job, feed: Int) -> Bool {
 }
 
 // The tool goes one feed in each turn. The time is rounded up to a second.
-pub spec fn cutting_seconds(job: Job, rpm: Int, feed: Int) -> Int {
-  (60 * job.length + rpm * feed - 1) / (rpm * feed)
+pub spec fn cutting_seconds(travel: Int, rpm: Int, feed: Int) -> Int {
+  (60 * travel + rpm * feed - 1) / (rpm * feed)
 }

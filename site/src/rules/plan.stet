@@ -1,9 +1,9 @@
-// A job divided into passes. A Plan's claims are the page's rules, and no Plan exists without them.
+// One diameter's passes. A Plan's claims are the page's rules, and no Plan exists without them.
 must not panic
 
 import ./cutting { Cut, Kind, Setting }
 import ./dial { Divisions, Reading }
-import ./job { Diameter, Job }
+import ./job { Diameter, Distance, Job }
 import ./lathe { Lathe }
 import ./physics
 
@@ -14,22 +14,33 @@ pub type RoughCuts = Int where 0 <= it <= max_rough_cuts
 // The slowest job that can be entered takes less than this.
 pub type PassSeconds = Int where 0 <= it <= 1_000_000_000
 
-// `divisions` is how far the dial is wound in for this pass, and `reading` is where that leaves it.
-pub data Pass { cut: Cut, divisions: Divisions, reading: Reading, setting: Setting }
+// `divisions` is how deep the cut is, and `reading` is where the dial stands for it. The tool runs
+// from `starts_at` to `stops_at`, which are measured from the bar's free end.
+pub data Pass {
+  step: Int,
+  cut: Cut,
+  divisions: Divisions,
+  reading: Reading,
+  setting: Setting,
+  starts_at: Distance,
+  stops_at: Distance,
+} where starts_at < stops_at
 
 // How to get from one reading to the next: from this mark, some full turns and then some divisions.
 pub data Winding { from: Int, turns: Int, divisions: Int }
 
-// `remainder` is the diameter that's left on the piece, because it's less than one division.
+// `roughed` is the divisions that earlier steps' rough cuts have already taken off. `remainder` is
+// the diameter that's left on the piece, because it's less than one division.
 pub type Plan {
   pub readonly job: Job,
   pub readonly lathe: Lathe,
+  pub readonly roughed: Divisions,
   pub readonly passes: List<Pass>,
   pub readonly remainder: Int,
 }
   claim 1 <= @passes.size <= max_rough_cuts + 1
-  // The passes begin at the bar, and each goes on from the one before.
-  claim @passes[0].cut.before == @job.start
+  // The passes begin at the bar as it was left, and each goes on from the one before.
+  claim @passes[0].cut.before == @job.start - @roughed * @lathe.dial.bite()
   claim every i in 1..@passes.size { @passes[i].cut.before == @passes[i - 1].cut.after }
   // They end at the finished diameter, or above it by a remainder of less than one division.
   claim @passes[@passes.size - 1].cut.after == @job.finished + @remainder
@@ -37,6 +48,7 @@ pub type Plan {
   // The last pass, and no other, is the finishing cut.
   claim every i, pass in @passes { (pass.cut.kind is :finish) == (i == @passes.size - 1) }
   claim every pass in @passes { is_sound(@job, @lathe, pass) }
+  claim every pass in @passes { is_in_place(@job, pass) }
   // The rough cuts are even, to within a division, and the odd divisions go to the later ones.
   claim every later in 0..@passes.size - 1 {
     every earlier in 0..later {
@@ -48,7 +60,7 @@ pub type Plan {
 
 // What holds of each pass by itself.
 spec fn is_sound(job: Job, lathe: Lathe, pass: Pass) -> Bool {
-  Pass { cut, divisions, reading, setting } = pass
+  Pass { cut, divisions, reading, setting, .. } = pass
   wound = reading.turns * lathe.dial.marks + reading.mark - lathe.dial.touch
   sides = if lathe.dial.scale is :radius { 2 } else { 1 }
   cut.before - cut.after == divisions * lathe.dial.division * sides
@@ -57,6 +69,23 @@ spec fn is_sound(job: Job, lathe: Lathe, pass: Pass) -> Bool {
     and cut.before - cut.after <= 2 * job.figures.deepest_cut
     and cutting.is_fit(job, lathe, cut, setting)
     and cutting.is_quickest(job, lathe, cut, setting)
+}
+
+// A rough cut starts at the free end, and the finishing cut at the next step's shoulder.
+spec fn is_in_place(job: Job, pass: Pass) -> Bool {
+  pass.step == job.step
+    and pass.starts_at == (if pass.cut.kind is :rough { 0 } else { job.next_shoulder })
+    and pass.stops_at == job.length
+}
+
+pub fn Pass.seconds(self) -> Int {
+  claim result == @cutting_seconds()
+
+  cutting.seconds(@stops_at - @starts_at, @setting)
+}
+
+pub spec fn Pass.cutting_seconds(self) -> Int {
+  physics.cutting_seconds(@stops_at - @starts_at, @setting.rpm, @setting.feed)
 }
 
 // How many whole divisions fit in what has to come off.
@@ -79,6 +108,7 @@ pub fn pass_between(job: Job, lathe: Lathe, kind: Kind, from: Divisions, to: Div
   claim (result is not none) == can_cut(job, lathe, from, to)
   claim if result is some(pass) {
     is_sound(job, lathe, pass)
+      and is_in_place(job, pass)
       and pass.divisions == to - from
       and pass.cut.kind == kind
       and pass.cut.before == job.start - from * lathe.dial.bite()
@@ -90,7 +120,15 @@ pub fn pass_between(job: Job, lathe: Lathe, kind: Kind, from: Divisions, to: Div
   cut = Cut { kind, before: job.start - from * bite, after: job.start - to * bite }
   if cut.before - cut.after > 2 * job.figures.deepest_cut { return none }
   setting = try cutting.choose(job, lathe, cut)
-  Pass { cut, divisions: to - from, reading: lathe.dial.reading(to), setting }
+  Pass {
+    step: job.step,
+    cut,
+    divisions: to - from,
+    reading: lathe.dial.reading(to),
+    setting,
+    starts_at: if kind is :rough { 0 } else { job.next_shoulder },
+    stops_at: job.length,
+  }
 }
 
 // How far the dial is wound in after some of a number of even cuts.
@@ -101,43 +139,56 @@ spec fn wound_after(done: Int, cuts: Int, divisions: Int) -> Int {
 }
 
 // Whether a job can be cut with this finishing cut, after this many even rough cuts.
-pub spec fn can_split(job: Job, lathe: Lathe, finishing: Int, rough_cuts: Int) -> Bool {
+pub spec fn can_split(
+  job: Job,
+  lathe: Lathe,
+  roughed: Int,
+  finishing: Int,
+  rough_cuts: Int,
+) -> Bool {
   total = whole_divisions(job, lathe)
-  roughing = total - finishing
+  roughing = total - roughed - finishing
   finishing > 0
     and (if rough_cuts == 0 { roughing == 0 } else { roughing >= rough_cuts })
-    and can_cut(job, lathe, roughing, total)
+    and can_cut(job, lathe, total - finishing, total)
     and every done in 0..rough_cuts {
       can_cut(
         job,
         lathe,
-        wound_after(done, rough_cuts, roughing),
-        wound_after(done + 1, rough_cuts, roughing),
+        roughed + wound_after(done, rough_cuts, roughing),
+        roughed + wound_after(done + 1, rough_cuts, roughing),
       )
     }
 }
 
 // Takes the last `finishing` divisions in one cut, and shares the others evenly among the rough
 // cuts. Any odd divisions go to the later ones, where the bar is thinner and takes less power.
-pub fn Plan.split(job: Job, lathe: Lathe, finishing: Divisions, rough_cuts: RoughCuts) -> Plan? {
-  claim (result is not none) == can_split(job, lathe, finishing, rough_cuts)
+pub fn Plan.split(
+  job: Job,
+  lathe: Lathe,
+  finishing: Divisions,
+  rough_cuts: RoughCuts,
+  roughed: Divisions = 0,
+) -> Plan? {
+  claim (result is not none) == can_split(job, lathe, roughed, finishing, rough_cuts)
   claim if result is some(plan) {
     plan.job == job
       and plan.lathe == lathe
+      and plan.roughed == roughed
       and plan.passes.size == rough_cuts + 1
       and plan.passes[rough_cuts].divisions == finishing
   }
 
   total = whole_divisions(job, lathe)
-  roughing = total - finishing
+  roughing = total - roughed - finishing
   if finishing == 0 or roughing < rough_cuts or (roughing > 0 and rough_cuts == 0) { return none }
 
-  var passes = List<Pass>(), wound = 0
+  var passes = List<Pass>(), wound: Int = roughed
   for done in 0..rough_cuts {
     invariant if done == 0 {
-      wound == 0
+      wound == roughed
     } else {
-      passes[0].cut.before == job.start
+      passes[0].cut.before == job.start - roughed * lathe.dial.bite()
         and passes[done - 1].cut.after == job.start - wound * lathe.dial.bite()
     }
 
@@ -146,7 +197,8 @@ pub fn Plan.split(job: Job, lathe: Lathe, finishing: Divisions, rough_cuts: Roug
       pass.cut.kind is :rough and is_sound(job, lathe, pass) and pass.cut.after >= job.finished
     }
 
-    invariant wound == wound_after(done, rough_cuts, roughing)
+    invariant every pass in passes { is_in_place(job, pass) }
+    invariant wound == roughed + wound_after(done, rough_cuts, roughing)
     invariant every i in 0..done {
       passes[i].divisions
         == roughing / rough_cuts + (if i < rough_cuts - roughing % rough_cuts { 0 } else { 1 })
@@ -156,12 +208,12 @@ pub fn Plan.split(job: Job, lathe: Lathe, finishing: Divisions, rough_cuts: Roug
       can_cut(
         job,
         lathe,
-        wound_after(i, rough_cuts, roughing),
-        wound_after(i + 1, rough_cuts, roughing),
+        roughed + wound_after(i, rough_cuts, roughing),
+        roughed + wound_after(i + 1, rough_cuts, roughing),
       )
     }
 
-    share = (roughing - wound) / (rough_cuts - done)
+    share = (roughed + roughing - wound) / (rough_cuts - done)
     proof even_share(done, rough_cuts, roughing)
     passes.push(try pass_between(job, lathe, :rough, wound, wound + share))
     wound += share
@@ -169,7 +221,7 @@ pub fn Plan.split(job: Job, lathe: Lathe, finishing: Divisions, rough_cuts: Roug
 
   passes.push(try pass_between(job, lathe, :finish, wound, total))
   remainder = job.start - job.finished - total * lathe.dial.bite()
-  Plan { job, lathe, passes, remainder }
+  Plan { job, lathe, roughed, passes, remainder }
 }
 
 // Sharing out what's left, a cut at a time, comes to the same as sharing it all at once.
@@ -191,15 +243,23 @@ proof fn later_cut_is_lighter(job: Job, lathe: Lathe, depth: Int, from: Int, to:
 }
 
 // If 99 such cuts are enough for a job, it can be split.
-pub proof fn light_cuts_will_do(job: Job, lathe: Lathe, finishing: Int, depth: Int) {
+pub proof fn light_cuts_will_do(
+  job: Job,
+  lathe: Lathe,
+  roughed: Divisions,
+  finishing: Int,
+  depth: Int,
+) {
   spec total = whole_divisions(job, lathe)
-  spec roughing = total - finishing
+  spec roughing = total - roughed - finishing
   spec cuts = min(roughing, max_rough_cuts)
 
-  require 1 <= finishing <= total and depth >= 1 and can_cut(job, lathe, 0, depth)
-  require finishing == 1 or can_cut(job, lathe, roughing, total)
+  require 1 <= finishing <= total - roughed and depth >= 1 and can_cut(job, lathe, 0, depth)
+  require finishing == 1 or can_cut(job, lathe, total - finishing, total)
 
-  claim if total <= max_rough_cuts * depth + 1 { can_split(job, lathe, finishing, cuts) }
+  claim if total - roughed <= max_rough_cuts * depth + 1 {
+    can_split(job, lathe, roughed, finishing, cuts)
+  }
 
   later_cut_is_lighter(job, lathe, depth, total - 1, total)
 }
@@ -259,17 +319,11 @@ pub fn Plan.peak_watts(self) -> Int {
 }
 
 pub fn Plan.cutting_seconds(self) -> Int {
-  claim result
-    == @passes.sum(pass => physics.cutting_seconds(@job, pass.setting.rpm, pass.setting.feed))
+  claim result == @passes.sum(pass => pass.cutting_seconds())
   claim 0 <= result <= 600_000_000
 
-  proof sum_bounds(
-    @passes,
-    pass => physics.cutting_seconds(@job, pass.setting.rpm, pass.setting.feed),
-    0,
-    6_000_000,
-  )
-  @passes.sum(pass => cutting.seconds(@job, pass.setting))
+  proof sum_bounds(@passes, pass => pass.cutting_seconds(), 0, 6_000_000)
+  @passes.sum(pass => pass.seconds())
 }
 
 pub fn Plan.handling_seconds(self) -> Int { @passes.size * @lathe.handling }
@@ -283,7 +337,5 @@ pub fn Plan.seconds(self) -> PassSeconds {
 
 // Each pass takes its own cutting time, and then the time to wind back and set the dial.
 pub spec fn Plan.work_seconds(self) -> Int {
-  @passes.sum(
-    pass => physics.cutting_seconds(@job, pass.setting.rpm, pass.setting.feed) + @lathe.handling
-  )
+  @passes.sum(pass => pass.cutting_seconds() + @lathe.handling)
 }

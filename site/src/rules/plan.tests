@@ -37,6 +37,15 @@ test "the time and the power add up over the passes" {
   expect plan.peak_watts() == 1299
 }
 
+test "a step goes on from earlier roughing, and is finished only from the next shoulder" {
+  middle = Job { ..shaft, step: 1, next_shoulder: 60_000 }
+  plan = Plan.split(middle, old_lathe, 5, 2, roughed: 40) else panic("that split can be cut")
+  expect plan.passes.map(pass => (pass.cut.before, pass.reading.mark))
+    == [(46_000, 67), (43_300, 15), (40_500, 20)]
+  expect plan.passes.map(pass => (pass.starts_at, pass.stops_at, pass.seconds()))
+    == [(0, 100_000, 38), (0, 100_000, 38), (60_000, 100_000, 30)]
+}
+
 test "a split that can't be cut gives no plan" {
   expect Plan.split(shaft, old_lathe, 5, 1) is none  // The rough cut would be 4.75 mm deep.
   expect Plan.split(shaft, old_lathe, 5, 0) is none

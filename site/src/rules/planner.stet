@@ -20,16 +20,16 @@ pub type Ways { pub readonly plans: List<Plan> }
     every earlier in 0..later { @plans[earlier].passes.size < @plans[later].passes.size }
   }
   claim every way in @plans {
-    is_finishing_cut(way.job, way.lathe, way.passes[way.passes.size - 1].divisions)
+    is_finishing_cut(way.job, way.lathe, way.roughed, way.passes[way.passes.size - 1].divisions)
   }
 
 // The finishing cut is the most whole divisions that are within the finishing depth and can be cut,
 // or else one.
-spec fn is_finishing_cut(job: Job, lathe: Lathe, divisions: Int) -> Bool {
-  total = whole_divisions(job, lathe)
-  1 <= divisions <= total
+spec fn is_finishing_cut(job: Job, lathe: Lathe, roughed: Int, divisions: Int) -> Bool {
+  left = whole_divisions(job, lathe) - roughed
+  1 <= divisions <= left
     and (divisions == 1 or can_finish_with(job, lathe, divisions))
-    and every deeper in divisions + 1..=total { not can_finish_with(job, lathe, deeper) }
+    and every deeper in divisions + 1..=left { not can_finish_with(job, lathe, deeper) }
 }
 
 spec fn can_finish_with(job: Job, lathe: Lathe, divisions: Int) -> Bool {
@@ -39,57 +39,58 @@ spec fn can_finish_with(job: Job, lathe: Lathe, divisions: Int) -> Bool {
 }
 
 // Whether a job can be cut with this many even rough cuts, and then its finishing cut.
-spec fn is_a_way(job: Job, lathe: Lathe, rough_cuts: Int) -> Bool {
+spec fn is_a_way(job: Job, lathe: Lathe, roughed: Int, rough_cuts: Int) -> Bool {
   any finishing in 1..=whole_divisions(job, lathe) {
-    is_finishing_cut(job, lathe, finishing) and can_split(job, lathe, finishing, rough_cuts)
+    is_finishing_cut(job, lathe, roughed, finishing)
+      and can_split(job, lathe, roughed, finishing, rough_cuts)
   }
 }
 
-pub fn Ways.find(job: Job, lathe: Lathe) -> Ways {
+// The ways to go on, once earlier steps' rough cuts have taken off `roughed` divisions.
+pub fn Ways.find(job: Job, lathe: Lathe, roughed: Divisions = 0) -> Ways {
   claim if succeeds {
-    every way in result.plans { way.job == job and way.lathe == lathe }
+    every way in result.plans {
+      way.job == job and way.lathe == lathe and way.roughed == roughed
+    }
   }
 
   // No way is missed, so a job is refused only if there's none.
   claim every rough_cuts in 0..=max_rough_cuts {
-    if is_a_way(job, lathe, rough_cuts) {
+    if is_a_way(job, lathe, roughed, rough_cuts) {
       succeeds and any way in result.plans { way.passes.size == rough_cuts + 1 }
     }
   }
 
   // Each refusal's reason is true.
   spec bite = lathe.dial.bite()
-  claim if fails :under_one_division { job.start - job.finished < bite }
+  spec left = whole_divisions(job, lathe) - roughed
+  claim if fails :under_one_division { job.start - roughed * bite - job.finished < bite }
   claim if fails :dial_too_coarse { bite > 2 * job.figures.deepest_cut }
   claim if fails :motor_too_weak { cutting.stalls(job, lathe, job.start, job.start - bite) }
-  claim if fails :too_many_cuts {
-    can_cut(job, lathe, 0, 1) and whole_divisions(job, lathe) > max_rough_cuts + 1
-  }
+  claim if fails :too_many_cuts { can_cut(job, lathe, 0, 1) and left > max_rough_cuts + 1 }
 
   // The harm that mustn't happen: turning away work that the lathe can plainly do. If it can take
   // some cut off the raw bar, and 99 of those would be enough, there's a plan.
   claim every depth in 1..=whole_divisions(job, lathe) {
-    if can_cut(job, lathe, 0, depth) and whole_divisions(job, lathe) <= max_rough_cuts * depth + 1 {
-      succeeds
-    }
+    if can_cut(job, lathe, 0, depth) and 0 < left <= max_rough_cuts * depth + 1 { succeeds }
   }
 
-  if whole_divisions(job, lathe) == 0 { fail Refusal.under_one_division }
+  if whole_divisions(job, lathe) <= roughed { fail Refusal.under_one_division }
   if lathe.dial.bite() > 2 * job.figures.deepest_cut { fail Refusal.dial_too_coarse }
 
-  finishing = finishing_divisions(job, lathe)
+  finishing = finishing_divisions(job, lathe, roughed)
   var plans = List<Plan>()
   for rough_cuts in 0..=max_rough_cuts {
-    if Plan.split(job, lathe, finishing, rough_cuts) is some(way) { plans.push(way) }
+    if Plan.split(job, lathe, finishing, rough_cuts, roughed) is some(way) { plans.push(way) }
   }
 
   if not plans.is_empty() { return Ways { plans } }
-  spec enough = min(whole_divisions(job, lathe) - finishing, max_rough_cuts)
-  prove not can_split(job, lathe, finishing, enough)
+  spec enough = min(left - finishing, max_rough_cuts)
+  prove not can_split(job, lathe, roughed, finishing, enough)
   prove every depth in 1..=whole_divisions(job, lathe) {
-    if can_cut(job, lathe, 0, depth) { whole_divisions(job, lathe) > max_rough_cuts * depth + 1 }
+    if can_cut(job, lathe, 0, depth) { left > max_rough_cuts * depth + 1 }
   } by {
-    plan.light_cuts_will_do(job, lathe, finishing, depth)
+    plan.light_cuts_will_do(job, lathe, roughed, finishing, depth)
   }
 
   if pass_between(job, lathe, :rough, 0, 1) is none { fail Refusal.motor_too_weak }
@@ -98,12 +99,12 @@ pub fn Ways.find(job: Job, lathe: Lathe) -> Ways {
 
 // The finishing cut is as near to the wanted depth as the dial allows without going over, but at
 // least one division. It's lighter still if the motor needs that.
-fn finishing_divisions(job: Job, lathe: Lathe) -> Divisions {
-  proved require whole_divisions(job, lathe) > 0
-  claim is_finishing_cut(job, lathe, result)
+fn finishing_divisions(job: Job, lathe: Lathe, roughed: Divisions) -> Divisions {
+  proved require whole_divisions(job, lathe) > roughed
+  claim is_finishing_cut(job, lathe, roughed, result)
 
   total = whole_divisions(job, lathe)
-  wanted = min(2 * job.figures.finish_depth / lathe.dial.bite(), total)
+  wanted = min(2 * job.figures.finish_depth / lathe.dial.bite(), total - roughed)
   for divisions in reverse 2..=wanted {
     if pass_between(job, lathe, :finish, total - divisions, total) is not none { return divisions }
   }

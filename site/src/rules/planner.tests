@@ -35,6 +35,11 @@ test "the finishing cut is at least one division, and no more than the motor can
   expect Ways.find(heavy, Lathe { ..old_lathe, motor: 50 }).quickest().finishing().divisions == 32
 }
 
+test "a finishing cut is no deeper than what earlier roughing left" {
+  expect Ways.find(shaft, old_lathe, roughed: 97).plans.map(divisions_of) == [[3]]
+  expect Ways.find(shaft, old_lathe, roughed: 100) fails Refusal.under_one_division
+}
+
 test "each refusal has its reason" {
   expect Ways.find(Job { ..shaft, finished: 49_901 }, old_lathe) fails Refusal.under_one_division
 
@@ -95,6 +100,9 @@ test "an everyday job is planned, and following the dial cuts it to size" (
 fn rows_of(way: Plan) -> List<Row> {
   collar = way.lathe.dial
   way.passes.map(pass => Row {
+    step: pass.step,
+    starts_at: pass.starts_at,
+    stops_at: pass.stops_at,
     is_finish: pass.cut.kind is :finish,
     divisions: pass.divisions,
     wound: pass.reading.turns * collar.marks + pass.reading.mark - collar.touch,
@@ -103,7 +111,7 @@ fn rows_of(way: Plan) -> List<Row> {
     rpm: pass.setting.rpm,
     feed: pass.setting.feed,
     watts: way.watts(pass),
-    seconds: cutting.seconds(way.job, pass.setting),
+    seconds: pass.seconds(),
   })
 }
 

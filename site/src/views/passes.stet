@@ -52,7 +52,7 @@ fn lines(plan: Plan) -> List<Line> {
       feed: words.mm(pass.setting.feed),
       speed: "{cutting.surface_speed(pass.cut.before, pass.setting.rpm)}",
       power: words.kw(plan.watts(pass)),
-      time: words.clock(cutting.seconds(plan.job, pass.setting)),
+      time: words.clock(pass.seconds()),
     }
   })
 }
