@@ -41,3 +41,46 @@ pub data Job {
   step: Int = 0,
   next_shoulder: Distance = 0,
 } where finished < start and next_shoulder < length
+
+pub const max_steps = 6
+
+// `length` is from the bar's free end to the step's shoulder.
+pub data Step { finished: Diameter, length: Length, roughness: Roughness }
+
+// The whole piece. Its first step is nearest the chuck.
+pub data Shaft { start: Diameter, steps: List<Step>, nose: NoseRadius, figures: Figures }
+  where 1 <= steps.size <= max_steps and steps_down(start, steps)
+
+// Each step is under the bar's diameter, and is smaller and shorter than the one before.
+fn steps_down(start: Diameter, steps: [Step]) -> Bool {
+  claim result == every i, step in steps {
+    step.finished < start and (i == 0 or step.is_within(steps[i - 1]))
+  }
+
+  for i, step in steps {
+    if step.finished >= start or (i > 0 and not step.is_within(steps[i - 1])) { return false }
+  }
+
+  true
+}
+
+fn Step.is_within(self, other: Step) -> Bool {
+  @finished < other.finished and @length < other.length
+}
+
+pub fn Shaft.job(self, step: Int) -> Job {
+  require 0 <= step < @steps.size
+
+  Step { finished, length, roughness } = @steps[step]
+  next_shoulder: Distance = if step + 1 < @steps.size { @steps[step + 1].length } else { 0 }
+  Job {
+    start: @start,
+    finished,
+    length,
+    roughness,
+    nose: @nose,
+    figures: @figures,
+    step,
+    next_shoulder,
+  }
+}

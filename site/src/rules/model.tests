@@ -1,6 +1,6 @@
 // A slow, plain planner, written from README.md. It calls none of the code that it checks, and none
 // of physics.stet, so keep it that way.
-import ./job { Job }
+import ./job { Job, Shaft }
 import ./lathe { Lathe }
 import ./planner { Refusal }
 
@@ -123,4 +123,45 @@ pub fn seconds(rows: [Row], lathe: Lathe) -> Int { rows.sum(it => it.seconds + l
 
 pub fn quickest(ways: [List<Row>], lathe: Lathe) -> List<Row> {
   ways.sorted_by(rows => (seconds(rows, lathe), rows.size))[0]
+}
+
+// Either the first step that can't be cut, or the ways to cut each.
+pub type ShaftAnswer = refused(Int, Refusal) | steps(List<List<List<Row>>>)
+
+pub fn job_of(shaft: Shaft, step: Int) -> Job {
+  Job {
+    start: shaft.start,
+    finished: shaft.steps[step].finished,
+    length: shaft.steps[step].length,
+    roughness: shaft.steps[step].roughness,
+    nose: shaft.nose,
+    figures: shaft.figures,
+    step,
+    next_shoulder: if shaft.steps.get(step + 1) is some(next) { next.length } else { 0 },
+  }
+}
+
+pub fn shaft_answer(shaft: Shaft, lathe: Lathe) -> ShaftAnswer {
+  var found = List<List<List<Row>>>(), roughed = 0, ended_at: Int = shaft.start
+  for step, wanted in shaft.steps {
+    if ended_at - bite(lathe) < wanted.finished { return :refused(step, :under_one_division) }
+    match answer(job_of(shaft, step), lathe, roughed) {
+      :refused(refusal) => return :refused(step, refusal)
+      :ways(ways) => {
+        for it in ways[0] {
+          if it.is_finish { ended_at = it.after } else { roughed = it.wound }
+        }
+
+        found.push(ways)
+      }
+    }
+  }
+
+  :steps(found)
+}
+
+// One way for each step, as the passes are taken.
+pub fn in_order(ways: [List<Row>]) -> List<Row> {
+  rows = ways.flat_map(it => it)
+  rows.filter(it => not it.is_finish) + rows.filter(it => it.is_finish).reversed()
 }

@@ -12,7 +12,7 @@ pub const max_rough_cuts = 99
 pub type RoughCuts = Int where 0 <= it <= max_rough_cuts
 
 // The slowest job that can be entered takes less than this.
-pub type PassSeconds = Int where 0 <= it <= 1_000_000_000
+pub type PassSeconds = Int where 0 <= it <= 4_000_000_000
 
 // `divisions` is how deep the cut is, and `reading` is where the dial stands for it. The tool runs
 // from `starts_at` to `stops_at`, which are measured from the bar's free end.
@@ -275,6 +275,13 @@ pub fn Plan.finishing(self) -> Pass {
   claim result.cut.after == @job.finished + @remainder
 
   @passes[@passes.size - 1]
+}
+
+// How far the dial has been wound in from the touch, once this step is roughed.
+pub fn Plan.roughed_to(self) -> Divisions {
+  claim @finishing().cut.before == @job.start - result * @lathe.dial.bite()
+
+  whole_divisions(@job, @lathe) - @finishing().divisions
 }
 
 pub fn Plan.winding(self, index: Int) -> Winding {

@@ -97,23 +97,7 @@ test "an everyday job is planned, and following the dial cuts it to size" (
   expect way.remainder == removal * 10 % bite
 }
 
-fn rows_of(way: Plan) -> List<Row> {
-  collar = way.lathe.dial
-  way.passes.map(pass => Row {
-    step: pass.step,
-    starts_at: pass.starts_at,
-    stops_at: pass.stops_at,
-    is_finish: pass.cut.kind is :finish,
-    divisions: pass.divisions,
-    wound: pass.reading.turns * collar.marks + pass.reading.mark - collar.touch,
-    before: pass.cut.before,
-    after: pass.cut.after,
-    rpm: pass.setting.rpm,
-    feed: pass.setting.feed,
-    watts: way.watts(pass),
-    seconds: pass.seconds(),
-  })
-}
+fn rows_of(way: Plan) -> List<Row> { way.passes.map(pass => samples.row_of(way, pass)) }
 
 fn expect_the_models_answer(job: Job, lathe: Lathe) {
   wanted = model.answer(job, lathe)

@@ -2,8 +2,10 @@
 // that are drawn at random.
 import random { Rng }
 import ./dial { Dial }
-import ./job { Figures, Job }
+import ./job { Figures, Job, Shaft, Step }
 import ./lathe { Lathe }
+import ./model { Row }
+import ./plan { Pass, Plan }
 
 // 1,500 W reach the cut, and a division takes 0.1 mm off the diameter.
 pub const old_lathe = Lathe {
@@ -72,6 +74,35 @@ pub fn draw(seed: Int) -> (Job, Lathe) {
   (job, lathe)
 }
 
+// A shaft whose first step is this job, with up to five of these others that fit after it.
+pub fn stepped(job: Job, others: [Step] = []) -> Shaft {
+  var steps: List<Step> = [
+    Step { finished: job.finished, length: job.length, roughness: job.roughness },
+  ]
+  for step in others {
+    last = steps[steps.size - 1]
+    if steps.size < 6 and step.finished < last.finished and step.length < last.length {
+      steps.push(step)
+    }
+  }
+
+  Shaft { start: job.start, steps, nose: job.nose, figures: job.figures }
+}
+
+// A drawn job with more steps, some of which are closer than a finishing cut or a division.
+pub fn draw_stepped(seed: Int) -> (Shaft, Lathe) {
+  (job, lathe) = draw(seed)
+  var rng = random.new(seed + 1), steps = List<Step>()
+  var finished: Int = job.finished, length: Int = job.length
+  for _ in 0..=rng.below(5) {
+    finished = max(finished - spread(edit rng, 60, 6000), 500)
+    length = max(length - spread(edit rng, 50, length), 100)
+    steps.push(Step { finished, length, roughness: spread(edit rng, 200, 25_000) })
+  }
+
+  (stepped(job, steps), lathe)
+}
+
 // Any number in a range, with each tenfold step as likely as the next.
 fn spread(edit rng: Rng, low: Int, high: Int) -> Int {
   (F64(low) * (rng.float() * (F64(high) / F64(low)).ln()).exp()).to_int_clamped(low, high)
@@ -85,4 +116,23 @@ fn gears(edit rng: Rng, low: Int, high: Int) -> List<Int> {
   }
 
   found
+}
+
+// A pass as the model would write it.
+pub fn row_of(way: Plan, pass: Pass) -> Row {
+  collar = way.lathe.dial
+  Row {
+    step: pass.step,
+    starts_at: pass.starts_at,
+    stops_at: pass.stops_at,
+    is_finish: pass.cut.kind is :finish,
+    divisions: pass.divisions,
+    wound: pass.reading.turns * collar.marks + pass.reading.mark - collar.touch,
+    before: pass.cut.before,
+    after: pass.cut.after,
+    rpm: pass.setting.rpm,
+    feed: pass.setting.feed,
+    watts: way.watts(pass),
+    seconds: pass.seconds(),
+  }
 }

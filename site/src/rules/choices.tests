@@ -1,0 +1,45 @@
+import ./job { Job, Step }
+import ./model
+import ./samples
+
+// `turn` decides which way each step is cut.
+fn expect_the_models_answer(shaft: Shaft, lathe: Lathe, turn: Int) {
+  wanted = model.shaft_answer(shaft, lathe)
+  choices = Choices.find(shaft, lathe) catch obstacle {
+    expect wanted == :refused(obstacle.step, obstacle.refusal)
+    return
+  }
+
+  steps = choices.steps.map(
+    ways => ways.plans.map(way => way.passes.map(pass => samples.row_of(way, pass)))
+  )
+  expect wanted == :steps(steps)
+
+  picked = steps.map(ways => ways[turn % ways.size])
+  whole = choices.pick(picked.map(rows => some(rows.size - 1)))
+  rows = model.in_order(picked)
+  expect whole.passes.map(pass => samples.row_of(whole.steps[pass.step], pass)) == rows
+  expect whole.seconds() == model.seconds(rows, lathe)
+}
+
+test "a workshop's shafts are planned or refused as a plain model has it" (seed: u32, turn: u8) {
+  (shaft, lathe) = samples.draw_stepped(seed)
+  expect_the_models_answer(shaft, lathe, turn)
+}
+
+test "so are those at the ends of their ranges" (job: Job, others: List<Step>, lathe: Lathe) {
+  expect_the_models_answer(samples.stepped(job, others), lathe, 0)
+}
+
+test "the drawn shafts have every number of steps, and some are refused at a later one" {
+  var sizes = Set<Int>(), refusals = Set<Refusal>()
+  for seed in 0..200 {
+    (shaft, lathe) = samples.draw_stepped(seed)
+    match model.shaft_answer(shaft, lathe) {
+      :steps(steps) => sizes.add(steps.size)
+      :refused(step, refusal) => if step > 0 { refusals.add(refusal) }
+    }
+  }
+
+  expect [2, 3, 4, 5, 6].all(size => sizes.has(size)) and refusals.has(:under_one_division)
+}

@@ -1,0 +1,133 @@
+// All the passes on a shaft, in the order that they're cut, and the winding from each to the next.
+must not panic
+
+import ./dial { Dial, Reading }
+import ./job { Shaft }
+import ./lathe { Lathe }
+import ./plan { Pass, PassSeconds, Plan }
+
+// `steps` has a plan for each of the shaft's steps.
+pub type Sequence {
+  pub readonly shaft: Shaft,
+  pub readonly lathe: Lathe,
+  pub readonly steps: List<Plan>,
+  pub readonly passes: List<Pass>,
+}
+  claim are_joined(@shaft, @lathe, @steps)
+  // All roughing comes first, from the chuck outward, and then the finishing cuts, on the way back.
+  claim @passes.size == roughing(@steps).size + @steps.size
+  claim @passes[..@passes.size - @steps.size] == roughing(@steps)
+  claim every step, way in @steps { @passes[@passes.size - 1 - step] == way.finishing() }
+
+spec fn roughing(steps: [Plan]) -> [Pass] {
+  steps.flat_map(way => way.passes[..way.passes.size - 1])
+}
+
+// Whether these are plans for this shaft's steps, from the raw bar on.
+spec fn are_joined(shaft: Shaft, lathe: Lathe, steps: [Plan]) -> Bool {
+  steps.size == shaft.steps.size and every step, way in steps {
+    way.job == shaft.job(step)
+      and way.lathe == lathe
+      and (if step == 0 { way.roughed == 0 } else { follows(way, steps[step - 1]) })
+  }
+}
+
+// A step begins where the roughing of the one before left off, and ends on a further division.
+pub spec fn follows(way: Plan, earlier: Plan) -> Bool {
+  way.passes[0].cut.before == earlier.finishing().cut.before
+    and way.finishing().cut.after < earlier.finishing().cut.after
+}
+
+pub fn Sequence.new(shaft: Shaft, lathe: Lathe, take steps: List<Plan>) -> Sequence {
+  proved require are_joined(shaft, lathe, steps)
+  claim result.shaft == shaft and result.lathe == lathe and result.steps == steps
+
+  var passes = List<Pass>()
+  for way in steps { passes.extend(way.passes[..way.rough_cuts()]) }
+  for way in reverse steps { passes.push(way.finishing()) }
+  Sequence { shaft, lathe, steps, passes }
+}
+
+// Some full turns of the dial, and then some divisions.
+pub data Amount { turns: Int, divisions: Int }
+
+// How to get from one reading to the next: from this mark, outward if need be, and then inward.
+pub data Winding { from: Int, outward: Amount?, inward: Amount }
+
+fn Amount.new(dial: Dial, divisions: Size) -> Amount {
+  claim result.count(dial) == divisions and result.is_plain(dial)
+
+  Amount { turns: divisions / dial.marks, divisions: divisions % dial.marks }
+}
+
+spec fn Amount.count(self, dial: Dial) -> Int { @turns * dial.marks + @divisions }
+
+spec fn Amount.is_plain(self, dial: Dial) -> Bool { @turns >= 0 and 0 <= @divisions < dial.marks }
+
+// How many divisions further in it leaves the tool.
+pub spec fn Winding.net(self, dial: Dial) -> Int {
+  @inward.count(dial) - (if @outward is some(amount) { amount.count(dial) } else { 0 })
+}
+
+// The diameter that the tool is set to cut, once this many passes are done.
+pub fn Sequence.tool_after(self, done: Int) -> Int {
+  require 0 <= done <= @passes.size
+
+  if done == 0 { @shaft.start } else { @passes[done - 1].cut.after }
+}
+
+pub fn Sequence.winding(self, index: Int) -> Winding {
+  require 0 <= index < @passes.size
+  spec collar = @lathe.dial
+  spec pass = @passes[index]
+  spec last = if index == 0 {
+    Reading { turns: 0, mark: collar.touch }
+  } else {
+    @passes[index - 1].reading
+  }
+
+  // It starts where the dial was left, and ends at this pass's diameter and its reading.
+  claim result.from == last.mark
+  claim result.net(collar) * collar.bite() == @tool_after(index) - pass.cut.after
+  claim last.turns * collar.marks + last.mark + result.net(collar)
+    == pass.reading.turns * collar.marks + pass.reading.mark
+
+  // An old screw has backlash, so it always ends by winding in, and by a full turn if it came out.
+  claim result.inward.count(collar) > 0 and result.inward.is_plain(collar)
+  claim (result.outward is not none) == (pass.cut.after >= @tool_after(index))
+  claim if result.outward is some(amount) {
+    amount.is_plain(collar) and result.inward == Amount { turns: 1, divisions: 0 }
+  }
+
+  dial = @lathe.dial
+  from = if index == 0 { dial.touch } else { @passes[index - 1].reading.mark }
+  further = (@tool_after(index) - @passes[index].cut.after) / dial.bite()
+  if further > 0 {
+    return Winding { from, outward: none, inward: Amount(dial, further) }
+  }
+
+  Winding {
+    from,
+    outward: Amount(dial, dial.marks - further),
+    inward: Amount { turns: 1, divisions: 0 },
+  }
+}
+
+pub fn Sequence.peak_watts(self) -> Int {
+  claim any way in @steps { way.peak_watts() == result }
+  claim every way in @steps { way.peak_watts() <= result }
+  claim result <= @lathe.watts()
+
+  @steps.map(way => way.peak_watts()).max() else never
+}
+
+pub fn Sequence.cutting_seconds(self) -> Int { @steps.sum(way => way.cutting_seconds()) }
+
+// The time that all the passes take on one piece.
+pub fn Sequence.seconds(self) -> PassSeconds {
+  claim result == @work_seconds()
+
+  @steps.sum(way => Int(way.seconds()))
+}
+
+pub spec fn Sequence.work_seconds(self) -> Int { @steps.sum(way => way.work_seconds()) }
