@@ -25,7 +25,7 @@ pub live sheet = @saved.value
 pub live mistakes = @sheet.mistakes()
 
 // These are apart from the search, so that a new price doesn't start it again.
-live job: Job? = @sheet.job() catch _ { none }
+live job: Job? = @sheet.shaft().job(0) catch _ { none }
 live lathe: Lathe? = @sheet.lathe() catch _ { none }
 
 pub live outcome = work_out(@job, @lathe)

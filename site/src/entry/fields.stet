@@ -47,10 +47,13 @@ pub const max_list_size = 48
 
 type Thousandths = Decimal(3)
 
-// What's wrong with a field, in a sentence for the person who typed it.
-pub data Mistake { field: Field, advice: Text }
+// What's wrong with a field, in a sentence for the person who typed it. `step` says whose field
+// it is, if each step has one.
+pub data Mistake { field: Field, advice: Text, step: Size = 0 }
 
 pub fn Field.is_list(self) -> Bool { self is :speeds | :feeds }
+
+pub fn Field.belongs_to_step(self) -> Bool { self is :finished | :length | :roughness }
 
 // The lathe and the rate are the shop's, and stay as they are whichever job is on the bench.
 pub fn Field.belongs_to_shop(self) -> Bool { @part is :lathe or self is :hourly_rate }

@@ -13,7 +13,7 @@ test "what isn't a diameter is refused, and never guessed at" {
   typed =
     each("", " ", ".", "4o", "-40", "40,5", "1,000", "1e2", "40.0005", "0.499", "1000.001", "4 0")
   advice = "Enter a number from 0.5 to 1000, with up to 3 decimals."
-  expect Field.start.read(typed) fails Mistake { field: :start, advice }
+  expect Field.start.read(typed) fails Mistake { field: :start, advice, step: 0 }
 }
 
 test "a whole number may have commas, but only between its thousands" {
@@ -29,7 +29,7 @@ test "a list is put in order, without repeats" {
 
 test "a list with one bad number is refused, and names it" {
   advice = "“1” won't do. Enter a whole number from 10 to 5,000."
-  expect Field.speeds.read_list("600 1, 200") fails Mistake { field: :speeds, advice }
+  expect Field.speeds.read_list("600 1, 200") fails Mistake { field: :speeds, advice, step: 0 }
 }
 
 test "a list has from 1 to 48 numbers" {

@@ -4,24 +4,53 @@ must not panic
 
 import json { Json }
 import ../rules/dial { Dial, Scale }
-import ../rules/job { Figures, Job }
+import ../rules/job { Figures, Shaft, Step, max_steps }
 import ../rules/lathe { Lathe }
 import ../rules/quote { Terms }
 import ./fields { Field, Mistake, Part }
 import ./handbook { Metal, Tool }
 
-// `typed` has only the fields that someone has changed. `rough_cuts` is none for the quickest way.
+// `rough_cuts` is the way that was picked, and none for the quickest.
+pub data TypedStep { finished: Text, length: Text, roughness: Text, rough_cuts: Int? = none }
+
+pub TypedStep is Json
+
+// `typed` has only the fields that someone has changed. The first step is kept there and in
+// `rough_cuts`, where a sheet that was stored before there were steps has it.
 pub data Sheet {
   metal: Metal = :s45c,
   tool: Tool = :carbide,
   scale: Scale = :radius,
   typed: Map<Field, Text> = Map(),
   rough_cuts: Int? = none,
-}
+  later_steps: List<TypedStep> = [],
+} where later_steps.size < max_steps
 
 pub Sheet is Json
 
-pub fn Sheet.text(self, field: Field) -> Text { @typed.get(field) else @usual_text(field) }
+pub fn Sheet.step_count(self) -> Int { @later_steps.size + 1 }
+
+pub fn Sheet.steps(self) -> List<TypedStep> {
+  first = TypedStep {
+    finished: @text(:finished),
+    length: @text(:length),
+    roughness: @text(:roughness),
+    rough_cuts: @rough_cuts,
+  }
+
+  [first] + @later_steps
+}
+
+pub fn Sheet.picks(self) -> List<Int?> { @steps().map(step => step.rough_cuts) }
+
+pub fn Sheet.text(self, field: Field, step: Size = 0) -> Text {
+  match (field, @later_steps.get(step - 1)) {
+    (:finished, some(later)) => later.finished
+    (:length, some(later)) => later.length
+    (:roughness, some(later)) => later.roughness
+    else => @typed.get(field) else @usual_text(field)
+  }
+}
 
 fn Sheet.usual_text(self, field: Field) -> Text {
   figures = handbook.figures(@metal, @tool)
@@ -46,13 +75,56 @@ pub fn Sheet.has_made_up_lathe(self) -> Bool {
   @text(:speeds) == Field.speeds.initial and @text(:feeds) == Field.feeds.initial
 }
 
-pub fn Sheet.enter(edit self, field: Field, text: Str) {
+// Another tab may just have removed a step, so this and the others below ignore one that isn't
+// there.
+pub fn Sheet.enter(edit self, field: Field, text: Str, step: Size = 0) {
   claim field is :hourly_rate or @text(:hourly_rate) == old @text(:hourly_rate)
 
-  @typed[field] = text
+  if step >= @step_count() { return }
+  match field {
+    :finished if step > 0 => @later_steps[step - 1].finished = text
+    :length if step > 0 => @later_steps[step - 1].length = text
+    :roughness if step > 0 => @later_steps[step - 1].roughness = text
+    else => @typed[field] = text
+  }
 
-  // A number of cuts that suited one pair of diameters says nothing about another.
-  if field is :start | :finished { @rough_cuts = none }
+  if field is :start | :finished { @clear_picks() }
+}
+
+pub fn Sheet.pick(edit self, step: Size, rough_cuts: Int?) {
+  if step >= @step_count() { return }
+  if step == 0 { @rough_cuts = rough_cuts } else { @later_steps[step - 1].rough_cuts = rough_cuts }
+}
+
+pub fn Sheet.add_step(edit self) {
+  claim @text(:hourly_rate) == old @text(:hourly_rate)
+
+  if @step_count() == max_steps { return }
+  roughness = @text(:roughness, @later_steps.size)
+  @later_steps.push(TypedStep { finished: "", length: "", roughness })
+  @clear_picks()
+}
+
+pub fn Sheet.remove_step(edit self, step: Size) {
+  claim @text(:hourly_rate) == old @text(:hourly_rate)
+
+  if @step_count() == 1 or step >= @step_count() { return }
+  if step == 0 {
+    second = @later_steps.remove(0)
+    @typed[:finished] = second.finished
+    @typed[:length] = second.length
+    @typed[:roughness] = second.roughness
+  } else {
+    _ = @later_steps.remove(step - 1)
+  }
+
+  @clear_picks()
+}
+
+// A number of cuts that suited one pair of diameters says nothing about another.
+fn Sheet.clear_picks(edit self) {
+  @rough_cuts = none
+  for edit later in @later_steps { later.rough_cuts = none }
 }
 
 // Takes the handbook's figures for this metal and tool, in place of any that were typed.
@@ -66,45 +138,71 @@ pub fn Sheet.look_up(edit self, metal: Metal, tool: Tool) {
 // A mistake for each field that has one.
 pub fn Sheet.mistakes(self) -> List<Mistake> {
   var found = List<Mistake>()
-  for field in Field.all {
-    @check(field) catch mistake {
-      if mistake.field == field { found.push(mistake) }
+  for step in 0..@step_count() {
+    for field in Field.all {
+      if step > 0 and not field.belongs_to_step() { continue }
+      @check(field, step) catch mistake {
+        if mistake.field == field and mistake.step == step { found.push(mistake) }
+      }
     }
   }
 
   found
 }
 
-fn Sheet.check(self, field: Field) {
+fn Sheet.check(self, field: Field, step: Size) {
   match field {
-    :finished => _ = @finished()
+    :finished => _ = @finished(step)
+    :length => _ = @length(step)
     :touch => _ = @touch()
     :speeds | :feeds => _ = field.read_list(@text(field))
-    else => _ = @number(field)
+    else => _ = @number(field, step)
   }
 }
 
-fn Sheet.number(self, field: Field) -> Int { field.read(@text(field)) }
+fn Sheet.number(self, field: Field, step: Size = 0) -> Int {
+  field.read(@text(field, step)) catch mistake { fail Mistake { ..mistake, step } }
+}
 
-fn Sheet.finished(self) -> Int { @number_below(:finished, :start, "the starting diameter") }
+fn Sheet.finished(self, step: Size) -> Int {
+  if step == 0 {
+    return @number_below(:finished, :start, "the starting diameter")
+  }
+
+  @number_below(:finished, :finished, "step {step}'s diameter", step)
+}
+
+fn Sheet.length(self, step: Size) -> Int {
+  if step == 0 { return @number(:length) }
+  @number_below(:length, :length, "step {step}'s length", step)
+}
 
 fn Sheet.touch(self) -> Int { @number_below(:touch, :marks, "the divisions in a turn") }
 
-fn Sheet.number_below(self, field: Field, limit: Field, limit_name: Str) -> Int {
-  number = @number(field)
-  if number >= @number(limit) {
-    fail Mistake { field, advice: "This has to be less than {limit_name}." }
+// A later step's limit is a field of the step before it.
+fn Sheet.number_below(self, field: Field, limit: Field, limit_name: Str, step: Size = 0) -> Int {
+  number = @number(field, step)
+  if number >= @number(limit, max(step - 1, 0)) {
+    fail Mistake { field, advice: "This has to be less than {limit_name}.", step }
   }
 
   number
 }
 
-pub fn Sheet.job(self) -> Job {
-  Job {
-    start: @number(:start),
-    finished: @finished(),
-    length: @number(:length),
-    roughness: @number(:roughness),
+pub fn Sheet.shaft(self) -> Shaft {
+  start = @number(:start)
+  var steps = List<Step>()
+  for step in 0..@step_count() {
+    steps.push(Step {
+      finished: @finished(step),
+      length: @length(step),
+      roughness: @number(:roughness, step),
+    })
+  }
+
+  Shaft {
+    start,
+    steps,
     nose: @number(:nose),
     figures: Figures {
       rough_speed: @number(:rough_speed),

@@ -19,8 +19,8 @@ test "each field reaches its own place in the job" {
     finish_depth: 150,
   }
 
-  expect sheet.job()
-    == Job { start: 60_000, finished: 41_500, length: 75_000, roughness: 3200, nose: 800, figures }
+  step = Step { finished: 41_500, length: 75_000, roughness: 3200 }
+  expect sheet.shaft() == Shaft { start: 60_000, steps: [step], nose: 800, figures }
 }
 
 test "each field reaches its own place in the lathe and the terms" {
@@ -37,7 +37,8 @@ test "looking up a metal replaces its figures, and nothing else" (metal: Metal, 
   expect sheet.has_changes(:metal)
   sheet.look_up(metal, tool)
   expect not sheet.has_changes(:metal)
-  expect (sheet.job().figures, sheet.job().length) == (handbook.figures(metal, tool), 75_000)
+  expect (sheet.shaft().figures, sheet.shaft().steps[0].length)
+    == (handbook.figures(metal, tool), 75_000)
 }
 
 test "every mistake is listed once, at its own field" {
@@ -50,11 +51,14 @@ test "every mistake is listed once, at its own field" {
   expect with_entries([(:finished, "50")]).mistakes() == [Mistake { field: :finished, advice }]
 }
 
-test "a sheet reads whenever it shows no mistake" (entries: [(Field, u16)]) {
-  var sheet = Sheet {}
-  for (field, number) in entries { sheet.enter(field, field.write(number)) }
+test "a sheet reads whenever it shows no mistake" (entries: [(Field, u16, u8)]) {
+  var sheet = each(Sheet {}, three_steps())
+  for (field, number, step) in entries {
+    sheet.enter(field, field.write(number), step % sheet.step_count())
+  }
+
   reads = {
-    _ = (sheet.job(), sheet.lathe(), sheet.terms())
+    _ = (sheet.shaft(), sheet.lathe(), sheet.terms())
     true
   } catch _ {
     false
@@ -74,7 +78,7 @@ test "new diameters go back to the quickest way" {
 test "taking up another job leaves the lathe as it is" (today: Sheet, filed: Sheet) {
   opened = today.with_job_of(filed)
   expect (opened.scale, opened.metal, opened.tool) == (today.scale, filed.metal, filed.tool)
-  expect opened.rough_cuts == filed.rough_cuts
+  expect opened.steps() == filed.steps()
   expect [opened.text(:speeds), opened.text(:touch)] == [today.text(:speeds), today.text(:touch)]
   expect [opened.text(:start), opened.text(:force)] == [filed.text(:start), filed.text(:force)]
 }
@@ -86,4 +90,70 @@ test "a filed job has every figure written out, and none from the shop as it was
 ) {
   source = if field.part is :lathe or field is :hourly_rate { today } else { filed }
   expect today.with_job_of(filed).typed.get(field) == source.text(field)
+}
+
+fn three_steps() -> Sheet {
+  var sheet = with_entries([(:finished, "40"), (:roughness, "6.3")])
+  for at, (finished, length, roughness) in [("32", "70", "3.2"), ("25", "30", "0.8")] {
+    sheet.add_step()
+    sheet.enter(:finished, finished, at + 1)
+    sheet.enter(:length, length, at + 1)
+    sheet.enter(:roughness, roughness, at + 1)
+  }
+
+  for step in 0..3 { sheet.pick(step, 4 + step) }
+  sheet
+}
+
+test "each step's figures and pick reach their own place" {
+  expect three_steps().picks() == [4, 5, 6]
+  expect three_steps().shaft().steps == [
+    Step { finished: 40_000, length: 120_000, roughness: 6300 },
+    Step { finished: 32_000, length: 70_000, roughness: 3200 },
+    Step { finished: 25_000, length: 30_000, roughness: 800 },
+  ]
+}
+
+test "a new step has only the last one's smoothness, and there are six at most" {
+  var sheet = three_steps()
+  sheet.add_step()
+  expect sheet.steps()[3] == TypedStep { finished: "", length: "", roughness: "0.8" }
+  expect sheet.mistakes().map(it => (it.field, it.step)) == [(:finished, 3), (:length, 3)]
+  expect sheet.picks() == [none, none, none, none]
+  for _ in 0..3 { sheet.add_step() }
+  expect sheet.step_count() == 6
+}
+
+test "any step can be removed, but not the only one" {
+  var sheet = three_steps(), left = three_steps().shaft().steps
+  step = each(0..3)
+  sheet.remove_step(step)
+  _ = left.remove(step)
+  expect sheet.shaft().steps == left and sheet.picks() == [none, none]
+  for _ in 0..2 { sheet.remove_step(0) }
+  expect sheet.shaft().steps == left[1..]
+}
+
+test "any step's diameter clears every pick, and its other figures clear none" {
+  var sheet = three_steps()
+  step = each(0..3)
+  for field in [Field.length, Field.roughness] { sheet.enter(field, "50", step) }
+  expect sheet.picks() == [4, 5, 6]
+  sheet.enter(each(Field.start, Field.finished), "45", step)
+  expect sheet.picks() == [none, none, none]
+}
+
+test "a change to a step that has gone touches no other" {
+  var sheet = three_steps()
+  sheet.enter(:finished, "10", 3)
+  sheet.pick(3, 1)
+  sheet.remove_step(3)
+  expect sheet == three_steps()
+}
+
+test "a figure that can't be read is no mistake of the next step's" {
+  var sheet = three_steps()
+  field = each(Field.finished, Field.length)
+  sheet.enter(field, "x", 1)
+  expect sheet.mistakes().map(it => (it.field, it.step)) == [(field, 1)]
 }
