@@ -5,8 +5,8 @@ import widgets/toasts
 import widgets/tooltips
 import ./bench
 import ./playhead
+import ./rules/choices { Choices }
 import ./rules/job { Job }
-import ./rules/planner { Ways }
 import ./views/bill { Bill }
 import ./views/chart { Chart }
 import ./views/form { Form }
@@ -43,7 +43,11 @@ view Page() {
         if bench.sheet.has_made_up_lathe() { <MadeUpLathe/> }
         match bench.outcome {
           :planned(ways) => <Results ways={ways}/>
-          :refused(refusal, job, lathe) => <Refused refusal={refusal} job={job} lathe={lathe}/>
+          :refused(obstacle, shaft, lathe) => <Refused
+            obstacle={obstacle}
+            shaft={shaft}
+            lathe={lathe}
+          />
           :incomplete => <Incomplete/>
         }
       </main>
@@ -54,23 +58,25 @@ view Page() {
   </div>
 }
 
-view Results(ways: Ways) {
-  live plan = ways.pick(bench.sheet.rough_cuts)
-  live shown = playhead.index_in(@plan)
+view Results(ways: Choices) {
+  live whole = ways.pick(bench.sheet.picks())
+  live shown = playhead.index_in(@whole)
+  live pass = @whole.passes[@shown]
+  live plan = @whole.steps[@pass.step]
 
   <Heading job={@plan.job}/>
   <Summary plan={@plan} quote={bench.quote}/>
-  <Choice ways={ways} current={@plan}/>
+  <Choice ways={ways} whole={@whole}/>
   <Cautions plan={@plan}/>
-  <Stage plan={@plan}/>
-  <Passes plan={@plan}/>
+  <Stage whole={@whole}/>
+  <Passes whole={@whole}/>
   <div class="pair screen-only">
-    <Layers plan={@plan}/>
-    <Chart job={@plan.job} lathe={@plan.lathe} pass={@plan.passes[@shown]} number={@shown + 1}/>
+    <Layers whole={@whole} plan={@plan}/>
+    <Chart job={@plan.job} lathe={@plan.lathe} pass={@pass} number={@shown + 1}/>
   </div>
   <div class="pair">
-    <Splits ways={ways} current={@plan}/>
-    <Bill plan={@plan}/>
+    <Splits whole={@whole} ways={ways.steps[@pass.step]} current={@plan}/>
+    <Bill whole={@whole}/>
   </div>
 }
 

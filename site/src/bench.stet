@@ -4,14 +4,14 @@ import widgets/toasts
 import ./entry/fields { Field, Part }
 import ./entry/handbook { Metal, Tool }
 import ./entry/sheet { Sheet }
+import ./rules/choices { Choices, Obstacle }
 import ./rules/dial { Scale }
-import ./rules/job { Job }
+import ./rules/job { Shaft }
 import ./rules/lathe { Lathe }
-import ./rules/planner { Refusal, Ways }
 import ./rules/quote { Quote, Terms }
 import ./words
 
-pub type Outcome = incomplete | refused(Refusal, Job, Lathe) | planned(Ways)
+pub type Outcome = incomplete | refused(Obstacle, Shaft, Lathe) | planned(Choices)
 
 // What the page says of a job that it has put on the bench. One from the book has a quoted price.
 data Notice { news: Text, quoted: Int? = none }
@@ -25,16 +25,16 @@ pub live sheet = @saved.value
 pub live mistakes = @sheet.mistakes()
 
 // These are apart from the search, so that a new price doesn't start it again.
-live job: Job? = @sheet.shaft().job(0) catch _ { none }
+live shaft: Shaft? = @sheet.shaft() catch _ { none }
 live lathe: Lathe? = @sheet.lathe() catch _ { none }
 
-pub live outcome = work_out(@job, @lathe)
+pub live outcome = work_out(@shaft, @lathe)
 
 // A mistake in the terms takes away the quote, and leaves the plan.
 pub live terms: Terms? = @sheet.terms() catch _ { none }
 
 pub live quote: Quote? = if @outcome is :planned(ways) and @terms is some(agreed) {
-  Quote(agreed, ways.pick(@sheet.rough_cuts))
+  Quote(agreed, ways.pick(@sheet.picks()))
 } else {
   none
 }
@@ -74,9 +74,9 @@ fn if_untouched(replacement: Replacement?, current: Sheet) -> Replacement? {
   if current.has_job_of(last.after) { last } else { none }
 }
 
-fn work_out(entered_job: Job?, entered_lathe: Lathe?) -> Outcome {
+fn work_out(entered_job: Shaft?, entered_lathe: Lathe?) -> Outcome {
   (some(order), some(machine)) = (entered_job, entered_lathe) else return :incomplete
-  ways = Ways.find(order, machine) catch refusal { return :refused(refusal, order, machine) }
+  ways = Choices.find(order, machine) catch obstacle { return :refused(obstacle, order, machine) }
   :planned(ways)
 }
 
@@ -95,7 +95,7 @@ pub fn look_up(metal: Metal, tool: Tool) {
 
 pub fn set_scale(scale: Scale) { @saved.change(it => it.scale = scale) }
 
-pub fn set_rough_cuts(count: Int?) { @saved.change(it => it.rough_cuts = count) }
+pub fn set_rough_cuts(step: Size, count: Int?) { @saved.change(it => it.pick(step, count)) }
 
 pub fn take_up(other: Sheet, quoted: Int, news: Str) {
   before = @sheet

@@ -1,5 +1,5 @@
 // Which pass is on show, and how far along it the tool is drawn.
-import ./rules/plan { Plan }
+import ./rules/sequence { Sequence }
 
 // A pass that's picked is drawn part way through, so that its layer shows both cut and uncut.
 const resting_phase = 0.4
@@ -8,33 +8,47 @@ const resting_phase = 0.4
 const winding_phase = -0.3
 const ms_for_a_cut = 2000.0
 
-var chosen = 0
+// The pass on show is kept as a step and one of its passes, so that it stays in that step when the
+// number of rough cuts changes.
+var step = 0
+var pass_in_step = 0
 var phase = resting_phase
 pub var is_playing = false
 
 pub live progress = max(@phase, 0.0)
 pub live is_cutting = 0.0 < @phase < 1.0
 
-// A new plan may have fewer passes than the one that the choice was made in.
-pub fn index_in(plan: Plan) -> Int { min(@chosen, plan.rough_cuts()) }
+// A new plan may have fewer steps or passes than the one that the choice was made in.
+pub fn index_in(whole: Sequence) -> Int {
+  shown = min(@step, whole.steps.size - 1)
+  whole.index_of(shown, min(@pass_in_step, whole.steps[shown].rough_cuts()))
+}
 
-pub fn show(index: Int) {
-  (@chosen, @phase, @is_playing) = (index, resting_phase, false)
+fn move_to(whole: Sequence, index: Int) {
+  @step = whole.passes[index].step
+  @pass_in_step = whole.passes[..index].count(pass => pass.step == whole.passes[index].step)
+}
+
+pub fn show(whole: Sequence, index: Int) {
+  move_to(whole, index)
+  (@phase, @is_playing) = (resting_phase, false)
 }
 
 pub fn pause() { @is_playing = false }
 
 // Plays from the start of the pass on show, or from the first if the piece is finished.
-pub fn play(plan: Plan) {
-  @chosen = if @phase >= 1.0 { 0 } else { index_in(plan) }
+pub fn play(whole: Sequence) {
+  move_to(whole, if @phase >= 1.0 { 0 } else { index_in(whole) })
   (@phase, @is_playing) = (winding_phase, true)
 }
 
-pub fn advance(plan: Plan, ms: F64) {
+pub fn advance(whole: Sequence, ms: F64) {
   @phase += ms / ms_for_a_cut
   if @phase < 1.0 { return }
-  if @chosen < plan.rough_cuts() {
-    (@chosen, @phase) = (@chosen + 1, winding_phase)
+  next = index_in(whole) + 1
+  if next < whole.passes.size {
+    move_to(whole, next)
+    @phase = winding_phase
   } else {
     (@phase, @is_playing) = (1.0, false)
   }

@@ -1,6 +1,7 @@
 // Steps that the page tests share.
 import json
 import test_tabs { BrowserTab, css, open_blank_tab, wait }
+import ./entry/fields { Field }
 import ./entry/sheet { Sheet }
 
 // Opens the page with the lathe and the shaft of rules/samples.tests, whose round figures can be
@@ -16,7 +17,42 @@ pub fn open_shaft() -> BrowserTab {
   sheet.enter(:heaviest_feed, "0.4")
   sheet.enter(:finished, "40")
   sheet.enter(:length, "100")
+  open_sheet(sheet)
+}
 
+// Each step's diameter, length and Ra.
+pub const three_steps: List<(Text, Text, Text)> = [
+  ("40", "120", "6.3"), ("32", "70", "1.6"), ("25", "30", "1.6"),
+]
+
+// Opens the page as on a first visit, but for these steps and figures.
+pub fn open_steps(
+  steps: [(Text, Text, Text)] = three_steps,
+  figures: [(Field, Str)] = [],
+) -> BrowserTab {
+  var sheet = Sheet {}
+  for (field, text) in figures { sheet.enter(field, text) }
+  enter_steps(edit sheet, steps)
+  open_sheet(sheet)
+}
+
+// Six steps, with 99 rough cuts and a finishing cut each.
+pub fn open_longest() -> BrowserTab {
+  diameters: List<Text> = ["90", "80.1", "70.2", "60.3", "50.4", "40.5"]
+  steps: List<(Text, Text, Text)> = List.filled_by(6, i => (diameters[i], "{120 - 20 * i}", "1.6"))
+  open_steps(steps, [(:start, "100"), (:deepest_cut, "0.05")])
+}
+
+pub fn enter_steps(edit sheet: Sheet, steps: [(Text, Text, Text)]) {
+  for step, (finished, length, roughness) in steps {
+    if step > 0 { sheet.add_step() }
+    sheet.enter(:finished, finished, step)
+    sheet.enter(:length, length, step)
+    sheet.enter(:roughness, roughness, step)
+  }
+}
+
+pub fn open_sheet(sheet: Sheet) -> BrowserTab {
   tab = open_blank_tab()
   tab.store(:local, "sheet", json.encode(sheet))
   tab.visit("/")

@@ -68,6 +68,8 @@ fn Step.is_within(self, other: Step) -> Bool {
   @finished < other.finished and @length < other.length
 }
 
+pub fn Shaft.is_stepped(self) -> Bool { @steps.size > 1 }
+
 pub fn Shaft.job(self, step: Int) -> Job {
   require 0 <= step < @steps.size
 

@@ -26,9 +26,6 @@ pub data Pass {
   stops_at: Distance,
 } where starts_at < stops_at
 
-// How to get from one reading to the next: from this mark, some full turns and then some divisions.
-pub data Winding { from: Int, turns: Int, divisions: Int }
-
 // `roughed` is the divisions that earlier steps' rough cuts have already taken off. `remainder` is
 // the diameter that's left on the piece, because it's less than one division.
 pub type Plan {
@@ -282,35 +279,6 @@ pub fn Plan.roughed_to(self) -> Divisions {
   claim @finishing().cut.before == @job.start - result * @lathe.dial.bite()
 
   whole_divisions(@job, @lathe) - @finishing().divisions
-}
-
-pub fn Plan.winding(self, index: Int) -> Winding {
-  require 0 <= index < @passes.size
-  spec collar = @lathe.dial
-  spec pass = @passes[index]
-  spec last = if index == 0 {
-    Reading { turns: 0, mark: collar.touch }
-  } else {
-    @passes[index - 1].reading
-  }
-
-  spec wound = result.turns * collar.marks + result.divisions
-
-  // It starts where the dial was left, takes off this pass's cut, and ends at its reading.
-  claim result.from == last.mark
-  claim wound * collar.bite() == pass.cut.before - pass.cut.after
-  claim last.turns * collar.marks + last.mark + wound
-    == pass.reading.turns * collar.marks + pass.reading.mark
-  claim result.turns >= 0 and 0 <= result.divisions < collar.marks
-
-  spec from_touch = last.turns * collar.marks + last.mark - collar.touch
-  spec to_touch = pass.reading.turns * collar.marks + pass.reading.mark - collar.touch
-  prove pass.cut.before == @job.start - from_touch * collar.bite()
-  prove pass.cut.after == @job.start - to_touch * collar.bite()
-
-  (divisions, marks) = (@passes[index].divisions, @lathe.dial.marks)
-  from = if index == 0 { @lathe.dial.touch } else { @passes[index - 1].reading.mark }
-  Winding { from, turns: divisions / marks, divisions: divisions % marks }
 }
 
 pub fn Plan.watts(self, pass: Pass) -> Int { cutting.watts(@job, pass.cut, pass.setting) }

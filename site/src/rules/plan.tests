@@ -53,11 +53,3 @@ test "a split that can't be cut gives no plan" {
   expect Plan.split(shaft, old_lathe, 0, 3) is none
   expect Plan.split(shaft, old_lathe, 101, 0) is none
 }
-
-test "the dial is wound on from the last reading, in full turns and divisions" {
-  lathe = Lathe { ..old_lathe, dial: Dial { ..old_lathe.dial, marks: 16, touch: 3 } }
-  plan = split(shaft, lathe, 5, 3)
-  expect plan.winding(0) == Winding { from: 3, turns: 1, divisions: 15 }
-  expect plan.winding(1) == Winding { from: 2, turns: 2, divisions: 0 }
-  expect plan.winding(3) == Winding { from: 2, turns: 0, divisions: 5 }
-}

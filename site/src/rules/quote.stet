@@ -1,7 +1,8 @@
 // What to charge for a batch, in whole yen.
 must not panic
 
-import ./plan { PassSeconds, Plan }
+import ./plan { PassSeconds }
+import ./sequence { Sequence }
 
 pub type Pieces = Int where 1 <= it <= 100_000
 pub type SetupMinutes = Int where 0 <= it <= 1440
@@ -30,8 +31,8 @@ pub data Quote {
   each: Int,
 }
 
-// The price of a batch that's cut by this plan.
-pub fn Quote.new(terms: Terms, way: Plan) -> Quote {
+// The price of a batch that's cut this way.
+pub fn Quote.new(terms: Terms, way: Sequence) -> Quote {
   claim is_fair(result, terms, way.work_seconds())
 
   price(terms, way.seconds())
@@ -70,7 +71,7 @@ fn price(terms: Terms, pass_seconds: PassSeconds) -> Quote {
 }
 
 fn labor(seconds: Int, hourly_rate: Yen) -> Labor {
-  proved require 0 <= seconds <= 100_000_000_000_000
+  proved require 0 <= seconds <= 400_000_000_000_000
 
   Labor { seconds, yen: Int((i128(seconds) * i128(hourly_rate) + 3599) / 3600) }
 }

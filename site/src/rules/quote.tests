@@ -1,4 +1,4 @@
-import ./planner { Ways }
+import ./choices { Choices }
 import ./samples { old_lathe, shaft }
 
 const batch = Terms { pieces: 7, setup: 20, loading: 45, hourly_rate: 4000, material: 350 }
@@ -22,9 +22,11 @@ test "a favor costs nothing" {
 test "the largest batch of the slowest job has a price" {
   largest = Terms { pieces: 100_000, setup: 0, loading: 0, hourly_rate: 1_000_000, material: 0 }
   expect price(largest, 900_000_000).total == 25_000_000_000_000_000
+  expect price(largest, 3_600_000_000).total == 100_000_000_000_000_000
 }
 
 test "a plan is priced for its cutting, and for the time between its passes" {
   // It spends 189 s cutting, and 20 s besides on each of four passes.
-  expect Quote(batch, Ways.find(shaft, old_lathe).quickest()) == price(batch, 269)
+  expect Quote(batch, Choices.find(samples.stepped(shaft), old_lathe).pick([none]))
+    == price(batch, 269)
 }

@@ -48,6 +48,14 @@ pub fn Sequence.new(shaft: Shaft, lathe: Lathe, take steps: List<Plan>) -> Seque
   Sequence { shaft, lathe, steps, passes }
 }
 
+// Where one of a step's own passes comes among all of them.
+pub fn Sequence.index_of(self, step: Int, pass: Int) -> Int {
+  require 0 <= step < @steps.size and 0 <= pass < @steps[step].passes.size
+
+  if pass == @steps[step].rough_cuts() { return @passes.size - 1 - step }
+  @steps[..step].sum(way => Int(way.rough_cuts())) + pass
+}
+
 // Some full turns of the dial, and then some divisions.
 pub data Amount { turns: Int, divisions: Int }
 

@@ -1,14 +1,14 @@
 // The quote, line by line, with the working shown.
 import ../bench
-import ../rules/plan { Plan }
 import ../rules/quote { Quote, Terms }
+import ../rules/sequence { Sequence }
 import ../words
 import ./notices { FieldLink, Mistakes }
 
-pub view Bill(plan: Plan) {
+pub view Bill(whole: Sequence) {
   <section class="card bill">
     if bench.terms is some(terms) and bench.quote is some(priced) {
-      <Lines terms={terms} priced={priced} pass_seconds={plan.seconds()}/>
+      <Lines terms={terms} priced={priced} pass_seconds={whole.seconds()}/>
     } else {
       <h2>"No quote yet"</h2>
       <Mistakes/>

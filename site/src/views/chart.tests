@@ -1,5 +1,5 @@
 import test_tabs { BrowserTab, css, wait }
-import ../workshop { fill, measure, open_shaft }
+import ../workshop { fill, measure, open_shaft, open_steps }
 
 with test_tabs
 
@@ -108,4 +108,12 @@ test "a setting that was tried is dropped when the lathe no longer has it" {
   tab.press_in("Spindle speeds", "backspace")
   expect tab.value("Spindle speeds") == "100 200 400 80"
   expect tab.value("Try a speed") == "400"
+}
+
+test "a step's finishing cut is explained by its own smoothness" {
+  tab = open_steps()
+  (pass, ra, feed) = each(("8 Finish", "1.6", "0.143"), ("9 Finish", "6.3", "0.283"))
+  tab.click(pass)
+  expect tab.texts(css(".legend .feed"))
+    == ["Feed. Ra {ra} with a 0.4 mm nose allows {feed} mm/rev."]
 }

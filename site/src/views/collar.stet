@@ -1,6 +1,7 @@
 // The cross-slide dial as it stands for one pass, and what to do to get it there.
 import ../rules/dial { Dial }
-import ../rules/plan { Pass, Winding }
+import ../rules/plan { Pass }
+import ../rules/sequence { Amount, Winding }
 import ../words
 
 pub view Collar(dial: Dial, pass: Pass, winding: Winding) {
@@ -55,9 +56,15 @@ view Engraving(marks: Int) {
 }
 
 fn order(winding: Winding, to: Int) -> Text {
-  Winding { from, turns, divisions } = winding
-  var amounts = List<Text>()
-  if turns > 0 { amounts.push(turns.with_noun("full turn", "full turns")) }
-  if divisions > 0 { amounts.push(divisions.with_noun("division", "divisions")) }
-  "Wind in {amounts.join(" and ")}, from {from} to {to}."
+  inward = in_words(winding.inward)
+  outward = winding.outward else return "Wind in {inward}, from {winding.from} to {to}."
+  "Wind out {in_words(outward)}, then in {inward}, to {to}."
+}
+
+fn in_words(amount: Amount) -> Text {
+  Amount { turns, divisions } = amount
+  var parts = List<Text>()
+  if turns > 0 { parts.push(turns.with_noun("full turn", "full turns")) }
+  if divisions > 0 { parts.push(divisions.with_noun("division", "divisions")) }
+  parts.join(" and ")
 }

@@ -1,16 +1,19 @@
-// The layers that come off one side of the bar, magnified so that a finishing cut can be seen.
+// The layers that come off one side of a step, magnified so that a finishing cut can be seen.
 import ../playhead
 import ../rules/plan { Plan }
+import ../rules/sequence { Sequence }
 import ../words
 import ./scene { shade }
 
-// The drawing's origin is on the bar's surface, and the finished size is this far below.
+// The drawing's origin is on the surface that the step starts from, and its finished size is this
+// far below.
 const height = 250.0
 const line_height = 17.0
 
 // Where a diameter is in the drawing.
 fn level(plan: Plan, diameter: Int) -> F64 {
-  height * F64(plan.job.start - diameter) / F64(plan.job.start - plan.job.finished)
+  start = plan.passes[0].cut.before
+  height * F64(start - diameter) / F64(start - plan.job.finished)
 }
 
 fn middle(plan: Plan, index: Int) -> F64 {
@@ -24,7 +27,10 @@ fn label_level(plan: Plan, index: Int) -> F64 {
   max(middle(plan, index), label_level(plan, index - 1) + line_height)
 }
 
-pub view Layers(plan: Plan) {
+pub view Layers(whole: Sequence, plan: Plan) {
+  live shown = playhead.index_in(whole)
+  live start = plan.passes[0].cut.before
+  live part = if whole.shaft.is_stepped() { "step {plan.job.step + 1}" } else { "the bar" }
   live last = plan.rough_cuts()
   live has_room = level(plan, plan.passes[0].cut.after) >= line_height
   live left_on = level(plan, plan.finishing().cut.after)
@@ -32,32 +38,35 @@ pub view Layers(plan: Plan) {
   <section class="card layers">
     <h2>"The layers, magnified"</h2>
     <p class="lead">
-      "{words.half_mm(plan.job.start - plan.finishing().cut.after)} mm comes off each side of the bar."
+      "{words.half_mm(@start - plan.finishing().cut.after)} mm comes off each side of {@part}."
     </p>
     <svg viewBox="0 -24 360 340" role="img" aria-label="The depth of each pass, to scale">
-      <text class="edge" x="0" y="-12">"Ø{words.mm(plan.job.start)} as it comes"</text>
+      <text class="edge" x="0" y="-12">
+        "Ø{words.mm(@start)} {if plan.roughed == 0 { "as it comes" } else { "after earlier roughing" }}"
+      </text>
       <rect class="piece" x="0" y={height} width="150" height="60"/>
       <text class="edge on-piece" x="8" y={height + 32.0}>
         "Ø{words.mm(plan.job.finished)} wanted"
       </text>
       for index, pass in plan.passes key index {
+        overall = whole.index_of(pass.step, index)
         top = level(plan, pass.cut.before)
         <g
           class="band"
           role="presentation"
-          class.is-shown={index == playhead.index_in(plan)}
-          on.click={playhead.show(index)}
+          class.is-shown={overall == @shown}
+          on.click={playhead.show(whole, overall)}
         >
           <rect
-            class={shade(plan, index)}
+            class={shade(whole, overall)}
             x="0"
             y={top}
             width={70.0 + 80.0 * F64(index + 1) / F64(@last + 1)}
             height={level(plan, pass.cut.after) - top}
           />
-          if @has_room or index == @last or index == playhead.index_in(plan) {
+          if @has_room or index == @last or overall == @shown {
             <text x="162" y={label_level(plan, index)}>
-              "Pass {index + 1}: {words.half_mm(pass.cut.before - pass.cut.after)} deep, to Ø{words.mm(pass.cut.after)}"
+              "Pass {overall + 1}: {words.half_mm(pass.cut.before - pass.cut.after)} deep, to Ø{words.mm(pass.cut.after)}"
             </text>
           }
         </g>

@@ -1,5 +1,5 @@
 import test_tabs { css }
-import ../workshop { fill, measure, open_shaft }
+import ../workshop { fill, measure, open_shaft, open_steps }
 
 with test_tabs
 
@@ -38,4 +38,22 @@ test "when the layers are too thin to label, only the one on show and the last a
   fill(tab, "Metal", [("Deepest cut", "0.25")])
   expect tab.texts(css(".band text"))
     == ["Pass 1: 0.25 deep, to Ø49.50", "Pass 20: 0.25 deep, to Ø40.00"]
+}
+
+test "the layers are those of the step on show, from where earlier roughing left it" {
+  // The 4.25 mm that come off are drawn 250 high.
+  tab = open_steps()
+  tab.click("3 Rough")
+  heights = List.filled_by(3, i => measure(tab, ".band:nth-of-type({i + 1}) rect", "height"))
+  expect heights == ["117.65", "117.65", "14.71"]
+  expect tab.is_visible("4.25 mm comes off each side of step 2.")
+  expect tab.texts(css(".layers text")) == [
+    "Ø40.50 after earlier roughing",
+    "Ø32.00 wanted",
+    "Pass 3: 2.00 deep, to Ø36.50",
+    "Pass 4: 2.00 deep, to Ø32.50",
+    "Pass 8: 0.25 deep, to Ø32.00",
+  ]
+  tab.click(css(".band:nth-of-type(3) rect"))
+  expect tab.attribute("8 Finish", "aria-current") == "true"
 }

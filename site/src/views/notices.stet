@@ -3,11 +3,11 @@ import icons { Icon }
 import ../bench
 import ../entry/fields { Field }
 import ../rules/cautions
+import ../rules/choices { Obstacle }
 import ../rules/cutting
-import ../rules/job { Job }
+import ../rules/job { Shaft }
 import ../rules/lathe { Lathe }
 import ../rules/plan { Plan, max_rough_cuts }
-import ../rules/planner { Refusal }
 import ../words
 
 pub view Cautions(plan: Plan) {
@@ -80,9 +80,10 @@ pub view Mistakes() {
   </ul>
 }
 
-pub view Refused(refusal: Refusal, job: Job, lathe: Lathe) {
+pub view Refused(obstacle: Obstacle, shaft: Shaft, lathe: Lathe) {
   <section class="card no-plan">
-    match refusal {
+    job = shaft.job(obstacle.step)
+    match obstacle.refusal {
       :under_one_division => {
         <h2>"That's less than one division"</h2>
         <p>

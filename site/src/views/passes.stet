@@ -4,7 +4,7 @@ import extra/data_table { Query }
 import ../playhead
 import ../rules/cautions
 import ../rules/cutting
-import ../rules/plan { Plan, max_rough_cuts }
+import ../rules/sequence { Sequence }
 import ../words
 
 data Line {
@@ -37,9 +37,9 @@ const headings: List<(Text, Text)> = [
   ("time", "Cutting"),
 ]
 
-fn lines(plan: Plan) -> List<Line> {
-  List.filled_by(plan.passes.size, index => {
-    pass = plan.passes[index]
+fn lines(whole: Sequence) -> List<Line> {
+  List.filled_by(whole.passes.size, index => {
+    pass = whole.passes[index]
     Line {
       index,
       name: "{index + 1} {if pass.cut.kind is :rough { "Rough" } else { "Finish" }}",
@@ -51,7 +51,7 @@ fn lines(plan: Plan) -> List<Line> {
       rpm: "{pass.setting.rpm}",
       feed: words.mm(pass.setting.feed),
       speed: "{cutting.surface_speed(pass.cut.before, pass.setting.rpm)}",
-      power: words.kw(plan.watts(pass)),
+      power: words.kw(whole.steps[pass.step].watts(pass)),
       time: words.clock(pass.seconds()),
     }
   })
@@ -64,18 +64,21 @@ fn columns() -> List<data_table.Column> {
   )
 }
 
-pub view Passes(plan: Plan) {
-  live table = data_table.table(lines(plan), line => "{line.index}", columns(), Query {
-    page_size: max_rough_cuts + 1,
+pub view Passes(whole: Sequence) {
+  live table = data_table.table(lines(whole), line => "{line.index}", columns(), Query {
+    page_size: whole.passes.size,
   })
 
-  live dial = plan.lathe.dial
+  live shown = playhead.index_in(whole)
+  live dial = whole.lathe.dial
 
   <section class="card passes">
     <h2>"Pass by pass"</h2>
     <p class="lead">
-      if cautions.support(plan.job) is not :chuck_only { "Support the end with the tailstock. " }
-      "Touch the tool on the Ø{words.mm(plan.job.start)} bar with the dial at {@dial.touch}. It shows "
+      if cautions.support(whole.shaft.job(0)) is not :chuck_only {
+        "Support the end with the tailstock. "
+      }
+      "Touch the tool on the Ø{words.mm(whole.shaft.start)} bar with the dial at {@dial.touch}. It shows "
       "{@dial.scale.name}, so a division takes {words.mm(@dial.bite())} mm off the diameter. Turns counts how often "
       "zero has gone by."
     </p>
@@ -85,8 +88,8 @@ pub view Passes(plan: Plan) {
           "name" => {
             <button
               class="plain row-link"
-              aria-current={line.index == playhead.index_in(plan)}
-              on.click={playhead.show(line.index)}
+              aria-current={line.index == @shown}
+              on.click={playhead.show(whole, line.index)}
             >
               {line.name}
             </button>

@@ -2,7 +2,7 @@
 import ../playhead
 import ../rules/cautions
 import ../rules/job { Job }
-import ../rules/plan { Plan }
+import ../rules/sequence { Sequence }
 import ../words
 
 // The drawing's origin is on the lathe's axis, at the shoulder where each pass ends.
@@ -26,18 +26,18 @@ fn Frame.new(job: Job) -> Frame {
 fn Frame.radius(self, diameter: Int) -> F64 { F64(diameter) * @scale / 2.0 }
 
 // The class that colors a pass's layer, here and in the magnified drawing.
-pub fn shade(plan: Plan, index: Int) -> Literal {
-  if index == playhead.index_in(plan) { return "layer-shown" }
-  if index == plan.rough_cuts() { return "layer-finish" }
+pub fn shade(whole: Sequence, index: Int) -> Literal {
+  if index == playhead.index_in(whole) { return "layer-shown" }
+  if whole.passes[index].cut.kind is :finish { return "layer-finish" }
   if index % 2 == 0 { "layer-even" } else { "layer-odd" }
 }
 
-pub view Scene(plan: Plan) {
-  live frame = Frame(plan.job)
-  live shown = playhead.index_in(plan)
+pub view Scene(whole: Sequence) {
+  live frame = Frame(whole.shaft.job(0))
+  live shown = playhead.index_in(whole)
   live tool_x = @frame.length * (1.0 - playhead.progress)
-  live bar = @frame.radius(plan.job.start)
-  live ends_at = plan.finishing().cut.after
+  live bar = @frame.radius(whole.shaft.start)
+  live ends_at = whole.steps[0].finishing().cut.after
   live core = @frame.radius(@ends_at)
 
   <svg
@@ -56,13 +56,13 @@ pub view Scene(plan: Plan) {
       height={@bar * 2.0}
       fill="url(#steel)"
     />
-    for index, pass in plan.passes key index {
+    for index, pass in whole.passes key index {
       <Layer
         outer={@frame.radius(pass.cut.before)}
         inner={@frame.radius(pass.cut.after)}
         length={@frame.length}
         uncut={if index < @shown { 0.0 } else if index == @shown { @tool_x } else { @frame.length }}
-        class={shade(plan, index)}
+        class={shade(whole, index)}
       />
     }
     <rect
@@ -75,15 +75,15 @@ pub view Scene(plan: Plan) {
       fill="url(#steel)"
     />
     <Chuck bar={@bar}/>
-    if cautions.support(plan.job) is not :chuck_only { <Tailstock x={@frame.length}/> }
+    if cautions.support(whole.shaft.job(0)) is not :chuck_only { <Tailstock x={@frame.length}/> }
     <line class="axis" x1="-150" x2="490" y1="0" y2="0"/>
-    <text class="on-metal" x="-31" y="-6">"Ø{words.thousandths(plan.job.start)}"</text>
+    <text class="on-metal" x="-31" y="-6">"Ø{words.thousandths(whole.shaft.start)}"</text>
     <text class="on-metal" x={@frame.length / 2.0} y="-6">"Ø{words.thousandths(@ends_at)}"</text>
     <Dimension length={@frame.length} y={-@bar - 18.0}>
-      "{words.thousandths(plan.job.length)} mm"
+      "{words.thousandths(whole.shaft.job(0).length)} mm"
       if not @frame.is_to_scale { ", not to scale" }
     </Dimension>
-    <Tool x={@tool_x} y={@frame.radius(plan.passes[@shown].cut.after)}/>
+    <Tool x={@tool_x} y={@frame.radius(whole.passes[@shown].cut.after)}/>
   </svg>
 }
 

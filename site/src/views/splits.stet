@@ -1,7 +1,9 @@
-// The same job with more or fewer rough cuts, to compare and choose from.
+// The same step with more or fewer rough cuts, to compare and choose from.
 import ../bench
+import ../rules/choices { Choices }
 import ../rules/plan { Plan }
 import ../rules/planner { Ways }
+import ../rules/sequence { Sequence }
 import ../words
 
 const most_listed = 6
@@ -21,7 +23,12 @@ fn name(way: Plan) -> Text {
   }
 }
 
-pub view Splits(ways: Ways, current: Plan) {
+// The time for a whole piece, if one of its steps is cut this way and the others as they are.
+fn piece_time(whole: Sequence, way: Plan) -> Text {
+  words.clock(whole.seconds() - whole.steps[way.job.step].seconds() + way.seconds())
+}
+
+pub view Splits(whole: Sequence, ways: Ways, current: Plan) {
   live quickest = ways.quickest().rough_cuts()
   live listed = neighbors(ways, current)
   live longest = F64(@listed.map(way => way.seconds()).max() else 1)
@@ -29,8 +36,13 @@ pub view Splits(ways: Ways, current: Plan) {
   <section class="card splits screen-only">
     <h2>"Other ways to cut it"</h2>
     <p class="lead">
+      is_stepped = whole.shaft.is_stepped()
+      if is_stepped {
+        <strong>"For step {current.job.step + 1}. "</strong>
+        "The bars are this step's, and the times are a whole piece's. "
+      }
       if ways.plans.size == 1 {
-        "There's only one way to divide this job."
+        "There's only one way to divide this {if is_stepped { "step" } else { "job" }}."
       } else {
         "More cuts are lighter ones, but each adds time to wind back. Pick one to plan and price by it."
       }
@@ -39,9 +51,12 @@ pub view Splits(ways: Ways, current: Plan) {
       count = way.rough_cuts()
       <button
         class="plain way"
-        aria-label="{name(way)}, {words.clock(way.seconds())}"
+        aria-label="{name(way)}, {piece_time(whole, way)}"
         aria-pressed={count == current.rough_cuts()}
-        on.click={bench.set_rough_cuts(if count == @quickest { none } else { count })}
+        on.click={bench.set_rough_cuts(
+          current.job.step,
+          if count == @quickest { none } else { count },
+        )}
       >
         <span>{name(way)}</span>
         <span class="bar">
@@ -54,7 +69,7 @@ pub view Splits(ways: Ways, current: Plan) {
             style.width="{100.0 * F64(way.handling_seconds()) / @longest}%"
           ></span>
         </span>
-        <span class="time">{words.clock(way.seconds())}</span>
+        <span class="time">{piece_time(whole, way)}</span>
         <small>
           if count == @quickest { "quickest" }
         </small>
@@ -66,14 +81,17 @@ pub view Splits(ways: Ways, current: Plan) {
   </section>
 }
 
-// Says so when the plan on show is someone's choice, and not the quickest.
-pub view Choice(ways: Ways, current: Plan) {
-  live quickest = ways.quickest()
-
-  if current.rough_cuts() != @quickest.rough_cuts() {
+// Says so of each step that's cut by someone's choice, and not the quickest way.
+pub view Choice(ways: Choices, whole: Sequence) {
+  for step, current in whole.steps key step {
+    quickest = ways.steps[step].quickest()
+    if current.rough_cuts() == quickest.rough_cuts() { continue }
+    for_step = if whole.shaft.is_stepped() { " for step {step + 1}" } else { "" }
     <p class="choice screen-only">
-      "You've picked {name(current)}. With {@quickest.rough_cuts()}, a piece takes {words.clock(@quickest.seconds())}. "
-      <button class="link" on.click={bench.set_rough_cuts(none)}>"Use the quickest"</button>
+      "You've picked {name(current)}{for_step}. With {quickest.rough_cuts()}, a piece takes {piece_time(whole, quickest)}. "
+      <button class="link" on.click={bench.set_rough_cuts(step, none)}>
+        "Use the quickest{for_step}"
+      </button>
     </p>
   }
 }

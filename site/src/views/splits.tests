@@ -1,5 +1,5 @@
 import test_tabs { css }
-import ../workshop { column, fill, open_shaft, summary }
+import ../workshop { column, fill, open_shaft, open_steps, summary }
 
 with test_tabs
 
@@ -56,4 +56,43 @@ test "picking the quickest way goes on following whichever is quickest" {
   tab.click("3 rough cuts, 4:29")
   fill(tab, "Lathe", [("Time between passes", "60")])
   expect column(tab, "Wind in") == ["+47", "+48", "+5"]
+}
+
+test "the ways are those of the step on show, and each step keeps its own pick" {
+  tab = open_steps()
+  tab.click("3 Rough")
+  tab.click("3 rough cuts, 7:30")
+  expect column(tab, "To Ø mm").join(" ")
+    == "45.30 40.50 37.90 35.20 32.50 29.00 25.50 25.00 32.00 40.00"
+  expect summary(tab, "price")[0] == "¥16,350"
+  expect tab.has_text(
+    css("p.choice"),
+    "picked 3 rough cuts for step 2. With 2, a piece takes 7:01.",
+  )
+
+  tab.click("1 Rough")
+  tab.click(css(".way", showing: "4 rough cuts"))
+  tab.reload()
+  expect column(tab, "Pass").size == 12 and tab.count(css("p.choice")) == 2
+  tab.click("Use the quickest for step 1")
+  expect summary(tab, "price")[0] == "¥16,350"
+}
+
+test "picking keeps the step on show, whichever of its passes that is" {
+  tab = open_steps()
+  for _ in 0..each(0..9) { tab.click("Next pass") }
+  shown = tab.texts(css(".splits strong"))
+  expect shown.size == 1
+  for count in [5, 2] {
+    tab.click(css(".way", showing: "{count} rough cuts"))
+    expect tab.texts(css(".splits strong")) == shown and tab.count(css(".band")) == count + 1
+  }
+}
+
+test "so does a pick that takes away the pass on show" {
+  tab = open_steps()
+  tab.click(css(".way", showing: "5 rough cuts"))
+  tab.click("5 Rough")
+  tab.click("2 rough cuts, 7:01")
+  expect tab.is_visible("For step 1.")
 }

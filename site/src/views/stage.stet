@@ -1,19 +1,19 @@
 // One pass at a time, as it would look at the lathe.
 import icons { Icon }
 import ../playhead
-import ../rules/plan { Plan }
+import ../rules/sequence { Sequence }
 import ./collar { Collar }
 import ./scene { Scene }
 
-pub view Stage(plan: Plan) {
-  live shown = playhead.index_in(plan)
-  live is_last = @shown == plan.rough_cuts()
+pub view Stage(whole: Sequence) {
+  live shown = playhead.index_in(whole)
+  live is_last = @shown == whole.passes.size - 1
 
   // What was being played means nothing once the plan has changed.
   task start_afresh {
-    restart on plan
+    restart on whole
 
-    playhead.show(@shown)
+    playhead.show(whole, @shown)
   }
 
   task run_the_lathe {
@@ -24,7 +24,7 @@ pub view Stage(plan: Plan) {
       now = await Window.next_frame()
 
       // A hidden tab gets no frames, and shouldn't skip ahead when it comes back.
-      playhead.advance(plan, min(now - last_frame, 100.0))
+      playhead.advance(whole, min(now - last_frame, 100.0))
       last_frame = now
     }
   }
@@ -32,11 +32,11 @@ pub view Stage(plan: Plan) {
   <section class="card stage">
     <header>
       <h2 aria-live="polite">
-        "Pass {@shown + 1} of {plan.passes.size}, {if @is_last { "the finishing cut" } else { "a rough cut" }}"
+        "Pass {@shown + 1} of {whole.passes.size}, {if @is_last { "the finishing cut" } else { "a rough cut" }}"
       </h2>
       <button
         class="primary"
-        on.click={if playhead.is_playing { playhead.pause() } else { playhead.play(plan) }}
+        on.click={if playhead.is_playing { playhead.pause() } else { playhead.play(whole) }}
       >
         if playhead.is_playing {
           <Icon name={icons.square}/>"Stop"
@@ -48,7 +48,7 @@ pub view Stage(plan: Plan) {
         class="icon"
         aria-label="Previous pass"
         disabled={@shown == 0}
-        on.click={playhead.show(@shown - 1)}
+        on.click={playhead.show(whole, @shown - 1)}
       >
         <Icon name={icons.chevron_left}/>
       </button>
@@ -56,12 +56,12 @@ pub view Stage(plan: Plan) {
         class="icon"
         aria-label="Next pass"
         disabled={@is_last}
-        on.click={playhead.show(@shown + 1)}
+        on.click={playhead.show(whole, @shown + 1)}
       >
         <Icon name={icons.chevron_right}/>
       </button>
     </header>
-    <Scene plan={plan}/>
-    <Collar dial={plan.lathe.dial} pass={plan.passes[@shown]} winding={plan.winding(@shown)}/>
+    <Scene whole={whole}/>
+    <Collar dial={whole.lathe.dial} pass={whole.passes[@shown]} winding={whole.winding(@shown)}/>
   </section>
 }
