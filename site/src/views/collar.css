@@ -17,9 +17,17 @@ text { text-anchor: middle }
 
 @media (prefers-reduced-motion: no-preference) {
   .scale { transition: rotate 0.6s ease-in-out }
+  .backing-out { animation: back-out 0.6s ease-in-out }
+}
+
+/* The dial is seen to go a turn beyond its reading, and to come in to it. */
+@keyframes back-out {
+  from { transform: rotate(calc(var(--out) - 360deg)) }
+  50% { transform: rotate(-360deg) }
 }
 
 .order { margin: 0; font-size: 0.92rem; font-weight: 600; text-align: center; text-wrap: balance }
+.run { margin: 0; font-size: 0.92rem }
 
 /* The settings are on a brass plate, as they are on a headstock. */
 .levers {

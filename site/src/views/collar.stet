@@ -9,6 +9,7 @@ pub view Collar(dial: Dial, pass: Pass, winding: Winding) {
 
   // Whole turns are counted in, so that the dial is seen to go all the way round.
   live angle = F64(pass.reading.turns * dial.marks + pass.reading.mark) * @per_mark
+  live wound_in = winding.inward.turns * dial.marks + winding.inward.divisions
 
   <div class="collar">
     <svg viewBox="-124 -136 248 260" role="img" aria-label="The dial, at {pass.reading.mark}">
@@ -17,11 +18,22 @@ pub view Collar(dial: Dial, pass: Pass, winding: Winding) {
         class="wound"
         r="114"
         pathLength={dial.marks}
-        stroke-dasharray="{pass.divisions} {dial.marks}"
+        stroke-dasharray="{@wound_in} {dial.marks}"
         transform="rotate(-90)"
       />
       <circle class="face" r="108"/>
-      <g class="scale" style.rotate="{@angle}deg"><Engraving marks={dial.marks}/></g>
+      if winding.outward is some(Amount { turns, divisions }) {
+        <g
+          class="scale backing-out"
+          key={pass.step}
+          style.rotate="{@angle}deg"
+          style.--out="{F64(turns * dial.marks + divisions) * @per_mark}deg"
+        >
+          <Engraving marks={dial.marks}/>
+        </g>
+      } else {
+        <g class="scale" style.rotate="{@angle}deg"><Engraving marks={dial.marks}/></g>
+      }
       <circle class="hub" r="58"/>
       <path class="index" d="M0 -107l-9 -27h18z"/>
       <text class="scale-name" y="-29">{dial.scale.name}</text>
@@ -29,6 +41,9 @@ pub view Collar(dial: Dial, pass: Pass, winding: Winding) {
       <text class="figured" y="33">"{words.mm(pass.reading.mark * dial.division)} mm"</text>
     </svg>
     <p class="order">{order(winding, pass.reading.mark)}</p>
+    <p class="run">
+      "Step {pass.step + 1}, from {words.thousandths(pass.starts_at)} to {words.thousandths(pass.stops_at)} mm"
+    </p>
     <dl class="levers">
       <div><dt>"Spindle"</dt><dd>"{pass.setting.rpm}"</dd></div>
       <div><dt>"Feed"</dt><dd>{words.mm(pass.setting.feed)}</dd></div>

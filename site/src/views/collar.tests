@@ -1,5 +1,5 @@
 import test_tabs { css }
-import ../workshop { fill, open_shaft }
+import ../workshop { fill, open_shaft, open_steps }
 
 with test_tabs
 
@@ -45,4 +45,27 @@ test "no figure crowds the zero" {
   tab = open_shaft()
   fill(tab, "Lathe", [("Divisions in a turn", "127")])
   expect tab.texts(css(".scale text")) == ["0", "20", "40", "60", "80", "100"]
+}
+
+test "the card gives the step, where it runs, and the way out and back in" {
+  tab = open_steps()
+  for (pass, said, run, arc) in [
+    ("7 Finish", "Wind in 5 divisions, from 5 to 10.", "Step 3, from 0 to 30 mm", "5 80"),
+    (
+      "8 Finish",
+      "Wind out 1 full turn and 70 divisions, then in 1 full turn, to 20.",
+      "Step 2, from 30 to 70 mm",
+      "80 80",
+    ),
+    (
+      "9 Finish",
+      "Wind out 2 full turns, then in 1 full turn, to 20.",
+      "Step 1, from 70 to 120 mm",
+      "80 80",
+    ),
+  ] {
+    tab.click(pass)
+    expect tab.texts(css(".order, .run")) == [said, run]
+    expect tab.attribute(css(".wound"), "stroke-dasharray") == arc
+  }
 }

@@ -4,17 +4,20 @@ import extra/data_table { Query }
 import ../playhead
 import ../rules/cautions
 import ../rules/cutting
-import ../rules/sequence { Sequence }
+import ../rules/sequence { Amount, Sequence }
 import ../words
 
 data Line {
   index: Int,
   name: Text,
+  step: Text,
   turn: Text,
   dial: Text,
   wind: Text,
   depth: Text,
   diameter: Text,
+  from: Text,
+  stop: Text,
   rpm: Text,
   feed: Text,
   speed: Text,
@@ -24,18 +27,23 @@ data Line {
 
 Line is fields.Fields
 
-const headings: List<(Text, Text)> = [
-  ("dial", "Dial"),
-  ("turn", "Turns"),
-  ("wind", "Wind in"),
-  ("depth", "Depth mm"),
-  ("diameter", "To Ø mm"),
-  ("rpm", "rpm"),
-  ("feed", "mm/rev"),
-  ("speed", "m/min"),
-  ("power", "kW"),
-  ("time", "Cutting"),
-]
+fn headings(is_stepped: Bool) -> List<(Text, Text)> {
+  [
+    ("step", "Step"),
+    ("dial", "Dial"),
+    ("turn", "Turns"),
+    ("wind", if is_stepped { "Wind" } else { "Wind in" }),
+    ("depth", "Depth mm"),
+    ("diameter", "To Ø mm"),
+    ("from", "From mm"),
+    ("stop", "Stop mm"),
+    ("rpm", "rpm"),
+    ("feed", "mm/rev"),
+    ("speed", "m/min"),
+    ("power", "kW"),
+    ("time", "Cutting"),
+  ]
+}
 
 fn lines(whole: Sequence) -> List<Line> {
   List.filled_by(whole.passes.size, index => {
@@ -43,11 +51,14 @@ fn lines(whole: Sequence) -> List<Line> {
     Line {
       index,
       name: "{index + 1} {if pass.cut.kind is :rough { "Rough" } else { "Finish" }}",
+      step: "{pass.step + 1}",
       turn: "{pass.reading.turns}",
       dial: "{pass.reading.mark}",
-      wind: "+{pass.divisions}",
+      wind: wind(whole, index),
       depth: words.half_mm(pass.cut.before - pass.cut.after),
       diameter: words.mm(pass.cut.after),
+      from: words.thousandths(pass.starts_at),
+      stop: words.thousandths(pass.stops_at),
       rpm: "{pass.setting.rpm}",
       feed: words.mm(pass.setting.feed),
       speed: "{cutting.surface_speed(pass.cut.before, pass.setting.rpm)}",
@@ -57,17 +68,30 @@ fn lines(whole: Sequence) -> List<Line> {
   })
 }
 
+fn wind(whole: Sequence, index: Int) -> Text {
+  winding = whole.winding(index)
+  outward = winding.outward else return "+{whole.passes[index].divisions}"
+  "Out {briefly(outward)}, then in {briefly(winding.inward)}"
+}
+
+fn briefly(amount: Amount) -> Text {
+  turns = amount.turns.with_noun("turn", "turns")
+  if amount.divisions == 0 { turns } else { "{turns} and {amount.divisions}" }
+}
+
 // The passes only make sense in their own order, so no column sorts.
-fn columns() -> List<data_table.Column> {
-  [data_table.column("name", "Pass", sortable: false)] + headings.map(
-    ((field, label)) => data_table.column(field, label, sortable: false, numeric: true)
-  )
+fn columns(is_stepped: Bool) -> List<data_table.Column> {
+  [data_table.column("name", "Pass", sortable: false)] + headings(is_stepped)
+    .map(((field, label)) => data_table.column(field, label, sortable: false, numeric: true))
 }
 
 pub view Passes(whole: Sequence) {
-  live table = data_table.table(lines(whole), line => "{line.index}", columns(), Query {
-    page_size: whole.passes.size,
-  })
+  live table = data_table.table(
+    lines(whole),
+    line => "{line.index}",
+    columns(whole.shaft.is_stepped()),
+    Query { page_size: whole.passes.size },
+  )
 
   live shown = playhead.index_in(whole)
   live dial = whole.lathe.dial
@@ -81,6 +105,10 @@ pub view Passes(whole: Sequence) {
       "Touch the tool on the Ø{words.mm(whole.shaft.start)} bar with the dial at {@dial.touch}. It shows "
       "{@dial.scale.name}, so a division takes {words.mm(@dial.bite())} mm off the diameter. Turns counts how often "
       "zero has gone by."
+      if whole.shaft.is_stepped() {
+        " Touch only once, and measure From and Stop from the free end. A + is divisions to wind in. Where the tool comes "
+        "out, Turns counts back down, and the last full turn in takes up the backlash."
+      }
     </p>
     <data_table.Table table={@table} label="Passes" cards={false} class="pin-first">
       view cell(line, field) {
