@@ -65,9 +65,9 @@ view Results(ways: Choices) {
   live plan = @whole.steps[@pass.step]
 
   <Heading job={@plan.job}/>
-  <Summary plan={@plan} quote={bench.quote}/>
+  <Summary whole={@whole} quote={bench.quote}/>
   <Choice ways={ways} whole={@whole}/>
-  <Cautions plan={@plan}/>
+  <Cautions whole={@whole}/>
   <Stage whole={@whole}/>
   <Passes whole={@whole}/>
   <div class="pair screen-only">

@@ -8,10 +8,11 @@ const resting_phase = 0.4
 const winding_phase = -0.3
 const ms_for_a_cut = 2000.0
 
-// The pass on show is kept as a step and one of its passes, so that it stays in that step when the
-// number of rough cuts changes.
-var step = 0
-var pass_in_step = 0
+// A step and one of its own passes, which stays in that step when the number of rough cuts changes.
+data Place { step: Int, pass: Int }
+
+// This is none for the first pass, whichever step has that.
+var chosen: Place? = none
 var phase = resting_phase
 pub var is_playing = false
 
@@ -20,13 +21,15 @@ pub live is_cutting = 0.0 < @phase < 1.0
 
 // A new plan may have fewer steps or passes than the one that the choice was made in.
 pub fn index_in(whole: Sequence) -> Int {
-  shown = min(@step, whole.steps.size - 1)
-  whole.index_of(shown, min(@pass_in_step, whole.steps[shown].rough_cuts()))
+  place = @chosen else return 0
+  step = min(place.step, whole.steps.size - 1)
+  whole.index_of(step, min(place.pass, whole.steps[step].rough_cuts()))
 }
 
 fn move_to(whole: Sequence, index: Int) {
-  @step = whole.passes[index].step
-  @pass_in_step = whole.passes[..index].count(pass => pass.step == whole.passes[index].step)
+  step = whole.passes[index].step
+  pass = whole.passes[..index].count(it => it.step == step)
+  @chosen = if index == 0 { none } else { Place { step, pass } }
 }
 
 pub fn show(whole: Sequence, index: Int) {

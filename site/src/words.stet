@@ -1,5 +1,5 @@
 // How figures are written on the page.
-import ./rules/job { Job }
+import ./rules/job { Job, Shaft }
 
 type Thousandths = Decimal(3)
 
@@ -30,6 +30,11 @@ pub fn yen(amount: Int) -> Text { "¥{amount.with_commas()}" }
 // A job in a few words, such as "S45C Ø50 → Ø32 × 120".
 pub fn work(grade: Str, job: Job) -> Text {
   "{grade} Ø{thousandths(job.start)} → Ø{thousandths(job.finished)} × {thousandths(job.length)}"
+}
+
+// What goes before a sentence about one step, if there are others.
+pub fn about(shaft: Shaft, step: Int) -> Text {
+  if shaft.is_stepped() { "Step {step + 1}: " } else { "" }
 }
 
 // As a stopwatch shows it, such as 4:05 or 1:04:05.

@@ -43,6 +43,15 @@ pub fn Sheet.steps(self) -> List<TypedStep> {
 
 pub fn Sheet.picks(self) -> List<Int?> { @steps().map(step => step.rough_cuts) }
 
+// What a field is called, with its step if there are others.
+pub fn Sheet.label(self, field: Field, step: Size) -> Text {
+  if field.belongs_to_step() and @step_count() > 1 {
+    "{field.label} (step {step + 1})"
+  } else {
+    field.label
+  }
+}
+
 pub fn Sheet.text(self, field: Field, step: Size = 0) -> Text {
   match (field, @later_steps.get(step - 1)) {
     (:finished, some(later)) => later.finished

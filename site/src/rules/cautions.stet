@@ -1,6 +1,6 @@
 // What a turner should be told about a plan, before cutting or quoting it.
 import ./cutting
-import ./job { Job }
+import ./job { Job, Shaft }
 import ./physics
 import ./plan { Pass, Plan }
 
@@ -12,6 +12,15 @@ pub type Support = chuck_only | tailstock | steady_rest
 pub fn support(job: Job) -> Support {
   if job.length > 12 * job.finished { return :steady_rest }
   if job.length > 3 * job.finished { :tailstock } else { :chuck_only }
+}
+
+// The step that decides the support, which is the first of those that need the most.
+pub fn neediest(shaft: Shaft) -> Job {
+  claim result == shaft.job(result.step)
+  claim every step in 0..shaft.steps.size { Int(support(shaft.job(step))) <= Int(support(result)) }
+
+  jobs = List.filled_by(shaft.steps.size, step => shaft.job(step))
+  jobs.min_by(it => -Int(support(it))) else never
 }
 
 // The first pass in which even the slowest speed is more than the metal's figures allow.

@@ -140,11 +140,11 @@ view Entry(field: Field, is_wide: Bool = false, hint: Str = "") {
   live is_wrong = @mistake is not none
 
   <div class="entry" class.full={is_wide}>
-    <label for="field-{field.name}">{field.label}</label>
+    <label for="field-{field.name}-0">{field.label}</label>
     <div class="input">
       if field.is_list() {
         <textarea
-          id="field-{field.name}"
+          id="field-{field.name}-0"
           aria-invalid={@is_wrong}
           aria-describedby="unit-{field.name} about-{field.name}"
           value={bench.sheet.text(field)}
@@ -152,7 +152,7 @@ view Entry(field: Field, is_wide: Bool = false, hint: Str = "") {
         ></textarea>
       } else {
         <input
-          id="field-{field.name}"
+          id="field-{field.name}-0"
           inputmode="decimal"
           autocomplete="off"
           aria-invalid={@is_wrong}

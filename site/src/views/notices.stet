@@ -7,49 +7,61 @@ import ../rules/choices { Obstacle }
 import ../rules/cutting
 import ../rules/job { Shaft }
 import ../rules/lathe { Lathe }
-import ../rules/plan { Plan, max_rough_cuts }
+import ../rules/plan { Plan, max_rough_cuts, whole_divisions }
+import ../rules/sequence { Sequence }
 import ../words
 
-pub view Cautions(plan: Plan) {
+pub view Cautions(whole: Sequence) {
+  live neediest = cautions.neediest(whole.shaft)
+
   <div class="cautions" role="status">
-    if plan.remainder > 0 {
-      <Caution>
-        <strong>"{words.mm(plan.remainder)} mm is left on the diameter. "</strong>
-        "One more division would take off {words.mm(plan.lathe.dial.bite())} mm and leave the piece under size."
-      </Caution>
+    for step, way in whole.steps key step {
+      <StepCautions plan={way} about={words.about(whole.shaft, step)}/>
     }
-    if cautions.is_too_rough(plan) {
-      <Caution>
-        <strong>"The finish won't reach Ra {words.thousandths(plan.job.roughness)}. "</strong>
-        "Even the finest feed is too coarse, so use a larger nose radius, or allow for polishing."
-      </Caution>
-    }
-    if cautions.first_too_fast(plan) is some(pass) {
-      speed = cutting.surface_speed(pass.cut.before, pass.setting.rpm)
-      allowed = cutting.wanted_speed(plan.job, pass.cut.kind)
-      <Caution>
-        <strong>"Even {pass.setting.rpm} rpm is too fast at Ø{words.mm(pass.cut.before)}. "</strong>
-        if speed > allowed {
-          "That's {speed} m/min, where the metal allows {allowed}, "
-        } else {
-          "That's just over the {allowed} m/min that the metal allows, "
-        }
-        "so the tool will wear quickly."
-      </Caution>
-    }
-    if cautions.is_too_heavy(plan) {
+    if whole.steps.any(cautions.is_too_heavy) {
       <Caution>
         <strong>"Even the finest feed is too heavy. "</strong>
-        "The metal's figures allow {words.mm(plan.job.figures.heaviest_feed)} mm/rev."
+        "The metal's figures allow {words.mm(whole.shaft.figures.heaviest_feed)} mm/rev."
       </Caution>
     }
-    if cautions.support(plan.job) is :steady_rest {
+    if cautions.support(@neediest) is :steady_rest {
+      slender = if whole.shaft.is_stepped() { "Step {@neediest.step + 1}" } else { "This piece" }
       <Caution>
-        <strong>"This piece is over 12 diameters long. "</strong>
+        <strong>"{slender} is over 12 diameters long. "</strong>
         "It needs a steady rest as well as the tailstock, and may need lighter cuts."
       </Caution>
     }
   </div>
+}
+
+view StepCautions(plan: Plan, about: Str) {
+  if plan.remainder > 0 {
+    <Caution>
+      <strong>"{about}{words.mm(plan.remainder)} mm is left on the diameter. "</strong>
+      "One more division would take off {words.mm(plan.lathe.dial.bite())} mm and leave the piece under size."
+    </Caution>
+  }
+  if cautions.is_too_rough(plan) {
+    <Caution>
+      <strong>"{about}The finish won't reach Ra {words.thousandths(plan.job.roughness)}. "</strong>
+      "Even the finest feed is too coarse, so use a larger nose radius, or allow for polishing."
+    </Caution>
+  }
+  if cautions.first_too_fast(plan) is some(pass) {
+    speed = cutting.surface_speed(pass.cut.before, pass.setting.rpm)
+    allowed = cutting.wanted_speed(plan.job, pass.cut.kind)
+    <Caution>
+      <strong>
+        "{about}Even {pass.setting.rpm} rpm is too fast at Ø{words.mm(pass.cut.before)}. "
+      </strong>
+      if speed > allowed {
+        "That's {speed} m/min, where the metal allows {allowed}, "
+      } else {
+        "That's just over the {allowed} m/min that the metal allows, "
+      }
+      "so the tool will wear quickly."
+    </Caution>
+  }
 }
 
 // The page falls back on this lathe whenever the browser has no sheet that it can read.
@@ -74,34 +86,42 @@ pub view Incomplete() {
 
 pub view Mistakes() {
   <ul>
-    for mistake in bench.mistakes key mistake.field {
-      <li><FieldLink field={mistake.field}/>": {mistake.advice}"</li>
+    for mistake in bench.mistakes key (mistake.field, mistake.step) {
+      <li><FieldLink field={mistake.field} step={mistake.step}/>": {mistake.advice}"</li>
     }
   </ul>
 }
 
+// The diameter beside a step's shoulder, which is the bar's, or the one that the step before ends
+// at.
+fn diameter_above(shaft: Shaft, lathe: Lathe, step: Int) -> Int {
+  if step == 0 { return shaft.start }
+  shaft.start - whole_divisions(shaft.job(step - 1), lathe) * lathe.dial.bite()
+}
+
 pub view Refused(obstacle: Obstacle, shaft: Shaft, lathe: Lathe) {
   <section class="card no-plan">
-    job = shaft.job(obstacle.step)
+    step = obstacle.step
+    about = words.about(shaft, step)
     match obstacle.refusal {
       :under_one_division => {
-        <h2>"That's less than one division"</h2>
+        <h2>"{about}That's less than one division"</h2>
         <p>
-          "There's {words.mm(job.start - job.finished)} mm to come off the diameter, and one division takes "
+          "There's {words.mm(diameter_above(shaft, lathe, step) - shaft.steps[step].finished)} mm to come off the diameter, and one division takes "
           "{words.mm(lathe.dial.bite())} mm. All of it is left, for a file or emery cloth."
         </p>
-        <FieldLink field={:finished}/>
+        <FieldLink field={:finished} step={step}/>
       }
       :dial_too_coarse => {
-        <h2>"The dial is too coarse for this metal"</h2>
+        <h2>"{about}The dial is too coarse for this metal"</h2>
         <p>
           "One division cuts {words.half_mm(lathe.dial.bite())} mm deep, and the deepest cut is "
-          "{words.mm(job.figures.deepest_cut)} mm."
+          "{words.mm(shaft.figures.deepest_cut)} mm."
         </p>
         <FieldLink field={:deepest_cut}/>
       }
       :motor_too_weak => {
-        <h2>"The motor can't take this cut"</h2>
+        <h2>"{about}The motor can't take this cut"</h2>
         <p>
           "Even one division, at the slowest speed and the finest feed, needs more than the "
           "{words.exact_kw(lathe.watts())} kW that reaches the spindle."
@@ -109,24 +129,31 @@ pub view Refused(obstacle: Obstacle, shaft: Shaft, lathe: Lathe) {
         <FieldLink field={:motor}/>
       }
       :too_many_cuts => {
-        <h2>"That would take more than {max_rough_cuts} equal rough cuts"</h2>
-        <p>"Start from a bar that's nearer the finished size, or plan the job in two stages."</p>
-        <FieldLink field={:start}/>
+        <h2>"{about}That would take more than {max_rough_cuts} equal rough cuts"</h2>
+        if step == 0 {
+          <p>"Start from a bar that's nearer the finished size, or plan the job in two stages."</p>
+          <FieldLink field={:start}/>
+        } else {
+          <p>"Bring its diameter nearer to step {step}'s, or plan the job in two stages."</p>
+          <FieldLink field={:finished} step={step}/>
+        }
       }
     }
   </section>
 }
 
 // Opens a field's tab, and puts the cursor in it.
-pub view FieldLink(field: Field) {
+pub view FieldLink(field: Field, step: Size = 0) {
+  live label = bench.sheet.label(field, step)
+
   <button
     class="link"
-    aria-label="Go to {field.label}"
+    aria-label="Go to {@label}"
     on.click={
       bench.open(field.part)
-      Window.focus("field-{field.name}")
+      Window.focus("field-{field.name}-{step}")
     }
   >
-    {field.label}
+    {@label}
   </button>
 }

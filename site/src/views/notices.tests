@@ -1,5 +1,5 @@
 import test_tabs { BrowserTab, css }
-import ../workshop { fill, open_shaft, summary }
+import ../workshop { column, fill, open_shaft, open_steps, summary, three_steps }
 
 with test_tabs
 
@@ -117,4 +117,58 @@ test "a speed that's just too fast isn't given as the one that's allowed" {
   expect warnings(tab) == [
     "Even 100 rpm is too fast at Ø48.00. That's just over the 15 m/min that the metal allows, so the tool will wear quickly.",
   ]
+}
+
+test "each step's size, remainder and Ra are stated, and its warnings name it" {
+  tab = open_steps([("40.03", "120", "6.3"), three_steps[1], ("24.96", "30", "0.1")])
+  expect summary(tab, "step-1") == ["Ø40.10", "0.07 mm over", "Ra 4.89 µm, in theory"]
+  expect summary(tab, "step-2") == ["Ø32.00", "Exactly to size", "Ra 1.13 µm, in theory"]
+  expect summary(tab, "step-3") == ["Ø25.00", "0.04 mm over", "Ra 0.2 µm, in theory"]
+  expect tab.texts(css(".cautions strong")) == [
+    "Step 1: 0.07 mm is left on the diameter.",
+    "Step 3: 0.04 mm is left on the diameter.",
+    "Step 3: The finish won't reach Ra 0.1.",
+  ]
+  expect column(tab, "mm/rev")[6..] == ["0.05", "0.12", "0.25"]
+  expect summary(tab, "time")[0] == "7:27" and summary(tab, "price")[0] == "¥16,305"
+}
+
+test "one slender step calls for the tailstock" {
+  stout = open_steps()
+  expect not stout.has_text(css("main"), "tailstock") and stout.count(css("#tailstock")) == 0
+  tab = open_steps([three_steps[0], three_steps[1], ("8", "30", "1.6")])
+  expect tab.has_text(css(".passes .lead"), "Support the end with the tailstock. Step 3 needs it.")
+  expect tab.count(css("#tailstock")) == 1
+  expect summary(tab, "passes") == ["12", "9 rough, 3 finish"] and summary(tab, "time")[0] == "8:27"
+}
+
+test "close steps may have no rough cut" {
+  tab = open_steps([("49.8", "100", "1.6"), ("49.6", "40", "1.6")])
+  expect summary(tab, "passes") == ["2", "2 finishing cuts"] and summary(tab, "time")[0] == "1:52"
+  expect column(tab, "Dial") == ["4", "2"] and column(tab, "Depth mm") == ["0.20", "0.10"]
+  tab.click("Next pass")
+  expect tab.texts(css(".order, .run")) == [
+    "Wind out 1 full turn and 2 divisions, then in 1 full turn, to 2.",
+    "Step 1, from 40 to 100 mm",
+  ]
+}
+
+test "a close step starts above the one before, but mustn't end on the same division" {
+  tab = open_steps([("40", "100", "1.6"), ("39.8", "40", "1.6")])
+  expect column(tab, "To Ø mm") == ["45.30", "40.50", "40.30", "39.80", "40.00"]
+  expect summary(tab, "time")[0] == "4:27"
+
+  closer = open_steps([(each("40", "39.97"), "100", "1.6"), ("39.95", "40", "1.6")])
+  expect closer.texts(css(".no-plan h2, .no-plan p")) == [
+    "Step 2: That's less than one division",
+    "There's 0.05 mm to come off the diameter, and one division takes 0.10 mm. All of it is left, for a file or emery cloth.",
+  ]
+}
+
+test "of two steps that can't be cut, the first is named" {
+  tab = open_steps(
+    [("45", "100", "1.6"), ("30", "40", "1.6"), ("29.99", "20", "1.6")],
+    [(:deepest_cut, "0.05")],
+  )
+  expect tab.is_visible("Step 2: That would take more than 99 equal rough cuts")
 }

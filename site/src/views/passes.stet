@@ -99,8 +99,10 @@ pub view Passes(whole: Sequence) {
   <section class="card passes">
     <h2>"Pass by pass"</h2>
     <p class="lead">
-      if cautions.support(whole.shaft.job(0)) is not :chuck_only {
+      neediest = cautions.neediest(whole.shaft)
+      if cautions.support(neediest) is not :chuck_only {
         "Support the end with the tailstock. "
+        if whole.shaft.is_stepped() { "Step {neediest.step + 1} needs it. " }
       }
       "Touch the tool on the Ø{words.mm(whole.shaft.start)} bar with the dial at {@dial.touch}. It shows "
       "{@dial.scale.name}, so a division takes {words.mm(@dial.bite())} mm off the diameter. Turns counts how often "

@@ -75,7 +75,9 @@ pub view Scene(whole: Sequence) {
       fill="url(#steel)"
     />
     <Chuck bar={@bar}/>
-    if cautions.support(whole.shaft.job(0)) is not :chuck_only { <Tailstock x={@frame.length}/> }
+    if cautions.support(cautions.neediest(whole.shaft)) is not :chuck_only {
+      <Tailstock x={@frame.length}/>
+    }
     <line class="axis" x1="-150" x2="490" y1="0" y2="0"/>
     <text class="on-metal" x="-31" y="-6">"Ø{words.thousandths(whole.shaft.start)}"</text>
     <text class="on-metal" x={@frame.length / 2.0} y="-6">"Ø{words.thousandths(@ends_at)}"</text>

@@ -1,45 +1,45 @@
-// The figures that sum up a plan.
+// The figures that sum up a whole.
 import ../rules/cutting
 import ../rules/plan { Plan }
 import ../rules/quote { Quote }
+import ../rules/sequence { Sequence }
 import ../words
 
-pub view Summary(plan: Plan, quote: Quote?) {
+pub view Summary(whole: Sequence, quote: Quote?) {
+  live finishing_cuts = whole.steps.size
+  live rough_cuts = whole.passes.size - @finishing_cuts
+
   <dl class="stats summary">
     <div id="passes">
       <dt>"Passes"</dt>
-      <dd>"{plan.passes.size}"</dd>
+      <dd>"{whole.passes.size}"</dd>
       <dd>
-        if plan.rough_cuts() == 0 {
-          "One finishing cut"
+        if @rough_cuts > 0 {
+          "{@rough_cuts} rough, {@finishing_cuts} finish"
+        } else if @finishing_cuts > 1 {
+          "{@finishing_cuts} finishing cuts"
         } else {
-          "{plan.rough_cuts()} rough, 1 finish"
+          "One finishing cut"
         }
       </dd>
     </div>
-    <div id="size">
-      <dt>"Ends at"</dt>
-      <dd>"Ø{words.mm(plan.finishing().cut.after)}"</dd>
-      if plan.remainder == 0 {
-        <dd>"Exactly to size"</dd>
-      } else {
-        <dd class="warning">"{words.mm(plan.remainder)} mm over"</dd>
-      }
-    </div>
-    <div id="finish">
-      <dt>"Finish"</dt>
-      <dd>"Ra {words.ra(cutting.roughness(plan.job, plan.finishing().setting.feed))}"</dd>
-      <dd>"µm, in theory"</dd>
-    </div>
+    if whole.steps is [only] {
+      <div id="size"><dt>"Ends at"</dt><FinalSize plan={only}/></div>
+      <div id="finish">
+        <dt>"Finish"</dt>
+        <dd>{finish(only)}</dd>
+        <dd>"µm, in theory"</dd>
+      </div>
+    }
     <div id="power">
       <dt>"Most power"</dt>
-      <dd>"{words.kw(plan.peak_watts())} kW"</dd>
-      <dd>"of {words.kw(plan.lathe.watts())} available"</dd>
+      <dd>"{words.kw(whole.peak_watts())} kW"</dd>
+      <dd>"of {words.kw(whole.lathe.watts())} available"</dd>
     </div>
     <div id="time">
       <dt>"Turning a piece"</dt>
-      <dd>{words.clock(plan.seconds())}</dd>
-      <dd>"{words.clock(plan.cutting_seconds())} of it cutting"</dd>
+      <dd>{words.clock(whole.seconds())}</dd>
+      <dd>"{words.clock(whole.cutting_seconds())} of it cutting"</dd>
     </div>
     <div id="price">
       <dt>"Quote"</dt>
@@ -52,4 +52,28 @@ pub view Summary(plan: Plan, quote: Quote?) {
       }
     </div>
   </dl>
+  if whole.shaft.is_stepped() {
+    <dl class="stats summary">
+      for step, way in whole.steps key step {
+        <div id="step-{step + 1}">
+          <dt>"Step {step + 1} ends at"</dt>
+          <FinalSize plan={way}/>
+          <dd>"{finish(way)} µm, in theory"</dd>
+        </div>
+      }
+    </dl>
+  }
+}
+
+view FinalSize(plan: Plan) {
+  <dd>"Ø{words.mm(plan.finishing().cut.after)}"</dd>
+  if plan.remainder == 0 {
+    <dd>"Exactly to size"</dd>
+  } else {
+    <dd class="warning">"{words.mm(plan.remainder)} mm over"</dd>
+  }
+}
+
+fn finish(plan: Plan) -> Text {
+  "Ra {words.ra(cutting.roughness(plan.job, plan.finishing().setting.feed))}"
 }
