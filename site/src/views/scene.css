@@ -1,6 +1,7 @@
 .scene { display: block; width: 100%; height: 100%; overflow: hidden; border-radius: var(--radius); background: var(--drawing) }
 text { font-size: 14px; text-anchor: middle; fill: var(--foreground) }
 .on-metal { font-weight: 700; fill: #1d2326; stroke: #eef1f2; stroke-width: 3px; stroke-linejoin: round; paint-order: stroke }
+.stacked { text-anchor: end; stroke: var(--drawing); stroke-width: 6px; stroke-linejoin: round; paint-order: stroke }
 
 @media (max-width: 36rem) { text { font-size: 21px } }
 

@@ -1,29 +1,47 @@
 // The lathe from above: the chuck, the bar with a band for each pass, and the tool.
 import ../playhead
 import ../rules/cautions
-import ../rules/job { Job }
+import ../rules/job { Shaft }
+import ../rules/plan { Pass }
 import ../rules/sequence { Sequence }
 import ../words
 
-// The drawing's origin is on the lathe's axis, at the shoulder where each pass ends.
+// The drawing's origin is on the lathe's axis, at the first step's shoulder.
 const longest = 390.0
 const shortest = 190.0
 const widest = 190.0
 const thinnest = 90.0
+const narrowest_step = 10.0
+const row_height = 30.0
 
 // `scale` is the drawing's units for each micron across the bar, and `length` is the turned part's.
-data Frame { scale: F64, length: F64, is_to_scale: Bool }
+// `edges` has where each step's shoulder is, and then the free end.
+data Frame { scale: F64, length: F64, edges: List<F64>, is_to_scale: Bool }
 
 // Diameters are always to scale. A length that would be unreadable at that scale is not.
-fn Frame.new(job: Job) -> Frame {
-  start = F64(job.start)
-  scale = (longest / F64(job.length)).clamp(thinnest / start, widest / start)
-  true_length = F64(job.length) * scale
+fn Frame.new(shaft: Shaft) -> Frame {
+  (start, turned, count) = (F64(shaft.start), F64(shaft.steps[0].length), shaft.steps.size)
+  scale = (longest / turned).clamp(thinnest / start, widest / start)
+  true_length = turned * scale
   length = true_length.clamp(shortest, longest)
-  Frame { scale, length, is_to_scale: (length - true_length).abs() < 0.5 }
+
+  // If a step would be too narrow to see, each is given that much, and they share the rest.
+  shares = shaft.steps.map(step => 1.0 - F64(step.length) / turned) + [1.0]
+  is_cramped = List
+    .filled_by(count, i => shares[i + 1] - shares[i])
+    .any(share => share * length < narrowest_step)
+  least = if is_cramped { narrowest_step } else { 0.0 }
+  edges = List.filled_by(count + 1, i => least * F64(i) + shares[i] * (length - least * F64(count)))
+  Frame { scale, length, edges, is_to_scale: (length - true_length).abs() < 0.5 and not is_cramped }
 }
 
 fn Frame.radius(self, diameter: Int) -> F64 { F64(diameter) * @scale / 2.0 }
+
+// Where a pass stops, and how long it is.
+fn Frame.span(self, pass: Pass) -> (F64, F64) {
+  right = if pass.starts_at == 0 { @length } else { @edges[pass.step + 1] }
+  (@edges[pass.step], right - @edges[pass.step])
+}
 
 // The class that colors a pass's layer, here and in the magnified drawing.
 pub fn shade(whole: Sequence, index: Int) -> Literal {
@@ -33,16 +51,18 @@ pub fn shade(whole: Sequence, index: Int) -> Literal {
 }
 
 pub view Scene(whole: Sequence) {
-  live frame = Frame(whole.shaft.job(0))
+  live frame = Frame(whole.shaft)
   live shown = playhead.index_in(whole)
-  live tool_x = @frame.length * (1.0 - playhead.progress)
+  live span = @frame.span(whole.passes[@shown])
+  live still_to_cut = @span.1 * (1.0 - playhead.progress)
   live bar = @frame.radius(whole.shaft.start)
-  live ends_at = whole.steps[0].finishing().cut.after
-  live core = @frame.radius(@ends_at)
+  live rows =
+    whole.steps.size + (if whole.shaft.is_stepped() and not @frame.is_to_scale { 1 } else { 0 })
+  live top = min(-@bar - 16.0 - row_height * F64(@rows), -145.0)
 
   <svg
     class="scene"
-    viewBox="-150 -145 640 320"
+    viewBox="-150 {@top} 640 {175.0 - @top}"
     role="img"
     aria-label="The bar in the lathe, during pass {@shown + 1}"
   >
@@ -57,44 +77,56 @@ pub view Scene(whole: Sequence) {
       fill="url(#steel)"
     />
     for index, pass in whole.passes key index {
+      (x, length) = @frame.span(pass)
       <Layer
         outer={@frame.radius(pass.cut.before)}
         inner={@frame.radius(pass.cut.after)}
-        length={@frame.length}
-        uncut={if index < @shown { 0.0 } else if index == @shown { @tool_x } else { @frame.length }}
+        x={x}
+        length={length}
+        uncut={if index < @shown { 0.0 } else if index == @shown { @still_to_cut } else { length }}
         class={shade(whole, index)}
       />
     }
-    <rect
-      id="core"
-      class="metal"
-      x="0"
-      y={-@core}
-      width={@frame.length}
-      height={@core * 2.0}
-      fill="url(#steel)"
-    />
+    for step, way in whole.steps key step {
+      (x, length) = @frame.span(way.finishing())
+      core = @frame.radius(way.finishing().cut.after)
+      <rect
+        id="core-{step + 1}"
+        class="metal"
+        x={x}
+        y={-core}
+        width={length}
+        height={core * 2.0}
+        fill="url(#steel)"
+      />
+    }
     <Chuck bar={@bar}/>
     if cautions.support(cautions.neediest(whole.shaft)) is not :chuck_only {
       <Tailstock x={@frame.length}/>
     }
     <line class="axis" x1="-150" x2="490" y1="0" y2="0"/>
     <text class="on-metal" x="-31" y="-6">"Ø{words.thousandths(whole.shaft.start)}"</text>
-    <text class="on-metal" x={@frame.length / 2.0} y="-6">"Ø{words.thousandths(@ends_at)}"</text>
-    <Dimension length={@frame.length} y={-@bar - 18.0}>
-      "{words.thousandths(whole.shaft.job(0).length)} mm"
-      if not @frame.is_to_scale { ", not to scale" }
-    </Dimension>
-    <Tool x={@tool_x} y={@frame.radius(whole.passes[@shown].cut.after)}/>
+    if whole.steps is [only] {
+      <text class="on-metal" x={@frame.length / 2.0} y="-6">
+        "Ø{words.thousandths(only.finishing().cut.after)}"
+      </text>
+      <Dimension length={@frame.length} y={-@bar - 18.0}>
+        "{words.thousandths(only.job.length)} mm"
+        if not @frame.is_to_scale { ", not to scale" }
+      </Dimension>
+    } else {
+      <StepDimensions whole={whole} frame={@frame} lowest={-@bar - 16.0}/>
+    }
+    <Tool x={@span.0 + @still_to_cut} y={@frame.radius(whole.passes[@shown].cut.after)}/>
   </svg>
 }
 
 // A layer shows on both sides of the axis. What has been cut away is left as a ghost.
-view Layer(outer: F64, inner: F64, length: F64, uncut: F64, ...g) {
+view Layer(outer: F64, inner: F64, x: F64, length: F64, uncut: F64, ...g) {
   <g ...>
     for side, y in [-outer, inner] key side {
-      <rect class="gone" x="0" y={y} width={length} height={outer - inner}/>
-      <rect class="uncut" x="0" y={y} width={uncut} height={outer - inner}/>
+      <rect class="gone" x={x} y={y} width={length} height={outer - inner}/>
+      <rect class="uncut" x={x} y={y} width={uncut} height={outer - inner}/>
     }
   </g>
 }
@@ -141,6 +173,28 @@ view Dimension(length: F64, y: F64, children: view()) {
     <path class="dimension" d="M0 -5v18M{length} -5v18M0 0H{length}"/>
     <text class="length" x={length / 2.0} y="-7">children()</text>
   </g>
+}
+
+// Each step's figures have a row to themselves, so that none overlap however close the steps are.
+view StepDimensions(whole: Sequence, frame: Frame, lowest: F64) {
+  live count = whole.steps.size
+
+  for step, way in whole.steps key step {
+    y = lowest - row_height * F64(@count - 1 - step)
+    (x, ends_at) = (frame.edges[step], way.finishing().cut.after)
+    <path
+      class="dimension"
+      d="M{x} {y - 5.0}V{-frame.radius(ends_at)}M{frame.length} {y - 5.0}V{lowest + 12.0}M{x} {y}H{frame.length}"
+    />
+    <text class="stacked" x={frame.length - 6.0} y={y - 7.0}>
+      "Step {step + 1}: Ø{words.thousandths(ends_at)} × {words.thousandths(way.job.length)} mm"
+    </text>
+  }
+  if not frame.is_to_scale {
+    <text class="stacked" x={frame.length - 6.0} y={lowest - row_height * F64(@count) - 7.0}>
+      "Lengths not to scale"
+    </text>
+  }
 }
 
 // Its tip is at (x, y).

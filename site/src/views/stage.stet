@@ -8,6 +8,7 @@ import ./scene { Scene }
 pub view Stage(whole: Sequence) {
   live shown = playhead.index_in(whole)
   live is_last = @shown == whole.passes.size - 1
+  live pass = whole.passes[@shown]
 
   // What was being played means nothing once the plan has changed.
   task start_afresh {
@@ -32,7 +33,8 @@ pub view Stage(whole: Sequence) {
   <section class="card stage">
     <header>
       <h2 aria-live="polite">
-        "Pass {@shown + 1} of {whole.passes.size}, {if @is_last { "the finishing cut" } else { "a rough cut" }}"
+        "Pass {@shown + 1} of {whole.passes.size}, {if @pass.cut.kind is :finish { "the finishing cut" } else { "a rough cut" }}"
+        if whole.shaft.is_stepped() { " of step {@pass.step + 1}" }
       </h2>
       <button
         class="primary"
@@ -62,6 +64,6 @@ pub view Stage(whole: Sequence) {
       </button>
     </header>
     <Scene whole={whole}/>
-    <Collar dial={whole.lathe.dial} pass={whole.passes[@shown]} winding={whole.winding(@shown)}/>
+    <Collar dial={whole.lathe.dial} pass={@pass} winding={whole.winding(@shown)}/>
   </section>
 }

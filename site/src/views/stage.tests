@@ -1,5 +1,5 @@
 import test_tabs { BrowserTab, css, wait }
-import ../workshop { open_shaft }
+import ../workshop { open_shaft, open_steps }
 
 with test_tabs
 
@@ -47,4 +47,23 @@ test "changing the job stops the playing, even by way of a mistake" {
   tab.type("Length to turn", "90")
   wait(5s)
   expect tab.is_visible("Pass 1 of 4, a rough cut") and tab.is_visible("Play")
+}
+
+test "Play runs through every pass of a shaft" {
+  tab = open_steps()
+  tab.set_frame_rate(10)
+  tab.click("Play")
+  var seen = List<Text>()
+  for _ in 0..26 {
+    now = "{tab.texts(css(".run"))[0].cut(',').0} at {tab.texts(css(".reading"))[0]}"
+    if seen.last() != now { seen.push(now) }
+    wait(1s)
+  }
+
+  expect seen.join(", ").replace("Step ", "")
+    == "1 at 47, 1 at 15, 2 at 55, 2 at 15, 3 at 50, 3 at 5, 3 at 10, 2 at 20, 1 at 20"
+  expect tab.is_visible("Play") and tool(tab) == "translate(0 65)"
+  tab.click("7 Finish")
+  expect tab.is_visible("Pass 7 of 9, the finishing cut of step 3")
+    and not tab.is_disabled("Next pass")
 }
