@@ -6,7 +6,7 @@ import widgets/tooltips
 import ./bench
 import ./playhead
 import ./rules/choices { Choices }
-import ./rules/job { Job }
+import ./rules/job { Shaft }
 import ./views/bill { Bill }
 import ./views/chart { Chart }
 import ./views/form { Form }
@@ -64,7 +64,7 @@ view Results(ways: Choices) {
   live pass = @whole.passes[@shown]
   live plan = @whole.steps[@pass.step]
 
-  <Heading job={@plan.job}/>
+  <Heading shaft={ways.shaft}/>
   <Summary whole={@whole} quote={bench.quote}/>
   <Choice ways={ways} whole={@whole}/>
   <Cautions whole={@whole}/>
@@ -81,9 +81,12 @@ view Results(ways: Choices) {
 }
 
 // The form isn't printed, so this says on paper what the job is.
-view Heading(job: Job) {
+view Heading(shaft: Shaft) {
+  live steps =
+    shaft.steps.map(step => "{words.size(step)} mm, Ra {words.thousandths(step.roughness)}")
+
   <h2 class="paper-only">
-    "{words.work(bench.sheet.metal.grade, job)} mm, Ra {words.thousandths(job.roughness)}. "
-    "{bench.sheet.tool.label} tool, {words.thousandths(job.nose)} mm nose."
+    "{bench.sheet.metal.grade} Ø{words.thousandths(shaft.start)} → {@steps.join("; ")}. "
+    "{bench.sheet.tool.label} tool, {words.thousandths(shaft.nose)} mm nose."
   </h2>
 }

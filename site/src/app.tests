@@ -1,5 +1,5 @@
 import test_tabs { css, open_tab }
-import ./workshop { column, fill, open_shaft, summary }
+import ./workshop { column, fill, open_shaft, open_steps, summary }
 
 with test_tabs
 
@@ -117,6 +117,17 @@ test "a printout says what the job is, and there's nothing to print without a pl
   tab.set_printing(false)
   tab.type("Length to turn", "")
   expect tab.is_disabled("Print")
+}
+
+test "a printout lists every step, and its quote is that of one job" {
+  tab = open_steps()
+  tab.set_printing(true)
+  expect tab.texts(css("h2.paper-only")) == [
+    "S45C Ø50 → Ø40 × 120 mm, Ra 6.3; Ø32 × 70 mm, Ra 1.6; Ø25 × 30 mm, Ra 1.6. Carbide tool, 0.4 mm nose.",
+  ]
+  expect tab.texts(css(".amount")) == ["¥1,500", "¥6,315", "¥900", "¥7,200", "¥15,915"]
+  expect summary(tab, "time")[0] == "7:01"
+    and summary(tab, "price") == ["¥15,915", "¥1,327 a piece"]
 }
 
 test "every part of the page fits a phone" {

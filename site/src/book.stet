@@ -38,7 +38,7 @@ pub fn add(name: Str) {
     id: page.uuid(),
     name,
     quoted: Clock.now(),
-    work: words.work(bench.sheet.metal.grade, ways.shaft.job(0)),
+    work: words.work(bench.sheet.metal.grade, ways.shaft),
     pieces: terms.pieces,
     yen: priced.total,
     sheet: bench.sheet.with_job_of(bench.sheet),

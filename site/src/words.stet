@@ -1,5 +1,5 @@
 // How figures are written on the page.
-import ./rules/job { Job, Shaft }
+import ./rules/job { Shaft, Step }
 
 type Thousandths = Decimal(3)
 
@@ -27,10 +27,12 @@ pub fn ra(nanometers: Size) -> Text { thousandths(nanometers.ceil_div(10) * 10) 
 
 pub fn yen(amount: Int) -> Text { "¥{amount.with_commas()}" }
 
-// A job in a few words, such as "S45C Ø50 → Ø32 × 120".
-pub fn work(grade: Str, job: Job) -> Text {
-  "{grade} Ø{thousandths(job.start)} → Ø{thousandths(job.finished)} × {thousandths(job.length)}"
+// A job in a few words, such as "S45C Ø50 → Ø40 × 120, Ø32 × 70".
+pub fn work(grade: Str, shaft: Shaft) -> Text {
+  "{grade} Ø{thousandths(shaft.start)} → {shaft.steps.map(size).join(", ")}"
 }
+
+pub fn size(step: Step) -> Text { "Ø{thousandths(step.finished)} × {thousandths(step.length)}" }
 
 // What goes before a sentence about one step, if there are others.
 pub fn about(shaft: Shaft, step: Int) -> Text {

@@ -3,7 +3,7 @@ import test_tabs { BrowserTab, css, open_blank_tab, open_tab, wait }
 import time
 import ../book { Entry }
 import ../entry/fields as form_fields { Field }
-import ../workshop { column, fill, notices, open_shaft, save_as, summary }
+import ../workshop { column, fill, notices, open_shaft, open_steps, save_as, summary }
 
 with test_tabs
 
@@ -242,4 +242,11 @@ test "a job is filed with every figure written out, so that a new handbook can't
   filed = json.decode<Entry>(file.text()).sheet.typed
   expect Field.all.all(field => filed.has(field))
   expect filed.get(:force) == "2,200" and filed.get(:rough_speed) == "100"
+}
+
+test "the book lists every step" {
+  tab = open_steps()
+  save_as(tab, "Stepped")
+  tab.click("Job book")
+  expect tab.texts(css(".work")) == ["S45C Ø50 → Ø40 × 120, Ø32 × 70, Ø25 × 30"]
 }
