@@ -82,7 +82,17 @@ fn work_out(entered_job: Shaft?, entered_lathe: Lathe?) -> Outcome {
 
 pub fn open(chosen: Part) { @part = chosen }
 
-pub fn enter(field: Field, text: Str) { @saved.change(it => it.enter(field, text)) }
+pub fn enter(field: Field, text: Str, step: Size) {
+  @saved.change(it => it.enter(field, text, step))
+}
+
+pub fn add_step() { @saved.change(it => it.add_step()) }
+
+pub fn remove_step(step: Size) {
+  before = @sheet
+  @saved.change(it => it.remove_step(step))
+  set_aside(before, Notice { news: "Removed step {step + 1}." })
+}
 
 pub fn look_up(metal: Metal, tool: Tool) {
   // Arrow keys choose each metal on the way, so an Undo that's on offer has to outlast them.

@@ -1,5 +1,5 @@
 import test_tabs { BrowserTab, css, open_tab, wait }
-import ./workshop { column, fill, notices, open_job, save_as, summary }
+import ./workshop { column, fill, notices, open_job, open_steps, save_as, summary }
 
 with test_tabs
 
@@ -92,4 +92,39 @@ test "a job that was filed when it brought back its own rate opens at today's" {
   tab.type("Setting up", "45")
   open_job(tab, "Pump shaft")
   expect figures(tab) == ["32", "12", "600", "6000", "¥17,740"] and tab.value("Setting up") == "20"
+}
+
+// The starting job, just as the page filed it before there were steps.
+const filed_without_steps = [
+  `{"id":"old","name":"Pump shaft","quoted":"2026-03-01T09:00:00Z","work":"S45C Ø50 → Ø32 × 120",`,
+  `"pieces":12,"yen":15105,"sheet":{"metal":"s45c","tool":"carbide","scale":"radius","typed":[`,
+  `["start","50"],["finished","32"],["length","120"],["roughness","1.6"],["nose","0.4"],`,
+  `["rough_speed","100"],["finish_speed","140"],["deepest_cut","2.5"],["finish_depth","0.25"],`,
+  `["heaviest_feed","0.35"],["force","2,200"],["speeds","45 70 110 175 280 440 700 1100"],`,
+  `["feeds","0.05 0.08 0.12 0.16 0.2 0.25 0.32 0.4"],["motor","2.2"],["efficiency","75"],`,
+  `["division","0.05"],["marks","80"],["touch","0"],["handling","20"],["pieces","12"],`,
+  `["hourly_rate","4,500"],["setup","20"],["loading","60"],["material","600"]]}}`,
+]
+
+test "an old job opens with one step, and a stepped one with all its steps and picks" {
+  tab = open_steps()
+  tab.store_file("jobs/old", filed_without_steps.join("").bytes)
+  for label in ["3 Rough", "3 rough cuts, 7:30"] { tab.click(label) }
+  save_as(tab, "Stepped")
+  fill(tab, "Price", [("Shop rate", "6000")])
+  tab.reload()
+
+  open_job(tab, "Pump shaft")
+  expect column(tab, "Step").join("") == "11111" and summary(tab, "price")[0] == "¥17,740"
+  tab.click("Job book")
+  tab.type("Search the book", "Ø25")
+  expect tab.texts(css(".book tbody .link")) == ["Stepped"]
+  tab.click("Open Stepped")
+  expect column(tab, "Step").join("") == "1122233321"
+  expect notices(tab)[0].ends_with("It was quoted at ¥16,350, and comes to ¥19,400 today.")
+
+  for steps in ["11111", "1122233321"] {
+    tab.click("Undo")
+    expect column(tab, "Step").join("") == steps
+  }
 }

@@ -11,6 +11,10 @@ textarea { flex: 1; min-height: 0; resize: none; word-spacing: 0.3em }
 .input { flex-wrap: nowrap; min-width: 0 }
 .input > span { font-size: 0.8rem; white-space: nowrap }
 
+.steps { display: grid; gap: 0.75rem; padding-block: 0.75rem; border-block: 1px solid var(--border); outline: none }
+.step { margin-top: 0; row-gap: 0.5rem }
+.step header { display: flex; align-items: center; justify-content: space-between }
+
 .hint { margin: 0; font-size: 0.78rem; line-height: 1.35; overflow-wrap: anywhere }
 .hint:not(.danger) { color: var(--muted-foreground) }
 .hint:empty { display: none }

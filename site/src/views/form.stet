@@ -1,9 +1,11 @@
 // The form, in four tabs.
+import icons { Icon }
 import widgets/tabs
 import ../bench
 import ../entry/fields { Field, Part }
 import ../entry/handbook { FinishMark, Metal, Tool }
 import ../rules/dial { Scale }
+import ../rules/job { max_steps }
 
 pub view Form() {
   <aside class="form card" aria-label="Figures">
@@ -35,25 +37,65 @@ pub view Form() {
 }
 
 view JobPart() {
+  live count = bench.sheet.step_count()
+
+  fn add_step() {
+    bench.add_step()
+    Window.focus("field-finished-{@count - 1}")
+  }
+
   <Entry field={:start}/>
-  <Entry field={:finished}/>
-  <Entry field={:length}/>
   <Entry field={:nose}/>
+  <div class="full steps" tabindex="-1">
+    <p class="hint">
+      "A length is measured from the bar's free end to the step's shoulder. Step 1 is nearest the chuck, "
+      "and each later step is smaller and shorter."
+    </p>
+    for step in 0..@count { <StepEntries step={step} has_others={@count > 1}/> }
+    <button disabled={@count == max_steps} on.click={add_step()}>
+      <Icon name={icons.plus}/>"Add a step"
+    </button>
+    if @count == max_steps { <p class="hint">"A job has {max_steps} steps at most."</p> }
+  </div>
   <MetalChoice/>
-  <Entry field={:roughness} is_wide hint="A smaller Ra is smoother, and takes a finer feed."/>
-  <FinishMarks/>
 }
 
-view FinishMarks() {
-  live wanted: Int? = Field.roughness.read(bench.sheet.text(:roughness)) catch _ { none }
+view StepEntries(step: Size, has_others: Bool) {
+  <div class="entries step" role="group" aria-label="Step {step + 1}">
+    if has_others {
+      <header class="full">
+        <strong>"Step {step + 1}"</strong>
+        <button
+          class="ghost small"
+          aria-label="Remove step {step + 1}"
+          on.click={bench.remove_step(step)}
+        >
+          <Icon name={icons.trash}/>"Remove"
+        </button>
+      </header>
+    }
+    <Entry field={:finished} step={step}/>
+    <Entry field={:length} step={step}/>
+    <Entry
+      field={:roughness}
+      step={step}
+      is_wide
+      hint={if step == 0 { "A smaller Ra is smoother, and takes a finer feed." } else { "" }}
+    />
+    <FinishMarks step={step} whose={if has_others { " (step {step + 1})" } else { "" }}/>
+  </div>
+}
 
-  <div class="marks full" role="group" aria-label="Finish marks">
+view FinishMarks(step: Size, whose: Str) {
+  live wanted: Int? = Field.roughness.read(bench.sheet.text(:roughness, step)) catch _ { none }
+
+  <div class="marks full" role="group" aria-label="Finish marks{whose}">
     for mark in FinishMark.all {
       text = Field.roughness.write(mark.roughness)
       <button
-        aria-label="{mark.label} finish"
+        aria-label="{mark.label} finish{whose}"
         aria-pressed={@wanted == mark.roughness}
-        on.click={bench.enter(:roughness, text)}
+        on.click={bench.enter(:roughness, text, step)}
       >
         <span>{mark.symbol}</span>
         <small>"{mark.label}, {text}"</small>
@@ -135,35 +177,36 @@ view PricePart() {
   <Entry field={:material} is_wide/>
 }
 
-view Entry(field: Field, is_wide: Bool = false, hint: Str = "") {
-  live mistake = bench.mistakes.first_where(it => it.field == field)
+view Entry(field: Field, step: Size = 0, is_wide: Bool = false, hint: Str = "") {
+  live mistake = bench.mistakes.first_where(it => it.field == field and it.step == step)
   live is_wrong = @mistake is not none
 
   <div class="entry" class.full={is_wide}>
-    <label for="field-{field.name}-0">{field.label}</label>
+    <label for="field-{field.name}-{step}">{field.label}</label>
     <div class="input">
       if field.is_list() {
         <textarea
-          id="field-{field.name}-0"
+          id="field-{field.name}-{step}"
           aria-invalid={@is_wrong}
-          aria-describedby="unit-{field.name} about-{field.name}"
-          value={bench.sheet.text(field)}
-          on.input={bench.enter(field, value)}
+          aria-describedby="unit-{field.name}-{step} about-{field.name}-{step}"
+          value={bench.sheet.text(field, step)}
+          on.input={bench.enter(field, value, step)}
         ></textarea>
       } else {
         <input
-          id="field-{field.name}-0"
+          id="field-{field.name}-{step}"
           inputmode="decimal"
           autocomplete="off"
+          aria-label={bench.sheet.label(field, step)}
           aria-invalid={@is_wrong}
-          aria-describedby="unit-{field.name} about-{field.name}"
-          value={bench.sheet.text(field)}
-          on.input={bench.enter(field, value)}
+          aria-describedby="unit-{field.name}-{step} about-{field.name}-{step}"
+          value={bench.sheet.text(field, step)}
+          on.input={bench.enter(field, value, step)}
         />
       }
-      <span id="unit-{field.name}">{field.unit}</span>
+      <span id="unit-{field.name}-{step}">{field.unit}</span>
     </div>
-    <p id="about-{field.name}" class="hint" class.danger={@is_wrong}>
+    <p id="about-{field.name}-{step}" class="hint" class.danger={@is_wrong}>
       {@mistake?.advice else hint}
     </p>
   </div>

@@ -1,0 +1,91 @@
+import test_tabs { BrowserTab, css, open_tab }
+import ../workshop { column, notices, open_longest, open_steps, summary }
+
+with test_tabs
+
+fn totals(tab: BrowserTab) -> List<Text> {
+  tab.texts(css("#passes dt + dd, #time dt + dd, #price dt + dd"))
+}
+
+test "a shaft is typed in, a step at a time" {
+  tab = open_tab("/")
+  expect tab.has_text(css(".form"), "measured from the bar's free end to the step's shoulder")
+  expect not tab.is_visible("Remove step 1")
+  tab.type("Finished diameter", "40")
+  for (step, finished, length) in [(2, "32", "70"), (3, "25", "30")] {
+    tab.click("Add a step")
+    expect tab.is_focused("Finished diameter (step {step})")
+    tab.type("Finished diameter (step {step})", finished)
+    tab.type("Length to turn (step {step})", length)
+  }
+
+  tab.click("Medium finish (step 1)")
+  tab.reload()
+  expect totals(tab) == ["9", "7:01", "¥15,915"] and tab.is_visible("Remove step 1")
+  tab.click("Rough finish (step 2)")
+  expect [1, 2, 3].map(step => tab.value("Smoothness, Ra (step {step})")) == ["6.3", "25", "1.6"]
+}
+
+test "a step that isn't smaller and shorter than the one before has a mistake" {
+  tab = open_steps()
+  (label, typed, figure) = each(
+    ("Finished diameter (step 2)", "40", "diameter"),
+    ("Length to turn (step 2)", "120", "length"),
+  )
+  tab.type(label, typed)
+  expect tab.texts(css(".no-plan li")) == ["{label}: This has to be less than step 1's {figure}."]
+  expect tab.attribute(label, "aria-invalid") == "true"
+    and tab.count(css("[aria-invalid=true]")) == 1
+  tab.click("Go to {label}")
+  expect tab.is_focused(label) and totals(tab) == []
+}
+
+test "a new step takes the plan away, until it's filled in or removed" {
+  tab = open_steps()
+  tab.click("Add a step")
+  expect totals(tab) == [] and tab.count(css(".no-plan li")) == 2
+  if each(true, false) {
+    tab.click("Remove step 4")
+    expect totals(tab) == ["9", "7:01", "¥15,915"]
+  } else {
+    tab.type("Finished diameter (step 4)", "20")
+    tab.type("Length to turn (step 4)", "10")
+    expect summary(tab, "step-4")[0] == "Ø20.00"
+  }
+}
+
+test "Undo brings back a step that was removed, and its pick" {
+  tab = open_steps()
+  for label in ["3 Rough", "3 rough cuts, 7:30", "Remove step 2"] { tab.click(label) }
+  expect totals(tab) == ["7", "5:42", "¥14,730"] and notices(tab) == ["Removed step 2."]
+  expect (column(tab, "From mm")[6], column(tab, "Stop mm")[6]) == ("30", "120")
+  tab.click("Undo")
+  expect totals(tab) == ["10", "7:30", "¥16,350"]
+}
+
+test "steps are removed down to one, even the one on show, and come back one at a time" {
+  tab = open_steps()
+  for label in ["7 Finish", "Remove step 3", "Remove step 1"] { tab.click(label) }
+  expect (tab.value("Finished diameter"), tab.value("Length to turn")) == ("32", "70")
+  expect summary(tab, "size")[0] == "Ø32.00" and not tab.is_visible("Remove step 1")
+  for _ in 0..2 { tab.click("Undo") }
+  expect totals(tab) == ["9", "7:01", "¥15,915"]
+}
+
+test "two tabs share the steps, and Undo in one can't erase what's typed in the other" {
+  (office, shop) = (open_steps(), open_tab("/"))
+  shop.click("7 Finish")
+  office.click("Remove step 3")
+  expect office.is_visible("Undo") and totals(shop) == totals(office)
+  shop.type("Length to turn (step 2)", "60")
+  expect not office.is_visible("Undo") and column(office, "From mm").last() == "60"
+}
+
+test "there's no seventh step, and no hundredth rough cut in the sixth" {
+  tab = open_longest()
+  expect tab.is_disabled("Add a step")
+  tab.type("Finished diameter (step 6)", "40.4")
+  expect tab.is_visible("Step 6: That would take more than 99 equal rough cuts")
+  tab.click("Go to Finished diameter (step 6)")
+  expect tab.is_focused("Finished diameter (step 6)") and totals(tab) == []
+}
