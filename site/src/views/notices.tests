@@ -121,9 +121,9 @@ test "a speed that's just too fast isn't given as the one that's allowed" {
 
 test "each step's size, remainder and Ra are stated, and its warnings name it" {
   tab = open_steps([("40.03", "120", "6.3"), three_steps[1], ("24.96", "30", "0.1")])
-  expect summary(tab, "step-1") == ["Ø40.10", "0.07 mm over", "Ra 4.89 µm, in theory"]
-  expect summary(tab, "step-2") == ["Ø32.00", "Exactly to size", "Ra 1.13 µm, in theory"]
-  expect summary(tab, "step-3") == ["Ø25.00", "0.04 mm over", "Ra 0.2 µm, in theory"]
+  expect summary(tab, "step-1") == ["Ø40.10", "0.07 mm over", "Ra 4.89 in theory"]
+  expect summary(tab, "step-2") == ["Ø32.00", "Exactly to size", "Ra 1.13 in theory"]
+  expect summary(tab, "step-3") == ["Ø25.00", "0.04 mm over", "Ra 0.2 in theory"]
   expect tab.texts(css(".cautions strong")) == [
     "Step 1: 0.07 mm is left on the diameter.",
     "Step 3: 0.04 mm is left on the diameter.",

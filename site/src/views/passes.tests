@@ -1,4 +1,4 @@
-import test_tabs { css }
+import test_tabs { BrowserTab, css }
 import ../workshop { column, fill, open_longest, open_shaft, open_steps }
 
 with test_tabs
@@ -84,4 +84,35 @@ test "the longest shaft's 600 passes are listed to their end" {
   expect column(tab, "Pass")
     == List.filled_by(600, i => "{i + 1} {if i < 594 { "Rough" } else { "Finish" }}")
   expect tab.is_visible("12 × 10:13:55") and tab.texts(css(".total .amount")) == ["¥562,125"]
+}
+
+fn open_with_long_figures() -> BrowserTab {
+  open_steps(
+    [("140.125", "4999.995", "6.3"), ("100.125", "3999.995", "1.6")],
+    [(:start, "150"), (:division, "0.001"), (:marks, "125")],
+  )
+}
+
+test "a phone shows every figure of every pass, without scrolling sideways" {
+  tab = match each(0..3) {
+    0 => open_shaft()
+    1 => open_steps()
+    else => open_with_long_figures()
+  }
+
+  tab.resize(390, 800)
+  expect not tab.overflows_horizontally(css("html"))
+  cells = tab.bounding_boxes(css(".passes tbody tr > *"))
+  expect cells.size == 14 * tab.count(css(".row-link"))
+  expect cells.all(cell => cell.width > 0.0 and cell.x >= 0.0 and cell.x + cell.width <= 370.0)
+  for label in ["Dial", "Turns", "Stop mm", "rpm", "mm/rev"] {
+    expect not tab.overflows_horizontally(css(".passes tr:last-child [data-label='{label}']"))
+  }
+}
+
+test "every column fits across a sheet of A4" {
+  tab = open_with_long_figures()
+  tab.resize(700, 900)
+  tab.set_printing(true)
+  expect tab.bounding_box(css(".passes table")).width <= 700.0
 }

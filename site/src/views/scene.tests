@@ -108,13 +108,10 @@ test "six steps' labels are apart and inside the drawing, however close the step
   tab = open_steps(steps, [(:start, "{start}.125")])
   tab.resize(each(390, 1280), 900)
   frame = tab.bounding_box(css(".scene"))
-  labels = List.filled_by(
-    tab.count(css(".scene text")),
-    i => tab.bounding_box(css(".scene > text:nth-of-type({i + 1})")),
-  )
+  labels = tab.bounding_boxes(css(".scene text"))
   expect labels.size >= 7
   for i, a in labels {
     expect a.x >= frame.x and a.y >= frame.y and a.x + a.width <= frame.x + frame.width
-    for b in labels[..i] { expect a.y + a.height <= b.y or b.y + b.height <= a.y }
+    expect not labels[..i].any(b => a.overlaps(b))
   }
 }

@@ -58,7 +58,7 @@ pub view Summary(whole: Sequence, quote: Quote?) {
         <div id="step-{step + 1}">
           <dt>"Step {step + 1} ends at"</dt>
           <FinalSize plan={way}/>
-          <dd>"{finish(way)} µm, in theory"</dd>
+          <dd>"{finish(way)} in theory"</dd>
         </div>
       }
     </dl>
