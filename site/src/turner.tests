@@ -1,16 +1,15 @@
 // The turner follows the page, and not the Plan. So these tests type in drawn jobs and lathes, and
 // compare what shows with the plain model's answer. They write figures without words.stet.
-import json
-import test_tabs { BrowserTab, css, open_blank_tab }
+import test_tabs { BrowserTab, css }
 import ./entry/fields { Field }
 import ./entry/sheet { Sheet }
 import ./rules/dial { Dial }
-import ./rules/job { Figures, Job }
+import ./rules/job { Figures, Job, Shaft, Step }
 import ./rules/lathe { Lathe }
 import ./rules/model { Row }
 import ./rules/planner { Refusal }
-import ./rules/samples
-import ./workshop { column, measure, summary }
+import ./rules/samples { stepped }
+import ./workshop { column, enter_steps, measure, open_sheet, summary }
 
 with test_tabs
 
@@ -36,13 +35,10 @@ fn meters_a_minute(row: Row) -> Text {
   (355.0 / 113.0 * F64(row.before) * F64(row.rpm) / 1e6 + 1e-9).to_fixed(0)
 }
 
-fn open_job(job: Job, lathe: Lathe) -> BrowserTab {
+fn open_job(job: Shaft, lathe: Lathe) -> BrowserTab {
   (figures, collar) = (job.figures, lathe.dial)
   entries: List<(Field, Text)> = [
     (:start, mm(job.start)),
-    (:finished, mm(job.finished)),
-    (:length, mm(job.length)),
-    (:roughness, mm(job.roughness)),
     (:nose, mm(job.nose)),
     (:force, "{figures.force}"),
     (:rough_speed, "{figures.rough_speed}"),
@@ -62,13 +58,29 @@ fn open_job(job: Job, lathe: Lathe) -> BrowserTab {
 
   var sheet = Sheet { scale: collar.scale }
   for (field, text) in entries { sheet.enter(field, text) }
-  tab = open_blank_tab()
-  tab.store(:local, "sheet", json.encode(sheet))
-  tab.visit("/")
-  tab
+  enter_steps(edit sheet, job.steps.map(it => (mm(it.finished), mm(it.length), mm(it.roughness))))
+  open_sheet(sheet)
 }
 
-fn expect_table(tab: BrowserTab, job: Job, lathe: Lathe, rows: [Row]) {
+fn about(job: Shaft, step: Int) -> Text {
+  if job.steps.size > 1 { "Step {step + 1}: " } else { "" }
+}
+
+fn finishing(rows: [Row], step: Int) -> Row { rows.last_where(row => row.step == step) else never }
+
+// The first step that's over this many diameters long.
+fn first_over(diameters: Int, job: Shaft) -> Int? {
+  job.steps.find_where(it => it.length > diameters * it.finished)
+}
+
+fn wind(rows: [Row], i: Int, marks: Int) -> Text {
+  further = rows[i].wound - (if i == 0 { 0 } else { rows[i - 1].wound })
+  if further > 0 { return "+{further}" }
+  (turns, rest) = (1 - further / marks, -further % marks)
+  "Out {turns.with_noun("turn", "turns")}{if rest > 0 { " and {rest}" } else { "" }}, then in 1 turn"
+}
+
+fn expect_table(tab: BrowserTab, job: Shaft, lathe: Lathe, rows: [Row]) {
   (touch, marks) = (lathe.dial.touch, lathe.dial.marks)
   expect column(tab, "Pass") == List.filled_by(
     rows.size,
@@ -76,7 +88,11 @@ fn expect_table(tab: BrowserTab, job: Job, lathe: Lathe, rows: [Row]) {
   )
   expect column(tab, "Dial") == rows.map(row => "{(touch + row.wound) % marks}")
   expect column(tab, "Turns") == rows.map(row => "{(touch + row.wound) / marks}")
-  expect column(tab, "Wind in") == rows.map(row => "+{row.divisions}")
+  expect column(tab, if job.steps.size > 1 { "Wind" } else { "Wind in" })
+    == List.filled_by(rows.size, i => wind(rows, i, marks))
+  expect column(tab, "Step") == rows.map(row => "{row.step + 1}")
+  expect column(tab, "From mm") == rows.map(row => plain(row.starts_at))
+  expect column(tab, "Stop mm") == rows.map(row => plain(row.stops_at))
   expect column(tab, "Depth mm") == rows.map(row => depth(row.before - row.after))
   expect column(tab, "To Ø mm") == rows.map(row => mm(row.after))
   expect column(tab, "rpm") == rows.map(row => "{row.rpm}")
@@ -85,25 +101,54 @@ fn expect_table(tab: BrowserTab, job: Job, lathe: Lathe, rows: [Row]) {
   expect column(tab, "kW") == rows.map(row => kw(row.watts))
   expect column(tab, "Cutting") == rows.map(row => clock(row.seconds))
 
-  support = if job.length > 3 * job.finished { "Support the end with the tailstock. " } else { "" }
+  support = match first_over(12, job) else first_over(3, job) {
+    some(step) if job.steps.size > 1 =>
+      "Support the end with the tailstock. Step {step + 1} needs it. "
+    some(_) => "Support the end with the tailstock. "
+    none => ""
+  }
+
   scale = if lathe.dial.scale is :radius { "radius" } else { "diameter" }
+  of_steps = if job.steps.size > 1 {
+    " Touch only once, and measure From and Stop from the free end. A + is divisions to wind in. Where the tool comes out, Turns counts back down, and the last full turn in takes up the backlash."
+  } else {
+    ""
+  }
+
   expect tab.texts(css(".passes .lead")) == [
-    "{support}Touch the tool on the Ø{mm(job.start)} bar with the dial at {touch}. It shows {scale}, so a division takes {mm(model.bite(lathe))} mm off the diameter. Turns counts how often zero has gone by.",
+    "{support}Touch the tool on the Ø{mm(job.start)} bar with the dial at {touch}. It shows {scale}, so a division takes {mm(model.bite(lathe))} mm off the diameter. Turns counts how often zero has gone by.{of_steps}",
   ]
 }
 
-fn expect_summary(tab: BrowserTab, job: Job, lathe: Lathe, rows: [Row]) {
-  last = rows[rows.size - 1]
-  over = last.after - job.finished
+fn expect_summary(tab: BrowserTab, job: Shaft, lathe: Lathe, rows: [Row]) {
+  steps = job.steps.size
   seconds = model.seconds(rows, lathe)
   peak = rows.map(row => row.watts).max() else never
   expect summary(tab, "passes") == [
     "{rows.size}",
-    if rows.size == 1 { "One finishing cut" } else { "{rows.size - 1} rough, 1 finish" },
+    if rows.size == 1 {
+      "One finishing cut"
+    } else if rows.size == steps {
+      "{steps} finishing cuts"
+    } else {
+      "{rows.size - steps} rough, {steps} finish"
+    },
   ]
-  expect summary(tab, "size")
-    == ["Ø{mm(last.after)}", if over == 0 { "Exactly to size" } else { "{mm(over)} mm over" }]
-  expect summary(tab, "finish")[0] == "Ra {plain(model.ra(job, last.feed).round_up(10))}"
+  for step, wanted in job.steps {
+    last = finishing(rows, step)
+    over = last.after - wanted.finished
+    size: List<Text> = [
+      "Ø{mm(last.after)}",
+      if over == 0 { "Exactly to size" } else { "{mm(over)} mm over" },
+    ]
+    ra = "Ra {plain(model.ra(model.job_of(job, step), last.feed).round_up(10))}"
+    if steps == 1 {
+      expect summary(tab, "size") == size and summary(tab, "finish")[0] == ra
+    } else {
+      expect summary(tab, "step-{step + 1}") == size + ["{ra} in theory"]
+    }
+  }
+
   expect summary(tab, "power")
     == ["{kw(peak)} kW", "of {kw(model.available_watts(lathe))} available"]
   expect summary(tab, "time")
@@ -114,8 +159,8 @@ fn expect_summary(tab: BrowserTab, job: Job, lathe: Lathe, rows: [Row]) {
   expect tab.texts(css(".working"))[1] == "12 × {clock(seconds)}"
 }
 
-// What the turner has to be told about these passes.
-fn warnings(job: Job, lathe: Lathe, rows: [Row]) -> List<Text> {
+// What the turner has to be told about one step's passes.
+fn step_warnings(job: Job, lathe: Lathe, rows: [Row]) -> List<Text> {
   var due = List<Text>()
   last = rows[rows.size - 1]
   if last.after != job.finished {
@@ -145,15 +190,26 @@ fn warnings(job: Job, lathe: Lathe, rows: [Row]) -> List<Text> {
     break
   }
 
+  due
+}
+
+fn warnings(job: Shaft, lathe: Lathe, rows: [Row]) -> List<Text> {
+  var due = List<Text>()
+  for step in 0..job.steps.size {
+    own = step_warnings(model.job_of(job, step), lathe, rows.filter(row => row.step == step))
+    due.append(own.map(warning => about(job, step) + warning))
+  }
+
   if rows.any(row => row.feed > job.figures.heaviest_feed) {
     due.push(
       "Even the finest feed is too heavy. The metal's figures allow {mm(job.figures.heaviest_feed)} mm/rev."
     )
   }
 
-  if job.length > 12 * job.finished {
+  if first_over(12, job) is some(step) {
+    slender = if job.steps.size > 1 { "Step {step + 1}" } else { "This piece" }
     due.push(
-      "This piece is over 12 diameters long. It needs a steady rest as well as the tailstock, and may need lighter cuts."
+      "{slender} is over 12 diameters long. It needs a steady rest as well as the tailstock, and may need lighter cuts."
     )
   }
 
@@ -161,8 +217,10 @@ fn warnings(job: Job, lathe: Lathe, rows: [Row]) -> List<Text> {
 }
 
 // The whole of what has to come off is drawn 250 high, and a figure is read to a hundredth.
-fn expect_layers(tab: BrowserTab, job: Job, rows: [Row]) {
-  scale = 250.0 / F64(job.start - job.finished)
+fn expect_layers(tab: BrowserTab, job: Shaft, all_rows: [Row]) {
+  step = all_rows[0].step
+  (rows, finished) = (all_rows.filter(row => row.step == step), job.steps[step].finished)
+  scale = 250.0 / F64(job.start - finished)
   expect tab.count(css(".band")) == rows.size
   for i in [0, rows.size / 2, rows.size - 1] {
     for (attribute, microns) in [
@@ -176,26 +234,26 @@ fn expect_layers(tab: BrowserTab, job: Job, rows: [Row]) {
 
   last = rows[rows.size - 1]
   expect tab.texts(css(".band text")).last()
-    == "Pass {rows.size}: {depth(last.before - last.after)} deep, to Ø{mm(last.after)}"
+    == "Pass {all_rows.size - step}: {depth(last.before - last.after)} deep, to Ø{mm(last.after)}"
 
-  over = last.after - job.finished
+  over = last.after - finished
   stated: List<Text> = if over == 0 { [] } else { ["{mm(over)} left on the diameter"] }
   expect tab.texts(css(".left-on")) == stated
 }
 
-fn expect_plan(tab: BrowserTab, job: Job, lathe: Lathe, rows: [Row]) {
+fn expect_plan(tab: BrowserTab, job: Shaft, lathe: Lathe, rows: [Row]) {
   expect_table(tab, job, lathe, rows)
   expect_summary(tab, job, lathe, rows)
   expect tab.texts(css(".caution")) == warnings(job, lathe, rows)
   expect_layers(tab, job, rows)
 }
 
-fn reason(refusal: Refusal, job: Job, lathe: Lathe) -> List<Text> {
+fn reason(refusal: Refusal, job: Shaft, step: Int, lathe: Lathe) -> List<Text> {
   bite = model.bite(lathe)
   match refusal {
     :under_one_division => [
       "That's less than one division",
-      "There's {mm(job.start - job.finished)} mm to come off the diameter, and one division takes {mm(bite)} mm. All of it is left, for a file or emery cloth.",
+      "There's {mm((job.start - job.steps[step].finished) % bite)} mm to come off the diameter, and one division takes {mm(bite)} mm. All of it is left, for a file or emery cloth.",
     ]
     :dial_too_coarse => [
       "The dial is too coarse for this metal",
@@ -207,35 +265,46 @@ fn reason(refusal: Refusal, job: Job, lathe: Lathe) -> List<Text> {
     ]
     :too_many_cuts => [
       "That would take more than 99 equal rough cuts",
-      "Start from a bar that's nearer the finished size, or plan the job in two stages.",
+      if step == 0 {
+        "Start from a bar that's nearer the finished size, or plan the job in two stages."
+      } else {
+        "Bring its diameter nearer to step {step}'s, or plan the job in two stages."
+      },
     ]
   }
 }
 
-fn expect_the_models_answer(job: Job, lathe: Lathe) {
+fn quickest(steps: [List<List<Row>>], lathe: Lathe) -> List<Row> {
+  model.in_order(steps.map(ways => model.quickest(ways, lathe)))
+}
+
+fn expect_the_models_answer(job: Shaft, lathe: Lathe) {
   tab = open_job(job, lathe)
-  match model.answer(job, lathe) {
-    :refused(refusal) => {
-      expect tab.texts(css(".no-plan h2, .no-plan p")) == reason(refusal, job, lathe)
+  match model.shaft_answer(job, lathe) {
+    :refused(step, refusal) => {
+      said = reason(refusal, job, step, lathe)
+      expect tab.texts(css(".no-plan h2, .no-plan p")) == [about(job, step) + said[0], said[1]]
       expect tab.count(css(".passes, .collar, .summary")) == 0
     }
-    :ways(ways) => expect_plan(tab, job, lathe, model.quickest(ways, lathe))
+    :steps(steps) => expect_plan(tab, job, lathe, quickest(steps, lathe))
   }
 }
 
 test "the page shows what a plain model works out" (seed: u32) {
   (job, lathe) = samples.draw(seed)
+  expect_the_models_answer(stepped(job), lathe)
+}
+
+test "so it does for a shaft with several steps" {
+  (job, lathe) = samples.draw_stepped(each(0..100))
   expect_the_models_answer(job, lathe)
 }
 
-test "so it does at the ends of every range" (job: Job, lathe: Lathe) {
+test "so it does at the ends of every range" (job: Job, others: List<Step>, lathe: Lathe) {
   // The form takes 48 of each, and a chart of that many is slow to draw.
   speeds = lathe.speeds[..min(lathe.speeds.size, 6)]
   feeds = lathe.feeds[..min(lathe.feeds.size, 6)]
-  expect_the_models_answer(
-    Job { ..job, step: 0, next_shoulder: 0 },
-    Lathe { ..lathe, speeds, feeds },
-  )
+  expect_the_models_answer(stepped(job, others), Lathe { ..lathe, speeds, feeds })
 }
 
 test "so it does for the slowest job, a micron left on, and a motor that stalls" {
@@ -249,19 +318,19 @@ test "so it does for the slowest job, a micron left on, and a motor that stalls"
     (Job { ..shaft, finished: 39_999 }, lathe),
     (shaft, Lathe { ..lathe, motor: 50, speeds: [800], feeds: [400] }),
   )
-  expect_the_models_answer(job, machine)
+  expect_the_models_answer(stepped(job), machine)
 }
 
 test "picking another way changes all of that to match" {
   (job, lathe) = samples.draw(each(0..40))
   :ways(ways) = model.answer(job, lathe) else return
-  tab = open_job(job, lathe)
+  tab = open_job(stepped(job), lathe)
   expect tab.count(css(".way")) == min(ways.size, 6)
   name = tab.texts(css(".way > span:first-child")).last() else never
   rough_cuts = if name == "No rough cut" { 0 } else { name.cut(' ').0.to_int() else never }
   picked = ways.first_where(rows => rows.size == rough_cuts + 1) else panic("{name} won't do")
   tab.click("{name}, {clock(model.seconds(picked, lathe))}")
-  expect_plan(tab, job, lathe, picked)
+  expect_plan(tab, stepped(job), lathe, picked)
 }
 
 test "the drawn jobs meet every warning, and some have none" {
@@ -269,7 +338,7 @@ test "the drawn jobs meet every warning, and some have none" {
   for seed in 0..100 {
     (job, lathe) = samples.draw(seed)
     :ways(ways) = model.answer(job, lathe) else continue
-    seen.push(warnings(job, lathe, model.quickest(ways, lathe)).join(" "))
+    seen.push(warnings(stepped(job), lathe, model.quickest(ways, lathe)).join(" "))
   }
 
   expect seen.has("")
@@ -303,57 +372,93 @@ test "a figure is shown on the side of its limit that it's said to be on, howeve
 
   // The motor has just what the first pass needs, or a watt less.
   motor = max(model.quickest(ways, lathe)[0].watts - each(0, 1), 50)
-  tab = open_job(job, Lathe { ..lathe, motor, efficiency: 100 })
+  tab = open_job(stepped(job), Lathe { ..lathe, motor, efficiency: 100 })
   if tab.count(css(".chart")) > 0 { expect_the_chart_to_add_up(tab) }
 
   // The metal allows a little less than the slowest speed.
   limit = max(model.surface_speed(job.start, lathe.slowest()) / 1_000_000, 1)
   figures = Figures { ..job.figures, rough_speed: limit, finish_speed: limit }
-  for warning in open_job(Job { ..job, figures }, lathe).texts(css(".caution", showing: "m/min")) {
+  hurried = open_job(stepped(Job { ..job, figures }), lathe)
+  for warning in hurried.texts(css(".caution", showing: "m/min")) {
     expect warning.contains("over the {limit} m/min")
       or (figure_before("m/min", warning) else never) > F64(limit)
   }
 }
 
-// A lathe that's worked by the words beside the dial, and knows nothing of any plan.
-type Slide { collar: Dial, mark: Int, diameter: Int }
+// A lathe that's worked by the words beside the dial, and knows nothing of any plan. Its screw has
+// a full turn of backlash, of which `slack` is what has to be wound in before the tool moves.
+type Slide { collar: Dial, mark: Int, diameter: Int, slack: Int = 0 }
 
-fn Slide.turn(edit self, divisions: Int) {
+// `way` is 1 for in, and -1 for out.
+fn Slide.turn(edit self, divisions: Int, way: Int) {
   for _ in 0..divisions {
-    @mark = if @mark + 1 == @collar.marks { 0 } else { @mark + 1 }
-    @diameter -= @collar.division
-    if @collar.scale is :radius { @diameter -= @collar.division }
+    @mark = (@mark + way).floor_mod(@collar.marks)
+    if 0 <= @slack - way <= @collar.marks {
+      @slack -= way
+    } else {
+      @diameter -= way * @collar.division * (if @collar.scale is :radius { 2 } else { 1 })
+    }
+  }
+}
+
+fn Slide.wind(edit self, amounts: Str, way: Int) {
+  for amount in amounts.split_text(" and ") {
+    (count, some(unit)) = amount.cut(' ') else panic("{amounts}")
+    expect ["full turn", "division"].has(unit.trim_suffix("s"))
+    size = if unit.starts_with("full turn") { @collar.marks } else { 1 }
+    @turn(size * (count.to_int() else panic("{amounts}")), way)
   }
 }
 
 // Follows a sentence such as "Wind in 1 full turn and 15 divisions, from 3 to 2."
 fn Slide.obey(edit self, order: Str) {
-  (amounts, some(marks)) = order.trim_prefix("Wind in ").cut_text(", ") else panic("{order}")
   from = @mark
-  for amount in amounts.split_text(" and ") {
-    (count, some(unit)) = amount.cut(' ') else panic("{order}")
-    expect ["full turn", "division"].has(unit.trim_suffix("s"))
-    size = if unit.starts_with("full turn") { @collar.marks } else { 1 }
-    @turn(size * (count.to_int() else panic("{order}")))
+  match order.split_text(", ").list() {
+    [inward, marks] => {
+      @wind(inward.trim_prefix("Wind in "), 1)
+      expect marks == "from {from} to {@mark}."
+    }
+    [outward, inward, mark] => {
+      @wind(outward.trim_prefix("Wind out "), -1)
+      @wind(inward.trim_prefix("then in "), 1)
+      expect mark == "to {@mark}."
+    }
+    else => panic("{order}")
   }
+}
 
-  expect marks == "from {from} to {@mark}."
+// Reads a line such as "Step 2, from 30 to 70 mm".
+fn microns_run(line: Str) -> List<Int> {
+  figures = line.words().list().filter_map(word => word.to_float())
+  figures.map(it => (it * 1000.0).round().to_int() else never)
 }
 
 test "a turner who does just what the dial says ends at size, or over by what's stated" {
   set_time_limit(120s)
 
   // Stepping through every pass is slow, so this takes fewer jobs.
-  (job, lathe) = samples.draw(each(0..50))
-  if model.answer(job, lathe) is :refused(_) { return }
+  seed = each(0..90)
+  (first, lathe) = samples.draw(seed)
+  job = if seed < 50 { stepped(first) } else { samples.draw_stepped(seed).0 }
+  if model.shaft_answer(job, lathe) is :refused(_, _) { return }
+
+  // The bar is measured at its end, and at the micron on each side of every shoulder.
+  places: List<Int> = [0] + job.steps.flat_map(it => [it.length - 1, it.length])
+  var bar = List.filled(places.size, Int(job.start))
 
   tab = open_job(job, lathe)
-  (speeds, feeds) = (column(tab, "rpm"), column(tab, "mm/rev"))
+  (speeds, feeds, depths) = (column(tab, "rpm"), column(tab, "mm/rev"), column(tab, "Depth mm"))
   var slide = Slide { collar: lathe.dial, mark: lathe.dial.touch, diameter: job.start }
   for i in 0..speeds.size {
     if i > 0 { tab.click("Next pass") }
     slide.obey(tab.texts(css(".order"))[0])
-    expect slide.diameter >= job.finished
+    [from, to] = microns_run(tab.texts(css(".run"))[0]) else panic("a pass has two ends")
+    for at, place in places {
+      if place < from or place >= to { continue }
+      expect depth(bar[at] - slide.diameter) == depths[i]
+      bar[at] = slide.diameter
+    }
+
     expect tab.texts(css(".reading, .figured, .levers dd")) == [
       "{slide.mark}",
       "{mm(slide.mark * lathe.dial.division)} mm",
@@ -363,7 +468,15 @@ test "a turner who does just what the dial says ends at size, or over by what's 
     ]
   }
 
-  over = slide.diameter - job.finished
-  expect tab.is_disabled("Next pass") and over < model.bite(lathe)
-  expect tab.is_visible(if over == 0 { "Exactly to size" } else { "{mm(over)} mm over" })
+  expect tab.is_disabled("Next pass")
+  for at, place in places {
+    if job.steps.find_last_where(it => place < it.length) is some(step) {
+      over = bar[at] - job.steps[step].finished
+      stated = summary(tab, if job.steps.size > 1 { "step-{step + 1}" } else { "size" })[1]
+      expect 0 <= over < model.bite(lathe)
+      expect stated == (if over == 0 { "Exactly to size" } else { "{mm(over)} mm over" })
+    } else {
+      expect bar[at] == job.start
+    }
+  }
 }
