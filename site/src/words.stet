@@ -35,7 +35,7 @@ pub fn work(grade: Str, shaft: Shaft) -> Text {
 pub fn size(step: Step) -> Text { "Ø{thousandths(step.finished)} × {thousandths(step.length)}" }
 
 // What goes before a sentence about one step, if there are others.
-pub fn about(shaft: Shaft, step: Int) -> Text {
+pub fn about(shaft: Shaft, step: Size) -> Text {
   if shaft.is_stepped() { "Step {step + 1}: " } else { "" }
 }
 

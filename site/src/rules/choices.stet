@@ -1,6 +1,7 @@
 // The search for a whole shaft, a step at a time.
 must not panic
 
+import ./dial { Divisions }
 import ./job { Shaft }
 import ./lathe { Lathe }
 import ./plan { Plan, whole_divisions }
@@ -33,11 +34,44 @@ spec fn all_join(shaft: Shaft, lathe: Lathe, steps: [Ways]) -> Bool {
   }
 }
 
+// Whether every way's finishing cut goes from one count of divisions to the other.
+spec fn all_finish(ways: Ways, shaft: Shaft, lathe: Lathe, from: Int, to: Int) -> Bool {
+  every way in ways.plans {
+    way.finishing().cut.before == shaft.start - from * lathe.dial.bite()
+      and way.finishing().cut.after == shaft.start - to * lathe.dial.bite()
+  }
+}
+
+// Whether the step after these, which can all be cut, is refused for this reason.
+spec fn is_stuck(shaft: Shaft, lathe: Lathe, earlier: [Ways], refusal: Refusal) -> Bool {
+  step = earlier.size
+  if step >= shaft.steps.size or not all_join(shaft, lathe, earlier) { return false }
+  reached = if step == 0 { 0 } else { whole_divisions(shaft.job(step - 1), lathe) }
+  if whole_divisions(shaft.job(step), lathe) == reached { return refusal is :under_one_division }
+  roughed: Divisions = if step == 0 { 0 } else { earlier[step - 1].plans[0].roughed_to() }
+  Ways.find(shaft.job(step), lathe, roughed) fails reason and reason == refusal
+}
+
 pub fn Choices.find(shaft: Shaft, lathe: Lathe) -> Choices {
   claim if succeeds { result.shaft == shaft and result.lathe == lathe }
+  claim if fails Obstacle { step, refusal } {
+    any earlier: List<Ways> {
+      earlier.size == step and is_stuck(shaft, lathe, earlier, refusal)
+    }
+  }
 
   var steps = List<Ways>(), roughed = 0, reached = 0
   for step in 0..shaft.steps.size {
+    invariant steps.size == step and all_join(shaft, lathe, steps)
+    invariant if step == 0 {
+      roughed == 0 and reached == 0
+    } else {
+      reached == whole_divisions(shaft.job(step - 1), lathe)
+        and roughed == steps[step - 1].plans[0].roughed_to()
+    }
+
+    invariant if step > 0 { all_finish(steps[step - 1], shaft, lathe, roughed, reached) }
+
     job = shaft.job(step)
     if whole_divisions(job, lathe) == reached {
       fail Obstacle { step, refusal: :under_one_division }
@@ -45,6 +79,14 @@ pub fn Choices.find(shaft: Shaft, lathe: Lathe) -> Choices {
 
     ways = Ways.find(job, lathe, roughed) catch refusal { fail Obstacle { step, refusal } }
     (roughed, reached) = (ways.plans[0].roughed_to(), whole_divisions(job, lathe))
+    prove every way in ways.plans {
+      way.finishing().cut.before == shaft.start - roughed * lathe.dial.bite()
+        and way.finishing().cut.after == shaft.start - reached * lathe.dial.bite()
+    } by {
+      planner.finish_alike(ways, way, ways.plans[0])
+      plan.ends_on_a_division(way)
+    }
+
     steps.push(ways)
   }
 

@@ -56,7 +56,7 @@ pub type Plan {
   claim every pass in @passes { pass.cut.after >= @job.finished }
 
 // What holds of each pass by itself.
-spec fn is_sound(job: Job, lathe: Lathe, pass: Pass) -> Bool {
+pub spec fn is_sound(job: Job, lathe: Lathe, pass: Pass) -> Bool {
   Pass { cut, divisions, reading, setting, .. } = pass
   wound = reading.turns * lathe.dial.marks + reading.mark - lathe.dial.touch
   sides = if lathe.dial.scale is :radius { 2 } else { 1 }
@@ -274,10 +274,22 @@ pub fn Plan.finishing(self) -> Pass {
   @passes[@passes.size - 1]
 }
 
+pub proof fn ends_on_a_division(way: Plan) {
+  spec last = way.finishing()
+  spec collar = way.lathe.dial
+  claim last.cut.after == way.job.start - whole_divisions(way.job, way.lathe) * collar.bite()
+  claim last.cut.before == last.cut.after + last.divisions * collar.bite()
+
+  spec wound = last.reading.turns * collar.marks + last.reading.mark - collar.touch
+  prove last.cut.after == way.job.start - wound * collar.bite()
+  prove wound == whole_divisions(way.job, way.lathe)
+}
+
 // How far the dial has been wound in from the touch, once this step is roughed.
 pub fn Plan.roughed_to(self) -> Divisions {
   claim @finishing().cut.before == @job.start - result * @lathe.dial.bite()
 
+  proof ends_on_a_division(self)
   whole_divisions(@job, @lathe) - @finishing().divisions
 }
 

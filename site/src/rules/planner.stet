@@ -23,6 +23,17 @@ pub type Ways { pub readonly plans: List<Plan> }
     is_finishing_cut(way.job, way.lathe, way.roughed, way.passes[way.passes.size - 1].divisions)
   }
 
+// Every way leaves the same diameter for its finishing cut, and ends at the same one.
+pub proof fn finish_alike(ways: Ways, one: Plan, other: Plan) {
+  require ways.plans.has(one) and ways.plans.has(other)
+  require one.job == other.job and one.lathe == other.lathe and one.roughed == other.roughed
+  claim one.finishing().cut == other.finishing().cut
+
+  plan.ends_on_a_division(one)
+  plan.ends_on_a_division(other)
+  prove one.finishing().divisions == other.finishing().divisions
+}
+
 // The finishing cut is the most whole divisions that are within the finishing depth and can be cut,
 // or else one.
 spec fn is_finishing_cut(job: Job, lathe: Lathe, roughed: Int, divisions: Int) -> Bool {

@@ -18,9 +18,44 @@ pub type Sequence {
   claim @passes.size == roughing(@steps).size + @steps.size
   claim @passes[..@passes.size - @steps.size] == roughing(@steps)
   claim every step, way in @steps { @passes[@passes.size - 1 - step] == way.finishing() }
+  claim are_rough_cuts(@passes[..@passes.size - @steps.size], @shaft.start, @steps)
 
 spec fn roughing(steps: [Plan]) -> [Pass] {
   steps.flat_map(way => way.passes[..way.passes.size - 1])
+}
+
+// Each is one of its step's, and goes on from the one before. The last leaves just a finishing cut.
+pub spec fn are_rough_cuts(passes: [Pass], start: Int, steps: [Plan]) -> Bool {
+  left = if passes.size == 0 { start } else { passes[passes.size - 1].cut.after }
+  left == (if steps.size == 0 { start } else { steps[steps.size - 1].finishing().cut.before })
+    and every i, pass in passes {
+      pass.cut.kind is :rough
+        and is_in_its_step(pass, steps)
+        and pass.cut.before == (if i == 0 { start } else { passes[i - 1].cut.after })
+    }
+}
+
+pub spec fn is_in_its_step(pass: Pass, steps: [Plan]) -> Bool {
+  0 <= pass.step < steps.size and steps[pass.step].passes.has(pass)
+}
+
+pub proof fn pass_is_sound(whole: Sequence, index: Int) {
+  require 0 <= index < whole.passes.size
+
+  spec pass = whole.passes[index]
+  spec collar = whole.lathe.dial
+  claim is_in_its_step(pass, whole.steps)
+  claim plan.is_sound(whole.shaft.job(pass.step), whole.lathe, pass)
+  claim pass.cut.after
+    == whole.shaft.start
+      - (pass.reading.turns * collar.marks + pass.reading.mark - collar.touch) * collar.bite()
+
+  spec from_last = whole.passes.size - 1 - index
+  prove if from_last < whole.steps.size {
+    pass == whole.steps[from_last].finishing() and pass.step == from_last
+  }
+
+  prove is_in_its_step(pass, whole.steps)
 }
 
 // Whether these are plans for this shaft's steps, from the raw bar on.
@@ -43,8 +78,23 @@ pub fn Sequence.new(shaft: Shaft, lathe: Lathe, take steps: List<Plan>) -> Seque
   claim result.shaft == shaft and result.lathe == lathe and result.steps == steps
 
   var passes = List<Pass>()
-  for way in steps { passes.extend(way.passes[..way.rough_cuts()]) }
-  for way in reverse steps { passes.push(way.finishing()) }
+  for step, way in steps {
+    invariant passes == roughing(steps[..step])
+    invariant are_rough_cuts(passes, shaft.start, steps[..step])
+
+    passes.extend(way.passes[..way.rough_cuts()])
+  }
+
+  spec rough = passes
+  for step, way in reverse steps {
+    invariant passes.size == rough.size + steps.size - step and passes[..rough.size] == rough
+    invariant every later in step..steps.size {
+      passes[rough.size + steps.size - 1 - later] == steps[later].finishing()
+    }
+
+    passes.push(way.finishing())
+  }
+
   Sequence { shaft, lathe, steps, passes }
 }
 
@@ -107,9 +157,16 @@ pub fn Sequence.winding(self, index: Int) -> Winding {
     amount.is_plain(collar) and result.inward == Amount { turns: 1, divisions: 0 }
   }
 
+  proof pass_is_sound(self, index)
+  proof pass_is_sound(self, max(index - 1, 0))
+  spec apart =
+    pass.reading.turns * collar.marks + pass.reading.mark - last.turns * collar.marks - last.mark
+  prove @tool_after(index) - pass.cut.after == apart * collar.bite()
+
   dial = @lathe.dial
   from = if index == 0 { dial.touch } else { @passes[index - 1].reading.mark }
   further = (@tool_after(index) - @passes[index].cut.after) / dial.bite()
+  prove further == apart
   if further > 0 {
     return Winding { from, outward: none, inward: Amount(dial, further) }
   }
