@@ -97,6 +97,8 @@ pub fn Ways.find(job: Job, lathe: Lathe, roughed: Divisions = 0) -> Ways {
 
   if not plans.is_empty() { return Ways { plans } }
   spec enough = min(left - finishing, max_rough_cuts)
+
+  // Even the lightest rough cuts won't do.
   prove not can_split(job, lathe, roughed, finishing, enough)
   prove every depth in 1..=whole_divisions(job, lathe) {
     if can_cut(job, lathe, 0, depth) { left > max_rough_cuts * depth + 1 }

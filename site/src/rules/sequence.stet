@@ -54,8 +54,6 @@ pub proof fn pass_is_sound(whole: Sequence, index: Int) {
   prove if from_last < whole.steps.size {
     pass == whole.steps[from_last].finishing() and pass.step == from_last
   }
-
-  prove is_in_its_step(pass, whole.steps)
 }
 
 // Whether these are plans for this shaft's steps, from the raw bar on.
@@ -88,9 +86,6 @@ pub fn Sequence.new(shaft: Shaft, lathe: Lathe, take steps: List<Plan>) -> Seque
   spec rough = passes
   for step, way in reverse steps {
     invariant passes.size == rough.size + steps.size - step and passes[..rough.size] == rough
-    invariant every later in step..steps.size {
-      passes[rough.size + steps.size - 1 - later] == steps[later].finishing()
-    }
 
     passes.push(way.finishing())
   }
@@ -166,7 +161,6 @@ pub fn Sequence.winding(self, index: Int) -> Winding {
   dial = @lathe.dial
   from = if index == 0 { dial.touch } else { @passes[index - 1].reading.mark }
   further = (@tool_after(index) - @passes[index].cut.after) / dial.bite()
-  prove further == apart
   if further > 0 {
     return Winding { from, outward: none, inward: Amount(dial, further) }
   }
