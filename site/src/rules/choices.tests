@@ -25,6 +25,7 @@ fn expect_the_models_answer(shaft: Shaft, lathe: Lathe, turn: Int) {
 test "a workshop's shafts are planned or refused as a plain model has it" (seed: u32, turn: u8) {
   (shaft, lathe) = samples.draw_stepped(seed)
   expect_the_models_answer(shaft, lathe, turn)
+  expect_the_models_answer(shaft, Lathe { ..lathe, keeps_levers: true }, turn)
 }
 
 test "so are those at the ends of their ranges" (job: Job, others: List<Step>, lathe: Lathe) {

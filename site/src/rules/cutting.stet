@@ -172,6 +172,25 @@ pub fn choose(job: Job, lathe: Lathe, cut: Cut) -> Setting? {
   found
 }
 
+// One setting for several cuts, which is the quickest that they all allow.
+pub fn choose_for_all(job: Job, lathe: Lathe, cuts: [Cut]) -> Setting {
+  proved require cuts.size > 0
+    and every cut in cuts { not stalls(job, lathe, cut.before, cut.after) }
+  claim is_quickest_for_all(job, lathe, cuts, result)
+
+  var shared = limits(job, lathe, cuts[0])
+  for cut in cuts {
+    own = limits(job, lathe, cut)
+    shared = Limits {
+      rpm: min(shared.rpm, own.rpm),
+      feed: min(shared.feed, own.feed),
+      advance: min(shared.advance, own.advance),
+    }
+  }
+
+  shared.quickest(lathe) else never
+}
+
 // What the chart says of each of the lathe's settings is true.
 pub proof fn verdicts_are_true(job: Job, lathe: Lathe, cut: Cut, setting: Setting) {
   spec rpm = setting.rpm
@@ -224,7 +243,7 @@ pub spec fn is_fit(job: Job, lathe: Lathe, cut: Cut, setting: Setting) -> Bool {
 
 // A setting that the planner has to consider, which is any fit one that doesn't need the motor's
 // last fraction of a watt.
-spec fn is_candidate(job: Job, lathe: Lathe, cut: Cut, setting: Setting) -> Bool {
+pub spec fn is_candidate(job: Job, lathe: Lathe, cut: Cut, setting: Setting) -> Bool {
   is_fit(job, lathe, cut, setting)
     and physics.is_within_whole_watts(job, lathe, cut.before, cut.after, setting.rpm, setting.feed)
 }
@@ -237,6 +256,17 @@ pub spec fn is_quickest(job: Job, lathe: Lathe, cut: Cut, setting: Setting) -> B
         rpm * feed <= setting.rpm * setting.feed
       }
     }
+  }
+}
+
+spec fn suits_all(job: Job, lathe: Lathe, cuts: [Cut], setting: Setting) -> Bool {
+  every cut in cuts { is_candidate(job, lathe, cut, setting) }
+}
+
+// The setting is a candidate for each of the cuts, and no other such is quicker.
+pub spec fn is_quickest_for_all(job: Job, lathe: Lathe, cuts: [Cut], setting: Setting) -> Bool {
+  suits_all(job, lathe, cuts, setting) and every other: Setting {
+    if suits_all(job, lathe, cuts, other) { other.advance() <= setting.advance() }
   }
 }
 

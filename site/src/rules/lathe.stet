@@ -14,6 +14,7 @@ pub type HandlingSeconds = Int where 0 <= it <= 3600
 
 // `efficiency` is the percentage of the motor's power that gets through the belts and gears.
 // `handling` is the time that each pass takes besides cutting, to wind back and set the dial.
+// `keeps_levers` has all of a step's rough cuts taken at one speed and one feed.
 pub data Lathe {
   speeds: List<Rpm>,
   feeds: List<Feed>,
@@ -21,6 +22,7 @@ pub data Lathe {
   efficiency: Efficiency,
   dial: Dial,
   handling: HandlingSeconds,
+  keeps_levers: Bool = false,
 } where speeds.size > 0 and feeds.size > 0
 
 // The power that reaches the cut, rounded down.

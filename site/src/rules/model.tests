@@ -46,7 +46,14 @@ fn watts(job: Job, before: Int, after: Int, rpm: Int, feed: Int) -> Int {
   Int(above / below) + if above % below == 0 { 0 } else { 1 }
 }
 
-fn row(job: Job, lathe: Lathe, is_finish: Bool, from: Int, to: Int) -> Row? {
+fn row(
+  job: Job,
+  lathe: Lathe,
+  is_finish: Bool,
+  from: Int,
+  to: Int,
+  slower_than: Int = Int.max_value(),
+) -> Row? {
   (before, after) = (job.start - from * bite(lathe), job.start - to * bite(lathe))
   if before - after > job.figures.deepest_cut * 2 { return none }
 
@@ -58,6 +65,7 @@ fn row(job: Job, lathe: Lathe, is_finish: Bool, from: Int, to: Int) -> Row? {
       is_coarse = feed > job.figures.heaviest_feed or (is_finish and ra(job, feed) > job.roughness)
       power = watts(job, before, after, rpm, feed)
       if (j > 0 and is_coarse) or power > available_watts(lathe) { break }
+      if rpm * feed >= slower_than { break }
       if best is some(other) and other.rpm * other.feed >= rpm * feed { continue }
       seconds = ((job.length - starts_at) * 60).ceil_div(rpm * feed)
       best = Row {
@@ -80,6 +88,25 @@ fn row(job: Job, lathe: Lathe, is_finish: Bool, from: Int, to: Int) -> Row? {
   best
 }
 
+// The same cut with the levers somewhere else.
+fn at(job: Job, it: Row, rpm: Int, feed: Int) -> Row {
+  seconds = ((it.stops_at - it.starts_at) * 60).ceil_div(rpm * feed)
+  Row { ..it, rpm, feed, watts: watts(job, it.before, it.after, rpm, feed), seconds }
+}
+
+// Rough cuts all take the first one's setting. If that's too much for the motor on any of them, the
+// first is worked out again for a lighter setting, until there's one that isn't.
+fn with_levers_kept(job: Job, lathe: Lathe, rows: [Row]) -> List<Row> {
+  var first = rows[0]
+  loop {
+    kept = rows.map(it => at(job, it, first.rpm, first.feed))
+    if kept.all(it => it.watts <= available_watts(lathe)) { return kept }
+    from = first.wound - first.divisions
+    first =
+      row(job, lathe, false, from, first.wound, slower_than: first.rpm * first.feed) else never
+  }
+}
+
 fn way(
   job: Job,
   lathe: Lathe,
@@ -98,6 +125,7 @@ fn way(
     wound += share
   }
 
+  if lathe.keeps_levers and rough_cuts > 0 { rows = with_levers_kept(job, lathe, rows) }
   rows.push(try row(job, lathe, true, wound, total))
   rows
 }

@@ -52,6 +52,8 @@ pub type Plan {
       0 <= @passes[later].divisions - @passes[earlier].divisions <= 1
     }
   }
+  // If the levers are kept, none moves between two rough cuts.
+  claim if @lathe.keeps_levers { share_a_setting(@job, @lathe, @passes[..@passes.size - 1]) }
   // The harm that mustn't happen: metal can't be put back, so no pass may go under size.
   claim every pass in @passes { pass.cut.after >= @job.finished }
 
@@ -65,7 +67,18 @@ pub spec fn is_sound(job: Job, lathe: Lathe, pass: Pass) -> Bool {
     and 0 <= reading.mark < lathe.dial.marks
     and cut.before - cut.after <= 2 * job.figures.deepest_cut
     and cutting.is_fit(job, lathe, cut, setting)
-    and cutting.is_quickest(job, lathe, cut, setting)
+    and (if lathe.keeps_levers and cut.kind is :rough {
+      cutting.is_candidate(job, lathe, cut, setting)
+    } else {
+      cutting.is_quickest(job, lathe, cut, setting)
+    })
+}
+
+// These passes all have one setting, which is the quickest that suits them all.
+spec fn share_a_setting(job: Job, lathe: Lathe, passes: [Pass]) -> Bool {
+  passes.size == 0
+    or (cutting.is_quickest_for_all(job, lathe, passes.map(pass => pass.cut), passes[0].setting)
+      and every pass in passes { pass.setting == passes[0].setting })
 }
 
 // A rough cut starts at the free end, and the finishing cut at the next step's shoulder.
@@ -214,6 +227,12 @@ pub fn Plan.split(
     proof even_share(done, rough_cuts, roughing)
     passes.push(try pass_between(job, lathe, :rough, wound, wound + share))
     wound += share
+  }
+
+  // The first cut's own setting won't always do, since a later one may be a division deeper.
+  if lathe.keeps_levers and rough_cuts > 0 {
+    setting = cutting.choose_for_all(job, lathe, passes.map(pass => pass.cut))
+    passes = passes.map(pass => Pass { ..pass, setting })
   }
 
   passes.push(try pass_between(job, lathe, :finish, wound, total))

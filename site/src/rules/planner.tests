@@ -115,6 +115,7 @@ fn expect_the_models_answer(job: Job, lathe: Lathe) {
 test "a workshop's jobs are planned or refused as a plain model has it" (seed: u32) {
   (job, lathe) = samples.draw(seed)
   expect_the_models_answer(job, lathe)
+  expect_the_models_answer(job, Lathe { ..lathe, keeps_levers: true })
 }
 
 test "so are jobs and lathes at the ends of their ranges" (job: Job, lathe: Lathe) {
@@ -129,6 +130,41 @@ test "the drawn jobs are mostly planned, and meet every refusal" {
   }
 
   expect refusals.size < 100 and Refusal.all.all(refusal => refusals.has(refusal))
+}
+
+fn settings_of(way: Plan) -> List<(Int, Int)> {
+  way.passes.map(pass => (Int(pass.setting.rpm), Int(pass.setting.feed)))
+}
+
+test "keeping the levers changes only rough cuts' settings, and the first's only for the motor" {
+  var slowed = 0, clashes = 0
+  for seed in 0..200 {
+    (job, lathe) = samples.draw(seed)
+    free = Ways.find(job, lathe) catch _ { continue }
+    kept = Ways.find(job, Lathe { ..lathe, keeps_levers: true })
+    expect kept.plans.map(divisions_of) == free.plans.map(divisions_of)
+    for i, way in kept.plans {
+      (rough, alone) = (way.passes[..way.rough_cuts()], free.plans[i])
+      expect way.finishing() == alone.finishing() and way.peak_watts() <= lathe.watts()
+      expect rough.all(pass => pass.setting == rough[0].setting)
+
+      first = alone.passes[0].setting
+      is_clash = rough.any(pass => cutting.watts(job, pass.cut, first) > lathe.watts())
+      expect (way.passes[0].setting != first) == is_clash
+      if is_clash { clashes += 1 } else if way.seconds() > alone.seconds() { slowed += 1 }
+    }
+  }
+
+  // The drawn jobs meet both cases often.
+  expect slowed > 50 and clashes > 50
+}
+
+test "kept levers suit a later cut that's a division deeper, to the watt" {
+  // 3 divisions are shared as 1 and 2. At 400 rpm and 0.4 mm, they take 41.9 W and 83.6 W.
+  light = Job { ..shaft, finished: 49_200 }
+  (motor, kept) = each((84, (400, 400)), (83, (200, 400)))
+  lathe = Lathe { ..old_lathe, motor, efficiency: 100, keeps_levers: true }
+  expect settings_of(Ways.find(light, lathe).pick(2))[..2] == [kept, kept]
 }
 
 test "only equal cuts count toward a refusal, though ones that deepen as the bar thins would do" {
