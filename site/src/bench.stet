@@ -105,6 +105,8 @@ pub fn look_up(metal: Metal, tool: Tool) {
 
 pub fn set_scale(scale: Scale) { @saved.change(it => it.scale = scale) }
 
+pub fn keep_levers(is_ticked: Bool) { @saved.change(it => it.keeps_levers = is_ticked) }
+
 pub fn set_rough_cuts(step: Size, count: Int?) { @saved.change(it => it.pick(step, count)) }
 
 pub fn take_up(other: Sheet, quoted: Int, news: Str) {

@@ -56,7 +56,7 @@ fn open_job(job: Shaft, lathe: Lathe) -> BrowserTab {
     (:touch, "{collar.touch}"),
   ]
 
-  var sheet = Sheet { scale: collar.scale }
+  var sheet = Sheet { scale: collar.scale, keeps_levers: lathe.keeps_levers }
   for (field, text) in entries { sheet.enter(field, text) }
   enter_steps(edit sheet, job.steps.map(it => (mm(it.finished), mm(it.length), mm(it.roughness))))
   open_sheet(sheet)
@@ -115,8 +115,14 @@ fn expect_table(tab: BrowserTab, job: Shaft, lathe: Lathe, rows: [Row]) {
     ""
   }
 
+  of_levers = if lathe.keeps_levers {
+    " The levers are kept at one speed and one feed for each step's rough cuts."
+  } else {
+    ""
+  }
+
   expect tab.texts(css(".passes .lead")) == [
-    "{support}Touch the tool on the Ø{mm(job.start)} bar with the dial at {touch}. It shows {scale}, so a division takes {mm(model.bite(lathe))} mm off the diameter. Turns counts how often zero has gone by.{of_steps}",
+    "{support}Touch the tool on the Ø{mm(job.start)} bar with the dial at {touch}. It shows {scale}, so a division takes {mm(model.bite(lathe))} mm off the diameter. Turns counts how often zero has gone by.{of_steps}{of_levers}",
   ]
 }
 
@@ -298,6 +304,13 @@ test "the page shows what a plain model works out" (seed: u32) {
 test "so it does for a shaft with several steps" {
   (job, lathe) = samples.draw_stepped(each(0..100))
   expect_the_models_answer(job, lathe)
+}
+
+test "so it does with the levers kept" {
+  seed = each(0..60)
+  (first, lathe) = samples.draw(seed)
+  job = if seed % 2 == 0 { stepped(first) } else { samples.draw_stepped(seed).0 }
+  expect_the_models_answer(job, Lathe { ..lathe, keeps_levers: true })
 }
 
 test "so it does at the ends of every range" (job: Job, others: List<Step>, lathe: Lathe) {

@@ -64,6 +64,14 @@ pub fn fill(tab: BrowserTab, part: Str, entries: [(Str, Str)]) {
   for (label, text) in entries { tab.type(label, text) }
 }
 
+pub const levers_box = "Keep the levers while roughing"
+
+// Ticks the box, or unticks it.
+pub fn toggle_levers(tab: BrowserTab) {
+  fill(tab, "Lathe", [])
+  tab.click(levers_box)
+}
+
 pub fn save_as(tab: BrowserTab, name: Str) {
   tab.click("Job book")
   tab.type("Name this job", name)

@@ -24,6 +24,7 @@ pub data Sheet {
   typed: Map<Field, Text> = Map(),
   rough_cuts: Int? = none,
   later_steps: List<TypedStep> = [],
+  keeps_levers: Bool = false,
 } where later_steps.size < max_steps
 
 pub Sheet is Json
@@ -237,6 +238,7 @@ pub fn Sheet.lathe(self) -> Lathe {
       touch: @touch(),
     },
     handling: @number(:handling),
+    keeps_levers: @keeps_levers,
   }
 }
 
@@ -254,13 +256,14 @@ pub fn Sheet.terms(self) -> Terms {
 // written out, so that the result means the same even if the handbook changes.
 pub fn Sheet.with_job_of(self, other: Sheet) -> Sheet {
   claim result.text(:hourly_rate) == @text(:hourly_rate)
+  claim result.keeps_levers == @keeps_levers
 
   var typed = Map<Field, Text>()
   for field in Field.all {
     typed[field] = if field.belongs_to_shop() { @text(field) } else { other.text(field) }
   }
 
-  Sheet { ..other, scale: @scale, typed }
+  Sheet { ..other, scale: @scale, keeps_levers: @keeps_levers, typed }
 }
 
 // Whether two sheets differ in nothing but their lathes and their rates.

@@ -78,7 +78,7 @@ test "new diameters go back to the quickest way" {
 test "taking up another job leaves the lathe as it is" (today: Sheet, filed: Sheet) {
   opened = today.with_job_of(filed)
   expect (opened.scale, opened.metal, opened.tool) == (today.scale, filed.metal, filed.tool)
-  expect opened.steps() == filed.steps()
+  expect opened.steps() == filed.steps() and opened.keeps_levers == today.keeps_levers
   expect [opened.text(:speeds), opened.text(:touch)] == [today.text(:speeds), today.text(:touch)]
   expect [opened.text(:start), opened.text(:force)] == [filed.text(:start), filed.text(:force)]
 }

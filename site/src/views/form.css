@@ -6,7 +6,7 @@
 .full { grid-column: 1 / -1 }
 .entry, .choice { display: grid; gap: 0.3rem; min-width: 0 }
 label, .choice > span { font-size: 0.82rem; font-weight: 600 }
-input, textarea { min-width: 0; width: 100%; font-variant-numeric: tabular-nums }
+input:not([type=checkbox]), textarea { min-width: 0; width: 100%; font-variant-numeric: tabular-nums }
 textarea { flex: 1; min-height: 0; resize: none; word-spacing: 0.3em }
 .input { flex-wrap: nowrap; min-width: 0 }
 .input > span { font-size: 0.8rem; white-space: nowrap }

@@ -153,6 +153,24 @@ view LathePart() {
   <Entry field={:marks}/>
   <Entry field={:touch} hint="0 if the collar can be zeroed."/>
   <Entry field={:handling} hint="To wind back and set the levers."/>
+  <LeverChoice/>
+}
+
+view LeverChoice() {
+  <div class="full choice">
+    <label>
+      <input
+        type="checkbox"
+        aria-describedby="about-levers"
+        checked={bench.sheet.keeps_levers}
+        on.change={bench.keep_levers(checked)}
+      />
+      "Keep the levers while roughing"
+    </label>
+    <p id="about-levers" class="hint">
+      "One speed and one feed for all of a step's rough cuts. It may take a little longer."
+    </p>
+  </div>
 }
 
 view ScaleChoice() {

@@ -111,6 +111,9 @@ pub view Passes(whole: Sequence) {
         " Touch only once, and measure From and Stop from the free end. A + is divisions to wind in. Where the tool comes "
         "out, Turns counts back down, and the last full turn in takes up the backlash."
       }
+      if whole.lathe.keeps_levers {
+        " The levers are kept at one speed and one feed for each step's rough cuts."
+      }
     </p>
     <data_table.Table table={@table} label="Passes" cards={false} class="pin-first">
       view cell(line, field) {
