@@ -398,6 +398,21 @@ test "a figure is shown on the side of its limit that it's said to be on, howeve
   }
 }
 
+test "the chart blames the kept levers for just those passes that are slower for them" {
+  (job, free) = samples.draw(each(0..30))
+  lathe = Lathe { ..free, keeps_levers: true }
+  (:ways(ways), :ways(alone)) = (model.answer(job, lathe), model.answer(job, free)) else return
+  rows = model.quickest(ways, lathe)
+  own = alone.first_where(it => it.size == rows.size) else panic("the same ways can be cut")
+  tab = open_job(stepped(job), lathe)
+  for i in [0, rows.size / 2, max(rows.size - 2, 0), rows.size - 1] {
+    tab.click(column(tab, "Pass")[i])
+    is_slower = rows[i].rpm * rows[i].feed < own[i].rpm * own[i].feed
+    expect tab.has_text(css(".chart"), "because the levers are kept") == is_slower
+    expect tab.has_text(css(".chart"), "quickest") == not is_slower
+  }
+}
+
 // A lathe that's worked by the words beside the dial, and knows nothing of any plan. Its screw has
 // a full turn of backlash, of which `slack` is what has to be wound in before the tool moves.
 type Slide { collar: Dial, mark: Int, diameter: Int, slack: Int = 0 }

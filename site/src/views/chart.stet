@@ -51,12 +51,19 @@ pub view Chart(job: Job, lathe: Lathe, pass: Pass, number: Int) {
   live up = Axis(lathe.finest(), @feeds[@feeds.size - 1], height)
   live settings = lathe.speeds.flat_map(rpm => lathe.feeds.map(feed => Setting { rpm, feed }))
   live allowed = @settings.count(setting => @limits.verdict(setting) is :allowed)
+  live quickest = @limits.quickest(lathe) else panic("the pass's own setting is allowed")
 
   <section class="card chart">
     <h2>"Why {pass.setting.rpm} rpm and {words.mm(pass.setting.feed)} mm/rev?"</h2>
     <p class="lead">
       "Each dot is a setting that the lathe has. Pass {number} can use {@allowed} of the {@settings.size}, "
-      "and takes the quickest, at {words.thousandths(pass.setting.advance())} mm/min."
+      taken = words.thousandths(pass.setting.advance())
+      if pass.setting.advance() < @quickest.advance() {
+        "but is slower because the levers are kept at one setting, which has to suit all of this step's rough cuts. "
+        "It goes at {taken} mm/min, and by itself could go at {words.thousandths(@quickest.advance())}."
+      } else {
+        "and takes the quickest, at {taken} mm/min."
+      }
     </p>
     <svg
       viewBox="-46 -20 434 262"

@@ -1,5 +1,5 @@
-import test_tabs { BrowserTab, css, wait }
-import ../workshop { fill, measure, open_shaft, open_steps }
+import test_tabs { BrowserTab, css, open_tab, wait }
+import ../workshop { fill, measure, open_shaft, open_steps, toggle_levers }
 
 with test_tabs
 
@@ -116,4 +116,29 @@ test "a step's finishing cut is explained by its own smoothness" {
   tab.click(pass)
   expect tab.texts(css(".legend .feed"))
     == ["Feed. Ra {ra} with a 0.4 mm nose allows {feed} mm/rev."]
+}
+
+test "a rough cut that's slower for the kept levers says so, and no other pass does" {
+  tab = open_tab("/")
+  toggle_levers(tab)
+  for pass in ["1 Rough", "5 Finish"] {
+    tab.click(pass)
+    expect tab.has_text(css(".chart .lead"), "and takes the quickest")
+  }
+
+  // 440 rpm is the sixth of eight speeds, and 0.25 the sixth of eight feeds.
+  tab.click("4 Rough")
+  expect tab.is_visible("Why 440 rpm and 0.25 mm/rev?")
+  expect place(tab, ".chosen") == place(tab, ".dot:nth-of-type(46)")
+  expect tab.texts(css(".chart .lead")) == [
+    "Each dot is a setting that the lathe has. Pass 4 can use 48 of the 64, but is slower because the levers are kept at one setting, which has to suit all of this step's rough cuts. It goes at 110 mm/min, and by itself could go at 175.",
+  ]
+}
+
+test "so does a first cut that's held back for a deeper one" {
+  tab = open_steps([("152", "120", "1.6")], [(:start, "159")])
+  toggle_levers(tab)
+  expect tab.has_text(css(".chart .lead"), "It goes at 43.75 mm/min, and by itself could go at 56.")
+  tab.click("2 Rough")
+  expect tab.has_text(css(".chart .lead"), "and takes the quickest, at 43.75 mm/min.")
 }
