@@ -119,7 +119,7 @@ pub fn Limits.quickest(self, lathe: Lathe) -> Setting? {
   claim every rpm in lathe.speeds {
     every feed in lathe.feeds {
       if @verdict(Setting { rpm, feed }) is :allowed {
-        result is some(chosen) and chosen.advance() >= rpm * feed
+        result is some(chosen) and is_no_worse(chosen, rpm, feed)
       }
     }
   }
@@ -179,7 +179,12 @@ pub fn choose_for_all(job: Job, lathe: Lathe, cuts: [Cut]) -> Setting {
   claim is_quickest_for_all(job, lathe, cuts, result)
 
   var shared = limits(job, lathe, cuts[0])
-  for cut in cuts {
+  for done, cut in cuts {
+    invariant every setting: Setting {
+      (shared.verdict(setting) is :allowed)
+        == every i in 0..max(done, 1) { limits(job, lathe, cuts[i]).verdict(setting) is :allowed }
+    }
+
     own = limits(job, lathe, cut)
     shared = Limits {
       rpm: min(shared.rpm, own.rpm),
@@ -188,7 +193,30 @@ pub fn choose_for_all(job: Job, lathe: Lathe, cuts: [Cut]) -> Setting {
     }
   }
 
+  prove every cut in cuts { allows_just_the_candidates(job, lathe, cut) } by {
+    limits_are_exact(job, lathe, cut)
+  }
+
+  spec lightest = Setting { rpm: lathe.slowest(), feed: lathe.finest() }
+  prove suits_all(job, lathe, cuts, lightest)
+  prove shared.verdict(lightest) is :allowed
   shared.quickest(lathe) else never
+}
+
+spec fn allows_just_the_candidates(job: Job, lathe: Lathe, cut: Cut) -> Bool {
+  every rpm in lathe.speeds {
+    every feed in lathe.feeds {
+      setting = Setting { rpm, feed }
+      (limits(job, lathe, cut).verdict(setting) is :allowed)
+        == is_candidate(job, lathe, cut, setting)
+    }
+  }
+}
+
+proof fn limits_are_exact(job: Job, lathe: Lathe, cut: Cut) {
+  claim allows_just_the_candidates(job, lathe, cut)
+
+  limits_are_no_tighter_than_needed(job, lathe, cut)
 }
 
 // What the chart says of each of the lathe's settings is true.
@@ -248,13 +276,17 @@ pub spec fn is_candidate(job: Job, lathe: Lathe, cut: Cut, setting: Setting) -> 
     and physics.is_within_whole_watts(job, lathe, cut.before, cut.after, setting.rpm, setting.feed)
 }
 
+// A setting is quicker than this speed and feed, or as quick with a spindle that's no faster.
+spec fn is_no_worse(setting: Setting, rpm: Int, feed: Int) -> Bool {
+  rpm * feed < setting.rpm * setting.feed
+    or (rpm * feed == setting.rpm * setting.feed and setting.rpm <= rpm)
+}
+
 // The setting is a candidate, and no other is quicker.
 pub spec fn is_quickest(job: Job, lathe: Lathe, cut: Cut, setting: Setting) -> Bool {
   is_candidate(job, lathe, cut, setting) and every rpm in lathe.speeds {
     every feed in lathe.feeds {
-      if is_candidate(job, lathe, cut, Setting { rpm, feed }) {
-        rpm * feed <= setting.rpm * setting.feed
-      }
+      if is_candidate(job, lathe, cut, Setting { rpm, feed }) { is_no_worse(setting, rpm, feed) }
     }
   }
 }
@@ -266,7 +298,7 @@ spec fn suits_all(job: Job, lathe: Lathe, cuts: [Cut], setting: Setting) -> Bool
 // The setting is a candidate for each of the cuts, and no other such is quicker.
 pub spec fn is_quickest_for_all(job: Job, lathe: Lathe, cuts: [Cut], setting: Setting) -> Bool {
   suits_all(job, lathe, cuts, setting) and every other: Setting {
-    if suits_all(job, lathe, cuts, other) { other.advance() <= setting.advance() }
+    if suits_all(job, lathe, cuts, other) { is_no_worse(setting, other.rpm, other.feed) }
   }
 }
 

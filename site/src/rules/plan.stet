@@ -280,6 +280,41 @@ pub proof fn light_cuts_will_do(
   later_cut_is_lighter(job, lathe, depth, total - 1, total)
 }
 
+pub proof fn passes_descend(way: Plan, earlier: Int, later: Int) {
+  require 0 <= earlier <= later < way.passes.size
+  claim way.passes[later].cut.before <= way.passes[earlier].cut.before
+
+  if earlier < later { passes_descend(way, earlier, later - 1) }
+}
+
+// Kept levers stand where the first rough cut would have them by itself, whenever the motor can
+// take every rough cut that way.
+pub proof fn keeps_the_first_setting(way: Plan, first: Setting) {
+  spec rough = way.passes[..way.passes.size - 1]
+
+  require way.lathe.keeps_levers and rough.size > 0
+  require cutting.choose(way.job, way.lathe, rough[0].cut) == first
+  require every pass in rough {
+    physics.is_within_whole_watts(
+      way.job, way.lathe, pass.cut.before, pass.cut.after, first.rpm, first.feed,
+    )
+  }
+
+  claim every pass in rough { pass.setting == first }
+
+  // The bar only gets thinner, so a speed that suits the first cut suits them all.
+  prove every pass in rough {
+    pass.cut.kind is :rough and pass.cut.before <= rough[0].cut.before
+  } by {
+    passes_descend(way, 0, way.passes.find(pass) else 0)
+  }
+
+  prove every pass in rough { cutting.is_candidate(way.job, way.lathe, pass.cut, first) }
+  spec kept = rough[0].setting
+  prove cutting.is_candidate(way.job, way.lathe, rough[0].cut, kept)
+  prove kept.rpm * kept.feed == first.rpm * first.feed and kept.rpm == first.rpm
+}
+
 pub fn Plan.rough_cuts(self) -> RoughCuts {
   claim result + 1 == @passes.size
 

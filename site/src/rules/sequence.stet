@@ -56,6 +56,21 @@ pub proof fn pass_is_sound(whole: Sequence, index: Int) {
   }
 }
 
+// The harm that mustn't happen to someone who keeps the levers: having to shift one while roughing
+// a step.
+pub proof fn no_lever_moves(whole: Sequence, one: Int, other: Int) {
+  require whole.lathe.keeps_levers and 0 <= one < other < whole.passes.size
+
+  spec earlier = whole.passes[one]
+  spec later = whole.passes[other]
+  claim if earlier.step == later.step and earlier.cut.kind is :rough and later.cut.kind is :rough {
+    earlier.setting == later.setting
+  }
+
+  pass_is_sound(whole, one)
+  pass_is_sound(whole, other)
+}
+
 // Whether these are plans for this shaft's steps, from the raw bar on.
 spec fn are_joined(shaft: Shaft, lathe: Lathe, steps: [Plan]) -> Bool {
   steps.size == shaft.steps.size and every step, way in steps {
