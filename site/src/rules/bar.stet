@@ -108,7 +108,7 @@ proof fn diameter_on_step(whole: Sequence, step: Int, place: Int, done: Int) {
 
   if done == 0 {
     steps_descend(whole, 0, step)
-    plan.passes_descend(whole.steps[0], 0, whole.steps[0].passes.size - 1)
+    passes_descend(whole.steps[0], 0, whole.steps[0].passes.size - 1)
   } else {
     diameter_on_step(whole, step, place, done - 1)
     winding_sets_the_tool(whole, done)
@@ -159,7 +159,7 @@ proof fn steps_descend(whole: Sequence, earlier: Int, later: Int) {
 
   if earlier < later {
     steps_descend(whole, earlier, later - 1)
-    plan.passes_descend(whole.steps[later], 0, whole.steps[later].passes.size - 1)
+    passes_descend(whole.steps[later], 0, whole.steps[later].passes.size - 1)
   }
 }
 
@@ -168,6 +168,13 @@ proof fn rough_cut_is_between(way: Plan, pass: plan.Pass) {
   claim pass.cut.before <= way.passes[0].cut.before and pass.cut.after >= way.finishing().cut.before
 
   spec at = way.passes.find(pass) else 0
-  plan.passes_descend(way, 0, at)
-  plan.passes_descend(way, at + 1, way.passes.size - 1)
+  passes_descend(way, 0, at)
+  passes_descend(way, at + 1, way.passes.size - 1)
+}
+
+proof fn passes_descend(way: Plan, earlier: Int, later: Int) {
+  require 0 <= earlier <= later < way.passes.size
+  claim way.passes[later].cut.before <= way.passes[earlier].cut.before
+
+  if earlier < later { passes_descend(way, earlier, later - 1) }
 }

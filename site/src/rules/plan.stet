@@ -280,13 +280,6 @@ pub proof fn light_cuts_will_do(
   later_cut_is_lighter(job, lathe, depth, total - 1, total)
 }
 
-pub proof fn passes_descend(way: Plan, earlier: Int, later: Int) {
-  require 0 <= earlier <= later < way.passes.size
-  claim way.passes[later].cut.before <= way.passes[earlier].cut.before
-
-  if earlier < later { passes_descend(way, earlier, later - 1) }
-}
-
 // Kept levers stand where the first rough cut would have them by itself, whenever the motor can
 // take every rough cut that way.
 pub proof fn keeps_the_first_setting(way: Plan, first: Setting) {
@@ -305,8 +298,6 @@ pub proof fn keeps_the_first_setting(way: Plan, first: Setting) {
   // The bar only gets thinner, so a speed that suits the first cut suits them all.
   prove every pass in rough {
     pass.cut.kind is :rough and pass.cut.before <= rough[0].cut.before
-  } by {
-    passes_descend(way, 0, way.passes.find(pass) else 0)
   }
 
   prove every pass in rough { cutting.is_candidate(way.job, way.lathe, pass.cut, first) }
