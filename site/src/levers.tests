@@ -1,7 +1,8 @@
 // Keeping the levers where they are while roughing, on the lathe of a first visit.
 import test_tabs { BrowserTab, css, open_tab }
 import ./workshop {
-  column, fill, levers_box, notices, open_job, open_steps, save_as, summary, toggle_levers,
+  column, fill, levers_box, notices, open_job, open_longest, open_steps, save_as, summary,
+  toggle_levers,
 }
 
 with test_tabs
@@ -85,6 +86,16 @@ test "the first cut's setting gives way, if a later cut would be too much for th
   expect column(tab, "Depth mm") == ["1.60", "1.65", "0.25"]
   expect settings(tab)[..2] == ["175 0.25", "175 0.25"]
   expect summary(tab, "power") == ["1.30 kW", "of 1.65 available"]
+}
+
+test "no lever moves in any of the longest shaft's 99 rough cuts a step" {
+  tab = open_longest()
+  toggle_levers(tab)
+  used = settings(tab)
+  expect used.size == 600 and used[..594].chunks(99).all(step => step.all(it => it == step[0]))
+
+  // 100 m/min is 318 rpm at Ø100, and 630 rpm at the Ø50.5 that the sixth step starts from.
+  expect (used[0], used[593]) == ("280 0.32", "440 0.32")
 }
 
 test "the words above the table say that the levers are kept, on paper too" {
