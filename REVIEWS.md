@@ -53,3 +53,52 @@ These look deliberate, but each could hurt someone.
 6. **The chart calls a setting "allowed" when it's far too fast,** if it's the slowest. With speeds
    `700 1100` and high-speed steel, Ø100 → 99 runs at 220 m/min where 22 is the limit. The warning
    above the table is right.
+
+## 2027-01-09, second review, of 85f73d6
+
+Two new bugs: the site can't be released, and a double click removes two steps. No wrong reading,
+size, power or price was found, and no panic. The bug above is still there.
+
+### What was tried
+
+This looked where the first review didn't. The page was the one from `stet build`, in Chromium.
+
+- README.md's `stet run --watch`, `stet prove` and `stet release`, in a fresh clone.
+- 392 drawn jobs, on 1,120 of their passes. The dial's card and angle, the layers' labels and the
+  chart agreed with the table, and 23,948 dots were on the right side of the chart's limits. 784
+  clicks on another way each gave the time that was listed, and every quote added up.
+- A lathe, a pick and a saved job from the release before there were steps, and a tab of that release
+  left open. The Back button and a frozen tab, while another tab changed the lathe. Full storage,
+  which the page reports.
+- Double clicks, seven Undos on offer at once, Undo by keyboard, Ctrl+Z, and adding a step during Play.
+- PDFs from a browser in dark mode, on A5, during Play, with Undo on show, and with the table over
+  two pages.
+- The refusal of over 99 equal cuts, where fewer uneven ones would do. For Ø300 → 60 that took a
+  motor as weak as 0.12 kW, so it's unlikely to hurt anyone.
+
+### Bugs
+
+1. **`stet release` fails, so there's no site to publish.**
+   - Input: in a fresh clone, run `stet release`. Adding `--no-tests`, or `--no-tests --fresh`, makes
+     no difference, and nor does running `stet prove` first.
+   - Right answer: it "writes the site to site/dist", as README.md says. With the same toolchain
+     (20270108-6ef2da5c2), `stet release --no-tests` does so at 732111b, before a shaft had steps.
+   - What it did: it exited with 1, wrote no site/dist, and printed `release: FAILED at
+     site/src/rules/plan.stet:130:9 (unproved)` and `A release rejects 13 unproved guards`. They're
+     at lines 130, 312, 338, 350, 358 and 367 of plan.stet, and 195, 198 and 204 of sequence.stet.
+     It fails with 13 such guards at e88205a too, before the levers could be kept.
+   - `stet prove --thorough` passes on the same files, so the gate doesn't show this. The guards are
+     under `must not panic`, so the two commands disagree on README.md's "proved that planning …
+     can't panic". No input was found that panics. `stet build` and `stet run` still work.
+2. **A double click on Remove takes away two steps, and the notice names one.**
+   - Input: on a first visit, enter steps of Ø40 × 120, Ø32 × 70 and Ø25 × 30. Double-click step 2's
+     **Remove**, with 80 or 250 ms between the clicks.
+   - Right answer: only Ø32 goes, and the quote is ¥15,045. That's the step that was pointed at, and
+     the only one that the notice gives. A double click on the book's **Delete** takes just one job.
+   - What it did: Ø25 went too. The only notice was "Removed step 2.", and the quote was ¥13,290.
+     One Undo brings back just one of the two. Changing **Pieces** first takes Undo away, and both
+     are lost. Step 1's **Remove** does the same.
+
+### For the owner to decide
+
+Nothing new. The six above still stand.
