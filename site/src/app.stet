@@ -5,6 +5,7 @@ import widgets/toasts
 import widgets/tooltips
 import ./bench
 import ./playhead
+import ./rules/bar  // Nothing calls its proofs, but a release fails unless the page imports them.
 import ./rules/choices { Choices }
 import ./rules/job { Shaft }
 import ./views/bill { Bill }
