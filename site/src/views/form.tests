@@ -1,4 +1,4 @@
-import test_tabs { BrowserTab, css, open_tab }
+import test_tabs { BrowserTab, css, open_tab, wait }
 import ../workshop { column, notices, open_longest, open_steps, summary }
 
 with test_tabs
@@ -70,6 +70,57 @@ test "steps are removed down to one, even the one on show, and come back one at 
   expect summary(tab, "size")[0] == "Ø32.00" and not tab.is_visible("Remove step 1")
   for _ in 0..2 { tab.click("Undo") }
   expect totals(tab) == ["9", "7:01", "¥15,915"]
+}
+
+// The second click goes to whatever has come under the pointer. Asking for the layout moves the
+// test to Chromium, which knows what that is.
+fn click_twice(tab: BrowserTab, label: Str, gap: Duration) {
+  box = tab.bounding_box(label)
+  tab.point_at(label, box.width / 2.0, box.height / 2.0)
+  for pause in [gap, 1s] {
+    tab.pointer_down()
+    tab.pointer_up()
+    wait(pause)
+  }
+}
+
+fn diameters(tab: BrowserTab) -> List<Text> {
+  List.filled_by(tab.count(css(".step")), step => tab.value(css("#field-finished-{step}")))
+}
+
+fn price(tab: BrowserTab) -> Text { summary(tab, "price")[0] }
+
+const fine_steps: List<(Text, Text, Text)> = [
+  ("40", "120", "1.6"), ("32", "70", "1.6"), ("25", "30", "1.6"),
+]
+
+test "a double click on Remove takes one step, and one Undo brings it back" {
+  tab = open_steps(fine_steps)
+  gap = each(80ms, 250ms)
+  expect price(tab) == "¥16,095"
+  click_twice(tab, "Remove step 2", gap)
+  expect diameters(tab) == ["40", "25"] and price(tab) == "¥15,045"
+  expect notices(tab) == ["Removed step 2."]
+  tab.click("Undo")
+  expect price(tab) == "¥16,095"
+  click_twice(tab, "Remove step 1", gap)
+  expect diameters(tab) == ["32", "25"] and price(tab) == "¥14,610"
+}
+
+test "two clicks on Remove that are a second apart take two steps" {
+  tab = open_steps(fine_steps)
+  click_twice(tab, "Remove step 2", 1s)
+  expect diameters(tab) == ["40"] and price(tab) == "¥13,290"
+  for _ in 0..2 { tab.click("Undo") }
+  expect diameters(tab) == ["40", "32", "25"] and price(tab) == "¥16,095"
+}
+
+test "the keyboard stays on Remove, for the step that moves up" {
+  tab = open_steps(fine_steps)
+  tab.press_in("Remove step 2", "enter")
+  expect diameters(tab) == ["40", "25"] and tab.is_focused("Remove step 2")
+  tab.press("enter")
+  expect diameters(tab) == ["40"] and tab.is_focused(css(".steps"))
 }
 
 test "two tabs share the steps, and Undo in one can't erase what's typed in the other" {
