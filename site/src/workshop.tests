@@ -64,6 +64,18 @@ pub fn fill(tab: BrowserTab, part: Str, entries: [(Str, Str)]) {
   for (label, text) in entries { tab.type(label, text) }
 }
 
+// The second click goes to whatever has come under the pointer. Asking for the layout moves the
+// test to Chromium, which knows what that is.
+pub fn click_twice(tab: BrowserTab, label: Str, gap: Duration) {
+  box = tab.bounding_box(label)
+  tab.point_at(label, box.width / 2.0, box.height / 2.0)
+  for pause in [gap, 1s] {
+    tab.pointer_down()
+    tab.pointer_up()
+    wait(pause)
+  }
+}
+
 pub const levers_box = "Keep the levers while roughing"
 
 // Ticks the box, or unticks it.

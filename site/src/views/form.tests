@@ -1,5 +1,5 @@
-import test_tabs { BrowserTab, css, open_tab, wait }
-import ../workshop { column, notices, open_longest, open_steps, summary }
+import test_tabs { BrowserTab, css, open_tab }
+import ../workshop { click_twice, column, notices, open_longest, open_steps, summary }
 
 with test_tabs
 
@@ -72,18 +72,6 @@ test "steps are removed down to one, even the one on show, and come back one at 
   expect totals(tab) == ["9", "7:01", "¥15,915"]
 }
 
-// The second click goes to whatever has come under the pointer. Asking for the layout moves the
-// test to Chromium, which knows what that is.
-fn click_twice(tab: BrowserTab, label: Str, gap: Duration) {
-  box = tab.bounding_box(label)
-  tab.point_at(label, box.width / 2.0, box.height / 2.0)
-  for pause in [gap, 1s] {
-    tab.pointer_down()
-    tab.pointer_up()
-    wait(pause)
-  }
-}
-
 fn diameters(tab: BrowserTab) -> List<Text> {
   List.filled_by(tab.count(css(".step")), step => tab.value(css("#field-finished-{step}")))
 }
@@ -105,6 +93,24 @@ test "a double click on Remove takes one step, and one Undo brings it back" {
   expect price(tab) == "¥16,095"
   click_twice(tab, "Remove step 1", gap)
   expect diameters(tab) == ["32", "25"] and price(tab) == "¥14,610"
+}
+
+test "a double click takes just the step that was pointed at, whatever then moves under it" {
+  set_time_limit(120s)
+
+  (count, width) = (each(2..=6), each(1280, 390))
+  steps: List<(Text, Text, Text)> =
+    List.filled_by(count, i => ("{45 - 5 * i}", "{120 - 20 * i}", "1.6"))
+  all = steps.map(it => it.0)
+  tab = open_steps(steps)
+  tab.resize(width, 800)
+  for step in 0..count {
+    click_twice(tab, "Remove step {step + 1}", if step % 2 == 0 { 80ms } else { 400ms })
+    expect diameters(tab) == all[..step] + all[step + 1..]
+    expect notices(tab) == ["Removed step {step + 1}."]
+    tab.click("Undo")
+    expect diameters(tab) == all and notices(tab) == []
+  }
 }
 
 test "two clicks on Remove that are a second apart take two steps" {

@@ -3,7 +3,7 @@ import test_tabs { BrowserTab, css, open_blank_tab, open_tab, wait }
 import time
 import ../book { Entry }
 import ../entry/fields as form_fields { Field }
-import ../workshop { column, fill, notices, open_shaft, open_steps, save_as, summary }
+import ../workshop { click_twice, column, fill, notices, open_shaft, open_steps, save_as, summary }
 
 with test_tabs
 
@@ -38,6 +38,21 @@ test "a job opens on the lathe as it is now, and Undo brings back the one that w
     and column(tab, "Wind in") == ["+63", "+63", "+64", "+10"]
   tab.click("Undo")
   expect summary(tab, "size")[0] == "Ø45.00" and tab.value("One division") == "0.025"
+}
+
+test "a double click on Delete takes just the job that was pointed at" {
+  set_time_limit(120s)
+
+  tab = open_shaft()
+  all: List<Text> = ["Pins", "Rollers", "Shafts"]
+  for name in reverse all { save_as(tab, name) }
+  tab.click("Job book")
+  for name in all {
+    click_twice(tab, "Delete {name}", 250ms)
+    expect names(tab) == all.filter(other => other != name)
+    tab.click("Undo")
+    expect names(tab) == all
+  }
 }
 
 test "a price finds its job, with or without a yen sign" {
