@@ -6,6 +6,7 @@ import ../entry/fields { Field, Part }
 import ../entry/handbook { FinishMark, Metal, Tool }
 import ../rules/dial { Scale }
 import ../rules/job { max_steps }
+import ./double_click
 
 pub view Form() {
   <aside class="form card" aria-label="Figures">
@@ -52,7 +53,10 @@ view JobPart() {
       "and each later step is smaller and shorter."
     </p>
     for step in 0..@count { <StepEntries step={step} has_others={@count > 1}/> }
-    <button disabled={@count == max_steps} on.click={add_step()}>
+    <button
+      disabled={@count == max_steps}
+      on.click={if not double_click.is_rest(event) { add_step() }}
+    >
       <Icon name={icons.plus}/>"Add a step"
     </button>
     if @count == max_steps { <p class="hint">"A job has {max_steps} steps at most."</p> }
@@ -61,15 +65,17 @@ view JobPart() {
 }
 
 view StepEntries(step: Size, has_others: Bool) {
+  fn remove(click: PointerEvent) {
+    if double_click.is_rest(click) { return }
+    bench.remove_step(step)
+    double_click.begin(click)
+  }
+
   <div class="entries step" role="group" aria-label="Step {step + 1}">
     if has_others {
       <header class="full">
         <strong>"Step {step + 1}"</strong>
-        <button
-          class="ghost small"
-          aria-label="Remove step {step + 1}"
-          on.click={bench.remove_step(step)}
-        >
+        <button class="ghost small" aria-label="Remove step {step + 1}" on.click={remove(event)}>
           <Icon name={icons.trash}/>"Remove"
         </button>
       </header>
@@ -95,7 +101,7 @@ view FinishMarks(step: Size, whose: Str) {
       <button
         aria-label="{mark.label} finish{whose}"
         aria-pressed={@wanted == mark.roughness}
-        on.click={bench.enter(:roughness, text, step)}
+        on.click={if not double_click.is_rest(event) { bench.enter(:roughness, text, step) }}
       >
         <span>{mark.symbol}</span>
         <small>"{mark.label}, {text}"</small>
@@ -122,7 +128,12 @@ view MetalChoice() {
   if bench.sheet.has_changes(:metal) {
     <p class="full hint">
       "You're using your own cutting figures. Choosing a metal or a tool replaces them. "
-      <button class="link" on.click={bench.look_up(bench.sheet.metal, bench.sheet.tool)}>
+      <button
+        class="link"
+        on.click={
+          if not double_click.is_rest(event) { bench.look_up(bench.sheet.metal, bench.sheet.tool) }
+        }
+      >
         "Use the handbook's"
       </button>
     </p>

@@ -1,4 +1,4 @@
-import test_tabs { BrowserTab, css, open_tab }
+import test_tabs { BrowserTab, css, open_tab, wait }
 import ../workshop { click_twice, column, notices, open_longest, open_steps, summary }
 
 with test_tabs
@@ -113,12 +113,42 @@ test "a double click takes just the step that was pointed at, whatever then move
   }
 }
 
+test "so it does when the form scrolls back, and brings a finish mark under the pointer" {
+  set_time_limit(120s)
+
+  steps: List<(Text, Text, Text)> =
+    List.filled_by(6, i => ("{45 - 5 * i}", "{120 - 20 * i}", "3.2"))
+  tab = open_steps(steps)
+  tab.resize(1280, 900)
+
+  // The form's end is in view, so it has to scroll back by a step's height.
+  tab.scroll_by(css(".form"), 0.0, 9999.0)
+  wait(1s)
+  click_twice(tab, "Remove step {each(5, 6)}", 80ms)
+  expect [1, 2, 3, 4, 5].all(step => tab.value("Smoothness, Ra (step {step})") == "3.2")
+  tab.click("Undo")
+  expect diameters(tab) == steps.map(it => it.0)
+}
+
 test "two clicks on Remove that are a second apart take two steps" {
   tab = open_steps(fine_steps)
   click_twice(tab, "Remove step 2", 1s)
   expect diameters(tab) == ["40"] and price(tab) == "¥13,290"
   for _ in 0..2 { tab.click("Undo") }
   expect diameters(tab) == ["40", "32", "25"] and price(tab) == "¥16,095"
+}
+
+test "a double click is one even if the hand slips, but a quick click after Undo is another" {
+  tab = open_steps(fine_steps)
+  for (x, y) in [(20.0, 5.0), (35.0, 15.0)] {
+    tab.point_at("Remove step 2", x, y)
+    tab.click("Remove step 2")
+  }
+
+  expect diameters(tab) == ["40", "25"]
+  tab.click("Undo")
+  tab.double_click("Remove step 2")
+  expect diameters(tab) == ["40", "25"]
 }
 
 test "the keyboard stays on Remove, for the step that moves up" {
