@@ -1,4 +1,4 @@
-import test_tabs { BrowserTab, css }
+import test_tabs { BrowserTab, css, open_tab }
 import ../workshop { column, fill, open_shaft, open_steps, summary, three_steps }
 
 with test_tabs
@@ -100,6 +100,31 @@ test "however it came to be in use, the made-up lathe is owned up to until anoth
   (label, list) = each(("Spindle speeds", "90 180"), ("Feeds", "0.1"))
   tab.type(label, list)
   expect not owns_up(tab)
+}
+
+const made_up_lathe =
+  "This is a made-up lathe. Copy in your own speeds, feeds, motor and dial before you cut or quote."
+
+// The page has just this warning and this quote, and so it has after a reload, and on paper.
+fn expect_lasting(tab: BrowserTab, warning: Str, link: Str, price: Str) {
+  expect warnings(tab) == ["{warning} {link}"] and summary(tab, "price")[0] == price
+  tab.reload()
+  expect warnings(tab) == ["{warning} {link}"] and summary(tab, "price")[0] == price
+  tab.set_printing(true)
+  expect warnings(tab) == [warning] and summary(tab, "price")[0] == price
+  tab.set_printing(false)
+}
+
+test "the made-up lathe is still made up when its lists are written another way" {
+  tab = open_tab("/")
+  for (label, list) in [
+    ("Spindle speeds", "45 70 110 175 280 440 700 1100 "),
+    ("Spindle speeds", "1,100 700 440 280 175 110 70 45 45"),
+    ("Feeds", "0.05 0.08 0.12 0.16 0.20 0.25 0.32 0.40"),
+  ] {
+    fill(tab, "Lathe", [(label, list)])
+    expect_lasting(tab, made_up_lathe, "Spindle speeds", "¥15,105")
+  }
 }
 
 test "a small motor's power isn't overstated in a refusal" {
