@@ -80,8 +80,16 @@ pub fn Sheet.has_changes(self, part: Part) -> Bool {
   @typed.any((field, text) => field.part == part and text != @usual_text(field))
 }
 
+const made_up_speeds = Field.speeds.read_list(Field.speeds.initial)
+const made_up_feeds = Field.feeds.read_list(Field.feeds.initial)
+
 // Whether the speeds and feeds are still the ones that the page began with.
 pub fn Sheet.has_made_up_lathe(self) -> Bool {
+  // What counts is the lathe that a plan is made for, and not how it was typed.
+  claim if @lathe() returns lathe {
+    result == (lathe.speeds == made_up_speeds and lathe.feeds == made_up_feeds)
+  }
+
   @text(:speeds) == Field.speeds.initial and @text(:feeds) == Field.feeds.initial
 }
 

@@ -1,3 +1,5 @@
+import random { Rng }
+
 fn with_entries(entries: [(Field, Str)]) -> Sheet {
   var sheet = Sheet {}
   for (field, text) in entries { sheet.enter(field, text) }
@@ -156,4 +158,51 @@ test "a figure that can't be read is no mistake of the next step's" {
   field = each(Field.finished, Field.length)
   sheet.enter(field, "x", 1)
   expect sheet.mistakes().map(it => (it.field, it.step)) == [(field, 1)]
+}
+
+// Each of the made-up lathe's numbers, in some of the ways that it can be written.
+const speed_spellings: List<Text> = [
+  "45 045 ４５",
+  "70 ７０",
+  "110 0110",
+  "175",
+  "280 ２８０",
+  "440",
+  "700",
+  "1100 1,100 １，１００",
+]
+
+const feed_spellings: List<Text> = [
+  "0.05 .05 0.050", "0.08 ０．０８", "0.12", "0.16 .160", "0.2 0.20 ０。２", "0.25", "0.32",
+  "0.4 .4 0.400",
+]
+
+// Writes each number up to three times, in any order, with anything that separates them.
+fn respell(edit rng: Rng, numbers: [Text]) -> Text {
+  var written = List<Text>()
+  for spellings in numbers {
+    ways = spellings.words().list()
+    for _ in 0..=rng.below(3) { written.push(ways[rng.below(ways.size)]) }
+  }
+
+  rng.shuffle(edit written)
+  gaps = [" ", "  ", "\n", ", ", "、", "\u{3000}"]
+  written.map(word => word + gaps[rng.below(gaps.size)]).join("")
+}
+
+test "a list is made up if it has the first numbers in any form, and no fewer, others or mistake" (
+  seed: u32,
+) {
+  var rng = random.new(seed), sheet = Sheet {}
+  (field, numbers, other) =
+    each((Field.speeds, speed_spellings, "46"), (Field.feeds, feed_spellings, "0.051"))
+  sheet.enter(field, respell(edit rng, numbers))
+  expect sheet.has_made_up_lathe()
+
+  gone = rng.below(numbers.size)
+  fewer = numbers[..gone] + numbers[gone + 1..]
+  for changed in [fewer, fewer + [other], numbers + [other], numbers + ["x"], []] {
+    sheet.enter(field, respell(edit rng, changed))
+    expect not sheet.has_made_up_lathe()
+  }
 }
