@@ -90,7 +90,13 @@ pub fn Sheet.has_made_up_lathe(self) -> Bool {
     result == (lathe.speeds == made_up_speeds and lathe.feeds == made_up_feeds)
   }
 
-  @text(:speeds) == Field.speeds.initial and @text(:feeds) == Field.feeds.initial
+  @lists(:speeds, made_up_speeds) and @lists(:feeds, made_up_feeds)
+}
+
+// Whether a list holds just these numbers. One with a mistake holds none.
+fn Sheet.lists(self, field: Field, numbers: [Int]) -> Bool {
+  found = field.read_list(@text(field)) catch _ { return false }
+  found == numbers
 }
 
 // Another tab may just have removed a step, so this and the others below ignore one that isn't

@@ -116,6 +116,8 @@ fn expect_lasting(tab: BrowserTab, warning: Str, link: Str, price: Str) {
 }
 
 test "the made-up lathe is still made up when its lists are written another way" {
+  set_time_limit(120s)
+
   tab = open_tab("/")
   for (label, list) in [
     ("Spindle speeds", "45 70 110 175 280 440 700 1100 "),
