@@ -105,6 +105,9 @@ test "however it came to be in use, the made-up lathe is owned up to until anoth
 const made_up_lathe =
   "This is a made-up lathe. Copy in your own speeds, feeds, motor and dial before you cut or quote."
 
+const made_up_speeds = "The speeds are still made up. Copy in your own, and check the motor and the dial, before you cut or quote."
+const made_up_feeds = "The feeds are still made up. Copy in your own, and check the motor and the dial, before you cut or quote."
+
 // The page has just this warning and this quote, and so it has after a reload, and on paper.
 fn expect_lasting(tab: BrowserTab, warning: Str, link: Str, price: Str) {
   expect warnings(tab) == ["{warning} {link}"] and summary(tab, "price")[0] == price
@@ -127,6 +130,24 @@ test "the made-up lathe is still made up when its lists are written another way"
     fill(tab, "Lathe", [(label, list)])
     expect_lasting(tab, made_up_lathe, "Spindle speeds", "¥15,105")
   }
+}
+
+test "a half-entered lathe is warned of, with a link to the list that's still made up" {
+  set_time_limit(120s)
+
+  tab = open_tab("/")
+  fill(tab, "Lathe", [("Spindle speeds", "60 120 240 480")])
+  expect_lasting(tab, made_up_feeds, "Feeds", "¥16,185")
+  tab.click("Go to Feeds")
+  expect tab.is_focused("Feeds")
+
+  tab.type("Feeds", "0.1 0.2 0.3")
+  expect warnings(tab) == [] and summary(tab, "price")[0] == "¥17,100"
+
+  tab.type("Spindle speeds", "45 70 110 175 280 440 700 1100")
+  expect_lasting(tab, made_up_speeds, "Spindle speeds", "¥15,300")
+  tab.click("Go to Spindle speeds")
+  expect tab.is_focused("Spindle speeds")
 }
 
 test "a small motor's power isn't overstated in a refusal" {
