@@ -150,6 +150,39 @@ test "a half-entered lathe is warned of, with a link to the list that's still ma
   expect tab.is_focused("Spindle speeds")
 }
 
+type Listed = made_up | own | mistaken
+
+test "whatever the two lists hold and the job is, the page warns of just the lists that are made up" {
+  (speeds, feeds) = (each(Listed.all), each(Listed.all))
+  speeds_typed = match speeds {
+    :made_up => "1,100 700 440 280 175 110 70 45"
+    :own => "45 70 110 175 280 440 700"
+    :mistaken => "45 70 110 175 280 440 700 1100 x"
+  }
+
+  feeds_typed = match feeds {
+    :made_up => ".4 .32 .25 .2 .16 .12 .08 .05"
+    :own => "0.05 0.08 0.12 0.16 0.2 0.25 0.32 0.4 0.5"
+    :mistaken => "0.05 0.08 0.12 0.16 0.2 0.25 0.32 0,4"
+  }
+
+  due: List<Text> = match (speeds, feeds) {
+    (:made_up, :made_up) => ["{made_up_lathe} Spindle speeds"]
+    (:made_up, _) => ["{made_up_speeds} Spindle speeds"]
+    (_, :made_up) => ["{made_up_feeds} Feeds"]
+    else => []
+  }
+
+  tab = open_steps(three_steps, [(:speeds, speeds_typed), (:feeds, feeds_typed), (:motor, "3")])
+  expect tab.is_disabled("Print") == (speeds is :mistaken or feeds is :mistaken)
+
+  // The job is planned, then refused, and then has a mistake.
+  for start in ["50", "900", ""] {
+    tab.type("Starting diameter", start)
+    expect warnings(tab) == due
+  }
+}
+
 test "a small motor's power isn't overstated in a refusal" {
   // 37 W reach the spindle, and one division takes 39.
   tab = open_shaft()
