@@ -41,7 +41,7 @@ view Page() {
     <div class="workbench">
       <Form/>
       <main>
-        if bench.sheet.has_made_up_lathe() { <MadeUpLathe/> }
+        <MadeUpLathe/>
         match bench.outcome {
           :planned(ways) => <Results ways={ways}/>
           :refused(obstacle, shaft, lathe) => <Refused

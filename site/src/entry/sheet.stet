@@ -83,14 +83,18 @@ pub fn Sheet.has_changes(self, part: Part) -> Bool {
 const made_up_speeds = Field.speeds.read_list(Field.speeds.initial)
 const made_up_feeds = Field.feeds.read_list(Field.feeds.initial)
 
-// Whether the speeds and feeds are still the ones that the page began with.
-pub fn Sheet.has_made_up_lathe(self) -> Bool {
+// Whether the speeds are still the ones that the page began with.
+pub fn Sheet.has_made_up_speeds(self) -> Bool {
   // What counts is the lathe that a plan is made for, and not how it was typed.
-  claim if @lathe() returns lathe {
-    result == (lathe.speeds == made_up_speeds and lathe.feeds == made_up_feeds)
-  }
+  claim if @lathe() returns lathe { result == (lathe.speeds == made_up_speeds) }
 
-  @lists(:speeds, made_up_speeds) and @lists(:feeds, made_up_feeds)
+  @lists(:speeds, made_up_speeds)
+}
+
+pub fn Sheet.has_made_up_feeds(self) -> Bool {
+  claim if @lathe() returns lathe { result == (lathe.feeds == made_up_feeds) }
+
+  @lists(:feeds, made_up_feeds)
 }
 
 // Whether a list holds just these numbers. One with a mistake holds none.

@@ -197,12 +197,13 @@ test "a list is made up if it has the first numbers in any form, and no fewer, o
   (field, numbers, other) =
     each((Field.speeds, speed_spellings, "46"), (Field.feeds, feed_spellings, "0.051"))
   sheet.enter(field, respell(edit rng, numbers))
-  expect sheet.has_made_up_lathe()
+  expect sheet.has_made_up_speeds() and sheet.has_made_up_feeds()
 
   gone = rng.below(numbers.size)
   fewer = numbers[..gone] + numbers[gone + 1..]
   for changed in [fewer, fewer + [other], numbers + [other], numbers + ["x"], []] {
     sheet.enter(field, respell(edit rng, changed))
-    expect not sheet.has_made_up_lathe()
+    expect sheet.has_made_up_speeds() == (field is :feeds)
+    expect sheet.has_made_up_feeds() == (field is :speeds)
   }
 }

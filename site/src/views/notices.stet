@@ -66,10 +66,23 @@ view StepCautions(plan: Plan, about: Str) {
 
 // The page falls back on this lathe whenever the browser has no sheet that it can read.
 pub view MadeUpLathe() {
+  match (bench.sheet.has_made_up_speeds(), bench.sheet.has_made_up_feeds()) {
+    (true, true) => <Caution>
+      <strong>"This is a made-up lathe. "</strong>
+      "Copy in your own speeds, feeds, motor and dial before you cut or quote. "
+      <span class="screen-only"><FieldLink field={:speeds}/></span>
+    </Caution>
+    (true, false) => <MadeUpList field={:speeds} name="speeds"/>
+    (false, true) => <MadeUpList field={:feeds} name="feeds"/>
+    (false, false) => {}
+  }
+}
+
+view MadeUpList(field: Field, name: Str) {
   <Caution>
-    <strong>"This is a made-up lathe. "</strong>
-    "Copy in your own speeds, feeds, motor and dial before you cut or quote. "
-    <span class="screen-only"><FieldLink field={:speeds}/></span>
+    <strong>"The {name} are still made up. "</strong>
+    "Copy in your own, and check the motor and the dial, before you cut or quote. "
+    <span class="screen-only"><FieldLink field={field}/></span>
   </Caution>
 }
 
