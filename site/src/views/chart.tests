@@ -1,5 +1,5 @@
 import test_tabs { BrowserTab, css, open_tab, wait }
-import ../workshop { fill, measure, open_shaft, open_steps, toggle_levers }
+import ../workshop { fill, measure, open_shaft, open_steps, summary, toggle_levers }
 
 with test_tabs
 
@@ -141,4 +141,38 @@ test "so does a first cut that's held back for a deeper one" {
   expect tab.has_text(css(".chart .lead"), "It goes at 43.75 mm/min, and by itself could go at 56.")
   tab.click("2 Rough")
   expect tab.has_text(css(".chart .lead"), "and takes the quickest, at 43.75 mm/min.")
+}
+
+fn line(tab: BrowserTab) -> Text { tab.texts(css(".chart output"))[0] }
+
+test "the slowest speed isn't called allowed when it's too fast, though the pass can use it" {
+  tab = open_steps([("99", "120", "1.6")], [(:start, "100"), (:speeds, "700 1100")])
+  expect line(tab)
+    == "700 rpm, 0.32 mm/rev: 0.646 kW, too fast for the metal, but the lathe has nothing slower"
+  expect tab.attribute(css(".dot:nth-of-type(7)"), "data-tip") == line(tab)
+  expect tab.has_text(css(".chart .lead"), "Pass 1 can use 7 of the 16,")
+  expect tab.count(css(".dot.allowed")) == 7 and summary(tab, "price")[0] == "¥11,985"
+  tab.type("Try a speed", "1100")
+  expect line(tab).ends_with("kW, too fast for the metal")
+}
+
+test "nor is the finest feed, on a pass that it's too coarse for" {
+  tab = open_tab("/")
+  fill(tab, "Lathe", [("Feeds", "0.2 0.4")])
+  expect line(tab) == "440 rpm, 0.20 mm/rev: 1.09 kW, allowed"
+  tab.click("5 Finish")
+  expect line(tab)
+    == "1100 rpm, 0.20 mm/rev: 0.206 kW, too coarse a feed, but the lathe has nothing finer"
+  expect summary(tab, "price")[0] == "¥15,615"
+}
+
+test "a setting that's over both limits says both" {
+  tab = open_steps(
+    [("99", "120", "1.6")],
+    [(:start, "100"), (:speeds, "700 1100"), (:feeds, "0.2 0.4")],
+  )
+  tab.click("2 Finish")
+  expect line(tab)
+    == "700 rpm, 0.20 mm/rev: 0.402 kW, too fast for the metal, but the lathe has nothing slower; too coarse a feed, but the lathe has nothing finer"
+  expect summary(tab, "price")[0] == "¥11,760"
 }
