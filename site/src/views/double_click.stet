@@ -13,7 +13,12 @@ var last_removal: Removal? = none
 // Notes the click that has just removed a step.
 pub fn begin(click: PointerEvent) {
   steps_left = bench.sheet.step_count()
-  @last_removal = Removal { x: click.client_x, y: click.client_y, time: click.time_stamp, steps_left }
+  @last_removal = Removal {
+    x: click.client_x,
+    y: click.client_y,
+    time: click.time_stamp,
+    steps_left,
+  }
 }
 
 // Whether this click is the rest of that one. A key never is, and nor is a click after Undo.
