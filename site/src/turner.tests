@@ -398,6 +398,50 @@ test "a figure is shown on the side of its limit that it's said to be on, howeve
   }
 }
 
+// What each dot has to say, going through the feeds for each speed in turn.
+fn verdicts(job: Job, lathe: Lathe, row: Row) -> List<Text> {
+  feeds = lathe.feeds.sorted()
+  lathe.speeds.sorted()
+    .flat_map(rpm => feeds.map(feed => model.verdict(job, lathe, row, rpm, feed)))
+}
+
+const charted_jobs = 40
+
+test "the chart gives every setting the model's verdict, on the first pass and the last" {
+  (job, lathe) = samples.draw(each(0..charted_jobs))
+  :ways(ways) = model.answer(job, lathe) else return
+  rows = model.quickest(ways, lathe)
+  tab = open_job(stepped(job), lathe)
+  for i in [0, rows.size - 1] {
+    tab.click(column(tab, "Pass")[i])
+    due = verdicts(job, lathe, rows[i])
+    for at, verdict in due {
+      tip = tab.attribute(css(".dot:nth-of-type({at + 1})"), "data-tip") else never
+      expect tip.cut_text(" kW, ").1 == verdict
+    }
+
+    expect tab.texts(css(".chart output"))[0].cut_text(" kW, ").1
+      == model.verdict(job, lathe, rows[i], rows[i].rpm, rows[i].feed)
+    usable = due.count(it => it == "allowed" or it.contains("but the lathe has nothing"))
+    expect tab.count(css(".dot.allowed")) == usable
+    expect tab.has_text(css(".chart .lead"), "can use {usable} of the {due.size},")
+  }
+}
+
+test "those jobs meet all seven verdicts" {
+  var seen = Set<Text>()
+  for seed in 0..charted_jobs {
+    (job, lathe) = samples.draw(seed)
+    :ways(ways) = model.answer(job, lathe) else continue
+    rows = model.quickest(ways, lathe)
+    for i in [0, rows.size - 1] {
+      for verdict in verdicts(job, lathe, rows[i]) { seen.add(verdict) }
+    }
+  }
+
+  expect seen.size == 7
+}
+
 test "the chart blames the kept levers for just those passes that are slower for them" {
   (job, free) = samples.draw(each(0..30))
   lathe = Lathe { ..free, keeps_levers: true }

@@ -94,6 +94,26 @@ fn at(job: Job, it: Row, rpm: Int, feed: Int) -> Row {
   Row { ..it, rpm, feed, watts: watts(job, it.before, it.after, rpm, feed), seconds }
 }
 
+// What the chart has to say of taking this pass at some setting.
+pub fn verdict(job: Job, lathe: Lathe, it: Row, rpm: Int, feed: Int) -> Text {
+  is_fast = surface_speed(it.before, rpm) > speed_limit(job, it.is_finish) * 1_000_000
+  is_coarse = feed > job.figures.heaviest_feed or (it.is_finish and ra(job, feed) > job.roughness)
+  if at(job, it, rpm, feed).watts > available_watts(lathe) { return "too much for the motor" }
+  if is_fast and lathe.speeds.any(other => other < rpm) { return "too fast for the metal" }
+  if is_coarse and lathe.feeds.any(other => other < feed) { return "too coarse a feed" }
+
+  var faults = List<Text>()
+  if is_fast {
+    faults.push("too fast for the metal, but the lathe has nothing slower")
+  }
+
+  if is_coarse {
+    faults.push("too coarse a feed, but the lathe has nothing finer")
+  }
+
+  if faults.is_empty() { "allowed" } else { faults.join("; ") }
+}
+
 // Rough cuts all take the first one's setting. If that's too much for the motor on any of them, the
 // first is worked out again for a lighter setting, until there's one that isn't.
 fn with_levers_kept(job: Job, lathe: Lathe, rows: [Row]) -> List<Row> {

@@ -2,6 +2,7 @@
 import ../rules/cutting { Cut, Setting, Verdict }
 import ../rules/job { Job }
 import ../rules/lathe { Lathe }
+import ../rules/physics
 import ../rules/plan { Pass }
 import ../words
 
@@ -36,6 +37,20 @@ table describe(verdict: Verdict) -> Str {
   :over_power => "too much for the motor"
   :too_fast   => "too fast for the metal"
   :too_coarse => "too coarse a feed"
+}
+
+// The harm that mustn't happen: a learner taking a setting that's over a limit for a good one.
+pub proof fn allowed_is_within_every_limit(job: Job, lathe: Lathe, cut: Cut, setting: Setting) {
+  spec said = describe(cutting.limits(job, lathe, cut).verdict(setting))
+  spec speed = if cut.kind is :rough { job.figures.rough_speed } else { job.figures.finish_speed }
+
+  claim (said == "allowed")
+    == (physics.is_within_speed(speed, cut.before, setting.rpm)
+      and setting.feed <= job.figures.heaviest_feed
+      and (cut.kind is :rough or physics.is_smooth_enough(job, setting.feed))
+      and physics.is_within_whole_watts(
+        job, lathe, cut.before, cut.after, setting.rpm, setting.feed,
+      ))
 }
 
 fn tip(job: Job, cut: Cut, setting: Setting, verdict: Verdict) -> Text {
