@@ -219,7 +219,7 @@ proof fn limits_are_exact(job: Job, lathe: Lathe, cut: Cut) {
   limits_are_no_tighter_than_needed(job, lathe, cut)
 }
 
-// What the chart says of each of the lathe's settings is true.
+// The verdict on each of the lathe's settings is true. `:allowed` means that a pass may use it.
 pub proof fn verdicts_are_true(job: Job, lathe: Lathe, cut: Cut, setting: Setting) {
   spec rpm = setting.rpm
   spec feed = setting.feed

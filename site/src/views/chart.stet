@@ -32,16 +32,26 @@ fn Axis.ticks(self, values: List<Int>, gap: F64) -> List<Int> {
   kept
 }
 
-table describe(verdict: Verdict) -> Str {
-  :allowed    => "allowed"
-  :over_power => "too much for the motor"
-  :too_fast   => "too fast for the metal"
-  :too_coarse => "too coarse a feed"
+// A pass may use the slowest speed and the finest feed even when they're over its limits.
+fn describe(job: Job, cut: Cut, setting: Setting, verdict: Verdict) -> Str {
+  is_fast = setting.rpm > cutting.top_rpm(job, cut)
+  is_coarse = setting.feed > cutting.top_feed(job, cut.kind)
+  wording(verdict, is_fast, is_coarse)
+}
+
+table wording(verdict: Verdict, is_fast: Bool, is_coarse: Bool) -> Str {
+  :over_power | _     | _     => "too much for the motor"
+  :too_fast   | _     | _     => "too fast for the metal"
+  :too_coarse | _     | _     => "too coarse a feed"
+  :allowed    | false | false => "allowed"
+  :allowed    | true  | false => "too fast for the metal, but the lathe has nothing slower"
+  :allowed    | false | true  => "too coarse a feed, but the lathe has nothing finer"
+  :allowed    | true  | true  => "too fast for the metal, but the lathe has nothing slower; too coarse a feed, but the lathe has nothing finer"
 }
 
 // The harm that mustn't happen: a learner taking a setting that's over a limit for a good one.
 pub proof fn allowed_is_within_every_limit(job: Job, lathe: Lathe, cut: Cut, setting: Setting) {
-  spec said = describe(cutting.limits(job, lathe, cut).verdict(setting))
+  spec said = describe(job, cut, setting, cutting.limits(job, lathe, cut).verdict(setting))
   spec speed = if cut.kind is :rough { job.figures.rough_speed } else { job.figures.finish_speed }
 
   claim (said == "allowed")
@@ -55,7 +65,7 @@ pub proof fn allowed_is_within_every_limit(job: Job, lathe: Lathe, cut: Cut, set
 
 fn tip(job: Job, cut: Cut, setting: Setting, verdict: Verdict) -> Text {
   power = words.exact_kw(cutting.watts(job, cut, setting))
-  "{setting.rpm} rpm, {words.mm(setting.feed)} mm/rev: {power} kW, {describe(verdict)}"
+  "{setting.rpm} rpm, {words.mm(setting.feed)} mm/rev: {power} kW, {describe(job, cut, setting, verdict)}"
 }
 
 pub view Chart(job: Job, lathe: Lathe, pass: Pass, number: Int) {
