@@ -53,6 +53,7 @@ test "a bar's parts are as long as their times" {
 
 test "picking the quickest way goes on following whichever is quickest" {
   tab = open_shaft()
+  if each(false, true) { tab.click(css(".way", showing: "4 rough cuts")) }
   tab.click("3 rough cuts, 4:29")
   fill(tab, "Lathe", [("Time between passes", "60")])
   expect column(tab, "Wind in") == ["+47", "+48", "+5"]
