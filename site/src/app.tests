@@ -1,5 +1,5 @@
 import test_tabs { css, open_tab }
-import ./workshop { column, fill, open_shaft, open_steps, summary }
+import ./workshop { column, fill, open_part, open_shaft, open_steps, price, summary, turning_time }
 
 with test_tabs
 
@@ -29,7 +29,7 @@ test "a speed may have a thousands comma" {
   fill(tab, "Lathe", [("Spindle speeds", speeds)])
   expect column(tab, "rpm") == ["70", "70", "70", "70", "1100"]
   expect summary(tab, "passes") == ["5", "4 rough, 1 finish"]
-  expect summary(tab, "time")[0] == "24:03" and summary(tab, "price")[0] == "¥31,245"
+  expect turning_time(tab) == "24:03" and price(tab) == "¥31,245"
 }
 
 test "speeds with only commas between them are refused, and stay to be corrected" {
@@ -59,7 +59,7 @@ test "a diameter dial reaches a size that a radius dial can't" {
   tab = open_shaft()
   tab.type("Finished diameter", "40.05")
   expect summary(tab, "size") == ["Ø40.10", "0.05 mm over"]
-  fill(tab, "Lathe", [])
+  open_part(tab, "Lathe")
   tab.click("Diameter")
   expect summary(tab, "size") == ["Ø40.05", "Exactly to size"]
 }
@@ -96,7 +96,7 @@ test "what's typed is still there after a reload" {
   tab.type("Length to turn", "200")
   tab.reload()
   expect tab.value("Length to turn") == "200"
-  expect summary(tab, "time")[0] == "7:35"
+  expect turning_time(tab) == "7:35"
 }
 
 test "the page still works when the browser can't save" {
@@ -126,15 +126,14 @@ test "a printout lists every step, and its quote is that of one job" {
     "S45C Ø50 → Ø40 × 120 mm, Ra 6.3; Ø32 × 70 mm, Ra 1.6; Ø25 × 30 mm, Ra 1.6. Carbide tool, 0.4 mm nose.",
   ]
   expect tab.texts(css(".amount")) == ["¥1,500", "¥6,315", "¥900", "¥7,200", "¥15,915"]
-  expect summary(tab, "time")[0] == "7:01"
-    and summary(tab, "price") == ["¥15,915", "¥1,327 a piece"]
+  expect turning_time(tab) == "7:01" and summary(tab, "price") == ["¥15,915", "¥1,327 a piece"]
 }
 
 test "every part of the page fits a phone" {
   tab = open_tab("/")
   tab.resize(360, 740)
   for part in ["Job", "Metal", "Lathe", "Price"] {
-    fill(tab, part, [])
+    open_part(tab, part)
     expect not tab.overflows_horizontally(css("html"))
   }
 }

@@ -1,6 +1,6 @@
 import random
 import test_tabs { BrowserTab, css, open_tab, wait }
-import ./workshop { fill, notices, open_job, open_shaft, save_as, summary }
+import ./workshop { book_column, fill, notices, open_job, open_part, open_shaft, price, save_as }
 
 with test_tabs
 
@@ -48,7 +48,7 @@ test "whatever is done, the job that was last typed is on the bench, or Undo lea
       :choose_metal => fill(office, "Job", [("Metal to cut", "FC250 cast iron")])
       :choose_tool => fill(office, "Job", [("Tool", "High-speed steel")])
       :use_handbook => {
-        fill(office, "Job", [])
+        open_part(office, "Job")
         if office.is_visible("Use the handbook's") { office.click("Use the handbook's") }
       }
       :change_lathe_and_rate => {
@@ -70,7 +70,7 @@ test "whatever is done, the job that was last typed is on the bench, or Undo lea
     ("Metal", "Roughing speed", last_typed),
     ("Lathe", "Reading at touch", last_touch),
   ] {
-    fill(office, part, [])
+    open_part(office, part)
     expect office.value(label) == "{figure}"
   }
 }
@@ -127,18 +127,18 @@ test "whatever is done, the rate is as it was last typed, and each job keeps its
       :reload => tab.reload()
     }
 
-    fill(tab, "Price", [])
+    open_part(tab, "Price")
     expect tab.value("Shop rate") == rate
 
     // A notice that stays, for its Undo, has to stay true.
     wait(6s)
-    today = summary(office, "price")[0]
+    today = price(office)
     for notice in notices(office) {
       expect notice.starts_with("Took the handbook's")
-        or quoted.any(((name, price)) => notice == opening_notice(name, price, today))
+        or quoted.any(((name, yen)) => notice == opening_notice(name, yen, today))
     }
   }
 
   office.click("Job book")
-  expect office.texts(css(".book tbody tr > :nth-child(4)")) == quoted.map(job => job.1)
+  expect book_column(office, "Price") == quoted.map(job => job.1)
 }

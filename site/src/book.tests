@@ -1,5 +1,7 @@
 import test_tabs { BrowserTab, css, open_tab, wait }
-import ./workshop { column, fill, notices, open_job, open_steps, save_as, summary }
+import ./workshop {
+  book_column, column, fill, notices, open_job, open_part, open_steps, price, save_as,
+}
 
 with test_tabs
 
@@ -15,16 +17,16 @@ fn open_with_pump_shaft() -> BrowserTab {
 fn quote_another_job_at_a_higher_rate(tab: BrowserTab) {
   fill(tab, "Job", [("Finished diameter", "40")])
   fill(tab, "Price", [("Shop rate", "6000"), ("Pieces", "3"), ("Material for each piece", "900")])
-  expect summary(tab, "price")[0] == "¥6,230"
+  expect price(tab) == "¥6,230"
 }
 
 // The finished diameter, the pieces, the material, the shop's rate and the quote.
 fn figures(tab: BrowserTab) -> List<Text> {
-  fill(tab, "Job", [])
+  open_part(tab, "Job")
   diameter = tab.value("Finished diameter")
-  fill(tab, "Price", [])
+  open_part(tab, "Price")
   typed = ["Pieces", "Material for each piece", "Shop rate"].map(label => tab.value(label))
-  [diameter] + typed + [summary(tab, "price")[0]]
+  [diameter] + typed + [price(tab)]
 }
 
 test "a repeat order is priced at today's rate, and the book keeps what was quoted" {
@@ -36,7 +38,7 @@ test "a repeat order is priced at today's rate, and the book keeps what was quot
   tab.reload()
   expect figures(tab) == ["32", "12", "600", "6000", "¥17,740"]
   tab.click("Job book")
-  expect tab.texts(css(".book tbody tr > :nth-child(4)")) == ["¥15,105"]
+  expect book_column(tab, "Price") == ["¥15,105"]
 }
 
 test "Undo outlasts a new rate, and leaves it as it is" {
@@ -44,7 +46,7 @@ test "Undo outlasts a new rate, and leaves it as it is" {
   quote_another_job_at_a_higher_rate(tab)
   open_job(tab, "Pump shaft")
   tab.type("Shop rate", "7000")
-  expect summary(tab, "price")[0] == "¥19,498"
+  expect price(tab) == "¥19,498"
   expect notices(tab) == ["{opened} It was quoted at ¥15,105, and comes to ¥19,498 today."]
   tab.click("Undo")
   expect figures(tab) == ["40", "3", "900", "7000", "¥6,819"]
@@ -115,7 +117,7 @@ test "an old job opens with one step, and a stepped one with all its steps and p
   tab.reload()
 
   open_job(tab, "Pump shaft")
-  expect column(tab, "Step").join("") == "11111" and summary(tab, "price")[0] == "¥17,740"
+  expect column(tab, "Step").join("") == "11111" and price(tab) == "¥17,740"
   tab.click("Job book")
   tab.type("Search the book", "Ø25")
   expect tab.texts(css(".book tbody .link")) == ["Stepped"]

@@ -1,8 +1,8 @@
 // Keeping the levers where they are while roughing, on the lathe of a first visit.
 import test_tabs { BrowserTab, css, open_tab }
 import ./workshop {
-  column, fill, levers_box, notices, open_job, open_longest, open_steps, save_as, summary,
-  toggle_levers,
+  book_column, column, fill, levers_box, notices, open_job, open_longest, open_part, open_steps,
+  save_as, summary, toggle_levers, totals, turning_time,
 }
 
 with test_tabs
@@ -13,23 +13,20 @@ fn settings(tab: BrowserTab) -> List<Text> {
   List.filled_by(speeds.size, i => "{speeds[i]} {feeds[i]}")
 }
 
-// A piece's time, and the quote.
-fn totals(tab: BrowserTab) -> List<Text> { [summary(tab, "time")[0], summary(tab, "price")[0]] }
-
 fn is_ticked(tab: BrowserTab) -> Bool {
-  fill(tab, "Lathe", [])
+  open_part(tab, "Lathe")
   tab.is_checked(levers_box)
 }
 
 test "the starting job's rough cuts all take the first one's speed and feed" {
   tab = open_tab("/")
-  expect not is_ticked(tab) and totals(tab) == ["6:07", "¥15,105"]
+  expect not is_ticked(tab) and totals(tab) == ["5", "6:07", "¥15,105"]
   expect settings(tab) == ["440 0.25", "440 0.32", "440 0.32", "700 0.25", "1100 0.12"]
   toggle_levers(tab)
   expect column(tab, "Dial") == ["43", "7", "51", "15", "20"]
   expect settings(tab) == ["440 0.25", "440 0.25", "440 0.25", "440 0.25", "1100 0.12"]
   expect column(tab, "Cutting")[..4] == ["1:06", "1:06", "1:06", "1:06"]
-  expect totals(tab) == ["6:59", "¥15,885"] and summary(tab, "price")[1] == "¥1,324 a piece"
+  expect totals(tab) == ["5", "6:59", "¥15,885"] and summary(tab, "price")[1] == "¥1,324 a piece"
   tab.click("4 Rough")
   expect tab.texts(css(".levers dd")) == ["440", "0.25", "Ø32.50"]
 }
@@ -40,20 +37,20 @@ test "the other ways' times follow, and a pick outlasts ticking and unticking" {
   expect tab.texts(css(".way .time")) == ["6:59", "7:15", "8:27", "9:39", "10:51", "12:03"]
   tab.click("6 rough cuts, 8:27")
   expect settings(tab) == List<Text>.filled(6, "440 0.32") + ["1100 0.12"]
-  expect totals(tab) == ["8:27", "¥17,205"]
+  expect totals(tab) == ["7", "8:27", "¥17,205"]
   toggle_levers(tab)
-  expect settings(tab).size == 7 and totals(tab) == ["7:20", "¥16,200"]
+  expect settings(tab).size == 7 and totals(tab) == ["7", "7:20", "¥16,200"]
   toggle_levers(tab)
-  expect totals(tab) == ["8:27", "¥17,205"]
+  expect totals(tab) == ["7", "8:27", "¥17,205"]
 }
 
 test "another number of rough cuts may become the quickest" {
   tab = open_steps([("27", "200", "1.6")], [(:start, "40")])
-  expect summary(tab, "passes")[1] == "3 rough, 1 finish" and totals(tab)[0] == "6:35"
+  expect summary(tab, "passes")[1] == "3 rough, 1 finish" and turning_time(tab) == "6:35"
   toggle_levers(tab)
   expect column(tab, "To Ø mm") == ["36.90", "33.80", "30.70", "27.50", "27.00"]
   expect settings(tab)[..4] == List<Text>.filled(4, "700 0.32")
-    and totals(tab) == ["6:47", "¥15,705"]
+    and totals(tab) == ["5", "6:47", "¥15,705"]
   expect tab.is_visible("3 rough cuts, 7:09") and tab.has_text("4 rough cuts, 6:47", "quickest")
 }
 
@@ -66,16 +63,16 @@ test "each step has its own setting, and the readings and finishing cuts don't c
     == ["440 0.25", "440 0.25", "700 0.25", "700 0.25", "700 0.32", "700 0.32"]
   expect headings.map(heading => column(tab, heading)) == columns
     and settings(tab)[6..] == finishing
-  expect totals(tab) == ["7:02", "¥15,930"]
+  expect totals(tab) == ["9", "7:02", "¥15,930"]
 }
 
 test "a job with one rough cut, or none, is the same either way" {
   tab = open_tab("/")
   if each(false, true) { toggle_levers(tab) }
   fill(tab, "Job", [("Finished diameter", "46")])
-  expect settings(tab) == ["440 0.32", "700 0.12"] and totals(tab)[0] == "2:58"
+  expect settings(tab) == ["440 0.32", "700 0.12"] and turning_time(tab) == "2:58"
   tab.type("Finished diameter", "49.6")
-  expect column(tab, "Pass") == ["1 Finish"] and totals(tab)[0] == "1:46"
+  expect column(tab, "Pass") == ["1 Finish"] and turning_time(tab) == "1:46"
 }
 
 test "the first cut's setting gives way, if a later cut would be too much for the motor at it" {
@@ -120,7 +117,7 @@ test "the box is remembered, and opening a job or pressing Undo leaves it alone"
   tab.click("Undo")
   expect is_ticked(tab) and summary(tab, "size")[0] == "Ø46.00"
   tab.click("Job book")
-  expect tab.texts(css(".book tbody tr > :nth-child(4)")) == ["¥15,105"]
+  expect book_column(tab, "Price") == ["¥15,105"]
 }
 
 test "Undo outlasts unticking in another tab, and a job that was saved ticked doesn't tick it" {
@@ -134,7 +131,7 @@ test "Undo outlasts unticking in another tab, and a job that was saved ticked do
   office.click("Undo")
   expect not is_ticked(office) and summary(office, "size")[0] == "Ø46.00"
   open_job(office, "Shafts")
-  expect not is_ticked(shop) and totals(office) == ["6:07", "¥15,105"]
+  expect not is_ticked(shop) and totals(office) == ["5", "6:07", "¥15,105"]
 }
 
 test "a lathe that was stored before there was a box opens unticked" {
@@ -142,5 +139,5 @@ test "a lathe that was stored before there was a box opens unticked" {
   stored = `{"metal":"s45c","tool":"carbide","scale":"radius","typed":[["handling","30"]],"later_steps":[]}`
   tab.store(:local, "sheet", stored)
   tab.reload()
-  expect not is_ticked(tab) and totals(tab) == ["6:57", "¥15,855"]
+  expect not is_ticked(tab) and totals(tab) == ["5", "6:57", "¥15,855"]
 }

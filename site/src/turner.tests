@@ -9,7 +9,7 @@ import ./rules/lathe { Lathe }
 import ./rules/model { Row }
 import ./rules/planner { Refusal }
 import ./rules/samples { stepped }
-import ./workshop { column, enter_steps, measure, open_sheet, summary }
+import ./workshop { column, enter_steps, measure, open_sheet, price, summary }
 
 with test_tabs
 
@@ -161,7 +161,7 @@ fn expect_summary(tab: BrowserTab, job: Shaft, lathe: Lathe, rows: [Row]) {
     == [clock(seconds), "{clock(rows.sum(row => row.seconds))} of it cutting"]
 
   // The first sheet has 12 pieces at ¥1.25 a second, and ¥9,600 to set up, load and buy the metal.
-  expect summary(tab, "price")[0] == "¥{(9600 + 15 * seconds).with_commas()}"
+  expect price(tab) == "¥{(9600 + 15 * seconds).with_commas()}"
   expect tab.texts(css(".working"))[1] == "12 × {clock(seconds)}"
 }
 

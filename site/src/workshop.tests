@@ -1,4 +1,4 @@
-// Steps that the page tests share.
+// The helpers that the page tests share. Look here before you write another.
 import json
 import test_tabs { BrowserTab, css, open_blank_tab, wait }
 import ./entry/fields { Field }
@@ -59,8 +59,11 @@ pub fn open_sheet(sheet: Sheet) -> BrowserTab {
   tab
 }
 
+// Shows one of the form's four parts.
+pub fn open_part(tab: BrowserTab, part: Str) { tab.click(css("[role=tab]", text: part)) }
+
 pub fn fill(tab: BrowserTab, part: Str, entries: [(Str, Str)]) {
-  tab.click(css("[role=tab]", text: part))
+  open_part(tab, part)
   for (label, text) in entries { tab.type(label, text) }
 }
 
@@ -80,7 +83,7 @@ pub const levers_box = "Keep the levers while roughing"
 
 // Ticks the box, or unticks it.
 pub fn toggle_levers(tab: BrowserTab) {
-  fill(tab, "Lathe", [])
+  open_part(tab, "Lathe")
   tab.click(levers_box)
 }
 
@@ -92,6 +95,7 @@ pub fn save_as(tab: BrowserTab, name: Str) {
   tab.click("Close")
 }
 
+// Opens a job from the book.
 pub fn open_job(tab: BrowserTab, name: Str) {
   tab.click("Job book")
   tab.click("Open {name}")
@@ -103,10 +107,27 @@ pub fn notices(tab: BrowserTab) -> List<Text> { tab.texts(css("[data-kind] > spa
 // The two lines of one of the summary's figures.
 pub fn summary(tab: BrowserTab, id: Str) -> List<Text> { tab.texts(css("#{id} dd")) }
 
+pub fn turning_time(tab: BrowserTab) -> Text { summary(tab, "time")[0] }
+
+pub fn price(tab: BrowserTab) -> Text { summary(tab, "price")[0] }
+
+// The number of passes, a piece's time and the price, or nothing if there's no plan.
+pub fn totals(tab: BrowserTab) -> List<Text> {
+  tab.texts(css("#passes dt + dd, #time dt + dd, #price dt + dd"))
+}
+
 // The column of the table of passes that has this heading.
-pub fn column(tab: BrowserTab, heading: Str) -> List<Text> {
-  at = tab.texts(css(".passes thead th")).find(heading) else panic("no column is headed {heading}")
-  tab.texts(css(".passes tbody tr > :nth-child({at + 1})"))
+pub fn column(tab: BrowserTab, heading: Str) -> List<Text> { cells_under(tab, ".passes", heading) }
+
+// The same for the job book, which has to be open.
+pub fn book_column(tab: BrowserTab, heading: Str) -> List<Text> {
+  cells_under(tab, ".book", heading)
+}
+
+fn cells_under(tab: BrowserTab, within: Str, heading: Str) -> List<Text> {
+  headings = tab.texts(css("{within} thead th"))
+  at = headings.find(heading) else panic("no column is headed {heading}")
+  tab.texts(css("{within} tbody tr > :nth-child({at + 1})"))
 }
 
 // A number from the drawing, to the nearest hundredth.

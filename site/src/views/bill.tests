@@ -1,5 +1,5 @@
 import test_tabs { css }
-import ../workshop { fill, open_shaft, summary }
+import ../workshop { fill, open_shaft, price, summary, turning_time }
 
 with test_tabs
 
@@ -22,14 +22,14 @@ test "the quote shows its working, and adds up" {
 test "the quote follows the way that's picked" {
   // 12 pieces at ¥1.25 a second, with ¥1,500 to set up, ¥900 to load and ¥7,200 of metal.
   tab = open_shaft()
-  expect summary(tab, "price")[0] == "¥13,635"
+  expect price(tab) == "¥13,635"
   tab.click("2 rough cuts, 4:45")
-  expect summary(tab, "price")[0] == "¥13,875"
+  expect price(tab) == "¥13,875"
 }
 
 test "a mistake in the price takes away the quote, and leaves the plan" {
   tab = open_shaft()
   fill(tab, "Price", [("Pieces", "0")])
-  expect summary(tab, "price")[0] == "—" and summary(tab, "time")[0] == "4:29"
+  expect price(tab) == "—" and turning_time(tab) == "4:29"
   expect tab.texts(css(".bill li")) == ["Pieces: Enter a whole number from 1 to 100,000."]
 }

@@ -1,5 +1,5 @@
 import test_tabs { BrowserTab, css, open_tab, wait }
-import ../workshop { fill, measure, open_shaft, open_steps, summary, toggle_levers }
+import ../workshop { fill, measure, open_part, open_shaft, open_steps, price, toggle_levers }
 
 with test_tabs
 
@@ -104,7 +104,7 @@ test "every tooltip on the page can be had from the chart's two lists, for any p
 test "a setting that was tried is dropped when the lathe no longer has it" {
   tab = open_shaft()
   tab.type("Try a speed", "800")
-  fill(tab, "Lathe", [])
+  open_part(tab, "Lathe")
   tab.press_in("Spindle speeds", "backspace")
   expect tab.value("Spindle speeds") == "100 200 400 80"
   expect tab.value("Try a speed") == "400"
@@ -151,7 +151,7 @@ test "the slowest speed isn't called allowed when it's too fast, though the pass
     == "700 rpm, 0.32 mm/rev: 0.646 kW, too fast for the metal, but the lathe has nothing slower"
   expect tab.attribute(css(".dot:nth-of-type(7)"), "data-tip") == line(tab)
   expect tab.has_text(css(".chart .lead"), "Pass 1 can use 7 of the 16,")
-  expect tab.count(css(".dot.allowed")) == 7 and summary(tab, "price")[0] == "¥11,985"
+  expect tab.count(css(".dot.allowed")) == 7 and price(tab) == "¥11,985"
   tab.type("Try a speed", "1100")
   expect line(tab).ends_with("kW, too fast for the metal")
 }
@@ -163,7 +163,7 @@ test "nor is the finest feed, on a pass that it's too coarse for" {
   tab.click("5 Finish")
   expect line(tab)
     == "1100 rpm, 0.20 mm/rev: 0.206 kW, too coarse a feed, but the lathe has nothing finer"
-  expect summary(tab, "price")[0] == "¥15,615"
+  expect price(tab) == "¥15,615"
 }
 
 test "a setting that's over both limits says both" {
@@ -174,5 +174,5 @@ test "a setting that's over both limits says both" {
   tab.click("2 Finish")
   expect line(tab)
     == "700 rpm, 0.20 mm/rev: 0.402 kW, too fast for the metal, but the lathe has nothing slower; too coarse a feed, but the lathe has nothing finer"
-  expect summary(tab, "price")[0] == "¥11,760"
+  expect price(tab) == "¥11,760"
 }

@@ -1,11 +1,7 @@
 import test_tabs { BrowserTab, css, open_tab, wait }
-import ../workshop { click_twice, column, notices, open_longest, open_steps, summary }
+import ../workshop { click_twice, column, notices, open_longest, open_steps, price, summary, totals }
 
 with test_tabs
-
-fn totals(tab: BrowserTab) -> List<Text> {
-  tab.texts(css("#passes dt + dd, #time dt + dd, #price dt + dd"))
-}
 
 test "a shaft is typed in, a step at a time" {
   tab = open_tab("/")
@@ -75,8 +71,6 @@ test "steps are removed down to one, even the one on show, and come back one at 
 fn diameters(tab: BrowserTab) -> List<Text> {
   List.filled_by(tab.count(css(".step")), step => tab.value(css("#field-finished-{step}")))
 }
-
-fn price(tab: BrowserTab) -> Text { summary(tab, "price")[0] }
 
 const fine_steps: List<(Text, Text, Text)> = [
   ("40", "120", "1.6"), ("32", "70", "1.6"), ("25", "30", "1.6"),

@@ -3,7 +3,10 @@ import test_tabs { BrowserTab, css, open_blank_tab, open_tab, wait }
 import time
 import ../book { Entry }
 import ../entry/fields as form_fields { Field }
-import ../workshop { click_twice, column, fill, notices, open_shaft, open_steps, save_as, summary }
+import ../workshop {
+  book_column, click_twice, column, fill, notices, open_job, open_shaft, open_steps, price, save_as,
+  summary,
+}
 
 with test_tabs
 
@@ -19,8 +22,8 @@ test "saved jobs are listed, newest first, at the prices that were quoted" {
   tab.click("Job book")
   expect names(tab) == ["One spare", "Shafts"]
   expect tab.texts(css(".work"))[0] == "S45C Ø50 → Ø40 × 100"
-  expect tab.texts(css(".book tbody tr > :nth-child(3)")) == ["1", "12"]
-  expect tab.texts(css(".book tbody tr > :nth-child(4)")) == ["¥2,512", "¥13,635"]
+  expect book_column(tab, "Pieces") == ["1", "12"]
+  expect book_column(tab, "Price") == ["¥2,512", "¥13,635"]
   for order in [["One spare", "Shafts"], ["Shafts", "One spare"]] {
     tab.click(css(".book th button", text: "Price"))
     expect names(tab) == [order[0], order[1]]
@@ -32,8 +35,7 @@ test "a job opens on the lathe as it is now, and Undo brings back the one that w
   save_as(tab, "Shafts")
   fill(tab, "Job", [("Finished diameter", "45")])
   fill(tab, "Lathe", [("One division", "0.025")])
-  tab.click("Job book")
-  tab.click("Open Shafts")
+  open_job(tab, "Shafts")
   expect summary(tab, "size")[0] == "Ø40.00"
     and column(tab, "Wind in") == ["+63", "+63", "+64", "+10"]
   tab.click("Undo")
@@ -85,18 +87,18 @@ fn open_book_of(entry: Entry) -> BrowserTab {
 }
 
 test "all that a row shows finds it, and so does its price, however that's typed" {
-  (yen, price) = each((0, "0"), (980, "980"), (20_450, "20,450"), (123_456_789, "123,456,789"))
+  (yen, grouped) = each((0, "0"), (980, "980"), (20_450, "20,450"), (123_456_789, "123,456,789"))
   name = each("Pins at ¥75", "田中 ￥3,000x2")
 
   // In Osaka, this is already the next year.
   quoted = time.parse("2026-12-31T20:00:00Z") else never
   tab = open_book_of(Entry { id: "1", name, quoted, work: "S45C Ø50 → Ø4", pieces: 6100, yen })
   cells = tab.texts(css(".book tbody tr > *"))
-  expect cells.has("¥{price}")
+  expect cells.has("¥{grouped}")
 
   var searches = cells + cells.flat_map(cell => cell.words().list().map(word => "{word}"))
   for sign in ["", "¥", "￥", "¥ "] {
-    for digits in [price, "{yen}", price.replace("0", "０").replace(",", "，")] {
+    for digits in [grouped, "{yen}", grouped.replace("0", "０").replace(",", "，")] {
       searches.push("{sign}{digits}")
     }
   }
@@ -150,9 +152,10 @@ test "a job is saved at the price of the way that was picked, and opens that way
   save_as(tab, "Shafts")
   tab.click("Use the quickest")
   tab.click("Job book")
-  expect tab.texts(css(".book tbody tr > :nth-child(4)")) == ["¥13,875"]
-  tab.click("Open Shafts")
-  expect column(tab, "Wind in") == ["+47", "+48", "+5"] and summary(tab, "price")[0] == "¥13,875"
+  expect book_column(tab, "Price") == ["¥13,875"]
+  tab.click("Close")
+  open_job(tab, "Shafts")
+  expect column(tab, "Wind in") == ["+47", "+48", "+5"] and price(tab) == "¥13,875"
 }
 
 test "a job that wasn't saved can be had back, after looking through two others" {
@@ -161,11 +164,7 @@ test "a job that wasn't saved can be had back, after looking through two others"
   tab.type("Finished diameter", "41")
   save_as(tab, "Pins")
   tab.type("Finished diameter", "45")
-  for name in ["Shafts", "Pins"] {
-    tab.click("Job book")
-    tab.click("Open {name}")
-  }
-
+  for name in ["Shafts", "Pins"] { open_job(tab, name) }
   for diameter in ["40", "45"] {
     tab.click("Undo")
     expect tab.value("Finished diameter") == diameter
@@ -178,8 +177,7 @@ test "it can be had back after a long look, too" {
   tab = open_shaft()
   save_as(tab, "Shafts")
   tab.type("Finished diameter", "45")
-  tab.click("Job book")
-  tab.click("Open Shafts")
+  open_job(tab, "Shafts")
   wait(5m)
   tab.click("Undo")
   expect tab.value("Finished diameter") == "45"
@@ -190,8 +188,7 @@ test "Undo isn't left to erase what has since been typed in another tab" {
   shop = open_tab("/")
   save_as(office, "Shafts")
   office.type("Finished diameter", "45")
-  office.click("Job book")
-  office.click("Open Shafts")
+  open_job(office, "Shafts")
   expect office.is_visible("Undo")
   shop.type("Length to turn", "77")
   expect not office.is_visible("Undo")
@@ -240,9 +237,8 @@ test "the notice gives prices just when the total differs, however the rates wer
   fill(tab, "Price", [("Shop rate", filed.0)])
   save_as(tab, "Shafts")
   fill(tab, "Price", [("Shop rate", today.0), ("Pieces", "")])
-  tab.click("Job book")
-  tab.click("Open Shafts")
-  expect tab.value("Shop rate") == today.0 and summary(tab, "price")[0] == today.1
+  open_job(tab, "Shafts")
+  expect tab.value("Shop rate") == today.0 and price(tab) == today.1
   prices = " It was quoted at {filed.1}, and comes to {today.1} today."
   expect notices(tab)
     == ["Opened “Shafts”, on the lathe as it is now.{if filed.1 == today.1 { "" } else { prices }}"]

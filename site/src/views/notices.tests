@@ -1,5 +1,7 @@
 import test_tabs { BrowserTab, css, open_tab }
-import ../workshop { column, fill, open_shaft, open_steps, summary, three_steps }
+import ../workshop {
+  column, fill, open_shaft, open_steps, price, summary, three_steps, turning_time,
+}
 
 with test_tabs
 
@@ -109,12 +111,12 @@ const made_up_speeds = "The speeds are still made up. Copy in your own, and chec
 const made_up_feeds = "The feeds are still made up. Copy in your own, and check the motor and the dial, before you cut or quote."
 
 // The page has just this warning and this quote, and so it has after a reload, and on paper.
-fn expect_lasting(tab: BrowserTab, warning: Str, link: Str, price: Str) {
-  expect warnings(tab) == ["{warning} {link}"] and summary(tab, "price")[0] == price
+fn expect_lasting(tab: BrowserTab, warning: Str, link: Str, quote: Str) {
+  expect warnings(tab) == ["{warning} {link}"] and price(tab) == quote
   tab.reload()
-  expect warnings(tab) == ["{warning} {link}"] and summary(tab, "price")[0] == price
+  expect warnings(tab) == ["{warning} {link}"] and price(tab) == quote
   tab.set_printing(true)
-  expect warnings(tab) == [warning] and summary(tab, "price")[0] == price
+  expect warnings(tab) == [warning] and price(tab) == quote
   tab.set_printing(false)
 }
 
@@ -142,7 +144,7 @@ test "a half-entered lathe is warned of, with a link to the list that's still ma
   expect tab.is_focused("Feeds")
 
   tab.type("Feeds", "0.1 0.2 0.3")
-  expect warnings(tab) == [] and summary(tab, "price")[0] == "¥17,100"
+  expect warnings(tab) == [] and price(tab) == "¥17,100"
 
   tab.type("Spindle speeds", "45 70 110 175 280 440 700 1100")
   expect_lasting(tab, made_up_speeds, "Spindle speeds", "¥15,300")
@@ -211,7 +213,7 @@ test "each step's size, remainder and Ra are stated, and its warnings name it" {
     "Step 3: The finish won't reach Ra 0.1.",
   ]
   expect column(tab, "mm/rev")[6..] == ["0.05", "0.12", "0.25"]
-  expect summary(tab, "time")[0] == "7:27" and summary(tab, "price")[0] == "¥16,305"
+  expect turning_time(tab) == "7:27" and price(tab) == "¥16,305"
 }
 
 test "one slender step calls for the tailstock" {
@@ -220,12 +222,12 @@ test "one slender step calls for the tailstock" {
   tab = open_steps([three_steps[0], three_steps[1], ("8", "30", "1.6")])
   expect tab.has_text(css(".passes .lead"), "Support the end with the tailstock. Step 3 needs it.")
   expect tab.count(css("#tailstock")) == 1
-  expect summary(tab, "passes") == ["12", "9 rough, 3 finish"] and summary(tab, "time")[0] == "8:27"
+  expect summary(tab, "passes") == ["12", "9 rough, 3 finish"] and turning_time(tab) == "8:27"
 }
 
 test "close steps may have no rough cut" {
   tab = open_steps([("49.8", "100", "1.6"), ("49.6", "40", "1.6")])
-  expect summary(tab, "passes") == ["2", "2 finishing cuts"] and summary(tab, "time")[0] == "1:52"
+  expect summary(tab, "passes") == ["2", "2 finishing cuts"] and turning_time(tab) == "1:52"
   expect column(tab, "Dial") == ["4", "2"] and column(tab, "Depth mm") == ["0.20", "0.10"]
   tab.click("Next pass")
   expect tab.texts(css(".order, .run")) == [
@@ -237,7 +239,7 @@ test "close steps may have no rough cut" {
 test "a close step starts above the one before, but mustn't end on the same division" {
   tab = open_steps([("40", "100", "1.6"), ("39.8", "40", "1.6")])
   expect column(tab, "To Ø mm") == ["45.30", "40.50", "40.30", "39.80", "40.00"]
-  expect summary(tab, "time")[0] == "4:27"
+  expect turning_time(tab) == "4:27"
 
   closer = open_steps([(each("40", "39.97"), "100", "1.6"), ("39.95", "40", "1.6")])
   expect closer.texts(css(".no-plan h2, .no-plan p")) == [

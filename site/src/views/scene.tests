@@ -1,14 +1,15 @@
 import test_tabs { BrowserTab, css }
-import ../workshop { measure, open_shaft, open_steps }
+import ../workshop { column, measure, open_shaft, open_steps }
 
 with test_tabs
 
-// A figure of each layer's upper band, from the outside in.
-fn bands(tab: BrowserTab, attribute: Str) -> List<Text> {
-  List.filled_by(
-    4,
+// A figure of each layer's upper band, in the order of the passes.
+fn bands(tab: BrowserTab, attribute: Str) -> Text {
+  figures = List.filled_by(
+    column(tab, "Pass").size,
     i => measure(tab, ".scene > g:nth-of-type({i + 1}) > rect:nth-child(2)", attribute),
   )
+  figures.map(figure => figure.without_trailing_zeros()).join(" ")
 }
 
 test "the bar and its layers are drawn to scale" {
@@ -17,8 +18,8 @@ test "the bar and its layers are drawn to scale" {
   expect measure(tab, "#stub", "height") == "190.00"
   expect (measure(tab, "#core-1", "width"), measure(tab, "#core-1", "height"))
     == ("380.00", "152.00")
-  expect bands(tab, "y") == ["-95.00", "-89.11", "-83.03", "-76.95"]
-  expect bands(tab, "height") == ["5.89", "6.08", "6.08", "0.95"]
+  expect bands(tab, "y") == "-95 -89.11 -83.03 -76.95"
+  expect bands(tab, "height") == "5.89 6.08 6.08 0.95"
   expect tab.texts(css(".scene text")) == ["Ø50", "Ø40", "100 mm"]
 }
 
@@ -27,7 +28,7 @@ test "earlier layers are gone, and the one on show is cut as far as the tool" {
   expect tab.is_disabled("Previous pass")
   tab.click("Next pass")
   expect tab.is_visible("Pass 2 of 4, a rough cut")
-  expect bands(tab, "width") == ["0.00", "228.00", "380.00", "380.00"]
+  expect bands(tab, "width") == "0 228 380 380"
   expect tab.attribute(css("#tool"), "transform")?.starts_with("translate(228 83.0") == true
 }
 
@@ -62,17 +63,6 @@ test "the piece is drawn and labeled as it ends up, with any remainder" {
   expect tab.texts(css(".scene text")) == ["Ø50", "Ø40.1", "100 mm"]
 }
 
-// One figure of the upper band of each of a three-step shaft's layers.
-fn shaft_bands(tab: BrowserTab, attribute: Str) -> Text {
-  List
-    .filled_by(
-      9,
-      i => measure(tab, ".scene > g:nth-of-type({i + 1}) > rect:nth-child(2)", attribute)
-        .without_trailing_zeros(),
-    )
-    .join(" ")
-}
-
 test "a stepped bar is drawn to scale, with each diameter and length" {
   // 120 mm is drawn 390 long, which is 3.25 for each millimeter.
   tab = open_steps()
@@ -82,15 +72,15 @@ test "a stepped bar is drawn to scale, with each diameter and length" {
   expect cores == ["0.00 162.50 130.00", "162.50 130.00 104.00", "292.50 97.50 81.25"]
   expect tab.texts(css(".scene text"))
     == ["Ø50", "Step 1: Ø40 × 120 mm", "Step 2: Ø32 × 70 mm", "Step 3: Ø25 × 30 mm"]
-  expect shaft_bands(tab, "x") == "0 0 162.5 162.5 292.5 292.5 292.5 162.5 0"
+  expect bands(tab, "x") == "0 0 162.5 162.5 292.5 292.5 292.5 162.5 0"
 }
 
 test "it stands as it does at the pass on show" {
   tab = open_steps()
   tab.click("3 Rough")
-  expect shaft_bands(tab, "width") == "0 0 136.5 227.5 97.5 97.5 97.5 130 162.5"
+  expect bands(tab, "width") == "0 0 136.5 227.5 97.5 97.5 97.5 130 162.5"
   tab.click("8 Finish")
-  expect shaft_bands(tab, "width") == "0 0 0 0 0 0 0 78 162.5"
+  expect bands(tab, "width") == "0 0 0 0 0 0 0 78 162.5"
   place =
     (tab.attribute(css("#tool"), "transform") else never).trim_prefix("translate(").trim_suffix(")")
   expect place.words().list().map(it => it.to_float()?.to_fixed(2)) == ["240.50", "52.00"]

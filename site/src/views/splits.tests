@@ -1,5 +1,5 @@
 import test_tabs { css }
-import ../workshop { column, fill, open_shaft, open_steps, summary }
+import ../workshop { column, fill, open_shaft, open_steps, price, turning_time }
 
 with test_tabs
 
@@ -16,10 +16,10 @@ test "picking a way plans by it, until the quickest is asked for again" {
   tab = open_shaft()
   tab.click("2 rough cuts, 4:45")
   tab.reload()
-  expect column(tab, "Wind in") == ["+47", "+48", "+5"] and summary(tab, "time")[0] == "4:45"
+  expect column(tab, "Wind in") == ["+47", "+48", "+5"] and turning_time(tab) == "4:45"
   expect tab.has_text(css("p.choice"), "You've picked 2 rough cuts. With 3, a piece takes 4:29.")
   tab.click("Use the quickest")
-  expect summary(tab, "time")[0] == "4:29"
+  expect turning_time(tab) == "4:29"
 }
 
 test "the list moves along to keep the picked way in its middle" {
@@ -65,7 +65,7 @@ test "the ways are those of the step on show, and each step keeps its own pick" 
   tab.click("3 rough cuts, 7:30")
   expect column(tab, "To Ø mm").join(" ")
     == "45.30 40.50 37.90 35.20 32.50 29.00 25.50 25.00 32.00 40.00"
-  expect summary(tab, "price")[0] == "¥16,350"
+  expect price(tab) == "¥16,350"
   expect tab.has_text(
     css("p.choice"),
     "picked 3 rough cuts for step 2. With 2, a piece takes 7:01.",
@@ -76,7 +76,7 @@ test "the ways are those of the step on show, and each step keeps its own pick" 
   tab.reload()
   expect column(tab, "Pass").size == 12 and tab.count(css("p.choice")) == 2
   tab.click("Use the quickest for step 1")
-  expect summary(tab, "price")[0] == "¥16,350"
+  expect price(tab) == "¥16,350"
 }
 
 test "picking keeps the step on show, whichever of its passes that is" {
