@@ -1,5 +1,8 @@
-import test_tabs { css, open_tab }
-import ./workshop { column, fill, open_part, open_shaft, open_steps, price, summary, turning_time }
+import test_tabs { BrowserTab, css, open_tab }
+import ./workshop {
+  column, fill, notices, open_part, open_shaft, open_steps, open_stored, price, summary,
+  turning_time,
+}
 
 with test_tabs
 
@@ -33,10 +36,8 @@ test "a speed may have a thousands comma" {
 }
 
 test "speeds with only commas between them are refused, and stay to be corrected" {
-  tab = open_tab("/")
   speeds = each("45,70,110", "110,175", "45,70,110,175,280,440,700,1100")
-  tab.store(:local, "sheet", `{"typed": [["speeds", "` + speeds + `"]]}`)
-  tab.reload()
+  tab = open_stored(`{"typed": [["speeds", "` + speeds + `"]]}`)
   advice = "Put spaces between numbers. Enter a whole number from 10 to 5,000."
   expect tab.texts(css(".no-plan li")) == ["Spindle speeds: “{speeds}” won't do. {advice}"]
   tab.click("Go to Spindle speeds")
@@ -89,6 +90,34 @@ test "the workshop's own figures can be had back, after a slip in the list of me
   expect tab.value("Roughing speed") == "120"
   tab.click("Undo")
   expect (tab.value("Metal to cut"), tab.value("Roughing speed")) == ("s45c", "80")
+}
+
+// Types a roughing speed of 60, and then chooses another metal and another tool.
+fn open_with_figures_replaced_twice() -> BrowserTab {
+  tab = open_tab("/")
+  fill(tab, "Metal", [("Roughing speed", "60")])
+  expect price(tab) == "¥15,915"
+  tab.type("Metal to cut", "SS400 mild steel")
+  expect notices(tab) == ["Took the handbook's figures for SS400 and carbide."]
+  expect price(tab) == "¥14,745"
+  tab.type("Tool", "High-speed steel")
+  expect notices(tab) == ["Took the handbook's figures for SS400 and high-speed steel."]
+  expect price(tab) == "¥22,065"
+  tab
+}
+
+test "Undo takes back a tool and then a metal, one at a time" {
+  tab = open_with_figures_replaced_twice()
+  tab.click("Undo")
+  expect price(tab) == "¥14,745"
+  tab.click("Undo")
+  expect price(tab) == "¥15,915" and tab.value("Roughing speed") == "60"
+}
+
+test "dismissing the latest notice leaves no Undo for the earlier one either" {
+  tab = open_with_figures_replaced_twice()
+  tab.click("Dismiss")
+  expect not tab.is_visible("Undo") and price(tab) == "¥22,065"
 }
 
 test "what's typed is still there after a reload" {

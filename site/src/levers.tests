@@ -2,7 +2,7 @@
 import test_tabs { BrowserTab, css, open_tab }
 import ./workshop {
   book_column, column, fill, levers_box, notices, open_job, open_longest, open_part, open_steps,
-  save_as, summary, toggle_levers, totals, turning_time,
+  open_stored, save_as, summary, toggle_levers, totals, turning_time,
 }
 
 with test_tabs
@@ -135,9 +135,7 @@ test "Undo outlasts unticking in another tab, and a job that was saved ticked do
 }
 
 test "a lathe that was stored before there was a box opens unticked" {
-  tab = open_tab("/")
   stored = `{"metal":"s45c","tool":"carbide","scale":"radius","typed":[["handling","30"]],"later_steps":[]}`
-  tab.store(:local, "sheet", stored)
-  tab.reload()
+  tab = open_stored(stored)
   expect not is_ticked(tab) and totals(tab) == ["5", "6:57", "¥15,855"]
 }

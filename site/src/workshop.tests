@@ -52,9 +52,12 @@ pub fn enter_steps(edit sheet: Sheet, steps: [(Text, Text, Text)]) {
   }
 }
 
-pub fn open_sheet(sheet: Sheet) -> BrowserTab {
+pub fn open_sheet(sheet: Sheet) -> BrowserTab { open_stored(json.encode(sheet)) }
+
+// Opens the page in a browser that holds this text as its sheet.
+pub fn open_stored(text: Str) -> BrowserTab {
   tab = open_blank_tab()
-  tab.store(:local, "sheet", json.encode(sheet))
+  tab.store(:local, "sheet", text)
   tab.visit("/")
   tab
 }
@@ -103,6 +106,9 @@ pub fn open_job(tab: BrowserTab, name: Str) {
 
 // What each toast says, newest first.
 pub fn notices(tab: BrowserTab) -> List<Text> { tab.texts(css("[data-kind] > span")) }
+
+// What the page says of each step that isn't cut the quickest way, with its button.
+pub fn picks(tab: BrowserTab) -> List<Text> { tab.texts(css("p.choice")) }
 
 // The two lines of one of the summary's figures.
 pub fn summary(tab: BrowserTab, id: Str) -> List<Text> { tab.texts(css("#{id} dd")) }

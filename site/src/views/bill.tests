@@ -1,4 +1,4 @@
-import test_tabs { css }
+import test_tabs { css, open_tab }
 import ../workshop { fill, open_shaft, price, summary, turning_time }
 
 with test_tabs
@@ -17,6 +17,14 @@ test "the quote shows its working, and adds up" {
     == ["20 min", "7 × 4:29", "7 × 0:45", "7 × ¥350", "¥890 a piece, rounded up"]
   expect tab.texts(css(".amount")) == ["¥1,334", "¥2,093", "¥350", "¥2,450", "¥6,227"]
   expect summary(tab, "price") == ["¥6,227", "¥890 a piece"]
+}
+
+test "a batch may be one piece" {
+  tab = open_tab("/")
+  fill(tab, "Price", [("Pieces", "1")])
+  expect tab.is_visible("Quote for 1 piece")
+  expect tab.texts(css(".bill .lead"))[0].starts_with("28 min in the shop at ¥4,500 an hour")
+  expect tab.texts(css(".amount")) == ["¥1,500", "¥459", "¥75", "¥600", "¥2,634"]
 }
 
 test "the quote follows the way that's picked" {

@@ -1,5 +1,7 @@
 import test_tabs { BrowserTab, css, open_tab, wait }
-import ../workshop { click_twice, column, notices, open_longest, open_steps, price, summary, totals }
+import ../workshop {
+  click_twice, column, fill, notices, open_longest, open_steps, price, summary, totals,
+}
 
 with test_tabs
 
@@ -34,6 +36,20 @@ test "a step that isn't smaller and shorter than the one before has a mistake" {
     and tab.count(css("[aria-invalid=true]")) == 1
   tab.click("Go to {label}")
   expect tab.is_focused(label) and totals(tab) == []
+}
+
+test "mistakes are listed with step 1's and the shared ones first, and then the later steps'" {
+  tab = open_tab("/")
+  tab.type("Finished diameter", "50")
+  tab.click("Add a step")
+  fill(tab, "Job", [("Finished diameter (step 2)", "60"), ("Length to turn (step 2)", "130")])
+  fill(tab, "Lathe", [("Reading at touch", "80")])
+  expect tab.texts(css(".no-plan li")) == [
+    "Finished diameter (step 1): This has to be less than the starting diameter.",
+    "Reading at touch: This has to be less than the divisions in a turn.",
+    "Finished diameter (step 2): This has to be less than step 1's diameter.",
+    "Length to turn (step 2): This has to be less than step 1's length.",
+  ]
 }
 
 test "a new step takes the plan away, until it's filled in or removed" {

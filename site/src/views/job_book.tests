@@ -3,10 +3,7 @@ import test_tabs { BrowserTab, css, open_blank_tab, open_tab, wait }
 import time
 import ../book { Entry }
 import ../entry/fields as form_fields { Field }
-import ../workshop {
-  book_column, click_twice, column, fill, notices, open_job, open_shaft, open_steps, price, save_as,
-  summary,
-}
+import ../workshop { book_column, click_twice, column, fill, notices, open_job, open_shaft, open_steps, price, save_as, summary }
 
 with test_tabs
 

@@ -1,5 +1,7 @@
-import test_tabs { css }
-import ../workshop { column, fill, open_shaft, open_steps, price, turning_time }
+import test_tabs { css, open_tab }
+import ../workshop {
+  column, fill, open_shaft, open_steps, picks, price, summary, totals, turning_time,
+}
 
 with test_tabs
 
@@ -35,11 +37,31 @@ test "a picked way that can no longer be cut gives way to the quickest" {
   expect column(tab, "Wind in") == ["+31", "+32", "+32", "+5"]
 }
 
+test "it's kept, though, and is back once it can be cut again" {
+  tab = open_tab("/")
+  tab.click("6 rough cuts, 7:20")
+  expect totals(tab) == ["7", "7:20", "¥16,200"]
+  fill(tab, "Metal", [("Deepest cut", "1")])
+  expect summary(tab, "passes")[1] == "9 rough, 1 finish"
+  expect totals(tab) == ["10", "10:09", "¥18,735"] and picks(tab) == []
+  tab.type("Deepest cut", "2.5")
+  expect totals(tab) == ["7", "7:20", "¥16,200"]
+  expect picks(tab) == ["You've picked 6 rough cuts. With 4, a piece takes 6:07. Use the quickest"]
+}
+
 test "a skim has only one way" {
   tab = open_shaft()
   tab.type("Finished diameter", "49.8")
   expect tab.is_visible("There's only one way to divide this job.")
   expect tab.is_visible("No rough cut, 2:50")
+}
+
+test "so has a step that needs no rough cut, and the first pass may be the last step's" {
+  tab = open_steps([("49.8", "100", "1.6"), ("49.6", "40", "1.6")])
+  expect tab.is_visible("Pass 1 of 2, the finishing cut of step 2")
+  expect tab.is_visible("For step 2.")
+  expect tab.has_text(css(".splits .lead"), "There's only one way to divide this step.")
+  expect tab.count(css(".way")) == 1 and tab.is_visible("No rough cut, 1:52")
 }
 
 test "a bar's parts are as long as their times" {
@@ -74,7 +96,7 @@ test "the ways are those of the step on show, and each step keeps its own pick" 
   tab.click("1 Rough")
   tab.click(css(".way", showing: "4 rough cuts"))
   tab.reload()
-  expect column(tab, "Pass").size == 12 and tab.count(css("p.choice")) == 2
+  expect column(tab, "Pass").size == 12 and picks(tab).size == 2
   tab.click("Use the quickest for step 1")
   expect price(tab) == "¥16,350"
 }
