@@ -96,7 +96,7 @@ pub fn remove_step(step: Size) {
 
 pub fn look_up(metal: Metal, tool: Tool) {
   // Arrow keys choose each metal on the way, so an Undo that's on offer has to outlast them.
-  is_work_at_stake = @sheet.has_changes(:metal) or @undoable is not none
+  is_work_at_stake = @sheet.has_own_figures() or @undoable is not none
   before = @sheet
   @saved.change(it => it.look_up(metal, tool))
   news = "Took the handbook's figures for {metal.grade} and {tool.label.lower_ascii()}."

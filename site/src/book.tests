@@ -1,5 +1,7 @@
 import test_tabs { BrowserTab, css, open_tab, wait }
-import ./workshop { book_column, column, fill, notices, open_job, open_part, open_steps, price, save_as }
+import ./workshop {
+  book_column, column, fill, notices, open_job, open_part, open_steps, price, save_as,
+}
 
 with test_tabs
 

@@ -7,46 +7,45 @@ import ../rules/dial { Dial, Scale }
 import ../rules/job { Figures, Shaft, Step, max_steps }
 import ../rules/lathe { Lathe }
 import ../rules/quote { Terms }
-import ./fields { Field, Mistake, Part }
+import ./fields { Field, Mistake }
 import ./handbook { Metal, Tool }
+import ./stored { StoredSheet }
 
 // `rough_cuts` is the way that was picked, and none for the quickest.
 pub data TypedStep { finished: Text, length: Text, roughness: Text, rough_cuts: Int? = none }
 
 pub TypedStep is Json
 
-// `typed` has only the fields that someone has changed. The first step is kept there and in
-// `rough_cuts`, where a sheet that was stored before there were steps has it.
+const starting_step = TypedStep {
+  finished: Field.finished.initial,
+  length: Field.length.initial,
+  roughness: Field.roughness.initial,
+}
+
+// `typed` has the fields that the steps share. One that isn't there has its usual text.
 pub data Sheet {
   metal: Metal = :s45c,
   tool: Tool = :carbide,
   scale: Scale = :radius,
   typed: Map<Field, Text> = Map(),
-  rough_cuts: Int? = none,
-  later_steps: List<TypedStep> = [],
+  steps: List<TypedStep> = [starting_step],
   keeps_levers: Bool = false,
-} where later_steps.size < max_steps
+}
+  where 1 <= steps.size <= max_steps
+    and not (typed.has(:finished) or typed.has(:length) or typed.has(:roughness))
 
 pub Sheet is Json
 
-pub fn Sheet.step_count(self) -> Int { @later_steps.size + 1 }
-
-pub fn Sheet.steps(self) -> List<TypedStep> {
-  first = TypedStep {
-    finished: @text(:finished),
-    length: @text(:length),
-    roughness: @text(:roughness),
-    rough_cuts: @rough_cuts,
-  }
-
-  [first] + @later_steps
+pub Sheet is StandIn {
+  fn stand_in(self) -> StoredSheet { StoredSheet(self) }
+  fn from_stand_in(take found: StoredSheet) -> Sheet? { found.sheet() }
 }
 
-pub fn Sheet.picks(self) -> List<Int?> { @steps().map(step => step.rough_cuts) }
+pub fn Sheet.picks(self) -> List<Int?> { @steps.map(step => step.rough_cuts) }
 
 // What a field is called, with its step if there are others.
 pub fn Sheet.label(self, field: Field, step: Size) -> Text {
-  if field.belongs_to_step() and @step_count() > 1 {
+  if field.belongs_to_step() and @steps.size > 1 {
     "{field.label} (step {step + 1})"
   } else {
     field.label
@@ -54,10 +53,10 @@ pub fn Sheet.label(self, field: Field, step: Size) -> Text {
 }
 
 pub fn Sheet.text(self, field: Field, step: Size = 0) -> Text {
-  match (field, @later_steps.get(step - 1)) {
-    (:finished, some(later)) => later.finished
-    (:length, some(later)) => later.length
-    (:roughness, some(later)) => later.roughness
+  match (field, @steps.get(step)) {
+    (:finished, some(own)) => own.finished
+    (:length, some(own)) => own.length
+    (:roughness, some(own)) => own.roughness
     else => @typed.get(field) else @usual_text(field)
   }
 }
@@ -75,9 +74,9 @@ fn Sheet.usual_text(self, field: Field) -> Text {
   })
 }
 
-// Whether anything in this part differs from the handbook's figure, or the one the page began with.
-pub fn Sheet.has_changes(self, part: Part) -> Bool {
-  @typed.any((field, text) => field.part == part and text != @usual_text(field))
+// Whether any of the metal's fields reads differently from the handbook's figure, as text.
+pub fn Sheet.has_own_figures(self) -> Bool {
+  @typed.any((field, text) => field.part is :metal and text != @usual_text(field))
 }
 
 const made_up_speeds = Field.speeds.read_list(Field.speeds.initial)
@@ -108,11 +107,11 @@ fn Sheet.lists(self, field: Field, numbers: [Int]) -> Bool {
 pub fn Sheet.enter(edit self, field: Field, text: Str, step: Size = 0) {
   claim field is :hourly_rate or @text(:hourly_rate) == old @text(:hourly_rate)
 
-  if step >= @step_count() { return }
+  if step >= @steps.size { return }
   match field {
-    :finished if step > 0 => @later_steps[step - 1].finished = text
-    :length if step > 0 => @later_steps[step - 1].length = text
-    :roughness if step > 0 => @later_steps[step - 1].roughness = text
+    :finished => @steps[step].finished = text
+    :length => @steps[step].length = text
+    :roughness => @steps[step].roughness = text
     else => @typed[field] = text
   }
 
@@ -120,39 +119,29 @@ pub fn Sheet.enter(edit self, field: Field, text: Str, step: Size = 0) {
 }
 
 pub fn Sheet.pick(edit self, step: Size, rough_cuts: Int?) {
-  if step >= @step_count() { return }
-  if step == 0 { @rough_cuts = rough_cuts } else { @later_steps[step - 1].rough_cuts = rough_cuts }
+  if step < @steps.size { @steps[step].rough_cuts = rough_cuts }
 }
 
 pub fn Sheet.add_step(edit self) {
   claim @text(:hourly_rate) == old @text(:hourly_rate)
 
-  if @step_count() == max_steps { return }
-  roughness = @text(:roughness, @later_steps.size)
-  @later_steps.push(TypedStep { finished: "", length: "", roughness })
+  if @steps.size == max_steps { return }
+  roughness = @steps[@steps.size - 1].roughness
+  @steps.push(TypedStep { finished: "", length: "", roughness })
   @clear_picks()
 }
 
 pub fn Sheet.remove_step(edit self, step: Size) {
   claim @text(:hourly_rate) == old @text(:hourly_rate)
 
-  if @step_count() == 1 or step >= @step_count() { return }
-  if step == 0 {
-    second = @later_steps.remove(0)
-    @typed[:finished] = second.finished
-    @typed[:length] = second.length
-    @typed[:roughness] = second.roughness
-  } else {
-    _ = @later_steps.remove(step - 1)
-  }
-
+  if @steps.size == 1 or step >= @steps.size { return }
+  _ = @steps.remove(step)
   @clear_picks()
 }
 
 // A number of cuts that suited one pair of diameters says nothing about another.
 fn Sheet.clear_picks(edit self) {
-  @rough_cuts = none
-  for edit later in @later_steps { later.rough_cuts = none }
+  for edit step in @steps { step.rough_cuts = none }
 }
 
 // Takes the handbook's figures for this metal and tool, in place of any that were typed.
@@ -166,7 +155,7 @@ pub fn Sheet.look_up(edit self, metal: Metal, tool: Tool) {
 // A mistake for each field that has one.
 pub fn Sheet.mistakes(self) -> List<Mistake> {
   var found = List<Mistake>()
-  for step in 0..@step_count() {
+  for step in 0..@steps.size {
     for field in Field.all {
       if step > 0 and not field.belongs_to_step() { continue }
       @check(field, step) catch mistake {
@@ -220,7 +209,7 @@ fn Sheet.number_below(self, field: Field, limit: Field, limit_name: Str, step: S
 pub fn Sheet.shaft(self) -> Shaft {
   start = @number(:start)
   var steps = List<Step>()
-  for step in 0..@step_count() {
+  for step in 0..@steps.size {
     steps.push(Step {
       finished: @finished(step),
       length: @length(step),
@@ -278,6 +267,7 @@ pub fn Sheet.with_job_of(self, other: Sheet) -> Sheet {
 
   var typed = Map<Field, Text>()
   for field in Field.all {
+    if field.belongs_to_step() { continue }
     typed[field] = if field.belongs_to_shop() { @text(field) } else { other.text(field) }
   }
 

@@ -36,9 +36,9 @@ test "each field reaches its own place in the lathe and the terms" {
 
 test "looking up a metal replaces its figures, and nothing else" (metal: Metal, tool: Tool) {
   var sheet = with_entries([(:force, "999"), (:length, "75")])
-  expect sheet.has_changes(:metal)
+  expect sheet.has_own_figures()
   sheet.look_up(metal, tool)
-  expect not sheet.has_changes(:metal)
+  expect not sheet.has_own_figures()
   expect (sheet.shaft().figures, sheet.shaft().steps[0].length)
     == (handbook.figures(metal, tool), 75_000)
 }
@@ -56,7 +56,7 @@ test "every mistake is listed once, at its own field" {
 test "a sheet reads whenever it shows no mistake" (entries: [(Field, u16, u8)]) {
   var sheet = each(Sheet {}, three_steps())
   for (field, number, step) in entries {
-    sheet.enter(field, field.write(number), step % sheet.step_count())
+    sheet.enter(field, field.write(number), step % sheet.steps.size)
   }
 
   reads = {
@@ -70,17 +70,18 @@ test "a sheet reads whenever it shows no mistake" (entries: [(Field, u16, u8)]) 
 }
 
 test "new diameters go back to the quickest way" {
-  var sheet = Sheet { rough_cuts: 7 }
+  var sheet = Sheet {}
+  sheet.pick(0, 7)
   sheet.enter(:length, "80")
-  expect sheet.rough_cuts == 7
+  expect sheet.picks() == [7]
   sheet.enter(each(Field.start, Field.finished), "45")
-  expect sheet.rough_cuts is none
+  expect sheet.picks() == [none]
 }
 
 test "taking up another job leaves the lathe as it is" (today: Sheet, filed: Sheet) {
   opened = today.with_job_of(filed)
   expect (opened.scale, opened.metal, opened.tool) == (today.scale, filed.metal, filed.tool)
-  expect opened.steps() == filed.steps() and opened.keeps_levers == today.keeps_levers
+  expect opened.steps == filed.steps and opened.keeps_levers == today.keeps_levers
   expect [opened.text(:speeds), opened.text(:touch)] == [today.text(:speeds), today.text(:touch)]
   expect [opened.text(:start), opened.text(:force)] == [filed.text(:start), filed.text(:force)]
 }
@@ -91,7 +92,7 @@ test "a filed job has every figure written out, and none from the shop as it was
   field: Field,
 ) {
   source = if field.part is :lathe or field is :hourly_rate { today } else { filed }
-  expect today.with_job_of(filed).typed.get(field) == source.text(field)
+  expect today.with_job_of(filed).stand_in().typed.get(field) == source.text(field)
 }
 
 fn three_steps() -> Sheet {
@@ -119,11 +120,11 @@ test "each step's figures and pick reach their own place" {
 test "a new step has only the last one's smoothness, and there are six at most" {
   var sheet = three_steps()
   sheet.add_step()
-  expect sheet.steps()[3] == TypedStep { finished: "", length: "", roughness: "0.8" }
+  expect sheet.steps[3] == TypedStep { finished: "", length: "", roughness: "0.8" }
   expect sheet.mistakes().map(it => (it.field, it.step)) == [(:finished, 3), (:length, 3)]
   expect sheet.picks() == [none, none, none, none]
   for _ in 0..3 { sheet.add_step() }
-  expect sheet.step_count() == 6
+  expect sheet.steps.size == 6
 }
 
 test "any step can be removed, but not the only one" {

@@ -26,6 +26,33 @@ fn expect_stepped_and_picked(tab: BrowserTab) {
   expect totals(tab) == ["12", "8:43", "¥17,445"]
 }
 
+test "a sheet is stored as it always was, so that an earlier release can read it" {
+  written = json.encode(json.decode<Sheet>(stepped_and_picked))
+  expect written == stepped_and_picked.replace(`["roughness"`, `["length","120"],["roughness"`)
+}
+
+test "any stored sheet is read with all that it held, and the starting figures for the rest" (
+  found: StoredSheet,
+) {
+  read = json.decode<Sheet>(json.encode(found))
+  expect (read.metal, read.tool, read.scale) == (found.metal, found.tool, found.scale)
+  expect read.keeps_levers == found.keeps_levers
+  expect read.steps[0].rough_cuts == found.rough_cuts and read.steps[1..] == found.later_steps
+
+  starting = Sheet { metal: found.metal, tool: found.tool }
+  for field in Field.all {
+    expect read.text(field) == (found.typed.get(field) else starting.text(field))
+  }
+}
+
+test "a stored sheet with a seventh step can't be read" {
+  step = `{"finished":"","length":"","roughness":""}`
+  for later in [5, 6] {
+    text = `{"later_steps":[` + List.filled(later, step).join(",") + "]}"
+    expect (json.try_decode<Sheet>(text) is none) == (later == 6)
+  }
+}
+
 test "a stored sheet opens with its steps, its picks and its levers" {
   tab = open_stored(stepped_and_picked)
   expect_stepped_and_picked(tab)

@@ -12,7 +12,7 @@ var last_removal: Removal? = none
 
 // Notes the click that has just removed a step.
 pub fn begin(click: PointerEvent) {
-  steps_left = bench.sheet.step_count()
+  steps_left = bench.sheet.steps.size
   @last_removal = Removal {
     x: click.client_x,
     y: click.client_y,
@@ -25,7 +25,7 @@ pub fn begin(click: PointerEvent) {
 pub fn is_rest(click: PointerEvent) -> Bool {
   first = @last_removal else return false
   click.click_count > 0
-    and first.steps_left == bench.sheet.step_count()
+    and first.steps_left == bench.sheet.steps.size
     and click.time_stamp - first.time < within_ms
     and (click.client_x - first.x).hypot(click.client_y - first.y) < within_pixels
 }

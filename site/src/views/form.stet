@@ -38,7 +38,7 @@ pub view Form() {
 }
 
 view JobPart() {
-  live count = bench.sheet.step_count()
+  live count = bench.sheet.steps.size
 
   fn add_step() {
     bench.add_step()
@@ -125,7 +125,7 @@ view MetalChoice() {
       for tool in Tool.all { <option value={tool.name}>{tool.label}</option> }
     </select>
   </label>
-  if bench.sheet.has_changes(:metal) {
+  if bench.sheet.has_own_figures() {
     <p class="full hint">
       "You're using your own cutting figures. Choosing a metal or a tool replaces them. "
       <button

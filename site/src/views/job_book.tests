@@ -3,7 +3,11 @@ import test_tabs { BrowserTab, css, open_blank_tab, open_tab, wait }
 import time
 import ../book { Entry }
 import ../entry/fields as form_fields { Field }
-import ../workshop { book_column, click_twice, column, fill, notices, open_job, open_shaft, open_steps, price, save_as, summary }
+import ../entry/stored { StoredSheet }
+import ../workshop {
+  book_column, click_twice, column, fill, notices, open_job, open_shaft, open_steps, price, save_as,
+  summary,
+}
 
 with test_tabs
 
@@ -247,7 +251,7 @@ test "a job is filed with every figure written out, so that a new handbook can't
   tab.click("Job book")
   id = tab.attribute("Open Shafts", "data-id") else never
   file = tab.stored_file("jobs/{id}") else panic("the job wasn't stored")
-  filed = json.decode<Entry>(file.text()).sheet.typed
+  filed = json.parse(file.text()).at("sheet").decode<StoredSheet>().typed
   expect Field.all.all(field => filed.has(field))
   expect filed.get(:force) == "2,200" and filed.get(:rough_speed) == "100"
 }

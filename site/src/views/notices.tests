@@ -1,5 +1,7 @@
 import test_tabs { BrowserTab, css, open_tab }
-import ../workshop { column, fill, open_shaft, open_steps, price, summary, three_steps, turning_time }
+import ../workshop {
+  column, fill, open_shaft, open_steps, price, summary, three_steps, turning_time,
+}
 
 with test_tabs
 
