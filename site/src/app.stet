@@ -7,7 +7,7 @@ import ./bench
 import ./playhead
 import ./rules/bar  // Nothing calls its proofs, but a release fails unless the page imports them.
 import ./rules/choices { Choices }
-import ./rules/job { Shaft }
+import ./rules/shaft { Shaft }
 import ./views/bill { Bill }
 import ./views/chart { Chart }
 import ./views/form { Form }
@@ -73,7 +73,7 @@ view Results(ways: Choices) {
   <Passes whole={@whole}/>
   <div class="pair screen-only">
     <Layers whole={@whole} plan={@plan}/>
-    <Chart job={@plan.job} lathe={@plan.lathe} pass={@pass} number={@shown + 1}/>
+    <Chart operation={@plan.operation} lathe={@plan.lathe} pass={@pass} number={@shown + 1}/>
   </div>
   <div class="pair">
     <Splits whole={@whole} ways={ways.steps[@pass.step]} current={@plan}/>

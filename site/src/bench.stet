@@ -6,9 +6,9 @@ import ./entry/handbook { Metal, Tool }
 import ./entry/sheet { Sheet }
 import ./rules/choices { Choices, Obstacle }
 import ./rules/dial { Scale }
-import ./rules/job { Shaft }
 import ./rules/lathe { Lathe }
 import ./rules/quote { Quote, Terms }
+import ./rules/shaft { Shaft }
 import ./words
 
 pub type Outcome = incomplete | refused(Obstacle, Shaft, Lathe) | planned(Choices)
@@ -25,10 +25,14 @@ pub live sheet = @saved.value
 pub live mistakes = @sheet.mistakes()
 
 // These are apart from the search, so that a new price doesn't start it again.
-live shaft: Shaft? = @sheet.shaft() catch _ { none }
-live lathe: Lathe? = @sheet.lathe() catch _ { none }
+live entered_shaft: Shaft? = @sheet.shaft() catch _ { none }
+live entered_lathe: Lathe? = @sheet.lathe() catch _ { none }
 
-pub live outcome = work_out(@shaft, @lathe)
+pub live outcome: Outcome = if @entered_shaft is some(shaft) and @entered_lathe is some(lathe) {
+  work_out(shaft, lathe)
+} else {
+  :incomplete
+}
 
 // A mistake in the terms takes away the quote, and leaves the plan.
 pub live terms: Terms? = @sheet.terms() catch _ { none }
@@ -74,9 +78,8 @@ fn if_untouched(replacement: Replacement?, current: Sheet) -> Replacement? {
   if current.has_job_of(last.after) { last } else { none }
 }
 
-fn work_out(entered_job: Shaft?, entered_lathe: Lathe?) -> Outcome {
-  (some(order), some(machine)) = (entered_job, entered_lathe) else return :incomplete
-  ways = Choices.find(order, machine) catch obstacle { return :refused(obstacle, order, machine) }
+fn work_out(shaft: Shaft, lathe: Lathe) -> Outcome {
+  ways = Choices.find(shaft, lathe) catch obstacle { return :refused(obstacle, shaft, lathe) }
   :planned(ways)
 }
 

@@ -4,11 +4,11 @@ import test_tabs { BrowserTab, css }
 import ./entry/fields { Field }
 import ./entry/sheet { Sheet }
 import ./rules/dial { Dial }
-import ./rules/job { Figures, Job, Shaft, Step }
 import ./rules/lathe { Lathe }
 import ./rules/model { Row }
 import ./rules/planner { Refusal }
-import ./rules/samples { stepped }
+import ./rules/samples { shaft_of }
+import ./rules/shaft { Figures, Operation, Shaft, Step }
 import ./workshop { column, enter_steps, measure, open_sheet, price, summary }
 
 with test_tabs
@@ -35,11 +35,11 @@ fn meters_a_minute(row: Row) -> Text {
   (355.0 / 113.0 * F64(row.before) * F64(row.rpm) / 1e6 + 1e-9).to_fixed(0)
 }
 
-fn open_job(job: Shaft, lathe: Lathe) -> BrowserTab {
-  (figures, collar) = (job.figures, lathe.dial)
+fn open_drawn(shaft: Shaft, lathe: Lathe) -> BrowserTab {
+  (figures, collar) = (shaft.figures, lathe.dial)
   entries: List<(Field, Text)> = [
-    (:start, mm(job.start)),
-    (:nose, mm(job.nose)),
+    (:start, mm(shaft.start)),
+    (:nose, mm(shaft.nose)),
     (:force, "{figures.force}"),
     (:rough_speed, "{figures.rough_speed}"),
     (:finish_speed, "{figures.finish_speed}"),
@@ -58,19 +58,19 @@ fn open_job(job: Shaft, lathe: Lathe) -> BrowserTab {
 
   var sheet = Sheet { scale: collar.scale, keeps_levers: lathe.keeps_levers }
   for (field, text) in entries { sheet.enter(field, text) }
-  enter_steps(edit sheet, job.steps.map(it => (mm(it.finished), mm(it.length), mm(it.roughness))))
+  enter_steps(edit sheet, shaft.steps.map(it => (mm(it.finished), mm(it.length), mm(it.roughness))))
   open_sheet(sheet)
 }
 
-fn about(job: Shaft, step: Int) -> Text {
-  if job.steps.size > 1 { "Step {step + 1}: " } else { "" }
+fn about(shaft: Shaft, step: Int) -> Text {
+  if shaft.steps.size > 1 { "Step {step + 1}: " } else { "" }
 }
 
 fn finishing(rows: [Row], step: Int) -> Row { rows.last_where(row => row.step == step) else never }
 
 // The first step that's over this many diameters long.
-fn first_over(diameters: Int, job: Shaft) -> Int? {
-  job.steps.find_where(it => it.length > diameters * it.finished)
+fn first_over(diameters: Int, shaft: Shaft) -> Int? {
+  shaft.steps.find_where(it => it.length > diameters * it.finished)
 }
 
 fn wind(rows: [Row], i: Int, marks: Int) -> Text {
@@ -80,7 +80,7 @@ fn wind(rows: [Row], i: Int, marks: Int) -> Text {
   "Out {turns.with_noun("turn", "turns")}{if rest > 0 { " and {rest}" } else { "" }}, then in 1 turn"
 }
 
-fn expect_table(tab: BrowserTab, job: Shaft, lathe: Lathe, rows: [Row]) {
+fn expect_table(tab: BrowserTab, shaft: Shaft, lathe: Lathe, rows: [Row]) {
   (touch, marks) = (lathe.dial.touch, lathe.dial.marks)
   expect column(tab, "Pass") == List.filled_by(
     rows.size,
@@ -88,7 +88,7 @@ fn expect_table(tab: BrowserTab, job: Shaft, lathe: Lathe, rows: [Row]) {
   )
   expect column(tab, "Dial") == rows.map(row => "{(touch + row.wound) % marks}")
   expect column(tab, "Turns") == rows.map(row => "{(touch + row.wound) / marks}")
-  expect column(tab, if job.steps.size > 1 { "Wind" } else { "Wind in" })
+  expect column(tab, if shaft.steps.size > 1 { "Wind" } else { "Wind in" })
     == List.filled_by(rows.size, i => wind(rows, i, marks))
   expect column(tab, "Step") == rows.map(row => "{row.step + 1}")
   expect column(tab, "From mm") == rows.map(row => plain(row.starts_at))
@@ -101,15 +101,15 @@ fn expect_table(tab: BrowserTab, job: Shaft, lathe: Lathe, rows: [Row]) {
   expect column(tab, "kW") == rows.map(row => kw(row.watts))
   expect column(tab, "Cutting") == rows.map(row => clock(row.seconds))
 
-  support = match first_over(12, job) else first_over(3, job) {
-    some(step) if job.steps.size > 1 =>
+  support = match first_over(12, shaft) else first_over(3, shaft) {
+    some(step) if shaft.steps.size > 1 =>
       "Support the end with the tailstock. Step {step + 1} needs it. "
     some(_) => "Support the end with the tailstock. "
     none => ""
   }
 
   scale = if lathe.dial.scale is :radius { "radius" } else { "diameter" }
-  of_steps = if job.steps.size > 1 {
+  of_steps = if shaft.steps.size > 1 {
     " Touch only once, and measure From and Stop from the free end. A + is divisions to wind in. Where the tool comes out, Turns counts back down, and the last full turn in takes up the backlash."
   } else {
     ""
@@ -122,12 +122,12 @@ fn expect_table(tab: BrowserTab, job: Shaft, lathe: Lathe, rows: [Row]) {
   }
 
   expect tab.texts(css(".passes .lead")) == [
-    "{support}Touch the tool on the Ø{mm(job.start)} bar with the dial at {touch}. It shows {scale}, so a division takes {mm(model.bite(lathe))} mm off the diameter. Turns counts how often zero has gone by.{of_steps}{of_levers}",
+    "{support}Touch the tool on the Ø{mm(shaft.start)} bar with the dial at {touch}. It shows {scale}, so a division takes {mm(model.bite(lathe))} mm off the diameter. Turns counts how often zero has gone by.{of_steps}{of_levers}",
   ]
 }
 
-fn expect_summary(tab: BrowserTab, job: Shaft, lathe: Lathe, rows: [Row]) {
-  steps = job.steps.size
+fn expect_summary(tab: BrowserTab, shaft: Shaft, lathe: Lathe, rows: [Row]) {
+  steps = shaft.steps.size
   seconds = model.seconds(rows, lathe)
   peak = rows.map(row => row.watts).max() else never
   expect summary(tab, "passes") == [
@@ -140,14 +140,14 @@ fn expect_summary(tab: BrowserTab, job: Shaft, lathe: Lathe, rows: [Row]) {
       "{rows.size - steps} rough, {steps} finish"
     },
   ]
-  for step, wanted in job.steps {
+  for step, wanted in shaft.steps {
     last = finishing(rows, step)
     over = last.after - wanted.finished
     size: List<Text> = [
       "Ø{mm(last.after)}",
       if over == 0 { "Exactly to size" } else { "{mm(over)} mm over" },
     ]
-    ra = "Ra {plain(model.ra(model.job_of(job, step), last.feed).round_up(10))}"
+    ra = "Ra {plain(model.ra(model.operation_of(shaft, step), last.feed).round_up(10))}"
     if steps == 1 {
       expect summary(tab, "size") == size and summary(tab, "finish")[0] == ra
     } else {
@@ -166,23 +166,23 @@ fn expect_summary(tab: BrowserTab, job: Shaft, lathe: Lathe, rows: [Row]) {
 }
 
 // What the turner has to be told about one step's passes.
-fn step_warnings(job: Job, lathe: Lathe, rows: [Row]) -> List<Text> {
+fn step_warnings(operation: Operation, lathe: Lathe, rows: [Row]) -> List<Text> {
   var due = List<Text>()
   last = rows[rows.size - 1]
-  if last.after != job.finished {
+  if last.after != operation.finished {
     due.push(
-      "{mm(last.after - job.finished)} mm is left on the diameter. One more division would take off {mm(model.bite(lathe))} mm and leave the piece under size."
+      "{mm(last.after - operation.finished)} mm is left on the diameter. One more division would take off {mm(model.bite(lathe))} mm and leave the piece under size."
     )
   }
 
-  if model.ra(job, last.feed) > job.roughness {
+  if model.ra(operation, last.feed) > operation.roughness {
     due.push(
-      "The finish won't reach Ra {plain(job.roughness)}. Even the finest feed is too coarse, so use a larger nose radius, or allow for polishing."
+      "The finish won't reach Ra {plain(operation.roughness)}. Even the finest feed is too coarse, so use a larger nose radius, or allow for polishing."
     )
   }
 
   for row in rows {
-    limit = model.speed_limit(job, row.is_finish)
+    limit = model.speed_limit(operation, row.is_finish)
     if model.surface_speed(row.before, row.rpm) <= limit * 1_000_000 { continue }
     excess = if meters_a_minute(row) == "{limit}" {
       "just over the {limit} m/min that the metal allows"
@@ -199,21 +199,25 @@ fn step_warnings(job: Job, lathe: Lathe, rows: [Row]) -> List<Text> {
   due
 }
 
-fn warnings(job: Shaft, lathe: Lathe, rows: [Row]) -> List<Text> {
+fn warnings(shaft: Shaft, lathe: Lathe, rows: [Row]) -> List<Text> {
   var due = List<Text>()
-  for step in 0..job.steps.size {
-    own = step_warnings(model.job_of(job, step), lathe, rows.filter(row => row.step == step))
-    due.append(own.map(warning => about(job, step) + warning))
+  for step in 0..shaft.steps.size {
+    own = step_warnings(
+      model.operation_of(shaft, step),
+      lathe,
+      rows.filter(row => row.step == step),
+    )
+    due.append(own.map(warning => about(shaft, step) + warning))
   }
 
-  if rows.any(row => row.feed > job.figures.heaviest_feed) {
+  if rows.any(row => row.feed > shaft.figures.heaviest_feed) {
     due.push(
-      "Even the finest feed is too heavy. The metal's figures allow {mm(job.figures.heaviest_feed)} mm/rev."
+      "Even the finest feed is too heavy. The metal's figures allow {mm(shaft.figures.heaviest_feed)} mm/rev."
     )
   }
 
-  if first_over(12, job) is some(step) {
-    slender = if job.steps.size > 1 { "Step {step + 1}" } else { "This piece" }
+  if first_over(12, shaft) is some(step) {
+    slender = if shaft.steps.size > 1 { "Step {step + 1}" } else { "This piece" }
     due.push(
       "{slender} is over 12 diameters long. It needs a steady rest as well as the tailstock, and may need lighter cuts."
     )
@@ -223,14 +227,14 @@ fn warnings(job: Shaft, lathe: Lathe, rows: [Row]) -> List<Text> {
 }
 
 // The whole of what has to come off is drawn 250 high, and a figure is read to a hundredth.
-fn expect_layers(tab: BrowserTab, job: Shaft, all_rows: [Row]) {
+fn expect_layers(tab: BrowserTab, shaft: Shaft, all_rows: [Row]) {
   step = all_rows[0].step
-  (rows, finished) = (all_rows.filter(row => row.step == step), job.steps[step].finished)
-  scale = 250.0 / F64(job.start - finished)
+  (rows, finished) = (all_rows.filter(row => row.step == step), shaft.steps[step].finished)
+  scale = 250.0 / F64(shaft.start - finished)
   expect tab.count(css(".band")) == rows.size
   for i in [0, rows.size / 2, rows.size - 1] {
     for (attribute, microns) in [
-      ("y", job.start - rows[i].before),
+      ("y", shaft.start - rows[i].before),
       ("height", rows[i].before - rows[i].after),
     ] {
       drawn = measure(tab, ".band:nth-of-type({i + 1}) rect", attribute).to_float() else never
@@ -247,23 +251,23 @@ fn expect_layers(tab: BrowserTab, job: Shaft, all_rows: [Row]) {
   expect tab.texts(css(".left-on")) == stated
 }
 
-fn expect_plan(tab: BrowserTab, job: Shaft, lathe: Lathe, rows: [Row]) {
-  expect_table(tab, job, lathe, rows)
-  expect_summary(tab, job, lathe, rows)
-  expect tab.texts(css(".caution")) == warnings(job, lathe, rows)
-  expect_layers(tab, job, rows)
+fn expect_plan(tab: BrowserTab, shaft: Shaft, lathe: Lathe, rows: [Row]) {
+  expect_table(tab, shaft, lathe, rows)
+  expect_summary(tab, shaft, lathe, rows)
+  expect tab.texts(css(".caution")) == warnings(shaft, lathe, rows)
+  expect_layers(tab, shaft, rows)
 }
 
-fn reason(refusal: Refusal, job: Shaft, step: Int, lathe: Lathe) -> List<Text> {
+fn reason(refusal: Refusal, shaft: Shaft, step: Int, lathe: Lathe) -> List<Text> {
   bite = model.bite(lathe)
   match refusal {
     :under_one_division => [
       "That's less than one division",
-      "There's {mm((job.start - job.steps[step].finished) % bite)} mm to come off the diameter, and one division takes {mm(bite)} mm. All of it is left, for a file or emery cloth.",
+      "There's {mm((shaft.start - shaft.steps[step].finished) % bite)} mm to come off the diameter, and one division takes {mm(bite)} mm. All of it is left, for a file or emery cloth.",
     ]
     :dial_too_coarse => [
       "The dial is too coarse for this metal",
-      "One division cuts {depth(bite)} mm deep, and the deepest cut is {mm(job.figures.deepest_cut)} mm.",
+      "One division cuts {depth(bite)} mm deep, and the deepest cut is {mm(shaft.figures.deepest_cut)} mm.",
     ]
     :motor_too_weak => [
       "The motor can't take this cut",
@@ -284,74 +288,78 @@ fn quickest(steps: [List<List<Row>>], lathe: Lathe) -> List<Row> {
   model.in_order(steps.map(ways => model.quickest(ways, lathe)))
 }
 
-fn expect_the_models_answer(job: Shaft, lathe: Lathe) {
-  tab = open_job(job, lathe)
-  match model.shaft_answer(job, lathe) {
+fn expect_the_models_answer(shaft: Shaft, lathe: Lathe) {
+  tab = open_drawn(shaft, lathe)
+  match model.shaft_answer(shaft, lathe) {
     :refused(step, refusal) => {
-      said = reason(refusal, job, step, lathe)
-      expect tab.texts(css(".no-plan h2, .no-plan p")) == [about(job, step) + said[0], said[1]]
+      said = reason(refusal, shaft, step, lathe)
+      expect tab.texts(css(".no-plan h2, .no-plan p")) == [about(shaft, step) + said[0], said[1]]
       expect tab.count(css(".passes, .collar, .summary")) == 0
     }
-    :steps(steps) => expect_plan(tab, job, lathe, quickest(steps, lathe))
+    :steps(steps) => expect_plan(tab, shaft, lathe, quickest(steps, lathe))
   }
 }
 
 test "the page shows what a plain model works out" (seed: u32) {
-  (job, lathe) = samples.draw(seed)
-  expect_the_models_answer(stepped(job), lathe)
+  (operation, lathe) = samples.draw(seed)
+  expect_the_models_answer(shaft_of(operation), lathe)
 }
 
 test "so it does for a shaft with several steps" {
-  (job, lathe) = samples.draw_stepped(each(0..100))
-  expect_the_models_answer(job, lathe)
+  (shaft, lathe) = samples.draw_stepped(each(0..100))
+  expect_the_models_answer(shaft, lathe)
 }
 
 test "so it does with the levers kept" {
   seed = each(0..60)
   (first, lathe) = samples.draw(seed)
-  job = if seed % 2 == 0 { stepped(first) } else { samples.draw_stepped(seed).0 }
-  expect_the_models_answer(job, Lathe { ..lathe, keeps_levers: true })
+  shaft = if seed % 2 == 0 { shaft_of(first) } else { samples.draw_stepped(seed).0 }
+  expect_the_models_answer(shaft, Lathe { ..lathe, keeps_levers: true })
 }
 
-test "so it does at the ends of every range" (job: Job, others: List<Step>, lathe: Lathe) {
+test "so it does at the ends of every range" (
+  operation: Operation,
+  others: List<Step>,
+  lathe: Lathe,
+) {
   // The form takes 48 of each, and a chart of that many is slow to draw.
   speeds = lathe.speeds[..min(lathe.speeds.size, 6)]
   feeds = lathe.feeds[..min(lathe.feeds.size, 6)]
-  expect_the_models_answer(stepped(job, others), Lathe { ..lathe, speeds, feeds })
+  expect_the_models_answer(shaft_of(operation, others), Lathe { ..lathe, speeds, feeds })
 }
 
 test "so it does for the slowest job, a micron left on, and a motor that stalls" {
-  (shaft, lathe) = (samples.shaft, samples.old_lathe)
+  (sample, lathe) = (samples.turn_to_40, samples.old_lathe)
   shallow = Figures { ..samples.steel, deepest_cut: 50, finish_depth: 50 }
-  (job, machine) = each(
+  (operation, machine) = each(
     (
-      Job { ..shaft, length: 5_000_000, figures: shallow },
+      Operation { ..sample, length: 5_000_000, figures: shallow },
       Lathe { ..lathe, speeds: [10], feeds: [5], handling: 3600 },
     ),
-    (Job { ..shaft, finished: 39_999 }, lathe),
-    (shaft, Lathe { ..lathe, motor: 50, speeds: [800], feeds: [400] }),
+    (Operation { ..sample, finished: 39_999 }, lathe),
+    (sample, Lathe { ..lathe, motor: 50, speeds: [800], feeds: [400] }),
   )
-  expect_the_models_answer(stepped(job), machine)
+  expect_the_models_answer(shaft_of(operation), machine)
 }
 
 test "picking another way changes all of that to match" {
-  (job, lathe) = samples.draw(each(0..40))
-  :ways(ways) = model.answer(job, lathe) else return
-  tab = open_job(stepped(job), lathe)
+  (operation, lathe) = samples.draw(each(0..40))
+  :ways(ways) = model.answer(operation, lathe) else return
+  tab = open_drawn(shaft_of(operation), lathe)
   expect tab.count(css(".way")) == min(ways.size, 6)
   name = tab.texts(css(".way > span:first-child")).last() else never
   rough_cuts = if name == "No rough cut" { 0 } else { name.cut(' ').0.to_int() else never }
   picked = ways.first_where(rows => rows.size == rough_cuts + 1) else panic("{name} won't do")
   tab.click("{name}, {clock(model.seconds(picked, lathe))}")
-  expect_plan(tab, stepped(job), lathe, picked)
+  expect_plan(tab, shaft_of(operation), lathe, picked)
 }
 
 test "the drawn jobs meet every warning, and some have none" {
   var seen = List<Text>()
   for seed in 0..100 {
-    (job, lathe) = samples.draw(seed)
-    :ways(ways) = model.answer(job, lathe) else continue
-    seen.push(warnings(stepped(job), lathe, model.quickest(ways, lathe)).join(" "))
+    (operation, lathe) = samples.draw(seed)
+    :ways(ways) = model.answer(operation, lathe) else continue
+    seen.push(warnings(shaft_of(operation), lathe, model.quickest(ways, lathe)).join(" "))
   }
 
   expect seen.has("")
@@ -380,18 +388,18 @@ fn expect_the_chart_to_add_up(tab: BrowserTab) {
 }
 
 test "a figure is shown on the side of its limit that it's said to be on, however near it is" {
-  (job, lathe) = samples.draw(each(0..20))
-  :ways(ways) = model.answer(job, lathe) else return
+  (operation, lathe) = samples.draw(each(0..20))
+  :ways(ways) = model.answer(operation, lathe) else return
 
   // The motor has just what the first pass needs, or a watt less.
   motor = max(model.quickest(ways, lathe)[0].watts - each(0, 1), 50)
-  tab = open_job(stepped(job), Lathe { ..lathe, motor, efficiency: 100 })
+  tab = open_drawn(shaft_of(operation), Lathe { ..lathe, motor, efficiency: 100 })
   if tab.count(css(".chart")) > 0 { expect_the_chart_to_add_up(tab) }
 
   // The metal allows a little less than the slowest speed.
-  limit = max(model.surface_speed(job.start, lathe.slowest()) / 1_000_000, 1)
-  figures = Figures { ..job.figures, rough_speed: limit, finish_speed: limit }
-  hurried = open_job(stepped(Job { ..job, figures }), lathe)
+  limit = max(model.surface_speed(operation.start, lathe.slowest()) / 1_000_000, 1)
+  figures = Figures { ..operation.figures, rough_speed: limit, finish_speed: limit }
+  hurried = open_drawn(shaft_of(Operation { ..operation, figures }), lathe)
   for warning in hurried.texts(css(".caution", showing: "m/min")) {
     expect warning.contains("over the {limit} m/min")
       or (figure_before("m/min", warning) else never) > F64(limit)
@@ -399,29 +407,29 @@ test "a figure is shown on the side of its limit that it's said to be on, howeve
 }
 
 // What each dot has to say, going through the feeds for each speed in turn.
-fn verdicts(job: Job, lathe: Lathe, row: Row) -> List<Text> {
+fn verdicts(operation: Operation, lathe: Lathe, row: Row) -> List<Text> {
   feeds = lathe.feeds.sorted()
   lathe.speeds.sorted()
-    .flat_map(rpm => feeds.map(feed => model.verdict(job, lathe, row, rpm, feed)))
+    .flat_map(rpm => feeds.map(feed => model.verdict(operation, lathe, row, rpm, feed)))
 }
 
 const charted_jobs = 40
 
 test "the chart gives every setting the model's verdict, on the first pass and the last" {
-  (job, lathe) = samples.draw(each(0..charted_jobs))
-  :ways(ways) = model.answer(job, lathe) else return
+  (operation, lathe) = samples.draw(each(0..charted_jobs))
+  :ways(ways) = model.answer(operation, lathe) else return
   rows = model.quickest(ways, lathe)
-  tab = open_job(stepped(job), lathe)
+  tab = open_drawn(shaft_of(operation), lathe)
   for i in [0, rows.size - 1] {
     tab.click(column(tab, "Pass")[i])
-    due = verdicts(job, lathe, rows[i])
+    due = verdicts(operation, lathe, rows[i])
     for at, verdict in due {
       tip = tab.attribute(css(".dot:nth-of-type({at + 1})"), "data-tip") else never
       expect tip.cut_text(" kW, ").1 == verdict
     }
 
     expect tab.texts(css(".chart output"))[0].cut_text(" kW, ").1
-      == model.verdict(job, lathe, rows[i], rows[i].rpm, rows[i].feed)
+      == model.verdict(operation, lathe, rows[i], rows[i].rpm, rows[i].feed)
     usable = due.count(it => it == "allowed" or it.contains("but the lathe has nothing"))
     expect tab.count(css(".dot.allowed")) == usable
     expect tab.has_text(css(".chart .lead"), "can use {usable} of the {due.size},")
@@ -431,11 +439,11 @@ test "the chart gives every setting the model's verdict, on the first pass and t
 test "those jobs meet all seven verdicts" {
   var seen = Set<Text>()
   for seed in 0..charted_jobs {
-    (job, lathe) = samples.draw(seed)
-    :ways(ways) = model.answer(job, lathe) else continue
+    (operation, lathe) = samples.draw(seed)
+    :ways(ways) = model.answer(operation, lathe) else continue
     rows = model.quickest(ways, lathe)
     for i in [0, rows.size - 1] {
-      for verdict in verdicts(job, lathe, rows[i]) { seen.add(verdict) }
+      for verdict in verdicts(operation, lathe, rows[i]) { seen.add(verdict) }
     }
   }
 
@@ -443,12 +451,13 @@ test "those jobs meet all seven verdicts" {
 }
 
 test "the chart blames the kept levers for just those passes that are slower for them" {
-  (job, free) = samples.draw(each(0..30))
+  (operation, free) = samples.draw(each(0..30))
   lathe = Lathe { ..free, keeps_levers: true }
-  (:ways(ways), :ways(alone)) = (model.answer(job, lathe), model.answer(job, free)) else return
+  (:ways(ways), :ways(alone)) =
+    (model.answer(operation, lathe), model.answer(operation, free)) else return
   rows = model.quickest(ways, lathe)
   own = alone.first_where(it => it.size == rows.size) else panic("the same ways can be cut")
-  tab = open_job(stepped(job), lathe)
+  tab = open_drawn(shaft_of(operation), lathe)
   for i in [0, rows.size / 2, max(rows.size - 2, 0), rows.size - 1] {
     tab.click(column(tab, "Pass")[i])
     is_slower = rows[i].rpm * rows[i].feed < own[i].rpm * own[i].feed
@@ -461,24 +470,24 @@ test "the chart blames the kept levers for just those passes that are slower for
 // a full turn of backlash, of which `slack` is what has to be wound in before the tool moves.
 type Slide { collar: Dial, mark: Int, diameter: Int, slack: Int = 0 }
 
-// `way` is 1 for in, and -1 for out.
-fn Slide.turn(edit self, divisions: Int, way: Int) {
+// `direction` is 1 for in, and -1 for out.
+fn Slide.turn(edit self, divisions: Int, direction: Int) {
   for _ in 0..divisions {
-    @mark = (@mark + way).floor_mod(@collar.marks)
-    if 0 <= @slack - way <= @collar.marks {
-      @slack -= way
+    @mark = (@mark + direction).floor_mod(@collar.marks)
+    if 0 <= @slack - direction <= @collar.marks {
+      @slack -= direction
     } else {
-      @diameter -= way * @collar.division * (if @collar.scale is :radius { 2 } else { 1 })
+      @diameter -= direction * @collar.division * (if @collar.scale is :radius { 2 } else { 1 })
     }
   }
 }
 
-fn Slide.wind(edit self, amounts: Str, way: Int) {
+fn Slide.wind(edit self, amounts: Str, direction: Int) {
   for amount in amounts.split_text(" and ") {
     (count, some(unit)) = amount.cut(' ') else panic("{amounts}")
     expect ["full turn", "division"].has(unit.trim_suffix("s"))
     size = if unit.starts_with("full turn") { @collar.marks } else { 1 }
-    @turn(size * (count.to_int() else panic("{amounts}")), way)
+    @turn(size * (count.to_int() else panic("{amounts}")), direction)
   }
 }
 
@@ -511,16 +520,16 @@ test "a turner who does just what the dial says ends at size, or over by what's 
   // Stepping through every pass is slow, so this takes fewer jobs.
   seed = each(0..90)
   (first, lathe) = samples.draw(seed)
-  job = if seed < 50 { stepped(first) } else { samples.draw_stepped(seed).0 }
-  if model.shaft_answer(job, lathe) is :refused(_, _) { return }
+  shaft = if seed < 50 { shaft_of(first) } else { samples.draw_stepped(seed).0 }
+  if model.shaft_answer(shaft, lathe) is :refused(_, _) { return }
 
   // The bar is measured at its end, and at the micron on each side of every shoulder.
-  places: List<Int> = [0] + job.steps.flat_map(it => [it.length - 1, it.length])
-  var bar = List.filled(places.size, Int(job.start))
+  places: List<Int> = [0] + shaft.steps.flat_map(it => [it.length - 1, it.length])
+  var bar = List.filled(places.size, Int(shaft.start))
 
-  tab = open_job(job, lathe)
+  tab = open_drawn(shaft, lathe)
   (speeds, feeds, depths) = (column(tab, "rpm"), column(tab, "mm/rev"), column(tab, "Depth mm"))
-  var slide = Slide { collar: lathe.dial, mark: lathe.dial.touch, diameter: job.start }
+  var slide = Slide { collar: lathe.dial, mark: lathe.dial.touch, diameter: shaft.start }
   for i in 0..speeds.size {
     if i > 0 { tab.click("Next pass") }
     slide.obey(tab.texts(css(".order"))[0])
@@ -542,13 +551,13 @@ test "a turner who does just what the dial says ends at size, or over by what's 
 
   expect tab.is_disabled("Next pass")
   for at, place in places {
-    if job.steps.find_last_where(it => place < it.length) is some(step) {
-      over = bar[at] - job.steps[step].finished
-      stated = summary(tab, if job.steps.size > 1 { "step-{step + 1}" } else { "size" })[1]
+    if shaft.steps.find_last_where(it => place < it.length) is some(step) {
+      over = bar[at] - shaft.steps[step].finished
+      stated = summary(tab, if shaft.steps.size > 1 { "step-{step + 1}" } else { "size" })[1]
       expect 0 <= over < model.bite(lathe)
       expect stated == (if over == 0 { "Exactly to size" } else { "{mm(over)} mm over" })
     } else {
-      expect bar[at] == job.start
+      expect bar[at] == shaft.start
     }
   }
 }

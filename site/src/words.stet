@@ -1,5 +1,5 @@
 // How figures are written on the page.
-import ./rules/job { Shaft, Step }
+import ./rules/shaft { Shaft, Step }
 
 type Thousandths = Decimal(3)
 

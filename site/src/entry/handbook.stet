@@ -1,6 +1,6 @@
 // Cautious cutting figures for common metals, by their JIS names. They're places to start from.
 import json { Json }
-import ../rules/job { Figures }
+import ../rules/shaft { Figures }
 
 pub table Metal | grade: Str | kind: Str {
   s45c          | "S45C"     | "carbon steel"

@@ -4,9 +4,9 @@ must not panic
 
 import json { Json }
 import ../rules/dial { Dial, Scale }
-import ../rules/job { Figures, Shaft, Step, max_steps }
 import ../rules/lathe { Lathe }
 import ../rules/quote { Terms }
+import ../rules/shaft { Figures, Shaft, Step, max_steps }
 import ./fields { Field, Mistake }
 import ./handbook { Metal, Tool }
 import ./stored { StoredSheet }
@@ -259,8 +259,9 @@ pub fn Sheet.terms(self) -> Terms {
   }
 }
 
-// Another sheet's job, metal and batch, on this sheet's lathe and at its rate. Every field is
-// written out, so that the result means the same even if the handbook changes.
+// A job is all of a sheet but its lathe and its rate: the shaft, the metal, the picks and the
+// batch. This is another sheet's job, on this sheet's lathe and at its rate. Every field is written
+// out, so that the result means the same even if the handbook changes.
 pub fn Sheet.with_job_of(self, other: Sheet) -> Sheet {
   claim result.text(:hourly_rate) == @text(:hourly_rate)
   claim result.keeps_levers == @keeps_levers

@@ -6,7 +6,7 @@ fn with_entries(entries: [(Field, Str)]) -> Sheet {
   sheet
 }
 
-test "each field reaches its own place in the job" {
+test "each field reaches its own place in the shaft" {
   sheet = with_entries([
     (:start, "60"), (:finished, "41.5"), (:length, "75"), (:roughness, "3.2"), (:nose, "0.8"),
     (:rough_speed, "81"), (:finish_speed, "122"), (:force, "2,100"),

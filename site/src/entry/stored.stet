@@ -5,7 +5,7 @@ must not panic
 
 import json { Json }
 import ../rules/dial { Scale }
-import ../rules/job { max_steps }
+import ../rules/shaft { max_steps }
 import ./fields { Field }
 import ./handbook { Metal, Tool }
 import ./sheet { Sheet, TypedStep }

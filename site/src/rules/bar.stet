@@ -66,7 +66,7 @@ pub proof fn meets_what_was_planned(whole: Sequence, index: Int, place: Int) {
   claim met - left <= 2 * whole.shaft.figures.deepest_cut
   claim whole.lathe.speeds.has(pass.setting.rpm) and whole.lathe.feeds.has(pass.setting.feed)
   claim physics.is_within_power(
-    whole.shaft.job(pass.step),
+    whole.shaft.operation(pass.step),
     whole.lathe,
     met,
     left,

@@ -1,62 +1,70 @@
 // What a turner should be told about a plan, before cutting or quoting it.
 import ./cutting
-import ./job { Job, Shaft }
 import ./physics
 import ./plan { Pass, Plan }
+import ./shaft { Operation, Shaft }
 
 // What holds the bar besides the chuck.
 pub type Support = chuck_only | tailstock | steady_rest
 
 // By the usual rule of thumb, a bar bends away from the tool once it's three diameters long, and
 // does so even between centers at twelve.
-pub fn support(job: Job) -> Support {
-  if job.length > 12 * job.finished { return :steady_rest }
-  if job.length > 3 * job.finished { :tailstock } else { :chuck_only }
+pub fn support(operation: Operation) -> Support {
+  if operation.length > 12 * operation.finished { return :steady_rest }
+  if operation.length > 3 * operation.finished { :tailstock } else { :chuck_only }
 }
 
 // The step that decides the support, which is the first of those that need the most.
-pub fn neediest(shaft: Shaft) -> Job {
-  claim result == shaft.job(result.step)
-  claim every step in 0..shaft.steps.size { Int(support(shaft.job(step))) <= Int(support(result)) }
+pub fn neediest(shaft: Shaft) -> Operation {
+  claim result == shaft.operation(result.step)
+  claim every step in 0..shaft.steps.size {
+    Int(support(shaft.operation(step))) <= Int(support(result))
+  }
 
-  jobs = List.filled_by(shaft.steps.size, step => shaft.job(step))
-  jobs.min_by(it => -Int(support(it))) else never
+  operations = List.filled_by(shaft.steps.size, step => shaft.operation(step))
+  operations.min_by(it => -Int(support(it))) else never
 }
 
 // The first pass in which even the slowest speed is more than the metal's figures allow.
 pub fn first_too_fast(plan: Plan) -> Pass? {
-  claim (result is none) == every pass in plan.passes { keeps_to_speed(plan.job, pass) }
+  claim (result is none) == every pass in plan.passes { keeps_to_speed(plan.operation, pass) }
   claim if result is some(pass) {
     plan.passes.has(pass)
-      and not keeps_to_speed(plan.job, pass)
+      and not keeps_to_speed(plan.operation, pass)
       and pass.setting.rpm == plan.lathe.slowest()
   }
 
-  plan.passes.first_where(pass => is_too_fast(plan.job, pass))
+  plan.passes.first_where(pass => is_too_fast(plan.operation, pass))
 }
 
-fn is_too_fast(job: Job, pass: Pass) -> Bool {
-  claim result == not keeps_to_speed(job, pass)
+fn is_too_fast(operation: Operation, pass: Pass) -> Bool {
+  claim result == not keeps_to_speed(operation, pass)
 
-  pass.setting.rpm > cutting.top_rpm(job, pass.cut)
+  pass.setting.rpm > cutting.top_rpm(operation, pass.cut)
 }
 
-spec fn keeps_to_speed(job: Job, pass: Pass) -> Bool {
-  figure = if pass.cut.kind is :rough { job.figures.rough_speed } else { job.figures.finish_speed }
+spec fn keeps_to_speed(operation: Operation, pass: Pass) -> Bool {
+  figure = if pass.cut.kind is :rough {
+    operation.figures.rough_speed
+  } else {
+    operation.figures.finish_speed
+  }
+
   physics.is_within_speed(figure, pass.cut.before, pass.setting.rpm)
 }
 
 // Whether even the finest feed is heavier than the metal's figures allow.
 pub fn is_too_heavy(plan: Plan) -> Bool {
-  claim result == any pass in plan.passes { pass.setting.feed > plan.job.figures.heaviest_feed }
+  claim result
+    == any pass in plan.passes { pass.setting.feed > plan.operation.figures.heaviest_feed }
 
-  plan.lathe.finest() > plan.job.figures.heaviest_feed
+  plan.lathe.finest() > plan.operation.figures.heaviest_feed
 }
 
 // Whether even the finest feed leaves the piece rougher than was asked.
 pub fn is_too_rough(plan: Plan) -> Bool {
-  claim result == not physics.is_smooth_enough(plan.job, plan.finishing().setting.feed)
+  claim result == not physics.is_smooth_enough(plan.operation, plan.finishing().setting.feed)
   claim if result { plan.finishing().setting.feed == plan.lathe.finest() }
 
-  cutting.roughness(plan.job, plan.finishing().setting.feed) > plan.job.roughness
+  cutting.roughness(plan.operation, plan.finishing().setting.feed) > plan.operation.roughness
 }

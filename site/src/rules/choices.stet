@@ -2,11 +2,11 @@
 must not panic
 
 import ./dial { Divisions }
-import ./job { Shaft }
 import ./lathe { Lathe }
 import ./plan { Plan, whole_divisions }
 import ./planner { Refusal, Ways }
 import ./sequence { Sequence, follows }
+import ./shaft { Shaft }
 
 // The first step that can't be cut, and why.
 pub data Obstacle { step: Int, refusal: Refusal }
@@ -23,7 +23,7 @@ pub type Choices {
 spec fn all_join(shaft: Shaft, lathe: Lathe, steps: [Ways]) -> Bool {
   steps.size <= shaft.steps.size and every step, ways in steps {
     every way in ways.plans {
-      way.job == shaft.job(step)
+      way.operation == shaft.operation(step)
         and way.lathe == lathe
         and (if step == 0 {
           way.roughed == 0
@@ -46,10 +46,13 @@ spec fn all_finish(ways: Ways, shaft: Shaft, lathe: Lathe, from: Int, to: Int) -
 spec fn is_stuck(shaft: Shaft, lathe: Lathe, earlier: [Ways], refusal: Refusal) -> Bool {
   step = earlier.size
   if step >= shaft.steps.size or not all_join(shaft, lathe, earlier) { return false }
-  reached = if step == 0 { 0 } else { whole_divisions(shaft.job(step - 1), lathe) }
-  if whole_divisions(shaft.job(step), lathe) == reached { return refusal is :under_one_division }
+  reached = if step == 0 { 0 } else { whole_divisions(shaft.operation(step - 1), lathe) }
+  if whole_divisions(shaft.operation(step), lathe) == reached {
+    return refusal is :under_one_division
+  }
+
   roughed: Divisions = if step == 0 { 0 } else { earlier[step - 1].plans[0].roughed_to() }
-  Ways.find(shaft.job(step), lathe, roughed) fails reason and reason == refusal
+  Ways.find(shaft.operation(step), lathe, roughed) fails reason and reason == refusal
 }
 
 pub fn Choices.find(shaft: Shaft, lathe: Lathe) -> Choices {
@@ -66,19 +69,19 @@ pub fn Choices.find(shaft: Shaft, lathe: Lathe) -> Choices {
     invariant if step == 0 {
       roughed == 0 and reached == 0
     } else {
-      reached == whole_divisions(shaft.job(step - 1), lathe)
+      reached == whole_divisions(shaft.operation(step - 1), lathe)
         and roughed == steps[step - 1].plans[0].roughed_to()
     }
 
     invariant if step > 0 { all_finish(steps[step - 1], shaft, lathe, roughed, reached) }
 
-    job = shaft.job(step)
-    if whole_divisions(job, lathe) == reached {
+    operation = shaft.operation(step)
+    if whole_divisions(operation, lathe) == reached {
       fail Obstacle { step, refusal: :under_one_division }
     }
 
-    ways = Ways.find(job, lathe, roughed) catch refusal { fail Obstacle { step, refusal } }
-    (roughed, reached) = (ways.plans[0].roughed_to(), whole_divisions(job, lathe))
+    ways = Ways.find(operation, lathe, roughed) catch refusal { fail Obstacle { step, refusal } }
+    (roughed, reached) = (ways.plans[0].roughed_to(), whole_divisions(operation, lathe))
     prove every way in ways.plans {
       way.finishing().cut.before == shaft.start - roughed * lathe.dial.bite()
         and way.finishing().cut.after == shaft.start - reached * lathe.dial.bite()

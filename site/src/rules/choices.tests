@@ -1,6 +1,6 @@
-import ./job { Job, Step }
 import ./model
 import ./samples
+import ./shaft { Operation, Step }
 
 // `turn` decides which way each step is cut.
 fn expect_the_models_answer(shaft: Shaft, lathe: Lathe, turn: Int) {
@@ -28,8 +28,12 @@ test "a workshop's shafts are planned or refused as a plain model has it" (seed:
   expect_the_models_answer(shaft, Lathe { ..lathe, keeps_levers: true }, turn)
 }
 
-test "so are those at the ends of their ranges" (job: Job, others: List<Step>, lathe: Lathe) {
-  expect_the_models_answer(samples.stepped(job, others), lathe, 0)
+test "so are those at the ends of their ranges" (
+  operation: Operation,
+  others: List<Step>,
+  lathe: Lathe,
+) {
+  expect_the_models_answer(samples.shaft_of(operation, others), lathe, 0)
 }
 
 test "the drawn shafts have every number of steps, and some are refused at a later one" {

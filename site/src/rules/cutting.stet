@@ -1,9 +1,9 @@
 // One cut: what limits it, and which of the lathe's speeds and feeds to take it with.
 must not panic
 
-import ./job { Diameter, Distance, Job }
 import ./lathe { Feed, Lathe, Rpm }
 import ./physics
+import ./shaft { Diameter, Distance, Operation }
 
 pub type Kind = rough | finish
 
@@ -26,16 +26,16 @@ pub type Verdict = allowed | over_power | too_fast | too_coarse
 const load_per_watt: i128 = 2 * 113 * 60_000 * 1_000_000_000
 
 // The speed is taken at the outside of the cut, where it's highest.
-fn load(job: Job, cut: Cut) -> i128 {
-  i128(job.figures.force) * i128(cut.before - cut.after) * i128(cut.before) * 355
+fn load(operation: Operation, cut: Cut) -> i128 {
+  i128(operation.figures.force) * i128(cut.before - cut.after) * i128(cut.before) * 355
 }
 
 // The power that a cut draws, rounded up.
-pub fn watts(job: Job, cut: Cut, setting: Setting) -> Int {
-  spec exact = physics.power(job, cut.before, cut.after, setting.rpm, setting.feed)
+pub fn watts(operation: Operation, cut: Cut, setting: Setting) -> Int {
+  spec exact = physics.power(operation, cut.before, cut.after, setting.rpm, setting.feed)
   claim (result - 1) * physics.watt() < exact <= result * physics.watt()
 
-  Int((load(job, cut) * i128(setting.advance()) + load_per_watt - 1) / load_per_watt)
+  Int((load(operation, cut) * i128(setting.advance()) + load_per_watt - 1) / load_per_watt)
 }
 
 // The time that the tool takes to go this far along the bar, rounded up.
@@ -56,49 +56,52 @@ pub fn surface_speed(diameter: Diameter, rpm: Rpm) -> Int {
 }
 
 // The Ra that a feed leaves in theory, in nanometers, rounded up.
-pub fn roughness(job: Job, feed: Feed) -> Int {
-  claim (result - 1) * 32 * job.nose < 1000 * feed * feed <= result * 32 * job.nose
-  claim (result <= job.roughness) == physics.is_smooth_enough(job, feed)
+pub fn roughness(operation: Operation, feed: Feed) -> Int {
+  claim (result - 1) * 32 * operation.nose < 1000 * feed * feed <= result * 32 * operation.nose
+  claim (result <= operation.roughness) == physics.is_smooth_enough(operation, feed)
 
-  (1000 * feed * feed).ceil_div(32 * job.nose)
+  (1000 * feed * feed).ceil_div(32 * operation.nose)
 }
 
 // The cutting speed that the metal's figures give for this kind of cut.
-pub fn wanted_speed(job: Job, kind: Kind) -> Int {
+pub fn wanted_speed(operation: Operation, kind: Kind) -> Int {
   match kind {
-    :rough => job.figures.rough_speed
-    :finish => job.figures.finish_speed
+    :rough => operation.figures.rough_speed
+    :finish => operation.figures.finish_speed
   }
 }
 
 // The highest spindle speed that keeps to the metal's cutting speed.
-pub fn top_rpm(job: Job, cut: Cut) -> Int {
-  claim physics.is_within_speed(wanted_speed(job, cut.kind), cut.before, result)
-  claim not physics.is_within_speed(wanted_speed(job, cut.kind), cut.before, result + 1)
+pub fn top_rpm(operation: Operation, cut: Cut) -> Int {
+  claim physics.is_within_speed(wanted_speed(operation, cut.kind), cut.before, result)
+  claim not physics.is_within_speed(wanted_speed(operation, cut.kind), cut.before, result + 1)
 
-  wanted_speed(job, cut.kind) * 113_000_000 / (355 * cut.before)
+  wanted_speed(operation, cut.kind) * 113_000_000 / (355 * cut.before)
 }
 
 // The heaviest feed that the metal allows, and that a finishing cut is smooth enough with.
-pub fn top_feed(job: Job, kind: Kind) -> Int {
+pub fn top_feed(operation: Operation, kind: Kind) -> Int {
   claim every feed: Feed {
-    is_smooth = kind is :rough or physics.is_smooth_enough(job, feed)
-    (feed <= result) == (feed <= job.figures.heaviest_feed and is_smooth)
+    is_smooth = kind is :rough or physics.is_smooth_enough(operation, feed)
+    (feed <= result) == (feed <= operation.figures.heaviest_feed and is_smooth)
   }
 
   match kind {
-    :rough => job.figures.heaviest_feed
-    :finish => min(job.figures.heaviest_feed, (32 * job.nose * job.roughness / 1000).isqrt())
+    :rough => operation.figures.heaviest_feed
+    :finish => min(
+      operation.figures.heaviest_feed,
+      (32 * operation.nose * operation.roughness / 1000).isqrt(),
+    )
   }
 }
 
 // The slowest speed and the finest feed are always allowed, since a turner would use them and
 // take care. The motor's limit never gives way.
-pub fn limits(job: Job, lathe: Lathe, cut: Cut) -> Limits {
+pub fn limits(operation: Operation, lathe: Lathe, cut: Cut) -> Limits {
   Limits {
-    rpm: max(top_rpm(job, cut), lathe.slowest()),
-    feed: max(top_feed(job, cut.kind), lathe.finest()),
-    advance: Int(i128(lathe.watts()) * load_per_watt / load(job, cut)),
+    rpm: max(top_rpm(operation, cut), lathe.slowest()),
+    feed: max(top_feed(operation, cut.kind), lathe.finest()),
+    advance: Int(i128(lathe.watts()) * load_per_watt / load(operation, cut)),
   }
 }
 
@@ -142,24 +145,24 @@ fn beats(setting: Setting, best: Setting?) -> Bool {
 }
 
 // The setting for a cut, or none if the motor can't take it at any.
-pub fn choose(job: Job, lathe: Lathe, cut: Cut) -> Setting? {
-  claim if result is some(chosen) { is_fit(job, lathe, cut, chosen) }
-  claim if result is some(chosen) { watts(job, cut, chosen) <= lathe.watts() }
-  claim if result is some(chosen) { is_quickest(job, lathe, cut, chosen) }
-  claim (result is none) == stalls(job, lathe, cut.before, cut.after)
+pub fn choose(operation: Operation, lathe: Lathe, cut: Cut) -> Setting? {
+  claim if result is some(chosen) { is_fit(operation, lathe, cut, chosen) }
+  claim if result is some(chosen) { watts(operation, cut, chosen) <= lathe.watts() }
+  claim if result is some(chosen) { is_quickest(operation, lathe, cut, chosen) }
+  claim (result is none) == stalls(operation, lathe, cut.before, cut.after)
 
-  allowed = limits(job, lathe, cut)
+  allowed = limits(operation, lathe, cut)
   prove every rpm in lathe.speeds {
     every feed in lathe.feeds {
       other = Setting { rpm, feed }
-      if is_candidate(job, lathe, cut, other) { allowed.verdict(other) is :allowed }
+      if is_candidate(operation, lathe, cut, other) { allowed.verdict(other) is :allowed }
     }
   }
 
   found = allowed.quickest(lathe)
   if found is some(Setting { rpm, feed }) {
     proof physics.power_rises(
-      job,
+      operation,
       cut.before,
       cut.after,
       lathe.slowest(),
@@ -173,19 +176,20 @@ pub fn choose(job: Job, lathe: Lathe, cut: Cut) -> Setting? {
 }
 
 // One setting for several cuts, which is the quickest that they all allow.
-pub fn choose_for_all(job: Job, lathe: Lathe, cuts: [Cut]) -> Setting {
+pub fn choose_for_all(operation: Operation, lathe: Lathe, cuts: [Cut]) -> Setting {
   proved require cuts.size > 0
-    and every cut in cuts { not stalls(job, lathe, cut.before, cut.after) }
-  claim is_quickest_for_all(job, lathe, cuts, result)
+    and every cut in cuts { not stalls(operation, lathe, cut.before, cut.after) }
+  claim is_quickest_for_all(operation, lathe, cuts, result)
 
-  var shared = limits(job, lathe, cuts[0])
+  var shared = limits(operation, lathe, cuts[0])
   for done, cut in cuts {
     invariant every setting: Setting {
-      (shared.verdict(setting) is :allowed)
-        == every i in 0..max(done, 1) { limits(job, lathe, cuts[i]).verdict(setting) is :allowed }
+      (shared.verdict(setting) is :allowed) == every i in 0..max(done, 1) {
+        limits(operation, lathe, cuts[i]).verdict(setting) is :allowed
+      }
     }
 
-    own = limits(job, lathe, cut)
+    own = limits(operation, lathe, cut)
     shared = Limits {
       rpm: min(shared.rpm, own.rpm),
       feed: min(shared.feed, own.feed),
@@ -193,87 +197,100 @@ pub fn choose_for_all(job: Job, lathe: Lathe, cuts: [Cut]) -> Setting {
     }
   }
 
-  prove every cut in cuts { allows_just_the_candidates(job, lathe, cut) } by {
-    limits_are_exact(job, lathe, cut)
+  prove every cut in cuts { allows_just_the_candidates(operation, lathe, cut) } by {
+    limits_are_exact(operation, lathe, cut)
   }
 
   spec lightest = Setting { rpm: lathe.slowest(), feed: lathe.finest() }
-  prove suits_all(job, lathe, cuts, lightest)
+  prove suits_all(operation, lathe, cuts, lightest)
   prove shared.verdict(lightest) is :allowed
   shared.quickest(lathe) else never
 }
 
-spec fn allows_just_the_candidates(job: Job, lathe: Lathe, cut: Cut) -> Bool {
+spec fn allows_just_the_candidates(operation: Operation, lathe: Lathe, cut: Cut) -> Bool {
   every rpm in lathe.speeds {
     every feed in lathe.feeds {
       setting = Setting { rpm, feed }
-      (limits(job, lathe, cut).verdict(setting) is :allowed)
-        == is_candidate(job, lathe, cut, setting)
+      (limits(operation, lathe, cut).verdict(setting) is :allowed)
+        == is_candidate(operation, lathe, cut, setting)
     }
   }
 }
 
-proof fn limits_are_exact(job: Job, lathe: Lathe, cut: Cut) {
-  claim allows_just_the_candidates(job, lathe, cut)
+proof fn limits_are_exact(operation: Operation, lathe: Lathe, cut: Cut) {
+  claim allows_just_the_candidates(operation, lathe, cut)
 
-  limits_are_no_tighter_than_needed(job, lathe, cut)
+  limits_are_no_tighter_than_needed(operation, lathe, cut)
 }
 
 // The verdict on each of the lathe's settings is true. `:allowed` means that a pass may use it.
-pub proof fn verdicts_are_true(job: Job, lathe: Lathe, cut: Cut, setting: Setting) {
+pub proof fn verdicts_are_true(operation: Operation, lathe: Lathe, cut: Cut, setting: Setting) {
   spec rpm = setting.rpm
   spec feed = setting.feed
-  spec verdict = limits(job, lathe, cut).verdict(setting)
-  spec speed = if cut.kind is :rough { job.figures.rough_speed } else { job.figures.finish_speed }
+  spec verdict = limits(operation, lathe, cut).verdict(setting)
+  spec speed = if cut.kind is :rough {
+    operation.figures.rough_speed
+  } else {
+    operation.figures.finish_speed
+  }
 
   require lathe.speeds.has(rpm) and lathe.feeds.has(feed)
 
-  claim (verdict is :allowed) == is_candidate(job, lathe, cut, setting)
+  claim (verdict is :allowed) == is_candidate(operation, lathe, cut, setting)
   claim (verdict is :over_power)
-    == not physics.is_within_whole_watts(job, lathe, cut.before, cut.after, rpm, feed)
+    == not physics.is_within_whole_watts(operation, lathe, cut.before, cut.after, rpm, feed)
   claim if verdict is :too_fast { not physics.is_within_speed(speed, cut.before, rpm) }
   claim if verdict is :too_coarse {
-    feed > job.figures.heaviest_feed
-      or (cut.kind is :finish and not physics.is_smooth_enough(job, feed))
+    feed > operation.figures.heaviest_feed
+      or (cut.kind is :finish and not physics.is_smooth_enough(operation, feed))
   }
 
-  limits_are_no_tighter_than_needed(job, lathe, cut)
+  limits_are_no_tighter_than_needed(operation, lathe, cut)
 }
 
-proof fn limits_are_no_tighter_than_needed(job: Job, lathe: Lathe, cut: Cut) {
+proof fn limits_are_no_tighter_than_needed(operation: Operation, lathe: Lathe, cut: Cut) {
   claim every setting: Setting {
-    if is_fit(job, lathe, cut, setting) { setting.rpm <= limits(job, lathe, cut).rpm }
+    if is_fit(operation, lathe, cut, setting) { setting.rpm <= limits(operation, lathe, cut).rpm }
   }
 
   claim every setting: Setting {
-    if is_fit(job, lathe, cut, setting) { setting.feed <= limits(job, lathe, cut).feed }
+    if is_fit(operation, lathe, cut, setting) { setting.feed <= limits(operation, lathe, cut).feed }
   }
 
   claim every setting: Setting {
-    if physics.is_within_whole_watts(job, lathe, cut.before, cut.after, setting.rpm, setting.feed) {
-      setting.advance() <= limits(job, lathe, cut).advance
+    if physics.is_within_whole_watts(
+      operation, lathe, cut.before, cut.after, setting.rpm, setting.feed,
+    ) {
+      setting.advance() <= limits(operation, lathe, cut).advance
     }
   }
 }
 
 // All that a setting has to be, for a cut to be taken with it.
-pub spec fn is_fit(job: Job, lathe: Lathe, cut: Cut, setting: Setting) -> Bool {
+pub spec fn is_fit(operation: Operation, lathe: Lathe, cut: Cut, setting: Setting) -> Bool {
   Setting { rpm, feed } = setting
-  speed = if cut.kind is :rough { job.figures.rough_speed } else { job.figures.finish_speed }
+  speed = if cut.kind is :rough {
+    operation.figures.rough_speed
+  } else {
+    operation.figures.finish_speed
+  }
+
   is_on_the_lathe = lathe.speeds.has(rpm) and lathe.feeds.has(feed)
-  is_fine_enough = feed <= job.figures.heaviest_feed
-    and (cut.kind is :rough or physics.is_smooth_enough(job, feed))
+  is_fine_enough = feed <= operation.figures.heaviest_feed
+    and (cut.kind is :rough or physics.is_smooth_enough(operation, feed))
   is_on_the_lathe
-    and physics.is_within_power(job, lathe, cut.before, cut.after, rpm, feed)
+    and physics.is_within_power(operation, lathe, cut.before, cut.after, rpm, feed)
     and (physics.is_within_speed(speed, cut.before, rpm) or rpm == lathe.slowest())
     and (is_fine_enough or feed == lathe.finest())
 }
 
 // A setting that the planner has to consider, which is any fit one that doesn't need the motor's
 // last fraction of a watt.
-pub spec fn is_candidate(job: Job, lathe: Lathe, cut: Cut, setting: Setting) -> Bool {
-  is_fit(job, lathe, cut, setting)
-    and physics.is_within_whole_watts(job, lathe, cut.before, cut.after, setting.rpm, setting.feed)
+pub spec fn is_candidate(operation: Operation, lathe: Lathe, cut: Cut, setting: Setting) -> Bool {
+  is_fit(operation, lathe, cut, setting)
+    and physics.is_within_whole_watts(
+      operation, lathe, cut.before, cut.after, setting.rpm, setting.feed,
+    )
 }
 
 // A setting is quicker than this speed and feed, or as quick with a spindle that's no faster.
@@ -283,26 +300,40 @@ spec fn is_no_worse(setting: Setting, rpm: Int, feed: Int) -> Bool {
 }
 
 // The setting is a candidate, and no other is quicker.
-pub spec fn is_quickest(job: Job, lathe: Lathe, cut: Cut, setting: Setting) -> Bool {
-  is_candidate(job, lathe, cut, setting) and every rpm in lathe.speeds {
+pub spec fn is_quickest(operation: Operation, lathe: Lathe, cut: Cut, setting: Setting) -> Bool {
+  is_candidate(operation, lathe, cut, setting) and every rpm in lathe.speeds {
     every feed in lathe.feeds {
-      if is_candidate(job, lathe, cut, Setting { rpm, feed }) { is_no_worse(setting, rpm, feed) }
+      if is_candidate(operation, lathe, cut, Setting { rpm, feed }) {
+        is_no_worse(setting, rpm, feed)
+      }
     }
   }
 }
 
-spec fn suits_all(job: Job, lathe: Lathe, cuts: [Cut], setting: Setting) -> Bool {
-  every cut in cuts { is_candidate(job, lathe, cut, setting) }
+spec fn suits_all(operation: Operation, lathe: Lathe, cuts: [Cut], setting: Setting) -> Bool {
+  every cut in cuts { is_candidate(operation, lathe, cut, setting) }
 }
 
 // The setting is a candidate for each of the cuts, and no other such is quicker.
-pub spec fn is_quickest_for_all(job: Job, lathe: Lathe, cuts: [Cut], setting: Setting) -> Bool {
-  suits_all(job, lathe, cuts, setting) and every other: Setting {
-    if suits_all(job, lathe, cuts, other) { is_no_worse(setting, other.rpm, other.feed) }
+pub spec fn is_quickest_for_all(
+  operation: Operation,
+  lathe: Lathe,
+  cuts: [Cut],
+  setting: Setting,
+) -> Bool {
+  suits_all(operation, lathe, cuts, setting) and every other: Setting {
+    if suits_all(operation, lathe, cuts, other) { is_no_worse(setting, other.rpm, other.feed) }
   }
 }
 
 // Whether a cut is too much for the motor even at the slowest speed and the finest feed.
-pub spec fn stalls(job: Job, lathe: Lathe, before: Int, after: Int) -> Bool {
-  not physics.is_within_whole_watts(job, lathe, before, after, lathe.slowest(), lathe.finest())
+pub spec fn stalls(operation: Operation, lathe: Lathe, before: Int, after: Int) -> Bool {
+  not physics.is_within_whole_watts(
+    operation,
+    lathe,
+    before,
+    after,
+    lathe.slowest(),
+    lathe.finest(),
+  )
 }

@@ -1,8 +1,8 @@
 // A slow, plain planner, written from README.md. It calls none of the code that it checks, and none
 // of physics.stet, so keep it that way.
-import ./job { Job, Shaft }
 import ./lathe { Lathe }
 import ./planner { Refusal }
+import ./shaft { Operation, Shaft }
 
 // One pass. `wound` counts divisions from the touch, and `seconds` is the time spent cutting.
 pub data Row {
@@ -32,46 +32,52 @@ pub fn available_watts(lathe: Lathe) -> Int { lathe.motor * lathe.efficiency / 1
 // In microns a minute, rounded up.
 pub fn surface_speed(diameter: Int, rpm: Int) -> Int { (diameter * rpm * 355).ceil_div(113) }
 
-pub fn speed_limit(job: Job, is_finish: Bool) -> Int {
-  if is_finish { job.figures.finish_speed } else { job.figures.rough_speed }
+pub fn speed_limit(operation: Operation, is_finish: Bool) -> Int {
+  if is_finish { operation.figures.finish_speed } else { operation.figures.rough_speed }
 }
 
 // In nanometers, rounded up.
-pub fn ra(job: Job, feed: Int) -> Int { (feed * feed * 1000).ceil_div(job.nose * 32) }
+pub fn ra(operation: Operation, feed: Int) -> Int {
+  (feed * feed * 1000).ceil_div(operation.nose * 32)
+}
 
 // Force × depth × feed is in micronewtons, so with microns a minute there are 60 × 10¹² to a watt.
-fn watts(job: Job, before: Int, after: Int, rpm: Int, feed: Int) -> Int {
-  above = i128(job.figures.force * (before - after) * feed) * i128(before * rpm * 355)
+fn watts(operation: Operation, before: Int, after: Int, rpm: Int, feed: Int) -> Int {
+  above = i128(operation.figures.force * (before - after) * feed) * i128(before * rpm * 355)
   below = i128(2 * 113) * i128(60_000_000_000_000)
   Int(above / below) + if above % below == 0 { 0 } else { 1 }
 }
 
 fn row(
-  job: Job,
+  operation: Operation,
   lathe: Lathe,
   is_finish: Bool,
   from: Int,
   to: Int,
   slower_than: Int = Int.max_value(),
 ) -> Row? {
-  (before, after) = (job.start - from * bite(lathe), job.start - to * bite(lathe))
-  if before - after > job.figures.deepest_cut * 2 { return none }
+  (before, after) = (operation.start - from * bite(lathe), operation.start - to * bite(lathe))
+  if before - after > operation.figures.deepest_cut * 2 { return none }
 
-  starts_at = if is_finish { job.next_shoulder } else { 0 }
+  starts_at = if is_finish { operation.next_shoulder } else { 0 }
   var best: Row? = none
   for i, rpm in lathe.speeds.sorted() {
-    if i > 0 and surface_speed(before, rpm) > speed_limit(job, is_finish) * 1_000_000 { break }
+    if i > 0 and surface_speed(before, rpm) > speed_limit(operation, is_finish) * 1_000_000 {
+      break
+    }
+
     for j, feed in lathe.feeds.sorted() {
-      is_coarse = feed > job.figures.heaviest_feed or (is_finish and ra(job, feed) > job.roughness)
-      power = watts(job, before, after, rpm, feed)
+      is_coarse = feed > operation.figures.heaviest_feed
+        or (is_finish and ra(operation, feed) > operation.roughness)
+      power = watts(operation, before, after, rpm, feed)
       if (j > 0 and is_coarse) or power > available_watts(lathe) { break }
       if rpm * feed >= slower_than { break }
       if best is some(other) and other.rpm * other.feed >= rpm * feed { continue }
-      seconds = ((job.length - starts_at) * 60).ceil_div(rpm * feed)
+      seconds = ((operation.length - starts_at) * 60).ceil_div(rpm * feed)
       best = Row {
-        step: job.step,
+        step: operation.step,
         starts_at,
-        stops_at: job.length,
+        stops_at: operation.length,
         is_finish,
         divisions: to - from,
         wound: to,
@@ -89,16 +95,17 @@ fn row(
 }
 
 // The same cut with the levers somewhere else.
-fn at(job: Job, it: Row, rpm: Int, feed: Int) -> Row {
+fn at(operation: Operation, it: Row, rpm: Int, feed: Int) -> Row {
   seconds = ((it.stops_at - it.starts_at) * 60).ceil_div(rpm * feed)
-  Row { ..it, rpm, feed, watts: watts(job, it.before, it.after, rpm, feed), seconds }
+  Row { ..it, rpm, feed, watts: watts(operation, it.before, it.after, rpm, feed), seconds }
 }
 
 // What the chart has to say of taking this pass at some setting.
-pub fn verdict(job: Job, lathe: Lathe, it: Row, rpm: Int, feed: Int) -> Text {
-  is_fast = surface_speed(it.before, rpm) > speed_limit(job, it.is_finish) * 1_000_000
-  is_coarse = feed > job.figures.heaviest_feed or (it.is_finish and ra(job, feed) > job.roughness)
-  if at(job, it, rpm, feed).watts > available_watts(lathe) { return "too much for the motor" }
+pub fn verdict(operation: Operation, lathe: Lathe, it: Row, rpm: Int, feed: Int) -> Text {
+  is_fast = surface_speed(it.before, rpm) > speed_limit(operation, it.is_finish) * 1_000_000
+  is_coarse = feed > operation.figures.heaviest_feed
+    or (it.is_finish and ra(operation, feed) > operation.roughness)
+  if at(operation, it, rpm, feed).watts > available_watts(lathe) { return "too much for the motor" }
   if is_fast and lathe.speeds.any(other => other < rpm) { return "too fast for the metal" }
   if is_coarse and lathe.feeds.any(other => other < feed) { return "too coarse a feed" }
 
@@ -116,19 +123,19 @@ pub fn verdict(job: Job, lathe: Lathe, it: Row, rpm: Int, feed: Int) -> Text {
 
 // Rough cuts all take the first one's setting. If that's too much for the motor on any of them, the
 // first is worked out again for a lighter setting, until there's one that isn't.
-fn with_levers_kept(job: Job, lathe: Lathe, rows: [Row]) -> List<Row> {
+fn with_levers_kept(operation: Operation, lathe: Lathe, rows: [Row]) -> List<Row> {
   var first = rows[0]
   loop {
-    kept = rows.map(it => at(job, it, first.rpm, first.feed))
+    kept = rows.map(it => at(operation, it, first.rpm, first.feed))
     if kept.all(it => it.watts <= available_watts(lathe)) { return kept }
     from = first.wound - first.divisions
-    first =
-      row(job, lathe, false, from, first.wound, slower_than: first.rpm * first.feed) else never
+    first = row(operation, lathe, false, from, first.wound, slower_than: first.rpm * first.feed)
+      else never
   }
 }
 
 fn way(
-  job: Job,
+  operation: Operation,
   lathe: Lathe,
   roughed: Int,
   total: Int,
@@ -141,27 +148,31 @@ fn way(
   var rows = List<Row>(), wound = roughed
   for i in 0..rough_cuts {
     share = (roughing + i) / rough_cuts
-    rows.push(try row(job, lathe, false, wound, wound + share))
+    rows.push(try row(operation, lathe, false, wound, wound + share))
     wound += share
   }
 
-  if lathe.keeps_levers and rough_cuts > 0 { rows = with_levers_kept(job, lathe, rows) }
-  rows.push(try row(job, lathe, true, wound, total))
+  if lathe.keeps_levers and rough_cuts > 0 { rows = with_levers_kept(operation, lathe, rows) }
+  rows.push(try row(operation, lathe, true, wound, total))
   rows
 }
 
-pub fn answer(job: Job, lathe: Lathe, roughed: Int = 0) -> Answer {
-  total = (job.start - job.finished) / bite(lathe)
+pub fn answer(operation: Operation, lathe: Lathe, roughed: Int = 0) -> Answer {
+  total = (operation.start - operation.finished) / bite(lathe)
   if total <= roughed { return :refused(:under_one_division) }
-  if bite(lathe) > job.figures.deepest_cut * 2 { return :refused(:dial_too_coarse) }
-  if row(job, lathe, false, 0, 1) is none { return :refused(:motor_too_weak) }
+  if bite(lathe) > operation.figures.deepest_cut * 2 { return :refused(:dial_too_coarse) }
+  if row(operation, lathe, false, 0, 1) is none { return :refused(:motor_too_weak) }
 
-  var finishing = (job.figures.finish_depth * 2 / bite(lathe)).clamp(1, total - roughed)
-  while finishing > 1 and row(job, lathe, true, total - finishing, total) is none { finishing -= 1 }
+  var finishing = (operation.figures.finish_depth * 2 / bite(lathe)).clamp(1, total - roughed)
+  while finishing > 1 and row(operation, lathe, true, total - finishing, total) is none {
+    finishing -= 1
+  }
 
   var found = List<List<Row>>()
   for rough_cuts in 0..100 {
-    if way(job, lathe, roughed, total, finishing, rough_cuts) is some(rows) { found.push(rows) }
+    if way(operation, lathe, roughed, total, finishing, rough_cuts) is some(rows) {
+      found.push(rows)
+    }
   }
 
   if found.is_empty() { :refused(:too_many_cuts) } else { :ways(found) }
@@ -176,8 +187,8 @@ pub fn quickest(ways: [List<Row>], lathe: Lathe) -> List<Row> {
 // Either the first step that can't be cut, or the ways to cut each.
 pub type ShaftAnswer = refused(Int, Refusal) | steps(List<List<List<Row>>>)
 
-pub fn job_of(shaft: Shaft, step: Int) -> Job {
-  Job {
+pub fn operation_of(shaft: Shaft, step: Int) -> Operation {
+  Operation {
     start: shaft.start,
     finished: shaft.steps[step].finished,
     length: shaft.steps[step].length,
@@ -193,7 +204,7 @@ pub fn shaft_answer(shaft: Shaft, lathe: Lathe) -> ShaftAnswer {
   var found = List<List<List<Row>>>(), roughed = 0, ended_at: Int = shaft.start
   for step, wanted in shaft.steps {
     if ended_at - bite(lathe) < wanted.finished { return :refused(step, :under_one_division) }
-    match answer(job_of(shaft, step), lathe, roughed) {
+    match answer(operation_of(shaft, step), lathe, roughed) {
       :refused(refusal) => return :refused(step, refusal)
       :ways(ways) => {
         for it in ways[0] {

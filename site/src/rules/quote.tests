@@ -1,5 +1,5 @@
 import ./choices { Choices }
-import ./samples { old_lathe, shaft }
+import ./samples { old_lathe, turn_to_40 }
 
 const batch = Terms { pieces: 7, setup: 20, loading: 45, hourly_rate: 4000, material: 350 }
 
@@ -27,6 +27,6 @@ test "the largest batch of the slowest job has a price" {
 
 test "a plan is priced for its cutting, and for the time between its passes" {
   // It spends 189 s cutting, and 20 s besides on each of four passes.
-  expect Quote(batch, Choices.find(samples.stepped(shaft), old_lathe).pick([none]))
+  expect Quote(batch, Choices.find(samples.shaft_of(turn_to_40), old_lathe).pick([none]))
     == price(batch, 269)
 }

@@ -1,11 +1,11 @@
-// A lathe and a job with round figures, for tests whose answers are worked out by hand, and others
-// that are drawn at random.
+// A lathe and an operation with round figures, for tests whose answers are worked out by hand, and
+// others that are drawn at random.
 import random { Rng }
 import ./dial { Dial }
-import ./job { Figures, Job, Shaft, Step }
 import ./lathe { Lathe }
 import ./model { Row }
 import ./plan { Pass, Plan }
+import ./shaft { Figures, Operation, Shaft, Step }
 
 // 1,500 W reach the cut, and a division takes 0.1 mm off the diameter.
 pub const old_lathe = Lathe {
@@ -26,7 +26,7 @@ pub const steel = Figures {
   finish_depth: 250,
 }
 
-pub const shaft = Job {
+pub const turn_to_40 = Operation {
   start: 50_000,
   finished: 40_000,
   length: 100_000,
@@ -35,12 +35,12 @@ pub const shaft = Job {
   figures: steel,
 }
 
-// A job and a lathe that a workshop might have, or a little worse. Values that are drawn from the
-// whole of their types are nearly always refused, and these are mostly planned.
-pub fn draw(seed: Int) -> (Job, Lathe) {
+// An operation and a lathe that a workshop might have, or a little worse. Values that are drawn
+// from the whole of their types are nearly always refused, and these are mostly planned.
+pub fn draw(seed: Int) -> (Operation, Lathe) {
   var rng = random.new(seed)
   start = spread(edit rng, 8000, 500_000)
-  job = Job {
+  operation = Operation {
     start,
     finished: max(start - spread(edit rng, 80, start * 3 / 4), 500),
     length: spread(edit rng, 5000, 900_000),
@@ -71,13 +71,13 @@ pub fn draw(seed: Int) -> (Job, Lathe) {
     handling: rng.below(60),
   }
 
-  (job, lathe)
+  (operation, lathe)
 }
 
-// A shaft whose first step is this job, with up to five of these others that fit after it.
-pub fn stepped(job: Job, others: [Step] = []) -> Shaft {
+// A shaft whose first step is this operation, with up to five of these others that fit after it.
+pub fn shaft_of(operation: Operation, others: [Step] = []) -> Shaft {
   var steps: List<Step> = [
-    Step { finished: job.finished, length: job.length, roughness: job.roughness },
+    Step { finished: operation.finished, length: operation.length, roughness: operation.roughness },
   ]
   for step in others {
     last = steps[steps.size - 1]
@@ -86,21 +86,22 @@ pub fn stepped(job: Job, others: [Step] = []) -> Shaft {
     }
   }
 
-  Shaft { start: job.start, steps, nose: job.nose, figures: job.figures }
+  Shaft { start: operation.start, steps, nose: operation.nose, figures: operation.figures }
 }
 
-// A drawn job with more steps, some of which are closer than a finishing cut or a division.
+// A drawn operation with more steps after it, some of which are closer than a finishing cut or a
+// division.
 pub fn draw_stepped(seed: Int) -> (Shaft, Lathe) {
-  (job, lathe) = draw(seed)
+  (operation, lathe) = draw(seed)
   var rng = random.new(seed + 1), steps = List<Step>()
-  var finished: Int = job.finished, length: Int = job.length
+  var finished: Int = operation.finished, length: Int = operation.length
   for _ in 0..=rng.below(5) {
     finished = max(finished - spread(edit rng, 60, 6000), 500)
     length = max(length - spread(edit rng, 50, length), 100)
     steps.push(Step { finished, length, roughness: spread(edit rng, 200, 25_000) })
   }
 
-  (stepped(job, steps), lathe)
+  (shaft_of(operation, steps), lathe)
 }
 
 // Any number in a range, with each tenfold step as likely as the next.

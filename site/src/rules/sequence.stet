@@ -2,9 +2,9 @@
 must not panic
 
 import ./dial { Dial, Reading }
-import ./job { Shaft }
 import ./lathe { Lathe }
 import ./plan { Pass, PassSeconds, Plan }
+import ./shaft { Shaft }
 
 // `steps` has a plan for each of the shaft's steps.
 pub type Sequence {
@@ -45,7 +45,7 @@ pub proof fn pass_is_sound(whole: Sequence, index: Int) {
   spec pass = whole.passes[index]
   spec collar = whole.lathe.dial
   claim is_in_its_step(pass, whole.steps)
-  claim plan.is_sound(whole.shaft.job(pass.step), whole.lathe, pass)
+  claim plan.is_sound(whole.shaft.operation(pass.step), whole.lathe, pass)
   claim pass.cut.after
     == whole.shaft.start
       - (pass.reading.turns * collar.marks + pass.reading.mark - collar.touch) * collar.bite()
@@ -74,7 +74,7 @@ pub proof fn no_lever_moves(whole: Sequence, one: Int, other: Int) {
 // Whether these are plans for this shaft's steps, from the raw bar on.
 spec fn are_joined(shaft: Shaft, lathe: Lathe, steps: [Plan]) -> Bool {
   steps.size == shaft.steps.size and every step, way in steps {
-    way.job == shaft.job(step)
+    way.operation == shaft.operation(step)
       and way.lathe == lathe
       and (if step == 0 { way.roughed == 0 } else { follows(way, steps[step - 1]) })
   }

@@ -1,9 +1,9 @@
 // Why a pass has its speed and feed: every setting on the lathe, and the limits that fence them in.
 import ../rules/cutting { Cut, Setting, Verdict }
-import ../rules/job { Job }
 import ../rules/lathe { Lathe }
 import ../rules/physics
 import ../rules/plan { Pass }
+import ../rules/shaft { Operation }
 import ../words
 
 const width = 380.0
@@ -33,9 +33,9 @@ fn Axis.ticks(self, values: List<Int>, gap: F64) -> List<Int> {
 }
 
 // A pass may use the slowest speed and the finest feed even when they're over its limits.
-fn describe(job: Job, cut: Cut, setting: Setting, verdict: Verdict) -> Str {
-  is_fast = setting.rpm > cutting.top_rpm(job, cut)
-  is_coarse = setting.feed > cutting.top_feed(job, cut.kind)
+fn describe(operation: Operation, cut: Cut, setting: Setting, verdict: Verdict) -> Str {
+  is_fast = setting.rpm > cutting.top_rpm(operation, cut)
+  is_coarse = setting.feed > cutting.top_feed(operation, cut.kind)
   wording(verdict, is_fast, is_coarse)
 }
 
@@ -50,26 +50,36 @@ table wording(verdict: Verdict, is_fast: Bool, is_coarse: Bool) -> Str {
 }
 
 // The harm that mustn't happen: a learner taking a setting that's over a limit for a good one.
-pub proof fn allowed_is_within_every_limit(job: Job, lathe: Lathe, cut: Cut, setting: Setting) {
-  spec said = describe(job, cut, setting, cutting.limits(job, lathe, cut).verdict(setting))
-  spec speed = if cut.kind is :rough { job.figures.rough_speed } else { job.figures.finish_speed }
+pub proof fn allowed_is_within_every_limit(
+  operation: Operation,
+  lathe: Lathe,
+  cut: Cut,
+  setting: Setting,
+) {
+  spec said =
+    describe(operation, cut, setting, cutting.limits(operation, lathe, cut).verdict(setting))
+  spec speed = if cut.kind is :rough {
+    operation.figures.rough_speed
+  } else {
+    operation.figures.finish_speed
+  }
 
   claim (said == "allowed")
     == (physics.is_within_speed(speed, cut.before, setting.rpm)
-      and setting.feed <= job.figures.heaviest_feed
-      and (cut.kind is :rough or physics.is_smooth_enough(job, setting.feed))
+      and setting.feed <= operation.figures.heaviest_feed
+      and (cut.kind is :rough or physics.is_smooth_enough(operation, setting.feed))
       and physics.is_within_whole_watts(
-        job, lathe, cut.before, cut.after, setting.rpm, setting.feed,
+        operation, lathe, cut.before, cut.after, setting.rpm, setting.feed,
       ))
 }
 
-fn tip(job: Job, cut: Cut, setting: Setting, verdict: Verdict) -> Text {
-  power = words.exact_kw(cutting.watts(job, cut, setting))
-  "{setting.rpm} rpm, {words.mm(setting.feed)} mm/rev: {power} kW, {describe(job, cut, setting, verdict)}"
+fn tip(operation: Operation, cut: Cut, setting: Setting, verdict: Verdict) -> Text {
+  power = words.exact_kw(cutting.watts(operation, cut, setting))
+  "{setting.rpm} rpm, {words.mm(setting.feed)} mm/rev: {power} kW, {describe(operation, cut, setting, verdict)}"
 }
 
-pub view Chart(job: Job, lathe: Lathe, pass: Pass, number: Int) {
-  live limits = cutting.limits(job, lathe, pass.cut)
+pub view Chart(operation: Operation, lathe: Lathe, pass: Pass, number: Int) {
+  live limits = cutting.limits(operation, lathe, pass.cut)
   live speeds: List<Int> = lathe.speeds.map(rpm => rpm)
   live feeds: List<Int> = lathe.feeds.map(feed => feed)
   live across = Axis(lathe.slowest(), @speeds[@speeds.size - 1], width)
@@ -95,7 +105,13 @@ pub view Chart(job: Job, lathe: Lathe, pass: Pass, number: Int) {
       role="img"
       aria-label="The lathe's speeds and feeds, and this pass's limits"
     >
-      <Fences job={job} cut={pass.cut} advance={@limits.advance} across={@across} up={@up}/>
+      <Fences
+        operation={operation}
+        cut={pass.cut}
+        advance={@limits.advance}
+        across={@across}
+        up={@up}
+      />
       <text class="side" x="-6" y="-10">"mm/rev"</text>
       for feed in @up.ticks(@feeds, 13.0) {
         <text class="side" x="-6" y={height - @up.at(feed)}>{words.mm(feed)}</text>
@@ -112,7 +128,7 @@ pub view Chart(job: Job, lathe: Lathe, pass: Pass, number: Int) {
           cx={@across.at(setting.rpm)}
           cy={height - @up.at(setting.feed)}
           r={if @settings.size > 150 { 2 } else { 4 }}
-          data-tip={tip(job, pass.cut, setting, verdict)}
+          data-tip={tip(operation, pass.cut, setting, verdict)}
         />
       }
       <circle
@@ -122,16 +138,16 @@ pub view Chart(job: Job, lathe: Lathe, pass: Pass, number: Int) {
         r="7"
       />
     </svg>
-    <Legend job={job} lathe={lathe} cut={pass.cut} advance={@limits.advance}/>
-    <Trial job={job} lathe={lathe} pass={pass} key={lathe}/>
+    <Legend operation={operation} lathe={lathe} cut={pass.cut} advance={@limits.advance}/>
+    <Trial operation={operation} lathe={lathe} pass={pass} key={lathe}/>
   </section>
 }
 
 // What any dot's tooltip says, for someone who has no mouse to hover with.
-view Trial(job: Job, lathe: Lathe, pass: Pass) {
+view Trial(operation: Operation, lathe: Lathe, pass: Pass) {
   var tried: Setting? = none
   live setting = @tried else pass.setting
-  live verdict = cutting.limits(job, lathe, pass.cut).verdict(@setting)
+  live verdict = cutting.limits(operation, lathe, pass.cut).verdict(@setting)
 
   <div class="trial">
     <label>
@@ -146,14 +162,14 @@ view Trial(job: Job, lathe: Lathe, pass: Pass) {
         for feed in lathe.feeds { <option value={feed}>{words.mm(feed)}</option> }
       </select>
     </label>
-    <output>{tip(job, pass.cut, @setting, @verdict)}</output>
+    <output>{tip(operation, pass.cut, @setting, @verdict)}</output>
   </div>
 }
 
 // The three limits, with what's beyond each shaded. The inner <svg> cuts them off at its edges.
-view Fences(job: Job, cut: Cut, advance: Int, across: Axis, up: Axis) {
-  live fastest = across.at(cutting.top_rpm(job, cut))
-  live coarsest = height - up.at(cutting.top_feed(job, cut.kind))
+view Fences(operation: Operation, cut: Cut, advance: Int, across: Axis, up: Axis) {
+  live fastest = across.at(cutting.top_rpm(operation, cut))
+  live coarsest = height - up.at(cutting.top_feed(operation, cut.kind))
   live left = height - up.at_log(F64(advance).ln() - across.low)
   live right = height - up.at_log(F64(advance).ln() - across.high)
 
@@ -165,18 +181,18 @@ view Fences(job: Job, cut: Cut, advance: Int, across: Axis, up: Axis) {
   </svg>
 }
 
-view Legend(job: Job, lathe: Lathe, cut: Cut, advance: Int) {
-  live top_feed = cutting.top_feed(job, cut.kind)
+view Legend(operation: Operation, lathe: Lathe, cut: Cut, advance: Int) {
+  live top_feed = cutting.top_feed(operation, cut.kind)
 
   <ul class="legend">
     <li class="speed">
       <strong>"Speed. "</strong>
-      "{cutting.wanted_speed(job, cut.kind)} m/min at Ø{words.mm(cut.before)} is {cutting.top_rpm(job, cut)} rpm."
+      "{cutting.wanted_speed(operation, cut.kind)} m/min at Ø{words.mm(cut.before)} is {cutting.top_rpm(operation, cut)} rpm."
     </li>
     <li class="feed">
       <strong>"Feed. "</strong>
-      if @top_feed < job.figures.heaviest_feed {
-        "Ra {words.thousandths(job.roughness)} with a {words.thousandths(job.nose)} mm nose allows "
+      if @top_feed < operation.figures.heaviest_feed {
+        "Ra {words.thousandths(operation.roughness)} with a {words.thousandths(operation.nose)} mm nose allows "
       } else {
         "The metal takes up to "
       }

@@ -5,7 +5,7 @@ import ../bench
 import ../entry/fields { Field, Part }
 import ../entry/handbook { FinishMark, Metal, Tool }
 import ../rules/dial { Scale }
-import ../rules/job { max_steps }
+import ../rules/shaft { max_steps }
 import ./double_click
 
 pub view Form() {

@@ -13,7 +13,7 @@ const line_height = 17.0
 // Where a diameter is in the drawing.
 fn level(plan: Plan, diameter: Int) -> F64 {
   start = plan.passes[0].cut.before
-  height * F64(start - diameter) / F64(start - plan.job.finished)
+  height * F64(start - diameter) / F64(start - plan.operation.finished)
 }
 
 fn middle(plan: Plan, index: Int) -> F64 {
@@ -30,7 +30,7 @@ fn label_level(plan: Plan, index: Int) -> F64 {
 pub view Layers(whole: Sequence, plan: Plan) {
   live shown = playhead.index_in(whole)
   live start = plan.passes[0].cut.before
-  live part = if whole.shaft.is_stepped() { "step {plan.job.step + 1}" } else { "the bar" }
+  live part = if whole.shaft.is_stepped() { "step {plan.operation.step + 1}" } else { "the bar" }
   live last = plan.rough_cuts()
   live has_room = level(plan, plan.passes[0].cut.after) >= line_height
   live left_on = level(plan, plan.finishing().cut.after)
@@ -46,7 +46,7 @@ pub view Layers(whole: Sequence, plan: Plan) {
       </text>
       <rect class="piece" x="0" y={height} width="150" height="60"/>
       <text class="edge on-piece" x="8" y={height + 32.0}>
-        "Ø{words.mm(plan.job.finished)} wanted"
+        "Ø{words.mm(plan.operation.finished)} wanted"
       </text>
       for index, pass in plan.passes key index {
         overall = whole.index_of(pass.step, index)

@@ -5,10 +5,10 @@ import ../entry/fields { Field }
 import ../rules/cautions
 import ../rules/choices { Obstacle }
 import ../rules/cutting
-import ../rules/job { Shaft }
 import ../rules/lathe { Lathe }
 import ../rules/plan { Plan, max_rough_cuts, whole_divisions }
 import ../rules/sequence { Sequence }
+import ../rules/shaft { Shaft }
 import ../words
 
 pub view Cautions(whole: Sequence) {
@@ -43,13 +43,15 @@ view StepCautions(plan: Plan, about: Str) {
   }
   if cautions.is_too_rough(plan) {
     <Caution>
-      <strong>"{about}The finish won't reach Ra {words.thousandths(plan.job.roughness)}. "</strong>
+      <strong>
+        "{about}The finish won't reach Ra {words.thousandths(plan.operation.roughness)}. "
+      </strong>
       "Even the finest feed is too coarse, so use a larger nose radius, or allow for polishing."
     </Caution>
   }
   if cautions.first_too_fast(plan) is some(pass) {
     speed = cutting.surface_speed(pass.cut.before, pass.setting.rpm)
-    allowed = cutting.wanted_speed(plan.job, pass.cut.kind)
+    allowed = cutting.wanted_speed(plan.operation, pass.cut.kind)
     <Caution>
       <strong>
         "{about}Even {pass.setting.rpm} rpm is too fast at Ø{words.mm(pass.cut.before)}. "
@@ -109,7 +111,7 @@ pub view Mistakes() {
 // at.
 fn diameter_above(shaft: Shaft, lathe: Lathe, step: Int) -> Int {
   if step == 0 { return shaft.start }
-  shaft.start - whole_divisions(shaft.job(step - 1), lathe) * lathe.dial.bite()
+  shaft.start - whole_divisions(shaft.operation(step - 1), lathe) * lathe.dial.bite()
 }
 
 pub view Refused(obstacle: Obstacle, shaft: Shaft, lathe: Lathe) {

@@ -1,9 +1,9 @@
 // The lathe from above: the chuck, the bar with a band for each pass, and the tool.
 import ../playhead
 import ../rules/cautions
-import ../rules/job { Shaft }
 import ../rules/plan { Pass }
 import ../rules/sequence { Sequence }
+import ../rules/shaft { Shaft }
 import ../words
 
 // The drawing's origin is on the lathe's axis, at the first step's shoulder.
@@ -111,7 +111,7 @@ pub view Scene(whole: Sequence) {
         "Ø{words.thousandths(only.finishing().cut.after)}"
       </text>
       <Dimension length={@frame.length} y={-@bar - 18.0}>
-        "{words.thousandths(only.job.length)} mm"
+        "{words.thousandths(only.operation.length)} mm"
         if not @frame.is_to_scale { ", not to scale" }
       </Dimension>
     } else {
@@ -187,7 +187,7 @@ view StepDimensions(whole: Sequence, frame: Frame, lowest: F64) {
       d="M{x} {y - 5.0}V{-frame.radius(ends_at)}M{frame.length} {y - 5.0}V{lowest + 12.0}M{x} {y}H{frame.length}"
     />
     <text class="stacked" x={frame.length - 6.0} y={y - 7.0}>
-      "Step {step + 1}: Ø{words.thousandths(ends_at)} × {words.thousandths(way.job.length)} mm"
+      "Step {step + 1}: Ø{words.thousandths(ends_at)} × {words.thousandths(way.operation.length)} mm"
     </text>
   }
   if not frame.is_to_scale {

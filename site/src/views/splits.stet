@@ -25,7 +25,7 @@ fn name(way: Plan) -> Text {
 
 // The time for a whole piece, if one of its steps is cut this way and the others as they are.
 fn piece_time(whole: Sequence, way: Plan) -> Text {
-  words.clock(whole.seconds() - whole.steps[way.job.step].seconds() + way.seconds())
+  words.clock(whole.seconds() - whole.steps[way.operation.step].seconds() + way.seconds())
 }
 
 pub view Splits(whole: Sequence, ways: Ways, current: Plan) {
@@ -38,7 +38,7 @@ pub view Splits(whole: Sequence, ways: Ways, current: Plan) {
     <p class="lead">
       is_stepped = whole.shaft.is_stepped()
       if is_stepped {
-        <strong>"For step {current.job.step + 1}. "</strong>
+        <strong>"For step {current.operation.step + 1}. "</strong>
         "The bars are this step's, and the times are a whole piece's. "
       }
       if ways.plans.size == 1 {
@@ -54,7 +54,7 @@ pub view Splits(whole: Sequence, ways: Ways, current: Plan) {
         aria-label="{name(way)}, {piece_time(whole, way)}"
         aria-pressed={count == current.rough_cuts()}
         on.click={bench.set_rough_cuts(
-          current.job.step,
+          current.operation.step,
           if count == @quickest { none } else { count },
         )}
       >

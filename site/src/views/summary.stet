@@ -75,5 +75,5 @@ view FinalSize(plan: Plan) {
 }
 
 fn finish(plan: Plan) -> Text {
-  "Ra {words.ra(cutting.roughness(plan.job, plan.finishing().setting.feed))}"
+  "Ra {words.ra(cutting.roughness(plan.operation, plan.finishing().setting.feed))}"
 }

@@ -28,10 +28,10 @@ pub data Figures {
   finish_depth: Depth,
 }
 
-// One diameter to turn on a raw bar, whose own is `start`. Both lengths are from the bar's free
-// end. If this is part of a shaft, `step` counts from 0 at the chuck, and `next_shoulder` is where
-// the next step ends.
-pub data Job {
+// The turning of one of a shaft's steps, with all that it takes to plan that. `start` is the raw
+// bar's diameter, and both lengths are from its free end. `step` counts from 0 at the chuck, and
+// `next_shoulder` is where the next step ends.
+pub data Operation {
   start: Diameter,
   finished: Diameter,
   length: Length,
@@ -70,12 +70,12 @@ fn Step.is_within(self, other: Step) -> Bool {
 
 pub fn Shaft.is_stepped(self) -> Bool { @steps.size > 1 }
 
-pub fn Shaft.job(self, step: Int) -> Job {
+pub fn Shaft.operation(self, step: Int) -> Operation {
   require 0 <= step < @steps.size
 
   Step { finished, length, roughness } = @steps[step]
   next_shoulder: Distance = if step + 1 < @steps.size { @steps[step + 1].length } else { 0 }
-  Job {
+  Operation {
     start: @start,
     finished,
     length,
