@@ -15,7 +15,7 @@ import ./views/job_book { JobBook }
 import ./views/layers { Layers }
 import ./views/notices { Cautions, Incomplete, MadeUpLathe, Refused }
 import ./views/passes { Passes }
-import ./views/splits { Choice, Splits }
+import ./views/splits { Picks, Splits }
 import ./views/stage { Stage }
 import ./views/summary { Summary }
 import ./words
@@ -43,7 +43,7 @@ view Page() {
       <main>
         <MadeUpLathe/>
         match bench.outcome {
-          :planned(ways) => <Results ways={ways}/>
+          :planned(choices) => <Results choices={choices}/>
           :refused(obstacle, shaft, lathe) => <Refused
             obstacle={obstacle}
             shaft={shaft}
@@ -59,25 +59,25 @@ view Page() {
   </div>
 }
 
-view Results(ways: Choices) {
-  live whole = ways.pick(bench.sheet.picks())
-  live shown = playhead.index_in(@whole)
-  live pass = @whole.passes[@shown]
-  live plan = @whole.steps[@pass.step]
+view Results(choices: Choices) {
+  live sequence = choices.pick(bench.sheet.picks())
+  live shown = playhead.index_in(@sequence)
+  live pass = @sequence.passes[@shown]
+  live plan = @sequence.steps[@pass.step]
 
-  <Heading shaft={ways.shaft}/>
-  <Summary whole={@whole} quote={bench.quote}/>
-  <Choice ways={ways} whole={@whole}/>
-  <Cautions whole={@whole}/>
-  <Stage whole={@whole}/>
-  <Passes whole={@whole}/>
+  <Heading shaft={choices.shaft}/>
+  <Summary sequence={@sequence} quote={bench.quote}/>
+  <Picks choices={choices} sequence={@sequence}/>
+  <Cautions sequence={@sequence}/>
+  <Stage sequence={@sequence}/>
+  <Passes sequence={@sequence}/>
   <div class="pair screen-only">
-    <Layers whole={@whole} plan={@plan}/>
+    <Layers sequence={@sequence} plan={@plan}/>
     <Chart operation={@plan.operation} lathe={@plan.lathe} pass={@pass} number={@shown + 1}/>
   </div>
   <div class="pair">
-    <Splits whole={@whole} ways={ways.steps[@pass.step]} current={@plan}/>
-    <Bill whole={@whole}/>
+    <Splits sequence={@sequence} ways={choices.steps[@pass.step]} current={@plan}/>
+    <Bill sequence={@sequence}/>
   </div>
 }
 

@@ -37,8 +37,8 @@ pub live outcome: Outcome = if @entered_shaft is some(shaft) and @entered_lathe 
 // A mistake in the terms takes away the quote, and leaves the plan.
 pub live terms: Terms? = @sheet.terms() catch _ { none }
 
-pub live quote: Quote? = if @outcome is :planned(ways) and @terms is some(agreed) {
-  Quote(agreed, ways.pick(@sheet.picks()))
+pub live quote: Quote? = if @outcome is :planned(choices) and @terms is some(agreed) {
+  Quote(agreed, choices.pick(@sheet.picks()))
 } else {
   none
 }
@@ -79,8 +79,8 @@ fn if_untouched(replacement: Replacement?, current: Sheet) -> Replacement? {
 }
 
 fn work_out(shaft: Shaft, lathe: Lathe) -> Outcome {
-  ways = Choices.find(shaft, lathe) catch obstacle { return :refused(obstacle, shaft, lathe) }
-  :planned(ways)
+  choices = Choices.find(shaft, lathe) catch obstacle { return :refused(obstacle, shaft, lathe) }
+  :planned(choices)
 }
 
 pub fn open(chosen: Part) { @part = chosen }

@@ -4,7 +4,7 @@ import ./workshop { book_column, fill, notices, open_job, open_part, open_shaft,
 
 with test_tabs
 
-type Step =
+type Move =
   | type_here
   | type_in_another_tab
   | open_shafts
@@ -34,7 +34,7 @@ test "whatever is done, the job that was last typed is on the bench, or Undo lea
   var last_typed = 201, last_touch = 0
   type_work(office, last_typed)
   for _ in 0..6 {
-    match Step.all[rng.below(Step.all.size)] {
+    match Move.all[rng.below(Move.all.size)] {
       :type_here => {
         last_typed += 1
         type_work(office, last_typed)
@@ -75,7 +75,7 @@ test "whatever is done, the job that was last typed is on the bench, or Undo lea
   }
 }
 
-type PricingStep =
+type PricingMove =
   | type_rate
   | type_pieces
   | change_lathe
@@ -109,7 +109,7 @@ test "whatever is done, the rate is as it was last typed, and each job keeps its
   var rate = "9000"
   for _ in 0..10 {
     tab = tabs[rng.below(2)]
-    match PricingStep.all[rng.below(PricingStep.all.size)] {
+    match PricingMove.all[rng.below(PricingMove.all.size)] {
       :type_rate => {
         rate = rates[rng.below(rates.size)]
         fill(tab, "Price", [("Shop rate", rate)])

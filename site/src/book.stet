@@ -32,13 +32,13 @@ pub live is_unavailable = @records.is_unavailable
 
 // Files the job on the bench, if it has a quote.
 pub fn add(name: Str) {
-  (:planned(ways), some(terms), some(priced)) =
+  (:planned(choices), some(terms), some(priced)) =
     (bench.outcome, bench.terms, bench.quote) else return
   entry = Entry {
     id: page.uuid(),
     name,
     quoted: Clock.now(),
-    work: words.work(bench.sheet.metal.grade, ways.shaft),
+    work: words.work(bench.sheet.metal.grade, choices.shaft),
     pieces: terms.pieces,
     yen: priced.total,
     sheet: bench.sheet.with_job_of(bench.sheet),

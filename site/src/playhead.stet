@@ -20,37 +20,37 @@ pub live progress = max(@phase, 0.0)
 pub live is_cutting = 0.0 < @phase < 1.0
 
 // A new plan may have fewer steps or passes than the one that the choice was made in.
-pub fn index_in(whole: Sequence) -> Int {
+pub fn index_in(sequence: Sequence) -> Int {
   place = @chosen else return 0
-  step = min(place.step, whole.steps.size - 1)
-  whole.index_of(step, min(place.pass, whole.steps[step].rough_cuts()))
+  step = min(place.step, sequence.steps.size - 1)
+  sequence.index_of(step, min(place.pass, sequence.steps[step].rough_cuts()))
 }
 
-fn move_to(whole: Sequence, index: Int) {
-  step = whole.passes[index].step
-  pass = whole.passes[..index].count(it => it.step == step)
+fn move_to(sequence: Sequence, index: Int) {
+  step = sequence.passes[index].step
+  pass = sequence.passes[..index].count(it => it.step == step)
   @chosen = if index == 0 { none } else { Place { step, pass } }
 }
 
-pub fn show(whole: Sequence, index: Int) {
-  move_to(whole, index)
+pub fn show(sequence: Sequence, index: Int) {
+  move_to(sequence, index)
   (@phase, @is_playing) = (resting_phase, false)
 }
 
 pub fn pause() { @is_playing = false }
 
 // Plays from the start of the pass on show, or from the first if the piece is finished.
-pub fn play(whole: Sequence) {
-  move_to(whole, if @phase >= 1.0 { 0 } else { index_in(whole) })
+pub fn play(sequence: Sequence) {
+  move_to(sequence, if @phase >= 1.0 { 0 } else { index_in(sequence) })
   (@phase, @is_playing) = (winding_phase, true)
 }
 
-pub fn advance(whole: Sequence, ms: F64) {
+pub fn advance(sequence: Sequence, ms: F64) {
   @phase += ms / ms_for_a_cut
   if @phase < 1.0 { return }
-  next = index_in(whole) + 1
-  if next < whole.passes.size {
-    move_to(whole, next)
+  next = index_in(sequence) + 1
+  if next < sequence.passes.size {
+    move_to(sequence, next)
     @phase = winding_phase
   } else {
     (@phase, @is_playing) = (1.0, false)

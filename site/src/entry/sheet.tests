@@ -182,8 +182,8 @@ const feed_spellings: List<Text> = [
 fn respell(edit rng: Rng, numbers: [Text]) -> Text {
   var written = List<Text>()
   for spellings in numbers {
-    ways = spellings.words().list()
-    for _ in 0..=rng.below(3) { written.push(ways[rng.below(ways.size)]) }
+    forms = spellings.words().list()
+    for _ in 0..=rng.below(3) { written.push(forms[rng.below(forms.size)]) }
   }
 
   rng.shuffle(edit written)

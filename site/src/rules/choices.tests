@@ -16,10 +16,10 @@ fn expect_the_models_answer(shaft: Shaft, lathe: Lathe, turn: Int) {
   expect wanted == :steps(steps)
 
   picked = steps.map(ways => ways[turn % ways.size])
-  whole = choices.pick(picked.map(rows => some(rows.size - 1)))
+  sequence = choices.pick(picked.map(rows => some(rows.size - 1)))
   rows = model.in_order(picked)
-  expect whole.passes.map(pass => samples.row_of(whole.steps[pass.step], pass)) == rows
-  expect whole.seconds() == model.seconds(rows, lathe)
+  expect sequence.passes.map(pass => samples.row_of(sequence.steps[pass.step], pass)) == rows
+  expect sequence.seconds() == model.seconds(rows, lathe)
 }
 
 test "a workshop's shafts are planned or refused as a plain model has it" (seed: u32, turn: u8) {

@@ -31,11 +31,11 @@ pub data Quote {
   each: Int,
 }
 
-// The price of a batch that's cut this way.
-pub fn Quote.new(terms: Terms, way: Sequence) -> Quote {
-  claim is_fair(result, terms, way.work_seconds())
+// The price of a batch, when each piece takes these passes.
+pub fn Quote.new(terms: Terms, sequence: Sequence) -> Quote {
+  claim is_fair(result, terms, sequence.work_seconds())
 
-  price(terms, way.seconds())
+  price(terms, sequence.seconds())
 }
 
 // All that a quote has to be, when the passes on one piece take this long.

@@ -39,36 +39,36 @@ pub spec fn is_in_its_step(pass: Pass, steps: [Plan]) -> Bool {
   0 <= pass.step < steps.size and steps[pass.step].passes.has(pass)
 }
 
-pub proof fn pass_is_sound(whole: Sequence, index: Int) {
-  require 0 <= index < whole.passes.size
+pub proof fn pass_is_sound(sequence: Sequence, index: Int) {
+  require 0 <= index < sequence.passes.size
 
-  spec pass = whole.passes[index]
-  spec collar = whole.lathe.dial
-  claim is_in_its_step(pass, whole.steps)
-  claim plan.is_sound(whole.shaft.operation(pass.step), whole.lathe, pass)
+  spec pass = sequence.passes[index]
+  spec collar = sequence.lathe.dial
+  claim is_in_its_step(pass, sequence.steps)
+  claim plan.is_sound(sequence.shaft.operation(pass.step), sequence.lathe, pass)
   claim pass.cut.after
-    == whole.shaft.start
+    == sequence.shaft.start
       - (pass.reading.turns * collar.marks + pass.reading.mark - collar.touch) * collar.bite()
 
-  spec from_last = whole.passes.size - 1 - index
-  prove if from_last < whole.steps.size {
-    pass == whole.steps[from_last].finishing() and pass.step == from_last
+  spec from_last = sequence.passes.size - 1 - index
+  prove if from_last < sequence.steps.size {
+    pass == sequence.steps[from_last].finishing() and pass.step == from_last
   }
 }
 
 // The harm that mustn't happen to someone who keeps the levers: having to shift one while roughing
 // a step.
-pub proof fn no_lever_moves(whole: Sequence, one: Int, other: Int) {
-  require whole.lathe.keeps_levers and 0 <= one < other < whole.passes.size
+pub proof fn no_lever_moves(sequence: Sequence, one: Int, other: Int) {
+  require sequence.lathe.keeps_levers and 0 <= one < other < sequence.passes.size
 
-  spec earlier = whole.passes[one]
-  spec later = whole.passes[other]
+  spec earlier = sequence.passes[one]
+  spec later = sequence.passes[other]
   claim if earlier.step == later.step and earlier.cut.kind is :rough and later.cut.kind is :rough {
     earlier.setting == later.setting
   }
 
-  pass_is_sound(whole, one)
-  pass_is_sound(whole, other)
+  pass_is_sound(sequence, one)
+  pass_is_sound(sequence, other)
 }
 
 // Whether these are plans for this shaft's steps, from the raw bar on.

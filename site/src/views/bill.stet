@@ -5,10 +5,10 @@ import ../rules/sequence { Sequence }
 import ../words
 import ./notices { FieldLink, Mistakes }
 
-pub view Bill(whole: Sequence) {
+pub view Bill(sequence: Sequence) {
   <section class="card bill">
     if bench.terms is some(terms) and bench.quote is some(priced) {
-      <Lines terms={terms} priced={priced} pass_seconds={whole.seconds()}/>
+      <Lines terms={terms} priced={priced} pass_seconds={sequence.seconds()}/>
     } else {
       <h2>"No quote yet"</h2>
       <Mistakes/>

@@ -27,10 +27,10 @@ fn label_level(plan: Plan, index: Int) -> F64 {
   max(middle(plan, index), label_level(plan, index - 1) + line_height)
 }
 
-pub view Layers(whole: Sequence, plan: Plan) {
-  live shown = playhead.index_in(whole)
+pub view Layers(sequence: Sequence, plan: Plan) {
+  live shown = playhead.index_in(sequence)
   live start = plan.passes[0].cut.before
-  live part = if whole.shaft.is_stepped() { "step {plan.operation.step + 1}" } else { "the bar" }
+  live part = if sequence.shaft.is_stepped() { "step {plan.operation.step + 1}" } else { "the bar" }
   live last = plan.rough_cuts()
   live has_room = level(plan, plan.passes[0].cut.after) >= line_height
   live left_on = level(plan, plan.finishing().cut.after)
@@ -49,16 +49,16 @@ pub view Layers(whole: Sequence, plan: Plan) {
         "Ø{words.mm(plan.operation.finished)} wanted"
       </text>
       for index, pass in plan.passes key index {
-        overall = whole.index_of(pass.step, index)
+        overall = sequence.index_of(pass.step, index)
         top = level(plan, pass.cut.before)
         <g
           class="band"
           role="presentation"
           class.is-shown={overall == @shown}
-          on.click={playhead.show(whole, overall)}
+          on.click={playhead.show(sequence, overall)}
         >
           <rect
-            class={shade(whole, overall)}
+            class={shade(sequence, overall)}
             x="0"
             y={top}
             width={70.0 + 80.0 * F64(index + 1) / F64(@last + 1)}

@@ -11,21 +11,21 @@ import ../rules/sequence { Sequence }
 import ../rules/shaft { Shaft }
 import ../words
 
-pub view Cautions(whole: Sequence) {
-  live neediest = cautions.neediest(whole.shaft)
+pub view Cautions(sequence: Sequence) {
+  live neediest = cautions.neediest(sequence.shaft)
 
   <div class="cautions" role="status">
-    for step, way in whole.steps key step {
-      <StepCautions plan={way} about={words.about(whole.shaft, step)}/>
+    for step, way in sequence.steps key step {
+      <StepCautions plan={way} about={words.about(sequence.shaft, step)}/>
     }
-    if whole.steps.any(cautions.is_too_heavy) {
+    if sequence.steps.any(cautions.is_too_heavy) {
       <Caution>
         <strong>"Even the finest feed is too heavy. "</strong>
-        "The metal's figures allow {words.mm(whole.shaft.figures.heaviest_feed)} mm/rev."
+        "The metal's figures allow {words.mm(sequence.shaft.figures.heaviest_feed)} mm/rev."
       </Caution>
     }
     if cautions.support(@neediest) is :steady_rest {
-      slender = if whole.shaft.is_stepped() { "Step {@neediest.step + 1}" } else { "This piece" }
+      slender = if sequence.shaft.is_stepped() { "Step {@neediest.step + 1}" } else { "This piece" }
       <Caution>
         <strong>"{slender} is over 12 diameters long. "</strong>
         "It needs a steady rest as well as the tailstock, and may need lighter cuts."

@@ -45,16 +45,16 @@ fn headings(is_stepped: Bool) -> List<(Text, Text)> {
   ]
 }
 
-fn lines(whole: Sequence) -> List<Line> {
-  List.filled_by(whole.passes.size, index => {
-    pass = whole.passes[index]
+fn lines(sequence: Sequence) -> List<Line> {
+  List.filled_by(sequence.passes.size, index => {
+    pass = sequence.passes[index]
     Line {
       index,
       name: "{index + 1} {if pass.cut.kind is :rough { "Rough" } else { "Finish" }}",
       step: "{pass.step + 1}",
       turn: "{pass.reading.turns}",
       dial: "{pass.reading.mark}",
-      wind: wind(whole, index),
+      wind: wind(sequence, index),
       depth: words.half_mm(pass.cut.before - pass.cut.after),
       diameter: words.mm(pass.cut.after),
       from: words.thousandths(pass.starts_at),
@@ -62,15 +62,15 @@ fn lines(whole: Sequence) -> List<Line> {
       rpm: "{pass.setting.rpm}",
       feed: words.mm(pass.setting.feed),
       speed: "{cutting.surface_speed(pass.cut.before, pass.setting.rpm)}",
-      power: words.kw(whole.steps[pass.step].watts(pass)),
+      power: words.kw(sequence.steps[pass.step].watts(pass)),
       time: words.clock(pass.seconds()),
     }
   })
 }
 
-fn wind(whole: Sequence, index: Int) -> Text {
-  winding = whole.winding(index)
-  outward = winding.outward else return "+{whole.passes[index].divisions}"
+fn wind(sequence: Sequence, index: Int) -> Text {
+  winding = sequence.winding(index)
+  outward = winding.outward else return "+{sequence.passes[index].divisions}"
   "Out {briefly(outward)}, then in {briefly(winding.inward)}"
 }
 
@@ -85,33 +85,33 @@ fn columns(is_stepped: Bool) -> List<data_table.Column> {
     .map(((field, label)) => data_table.column(field, label, sortable: false, numeric: true))
 }
 
-pub view Passes(whole: Sequence) {
+pub view Passes(sequence: Sequence) {
   live table = data_table.table(
-    lines(whole),
+    lines(sequence),
     line => "{line.index}",
-    columns(whole.shaft.is_stepped()),
-    Query { page_size: whole.passes.size },
+    columns(sequence.shaft.is_stepped()),
+    Query { page_size: sequence.passes.size },
   )
 
-  live shown = playhead.index_in(whole)
-  live dial = whole.lathe.dial
+  live shown = playhead.index_in(sequence)
+  live dial = sequence.lathe.dial
 
   <section class="card passes">
     <h2>"Pass by pass"</h2>
     <p class="lead">
-      neediest = cautions.neediest(whole.shaft)
+      neediest = cautions.neediest(sequence.shaft)
       if cautions.support(neediest) is not :chuck_only {
         "Support the end with the tailstock. "
-        if whole.shaft.is_stepped() { "Step {neediest.step + 1} needs it. " }
+        if sequence.shaft.is_stepped() { "Step {neediest.step + 1} needs it. " }
       }
-      "Touch the tool on the Ø{words.mm(whole.shaft.start)} bar with the dial at {@dial.touch}. It shows "
+      "Touch the tool on the Ø{words.mm(sequence.shaft.start)} bar with the dial at {@dial.touch}. It shows "
       "{@dial.scale.name}, so a division takes {words.mm(@dial.bite())} mm off the diameter. Turns counts how often "
       "zero has gone by."
-      if whole.shaft.is_stepped() {
+      if sequence.shaft.is_stepped() {
         " Touch only once, and measure From and Stop from the free end. A + is divisions to wind in. Where the tool comes "
         "out, Turns counts back down, and the last full turn in takes up the backlash."
       }
-      if whole.lathe.keeps_levers {
+      if sequence.lathe.keeps_levers {
         " The levers are kept at one speed and one feed for each step's rough cuts."
       }
     </p>
@@ -122,7 +122,7 @@ pub view Passes(whole: Sequence) {
             <button
               class="plain row-link"
               aria-current={line.index == @shown}
-              on.click={playhead.show(whole, line.index)}
+              on.click={playhead.show(sequence, line.index)}
             >
               {line.name}
             </button>

@@ -44,20 +44,20 @@ fn Frame.span(self, pass: Pass) -> (F64, F64) {
 }
 
 // The class that colors a pass's layer, here and in the magnified drawing.
-pub fn shade(whole: Sequence, index: Int) -> Literal {
-  if index == playhead.index_in(whole) { return "layer-shown" }
-  if whole.passes[index].cut.kind is :finish { return "layer-finish" }
+pub fn shade(sequence: Sequence, index: Int) -> Literal {
+  if index == playhead.index_in(sequence) { return "layer-shown" }
+  if sequence.passes[index].cut.kind is :finish { return "layer-finish" }
   if index % 2 == 0 { "layer-even" } else { "layer-odd" }
 }
 
-pub view Scene(whole: Sequence) {
-  live frame = Frame(whole.shaft)
-  live shown = playhead.index_in(whole)
-  live span = @frame.span(whole.passes[@shown])
+pub view Scene(sequence: Sequence) {
+  live frame = Frame(sequence.shaft)
+  live shown = playhead.index_in(sequence)
+  live span = @frame.span(sequence.passes[@shown])
   live still_to_cut = @span.1 * (1.0 - playhead.progress)
-  live bar = @frame.radius(whole.shaft.start)
-  live rows =
-    whole.steps.size + (if whole.shaft.is_stepped() and not @frame.is_to_scale { 1 } else { 0 })
+  live bar = @frame.radius(sequence.shaft.start)
+  live rows = sequence.steps.size
+    + (if sequence.shaft.is_stepped() and not @frame.is_to_scale { 1 } else { 0 })
   live top = min(-@bar - 16.0 - row_height * F64(@rows), -145.0)
 
   <svg
@@ -76,7 +76,7 @@ pub view Scene(whole: Sequence) {
       height={@bar * 2.0}
       fill="url(#steel)"
     />
-    for index, pass in whole.passes key index {
+    for index, pass in sequence.passes key index {
       (x, length) = @frame.span(pass)
       <Layer
         outer={@frame.radius(pass.cut.before)}
@@ -84,10 +84,10 @@ pub view Scene(whole: Sequence) {
         x={x}
         length={length}
         uncut={if index < @shown { 0.0 } else if index == @shown { @still_to_cut } else { length }}
-        class={shade(whole, index)}
+        class={shade(sequence, index)}
       />
     }
-    for step, way in whole.steps key step {
+    for step, way in sequence.steps key step {
       (x, length) = @frame.span(way.finishing())
       core = @frame.radius(way.finishing().cut.after)
       <rect
@@ -101,12 +101,12 @@ pub view Scene(whole: Sequence) {
       />
     }
     <Chuck bar={@bar}/>
-    if cautions.support(cautions.neediest(whole.shaft)) is not :chuck_only {
+    if cautions.support(cautions.neediest(sequence.shaft)) is not :chuck_only {
       <Tailstock x={@frame.length}/>
     }
     <line class="axis" x1="-150" x2="490" y1="0" y2="0"/>
-    <text class="on-metal" x="-31" y="-6">"Ø{words.thousandths(whole.shaft.start)}"</text>
-    if whole.steps is [only] {
+    <text class="on-metal" x="-31" y="-6">"Ø{words.thousandths(sequence.shaft.start)}"</text>
+    if sequence.steps is [only] {
       <text class="on-metal" x={@frame.length / 2.0} y="-6">
         "Ø{words.thousandths(only.finishing().cut.after)}"
       </text>
@@ -115,9 +115,9 @@ pub view Scene(whole: Sequence) {
         if not @frame.is_to_scale { ", not to scale" }
       </Dimension>
     } else {
-      <StepDimensions whole={whole} frame={@frame} lowest={-@bar - 16.0}/>
+      <StepDimensions sequence={sequence} frame={@frame} lowest={-@bar - 16.0}/>
     }
-    <Tool x={@span.0 + @still_to_cut} y={@frame.radius(whole.passes[@shown].cut.after)}/>
+    <Tool x={@span.0 + @still_to_cut} y={@frame.radius(sequence.passes[@shown].cut.after)}/>
   </svg>
 }
 
@@ -176,10 +176,10 @@ view Dimension(length: F64, y: F64, children: view()) {
 }
 
 // Each step's figures have a row to themselves, so that none overlap however close the steps are.
-view StepDimensions(whole: Sequence, frame: Frame, lowest: F64) {
-  live count = whole.steps.size
+view StepDimensions(sequence: Sequence, frame: Frame, lowest: F64) {
+  live count = sequence.steps.size
 
-  for step, way in whole.steps key step {
+  for step, way in sequence.steps key step {
     y = lowest - row_height * F64(@count - 1 - step)
     (x, ends_at) = (frame.edges[step], way.finishing().cut.after)
     <path

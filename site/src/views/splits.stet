@@ -24,11 +24,11 @@ fn name(way: Plan) -> Text {
 }
 
 // The time for a whole piece, if one of its steps is cut this way and the others as they are.
-fn piece_time(whole: Sequence, way: Plan) -> Text {
-  words.clock(whole.seconds() - whole.steps[way.operation.step].seconds() + way.seconds())
+fn piece_time(sequence: Sequence, way: Plan) -> Text {
+  words.clock(sequence.seconds() - sequence.steps[way.operation.step].seconds() + way.seconds())
 }
 
-pub view Splits(whole: Sequence, ways: Ways, current: Plan) {
+pub view Splits(sequence: Sequence, ways: Ways, current: Plan) {
   live quickest = ways.quickest().rough_cuts()
   live listed = neighbors(ways, current)
   live longest = F64(@listed.map(way => way.seconds()).max() else 1)
@@ -36,7 +36,7 @@ pub view Splits(whole: Sequence, ways: Ways, current: Plan) {
   <section class="card splits screen-only">
     <h2>"Other ways to cut it"</h2>
     <p class="lead">
-      is_stepped = whole.shaft.is_stepped()
+      is_stepped = sequence.shaft.is_stepped()
       if is_stepped {
         <strong>"For step {current.operation.step + 1}. "</strong>
         "The bars are this step's, and the times are a whole piece's. "
@@ -51,7 +51,7 @@ pub view Splits(whole: Sequence, ways: Ways, current: Plan) {
       count = way.rough_cuts()
       <button
         class="plain way"
-        aria-label="{name(way)}, {piece_time(whole, way)}"
+        aria-label="{name(way)}, {piece_time(sequence, way)}"
         aria-pressed={count == current.rough_cuts()}
         on.click={bench.set_rough_cuts(
           current.operation.step,
@@ -69,7 +69,7 @@ pub view Splits(whole: Sequence, ways: Ways, current: Plan) {
             style.width="{100.0 * F64(way.handling_seconds()) / @longest}%"
           ></span>
         </span>
-        <span class="time">{piece_time(whole, way)}</span>
+        <span class="time">{piece_time(sequence, way)}</span>
         <small>
           if count == @quickest { "quickest" }
         </small>
@@ -82,13 +82,13 @@ pub view Splits(whole: Sequence, ways: Ways, current: Plan) {
 }
 
 // Says so of each step that's cut by someone's choice, and not the quickest way.
-pub view Choice(ways: Choices, whole: Sequence) {
-  for step, current in whole.steps key step {
-    quickest = ways.steps[step].quickest()
+pub view Picks(choices: Choices, sequence: Sequence) {
+  for step, current in sequence.steps key step {
+    quickest = choices.steps[step].quickest()
     if current.rough_cuts() == quickest.rough_cuts() { continue }
-    for_step = if whole.shaft.is_stepped() { " for step {step + 1}" } else { "" }
+    for_step = if sequence.shaft.is_stepped() { " for step {step + 1}" } else { "" }
     <p class="choice screen-only">
-      "You've picked {name(current)}{for_step}. With {quickest.rough_cuts()}, a piece takes {piece_time(whole, quickest)}. "
+      "You've picked {name(current)}{for_step}. With {quickest.rough_cuts()}, a piece takes {piece_time(sequence, quickest)}. "
       <button class="link" on.click={bench.set_rough_cuts(step, none)}>
         "Use the quickest{for_step}"
       </button>

@@ -5,16 +5,16 @@ import ../rules/sequence { Sequence }
 import ./collar { Collar }
 import ./scene { Scene }
 
-pub view Stage(whole: Sequence) {
-  live shown = playhead.index_in(whole)
-  live is_last = @shown == whole.passes.size - 1
-  live pass = whole.passes[@shown]
+pub view Stage(sequence: Sequence) {
+  live shown = playhead.index_in(sequence)
+  live is_last = @shown == sequence.passes.size - 1
+  live pass = sequence.passes[@shown]
 
   // What was being played means nothing once the plan has changed.
   task start_afresh {
-    restart on whole
+    restart on sequence
 
-    playhead.show(whole, @shown)
+    playhead.show(sequence, @shown)
   }
 
   task run_the_lathe {
@@ -25,7 +25,7 @@ pub view Stage(whole: Sequence) {
       now = await Window.next_frame()
 
       // A hidden tab gets no frames, and shouldn't skip ahead when it comes back.
-      playhead.advance(whole, min(now - last_frame, 100.0))
+      playhead.advance(sequence, min(now - last_frame, 100.0))
       last_frame = now
     }
   }
@@ -33,12 +33,12 @@ pub view Stage(whole: Sequence) {
   <section class="card stage">
     <header>
       <h2 aria-live="polite">
-        "Pass {@shown + 1} of {whole.passes.size}, {if @pass.cut.kind is :finish { "the finishing cut" } else { "a rough cut" }}"
-        if whole.shaft.is_stepped() { " of step {@pass.step + 1}" }
+        "Pass {@shown + 1} of {sequence.passes.size}, {if @pass.cut.kind is :finish { "the finishing cut" } else { "a rough cut" }}"
+        if sequence.shaft.is_stepped() { " of step {@pass.step + 1}" }
       </h2>
       <button
         class="primary"
-        on.click={if playhead.is_playing { playhead.pause() } else { playhead.play(whole) }}
+        on.click={if playhead.is_playing { playhead.pause() } else { playhead.play(sequence) }}
       >
         if playhead.is_playing {
           <Icon name={icons.square}/>"Stop"
@@ -50,7 +50,7 @@ pub view Stage(whole: Sequence) {
         class="icon"
         aria-label="Previous pass"
         disabled={@shown == 0}
-        on.click={playhead.show(whole, @shown - 1)}
+        on.click={playhead.show(sequence, @shown - 1)}
       >
         <Icon name={icons.chevron_left}/>
       </button>
@@ -58,12 +58,12 @@ pub view Stage(whole: Sequence) {
         class="icon"
         aria-label="Next pass"
         disabled={@is_last}
-        on.click={playhead.show(whole, @shown + 1)}
+        on.click={playhead.show(sequence, @shown + 1)}
       >
         <Icon name={icons.chevron_right}/>
       </button>
     </header>
-    <Scene whole={whole}/>
-    <Collar dial={whole.lathe.dial} pass={@pass} winding={whole.winding(@shown)}/>
+    <Scene sequence={sequence}/>
+    <Collar dial={sequence.lathe.dial} pass={@pass} winding={sequence.winding(@shown)}/>
   </section>
 }

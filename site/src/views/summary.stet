@@ -1,18 +1,18 @@
-// The figures that sum up a whole.
+// The figures that sum up a job: its passes, sizes, power, time and quote.
 import ../rules/cutting
 import ../rules/plan { Plan }
 import ../rules/quote { Quote }
 import ../rules/sequence { Sequence }
 import ../words
 
-pub view Summary(whole: Sequence, quote: Quote?) {
-  live finishing_cuts = whole.steps.size
-  live rough_cuts = whole.passes.size - @finishing_cuts
+pub view Summary(sequence: Sequence, quote: Quote?) {
+  live finishing_cuts = sequence.steps.size
+  live rough_cuts = sequence.passes.size - @finishing_cuts
 
   <dl class="stats summary">
     <div id="passes">
       <dt>"Passes"</dt>
-      <dd>"{whole.passes.size}"</dd>
+      <dd>"{sequence.passes.size}"</dd>
       <dd>
         if @rough_cuts > 0 {
           "{@rough_cuts} rough, {@finishing_cuts} finish"
@@ -23,7 +23,7 @@ pub view Summary(whole: Sequence, quote: Quote?) {
         }
       </dd>
     </div>
-    if whole.steps is [only] {
+    if sequence.steps is [only] {
       <div id="size"><dt>"Ends at"</dt><FinalSize plan={only}/></div>
       <div id="finish">
         <dt>"Finish"</dt>
@@ -33,13 +33,13 @@ pub view Summary(whole: Sequence, quote: Quote?) {
     }
     <div id="power">
       <dt>"Most power"</dt>
-      <dd>"{words.kw(whole.peak_watts())} kW"</dd>
-      <dd>"of {words.kw(whole.lathe.watts())} available"</dd>
+      <dd>"{words.kw(sequence.peak_watts())} kW"</dd>
+      <dd>"of {words.kw(sequence.lathe.watts())} available"</dd>
     </div>
     <div id="time">
       <dt>"Turning a piece"</dt>
-      <dd>{words.clock(whole.seconds())}</dd>
-      <dd>"{words.clock(whole.cutting_seconds())} of it cutting"</dd>
+      <dd>{words.clock(sequence.seconds())}</dd>
+      <dd>"{words.clock(sequence.cutting_seconds())} of it cutting"</dd>
     </div>
     <div id="price">
       <dt>"Quote"</dt>
@@ -52,9 +52,9 @@ pub view Summary(whole: Sequence, quote: Quote?) {
       }
     </div>
   </dl>
-  if whole.shaft.is_stepped() {
+  if sequence.shaft.is_stepped() {
     <dl class="stats summary">
-      for step, way in whole.steps key step {
+      for step, way in sequence.steps key step {
         <div id="step-{step + 1}">
           <dt>"Step {step + 1} ends at"</dt>
           <FinalSize plan={way}/>
