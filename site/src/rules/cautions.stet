@@ -44,13 +44,7 @@ fn is_too_fast(operation: Operation, pass: Pass) -> Bool {
 }
 
 spec fn keeps_to_speed(operation: Operation, pass: Pass) -> Bool {
-  figure = if pass.cut.kind is :rough {
-    operation.figures.rough_speed
-  } else {
-    operation.figures.finish_speed
-  }
-
-  physics.is_within_speed(figure, pass.cut.before, pass.setting.rpm)
+  cutting.is_slow_enough(operation, pass.cut, pass.setting.rpm)
 }
 
 // Whether even the finest feed is heavier than the metal's figures allow.

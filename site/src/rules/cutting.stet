@@ -81,10 +81,7 @@ pub fn top_rpm(operation: Operation, cut: Cut) -> Int {
 
 // The heaviest feed that the metal allows, and that a finishing cut is smooth enough with.
 pub fn top_feed(operation: Operation, kind: Kind) -> Int {
-  claim every feed: Feed {
-    is_smooth = kind is :rough or physics.is_smooth_enough(operation, feed)
-    (feed <= result) == (feed <= operation.figures.heaviest_feed and is_smooth)
-  }
+  claim every feed: Feed { (feed <= result) == is_fine_enough(operation, kind, feed) }
 
   match kind {
     :rough => operation.figures.heaviest_feed
@@ -228,24 +225,31 @@ pub proof fn verdicts_are_true(operation: Operation, lathe: Lathe, cut: Cut, set
   spec rpm = setting.rpm
   spec feed = setting.feed
   spec verdict = limits(operation, lathe, cut).verdict(setting)
-  spec speed = if cut.kind is :rough {
-    operation.figures.rough_speed
-  } else {
-    operation.figures.finish_speed
-  }
 
   require lathe.speeds.has(rpm) and lathe.feeds.has(feed)
 
   claim (verdict is :allowed) == is_candidate(operation, lathe, cut, setting)
   claim (verdict is :over_power)
     == not physics.is_within_whole_watts(operation, lathe, cut.before, cut.after, rpm, feed)
-  claim if verdict is :too_fast { not physics.is_within_speed(speed, cut.before, rpm) }
-  claim if verdict is :too_coarse {
-    feed > operation.figures.heaviest_feed
-      or (cut.kind is :finish and not physics.is_smooth_enough(operation, feed))
-  }
+  claim if verdict is :too_fast { not is_slow_enough(operation, cut, rpm) }
+  claim if verdict is :too_coarse { not is_fine_enough(operation, cut.kind, feed) }
 
   limits_are_no_tighter_than_needed(operation, lathe, cut)
+}
+
+// Each of the three limits that the code works out is just where the formulas put it.
+pub proof fn limits_are_the_formulas(
+  operation: Operation,
+  lathe: Lathe,
+  cut: Cut,
+  setting: Setting,
+) {
+  spec rpm = setting.rpm
+  spec feed = setting.feed
+  claim (rpm <= top_rpm(operation, cut)) == is_slow_enough(operation, cut, rpm)
+  claim (feed <= top_feed(operation, cut.kind)) == is_fine_enough(operation, cut.kind, feed)
+  claim (setting.advance() <= limits(operation, lathe, cut).advance)
+    == physics.is_within_whole_watts(operation, lathe, cut.before, cut.after, rpm, feed)
 }
 
 proof fn limits_are_no_tighter_than_needed(operation: Operation, lathe: Lathe, cut: Cut) {
@@ -266,22 +270,28 @@ proof fn limits_are_no_tighter_than_needed(operation: Operation, lathe: Lathe, c
   }
 }
 
+// Whether a spindle speed keeps to the metal's speed for this kind of cut. Claims say that by this,
+// and not by `wanted_speed`, which is the code that they check.
+pub spec fn is_slow_enough(operation: Operation, cut: Cut, rpm: Int) -> Bool {
+  figures = operation.figures
+  speed = if cut.kind is :rough { figures.rough_speed } else { figures.finish_speed }
+  physics.is_within_speed(speed, cut.before, rpm)
+}
+
+// Whether the metal takes a feed, and a finishing cut is smooth enough with it.
+pub spec fn is_fine_enough(operation: Operation, kind: Kind, feed: Int) -> Bool {
+  feed <= operation.figures.heaviest_feed
+    and (kind is :rough or physics.is_smooth_enough(operation, feed))
+}
+
 // All that a setting has to be, for a cut to be taken with it.
 pub spec fn is_fit(operation: Operation, lathe: Lathe, cut: Cut, setting: Setting) -> Bool {
   Setting { rpm, feed } = setting
-  speed = if cut.kind is :rough {
-    operation.figures.rough_speed
-  } else {
-    operation.figures.finish_speed
-  }
-
   is_on_the_lathe = lathe.speeds.has(rpm) and lathe.feeds.has(feed)
-  is_fine_enough = feed <= operation.figures.heaviest_feed
-    and (cut.kind is :rough or physics.is_smooth_enough(operation, feed))
   is_on_the_lathe
     and physics.is_within_power(operation, lathe, cut.before, cut.after, rpm, feed)
-    and (physics.is_within_speed(speed, cut.before, rpm) or rpm == lathe.slowest())
-    and (is_fine_enough or feed == lathe.finest())
+    and (is_slow_enough(operation, cut, rpm) or rpm == lathe.slowest())
+    and (is_fine_enough(operation, cut.kind, feed) or feed == lathe.finest())
 }
 
 // A setting that the planner has to consider, which is any fit one that doesn't need the motor's

@@ -24,6 +24,10 @@ pub data Dial { scale: Scale, division: Division, marks: Marks, touch: Int }
 // Where the dial stands: the mark under the index line, and how often zero has gone by.
 pub data Reading { turns: Int, mark: Int }
 
+// How many divisions the dial has been wound in from the touch, when it has this reading. Claims
+// count by this, and not by `Dial.reading`, which is the code that they check.
+pub spec fn Reading.wound(self, dial: Dial) -> Int { @turns * dial.marks + @mark - dial.touch }
+
 // How much diameter one division takes off.
 pub fn Dial.bite(self) -> Int {
   claim if @scale is :radius { result == 2 * @division } else { result == @division }
@@ -37,7 +41,7 @@ pub fn Dial.bite(self) -> Int {
 // What the dial reads once it has been wound in this far from the touch.
 pub fn Dial.reading(self, wound: Divisions) -> Reading {
   claim 0 <= result.mark < @marks and result.turns >= 0
-  claim result.turns * @marks + result.mark == @touch + wound
+  claim result.wound(self) == wound
 
   position = @touch + wound
   Reading { turns: position / @marks, mark: position % @marks }

@@ -62,10 +62,9 @@ pub type Plan {
 // What holds of each pass by itself.
 pub spec fn is_sound(operation: Operation, lathe: Lathe, pass: Pass) -> Bool {
   Pass { cut, divisions, reading, setting, .. } = pass
-  wound = reading.turns * lathe.dial.marks + reading.mark - lathe.dial.touch
   sides = if lathe.dial.scale is :radius { 2 } else { 1 }
   cut.before - cut.after == divisions * lathe.dial.division * sides
-    and cut.after == operation.start - wound * lathe.dial.division * sides
+    and cut.after == operation.start - reading.wound(lathe.dial) * lathe.dial.division * sides
     and 0 <= reading.mark < lathe.dial.marks
     and cut.before - cut.after <= 2 * operation.figures.deepest_cut
     and cutting.is_fit(operation, lathe, cut, setting)
@@ -348,7 +347,7 @@ pub proof fn ends_on_a_division(way: Plan) {
     == way.operation.start - whole_divisions(way.operation, way.lathe) * collar.bite()
   claim last.cut.before == last.cut.after + last.divisions * collar.bite()
 
-  spec wound = last.reading.turns * collar.marks + last.reading.mark - collar.touch
+  spec wound = last.reading.wound(collar)
   prove last.cut.after == way.operation.start - wound * collar.bite()
   prove wound == whole_divisions(way.operation, way.lathe)
 }

@@ -46,9 +46,7 @@ pub proof fn pass_is_sound(sequence: Sequence, index: Int) {
   spec collar = sequence.lathe.dial
   claim is_in_its_step(pass, sequence.steps)
   claim plan.is_sound(sequence.shaft.operation(pass.step), sequence.lathe, pass)
-  claim pass.cut.after
-    == sequence.shaft.start
-      - (pass.reading.turns * collar.marks + pass.reading.mark - collar.touch) * collar.bite()
+  claim pass.cut.after == sequence.shaft.start - pass.reading.wound(collar) * collar.bite()
 
   spec from_last = sequence.passes.size - 1 - index
   prove if from_last < sequence.steps.size {
@@ -144,35 +142,50 @@ pub fn Sequence.tool_after(self, done: Int) -> Int {
   if done == 0 { @shaft.start } else { @passes[done - 1].cut.after }
 }
 
+// Where the dial stands once this many passes are done.
+spec fn Sequence.reading_after(self, done: Int) -> Reading {
+  require 0 <= done <= @passes.size
+
+  if done == 0 { Reading { turns: 0, mark: @lathe.dial.touch } } else { @passes[done - 1].reading }
+}
+
+// A winding starts where the dial was left, and ends at this pass's diameter and its reading.
+spec fn Sequence.is_reached_by(self, index: Int, winding: Winding) -> Bool {
+  require 0 <= index < @passes.size
+
+  (dial, last, pass) = (@lathe.dial, @reading_after(index), @passes[index])
+  winding.from == last.mark
+    and winding.net(dial) * dial.bite() == @tool_after(index) - pass.cut.after
+    and last.wound(dial) + winding.net(dial) == pass.reading.wound(dial)
+}
+
+// An old screw has backlash, so a winding ends by going in, and by a full turn if it came out.
+spec fn Winding.takes_up_backlash(self, dial: Dial) -> Bool {
+  goes_in = @inward.count(dial) > 0 and @inward.is_plain(dial)
+  outward = @outward else return goes_in
+  goes_in and outward.is_plain(dial) and @inward == Amount { turns: 1, divisions: 0 }
+}
+
+// From one pass to the next, the tool moves by as many divisions as the readings are apart.
+proof fn tool_follows_the_dial(sequence: Sequence, index: Int) {
+  require 0 <= index < sequence.passes.size
+
+  spec dial = sequence.lathe.dial
+  spec pass = sequence.passes[index]
+  spec apart = pass.reading.wound(dial) - sequence.reading_after(index).wound(dial)
+  claim sequence.tool_after(index) - pass.cut.after == apart * dial.bite()
+
+  pass_is_sound(sequence, index)
+  pass_is_sound(sequence, max(index - 1, 0))
+}
+
 pub fn Sequence.winding(self, index: Int) -> Winding {
   require 0 <= index < @passes.size
-  spec collar = @lathe.dial
-  spec pass = @passes[index]
-  spec last = if index == 0 {
-    Reading { turns: 0, mark: collar.touch }
-  } else {
-    @passes[index - 1].reading
-  }
+  claim @is_reached_by(index, result)
+  claim result.takes_up_backlash(@lathe.dial)
+  claim (result.outward is not none) == (@passes[index].cut.after >= @tool_after(index))
 
-  // It starts where the dial was left, and ends at this pass's diameter and its reading.
-  claim result.from == last.mark
-  claim result.net(collar) * collar.bite() == @tool_after(index) - pass.cut.after
-  claim last.turns * collar.marks + last.mark + result.net(collar)
-    == pass.reading.turns * collar.marks + pass.reading.mark
-
-  // An old screw has backlash, so it always ends by winding in, and by a full turn if it came out.
-  claim result.inward.count(collar) > 0 and result.inward.is_plain(collar)
-  claim (result.outward is not none) == (pass.cut.after >= @tool_after(index))
-  claim if result.outward is some(amount) {
-    amount.is_plain(collar) and result.inward == Amount { turns: 1, divisions: 0 }
-  }
-
-  proof pass_is_sound(self, index)
-  proof pass_is_sound(self, max(index - 1, 0))
-  spec apart =
-    pass.reading.turns * collar.marks + pass.reading.mark - last.turns * collar.marks - last.mark
-  prove @tool_after(index) - pass.cut.after == apart * collar.bite()
-
+  proof tool_follows_the_dial(self, index)
   dial = @lathe.dial
   from = if index == 0 { dial.touch } else { @passes[index - 1].reading.mark }
   further = (@tool_after(index) - @passes[index].cut.after) / dial.bite()

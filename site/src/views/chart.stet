@@ -58,19 +58,15 @@ pub proof fn allowed_is_within_every_limit(
 ) {
   spec said =
     describe(operation, cut, setting, cutting.limits(operation, lathe, cut).verdict(setting))
-  spec speed = if cut.kind is :rough {
-    operation.figures.rough_speed
-  } else {
-    operation.figures.finish_speed
-  }
 
   claim (said == "allowed")
-    == (physics.is_within_speed(speed, cut.before, setting.rpm)
-      and setting.feed <= operation.figures.heaviest_feed
-      and (cut.kind is :rough or physics.is_smooth_enough(operation, setting.feed))
+    == (cutting.is_slow_enough(operation, cut, setting.rpm)
+      and cutting.is_fine_enough(operation, cut.kind, setting.feed)
       and physics.is_within_whole_watts(
         operation, lathe, cut.before, cut.after, setting.rpm, setting.feed,
       ))
+
+  cutting.limits_are_the_formulas(operation, lathe, cut, setting)
 }
 
 fn tip(operation: Operation, cut: Cut, setting: Setting, verdict: Verdict) -> Text {
