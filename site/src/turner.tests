@@ -431,7 +431,7 @@ test "the chart gives every setting the model's verdict, on the first pass and t
     expect tab.texts(css(".chart output"))[0].cut_text(" kW, ").1
       == model.verdict(operation, lathe, rows[i], rows[i].rpm, rows[i].feed)
     usable = due.count(it => it == "allowed" or it.contains("but the lathe has nothing"))
-    expect tab.count(css(".dot.allowed")) == usable
+    expect tab.count(css(".dot.usable")) == usable
     expect tab.has_text(css(".chart .lead"), "can use {usable} of the {due.size},")
   }
 }

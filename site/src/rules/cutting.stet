@@ -19,8 +19,6 @@ pub fn Setting.advance(self) -> Int { @rpm * @feed }
 // and the motor limits their product.
 pub data Limits { rpm: Int, feed: Int, advance: Int }
 
-pub type Verdict = allowed | over_power | too_fast | too_coarse
-
 // A cut's watts are its load times its advance, divided by this. It gathers the units, the 2 that
 // makes a depth of a diameter, and the 113 of π = 355/113.
 const load_per_watt: i128 = 2 * 113 * 60_000 * 1_000_000_000
@@ -92,7 +90,7 @@ pub fn top_feed(operation: Operation, kind: Kind) -> Int {
   }
 }
 
-// The slowest speed and the finest feed are always allowed, since a turner would use them and
+// The slowest speed and the finest feed can always be used, since a turner would use them and
 // take care. The motor's limit never gives way.
 pub fn limits(operation: Operation, lathe: Lathe, cut: Cut) -> Limits {
   Limits {
@@ -102,23 +100,20 @@ pub fn limits(operation: Operation, lathe: Lathe, cut: Cut) -> Limits {
   }
 }
 
-pub fn Limits.verdict(self, setting: Setting) -> Verdict {
-  if setting.advance() > @advance { return :over_power }
-  if setting.rpm > @rpm { return :too_fast }
-  if setting.feed > @feed { return :too_coarse }
-  :allowed
+pub fn Limits.can_use(self, setting: Setting) -> Bool {
+  setting.advance() <= @advance and setting.rpm <= @rpm and setting.feed <= @feed
 }
 
-// The quickest of the lathe's settings that's allowed. Of two that are as quick, it takes the one
+// The quickest of the lathe's settings that can be used. Of two that are as quick, it takes the one
 // with the slower spindle, which is kinder to the tool.
 pub fn Limits.quickest(self, lathe: Lathe) -> Setting? {
   claim if result is some(chosen) {
-    lathe.speeds.has(chosen.rpm) and lathe.feeds.has(chosen.feed) and @verdict(chosen) is :allowed
+    lathe.speeds.has(chosen.rpm) and lathe.feeds.has(chosen.feed) and @can_use(chosen)
   }
 
   claim every rpm in lathe.speeds {
     every feed in lathe.feeds {
-      if @verdict(Setting { rpm, feed }) is :allowed {
+      if @can_use(Setting { rpm, feed }) {
         result is some(chosen) and is_no_worse(chosen, rpm, feed)
       }
     }
@@ -128,7 +123,7 @@ pub fn Limits.quickest(self, lathe: Lathe) -> Setting? {
   for rpm in lathe.speeds {
     for feed in lathe.feeds {
       setting = Setting { rpm, feed }
-      if @verdict(setting) is :allowed and beats(setting, best) { best = setting }
+      if @can_use(setting) and beats(setting, best) { best = setting }
     }
   }
 
@@ -148,15 +143,15 @@ pub fn choose(operation: Operation, lathe: Lathe, cut: Cut) -> Setting? {
   claim if result is some(chosen) { is_quickest(operation, lathe, cut, chosen) }
   claim (result is none) == stalls(operation, lathe, cut.before, cut.after)
 
-  allowed = limits(operation, lathe, cut)
+  own = limits(operation, lathe, cut)
   prove every rpm in lathe.speeds {
     every feed in lathe.feeds {
       other = Setting { rpm, feed }
-      if is_candidate(operation, lathe, cut, other) { allowed.verdict(other) is :allowed }
+      if is_candidate(operation, lathe, cut, other) { own.can_use(other) }
     }
   }
 
-  found = allowed.quickest(lathe)
+  found = own.quickest(lathe)
   if found is some(Setting { rpm, feed }) {
     proof physics.power_rises(
       operation,
@@ -181,9 +176,8 @@ pub fn choose_for_all(operation: Operation, lathe: Lathe, cuts: [Cut]) -> Settin
   var shared = limits(operation, lathe, cuts[0])
   for done, cut in cuts {
     invariant every setting: Setting {
-      (shared.verdict(setting) is :allowed) == every i in 0..max(done, 1) {
-        limits(operation, lathe, cuts[i]).verdict(setting) is :allowed
-      }
+      shared.can_use(setting)
+        == every i in 0..max(done, 1) { limits(operation, lathe, cuts[i]).can_use(setting) }
     }
 
     own = limits(operation, lathe, cut)
@@ -194,45 +188,27 @@ pub fn choose_for_all(operation: Operation, lathe: Lathe, cuts: [Cut]) -> Settin
     }
   }
 
-  prove every cut in cuts { allows_just_the_candidates(operation, lathe, cut) } by {
+  prove every cut in cuts { can_use_just_the_candidates(operation, lathe, cut) } by {
     limits_are_exact(operation, lathe, cut)
   }
 
   spec lightest = Setting { rpm: lathe.slowest(), feed: lathe.finest() }
   prove suits_all(operation, lathe, cuts, lightest)
-  prove shared.verdict(lightest) is :allowed
+  prove shared.can_use(lightest)
   shared.quickest(lathe) else never
 }
 
-spec fn allows_just_the_candidates(operation: Operation, lathe: Lathe, cut: Cut) -> Bool {
+spec fn can_use_just_the_candidates(operation: Operation, lathe: Lathe, cut: Cut) -> Bool {
   every rpm in lathe.speeds {
     every feed in lathe.feeds {
       setting = Setting { rpm, feed }
-      (limits(operation, lathe, cut).verdict(setting) is :allowed)
-        == is_candidate(operation, lathe, cut, setting)
+      limits(operation, lathe, cut).can_use(setting) == is_candidate(operation, lathe, cut, setting)
     }
   }
 }
 
 proof fn limits_are_exact(operation: Operation, lathe: Lathe, cut: Cut) {
-  claim allows_just_the_candidates(operation, lathe, cut)
-
-  limits_are_no_tighter_than_needed(operation, lathe, cut)
-}
-
-// The verdict on each of the lathe's settings is true. `:allowed` means that a pass may use it.
-pub proof fn verdicts_are_true(operation: Operation, lathe: Lathe, cut: Cut, setting: Setting) {
-  spec rpm = setting.rpm
-  spec feed = setting.feed
-  spec verdict = limits(operation, lathe, cut).verdict(setting)
-
-  require lathe.speeds.has(rpm) and lathe.feeds.has(feed)
-
-  claim (verdict is :allowed) == is_candidate(operation, lathe, cut, setting)
-  claim (verdict is :over_power)
-    == not physics.is_within_whole_watts(operation, lathe, cut.before, cut.after, rpm, feed)
-  claim if verdict is :too_fast { not is_slow_enough(operation, cut, rpm) }
-  claim if verdict is :too_coarse { not is_fine_enough(operation, cut.kind, feed) }
+  claim can_use_just_the_candidates(operation, lathe, cut)
 
   limits_are_no_tighter_than_needed(operation, lathe, cut)
 }

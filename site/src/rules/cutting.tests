@@ -18,13 +18,14 @@ test "the formulas agree with a handbook's arithmetic" {
   expect roughness(turn_to_40, 200) == 3125
 }
 
-test "each limit is named for a setting that passes it" {
+test "a setting can be used up to each limit, and not past it" {
   // 80 m/min is 509 rpm at 50 mm, and 1,500 W is 143 mm a minute.
-  allowed = limits(turn_to_40, old_lathe, first_cut)
-  expect allowed == Limits { rpm: 509, feed: 400, advance: 143_239 }
-  expect allowed.verdict(Setting { rpm: 400, feed: 400 }) is :over_power
-  expect allowed.verdict(Setting { rpm: 800, feed: 50 }) is :too_fast
-  expect allowed.verdict(Setting { rpm: 100, feed: 500 }) is :too_coarse
+  found = limits(turn_to_40, old_lathe, first_cut)
+  expect found == Limits { rpm: 509, feed: 400, advance: 143_239 }
+  for (rpm, feed) in [(509, 281), (358, 400)] { expect found.can_use(Setting { rpm, feed }) }
+  for (rpm, feed) in [(509, 282), (510, 50), (100, 401)] {
+    expect not found.can_use(Setting { rpm, feed })
+  }
 }
 
 test "of two settings that are as quick, the slower spindle is chosen" {

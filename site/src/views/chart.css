@@ -10,7 +10,7 @@ text { font-size: 11.5px; dominant-baseline: central; fill: var(--muted-foregrou
 .fence { fill: var(--limit); fill-opacity: 0.14; stroke: var(--limit); stroke-width: 1.8 }
 
 .dot { fill: transparent; stroke: var(--muted-foreground); stroke-width: 0.8 }
-.allowed { fill: #4c8b77; stroke: #4c8b77 }
+.usable { fill: #4c8b77; stroke: #4c8b77 }
 .chosen { fill: var(--shown); stroke: var(--card); stroke-width: 2; pointer-events: none }
 
 .legend { display: grid; gap: 0.3rem; margin: 0.6rem 0 0; padding: 0; list-style: none; font-size: 0.86rem }

@@ -1,9 +1,9 @@
 // Why a pass has its speed and feed: every setting on the lathe, and the limits that fence them in.
-import ../rules/cutting { Cut, Setting, Verdict }
+import ../rules/cutting { Cut, Limits, Setting }
 import ../rules/lathe { Lathe }
-import ../rules/physics
 import ../rules/plan { Pass }
 import ../rules/shaft { Operation }
+import ../rules/verdict
 import ../words
 
 const width = 380.0
@@ -32,46 +32,10 @@ fn Axis.ticks(self, values: List<Int>, gap: F64) -> List<Int> {
   kept
 }
 
-// A pass may use the slowest speed and the finest feed even when they're over its limits.
-fn describe(operation: Operation, cut: Cut, setting: Setting, verdict: Verdict) -> Str {
-  is_fast = setting.rpm > cutting.top_rpm(operation, cut)
-  is_coarse = setting.feed > cutting.top_feed(operation, cut.kind)
-  wording(verdict, is_fast, is_coarse)
-}
-
-table wording(verdict: Verdict, is_fast: Bool, is_coarse: Bool) -> Str {
-  :over_power | _     | _     => "too much for the motor"
-  :too_fast   | _     | _     => "too fast for the metal"
-  :too_coarse | _     | _     => "too coarse a feed"
-  :allowed    | false | false => "allowed"
-  :allowed    | true  | false => "too fast for the metal, but the lathe has nothing slower"
-  :allowed    | false | true  => "too coarse a feed, but the lathe has nothing finer"
-  :allowed    | true  | true  => "too fast for the metal, but the lathe has nothing slower; too coarse a feed, but the lathe has nothing finer"
-}
-
-// The harm that mustn't happen: a learner taking a setting that's over a limit for a good one.
-pub proof fn allowed_is_within_every_limit(
-  operation: Operation,
-  lathe: Lathe,
-  cut: Cut,
-  setting: Setting,
-) {
-  spec said =
-    describe(operation, cut, setting, cutting.limits(operation, lathe, cut).verdict(setting))
-
-  claim (said == "allowed")
-    == (cutting.is_slow_enough(operation, cut, setting.rpm)
-      and cutting.is_fine_enough(operation, cut.kind, setting.feed)
-      and physics.is_within_whole_watts(
-        operation, lathe, cut.before, cut.after, setting.rpm, setting.feed,
-      ))
-
-  cutting.limits_are_the_formulas(operation, lathe, cut, setting)
-}
-
-fn tip(operation: Operation, cut: Cut, setting: Setting, verdict: Verdict) -> Text {
+fn tip(operation: Operation, cut: Cut, limits: Limits, setting: Setting) -> Text {
   power = words.exact_kw(cutting.watts(operation, cut, setting))
-  "{setting.rpm} rpm, {words.mm(setting.feed)} mm/rev: {power} kW, {describe(operation, cut, setting, verdict)}"
+  said = verdict.judge(operation, cut, limits, setting).words
+  "{setting.rpm} rpm, {words.mm(setting.feed)} mm/rev: {power} kW, {said}"
 }
 
 pub view Chart(operation: Operation, lathe: Lathe, pass: Pass, number: Int) {
@@ -81,13 +45,13 @@ pub view Chart(operation: Operation, lathe: Lathe, pass: Pass, number: Int) {
   live across = Axis(lathe.slowest(), @speeds[@speeds.size - 1], width)
   live up = Axis(lathe.finest(), @feeds[@feeds.size - 1], height)
   live settings = lathe.speeds.flat_map(rpm => lathe.feeds.map(feed => Setting { rpm, feed }))
-  live allowed = @settings.count(setting => @limits.verdict(setting) is :allowed)
-  live quickest = @limits.quickest(lathe) else panic("the pass's own setting is allowed")
+  live usable = @settings.count(setting => @limits.can_use(setting))
+  live quickest = @limits.quickest(lathe) else panic("a pass can use its own setting")
 
   <section class="card chart">
     <h2>"Why {pass.setting.rpm} rpm and {words.mm(pass.setting.feed)} mm/rev?"</h2>
     <p class="lead">
-      "Each dot is a setting that the lathe has. Pass {number} can use {@allowed} of the {@settings.size}, "
+      "Each dot is a setting that the lathe has. Pass {number} can use {@usable} of the {@settings.size}, "
       taken = words.thousandths(pass.setting.advance())
       if pass.setting.advance() < @quickest.advance() {
         "but is slower because the levers are kept at one setting, which has to suit all of this step's rough cuts. "
@@ -117,14 +81,13 @@ pub view Chart(operation: Operation, lathe: Lathe, pass: Pass, number: Int) {
         <text class="below" x={@across.at(rpm)} y={height + 13.0}>"{rpm}"</text>
       }
       for setting in @settings key (setting.rpm, setting.feed) {
-        verdict = @limits.verdict(setting)
         <circle
           class="dot"
-          class.allowed={verdict is :allowed}
+          class.usable={@limits.can_use(setting)}
           cx={@across.at(setting.rpm)}
           cy={height - @up.at(setting.feed)}
           r={if @settings.size > 150 { 2 } else { 4 }}
-          data-tip={tip(operation, pass.cut, setting, verdict)}
+          data-tip={tip(operation, pass.cut, @limits, setting)}
         />
       }
       <circle
@@ -143,7 +106,7 @@ pub view Chart(operation: Operation, lathe: Lathe, pass: Pass, number: Int) {
 view Trial(operation: Operation, lathe: Lathe, pass: Pass) {
   var tried: Setting? = none
   live setting = @tried else pass.setting
-  live verdict = cutting.limits(operation, lathe, pass.cut).verdict(@setting)
+  live limits = cutting.limits(operation, lathe, pass.cut)
 
   <div class="trial">
     <label>
@@ -158,7 +121,7 @@ view Trial(operation: Operation, lathe: Lathe, pass: Pass) {
         for feed in lathe.feeds { <option value={feed}>{words.mm(feed)}</option> }
       </select>
     </label>
-    <output>{tip(operation, pass.cut, @setting, @verdict)}</output>
+    <output>{tip(operation, pass.cut, @limits, @setting)}</output>
   </div>
 }
 

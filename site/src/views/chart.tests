@@ -14,7 +14,7 @@ test "a rough cut's limits are explained" {
     css(".chart .lead"),
     "Pass 1 can use 12 of the 16, and takes the quickest, at 160 mm/min.",
   )
-  expect tab.count(css(".dot.allowed")) == 12
+  expect tab.count(css(".dot.usable")) == 12
   expect tab.texts(css(".legend li")) == [
     "Speed. 80 m/min at Ø50.00 is 509 rpm.",
     "Feed. The metal takes up to 0.40 mm/rev.",
@@ -151,7 +151,7 @@ test "the slowest speed isn't called allowed when it's too fast, though the pass
     == "700 rpm, 0.32 mm/rev: 0.646 kW, too fast for the metal, but the lathe has nothing slower"
   expect tab.attribute(css(".dot:nth-of-type(7)"), "data-tip") == line(tab)
   expect tab.has_text(css(".chart .lead"), "Pass 1 can use 7 of the 16,")
-  expect tab.count(css(".dot.allowed")) == 7 and price(tab) == "¥11,985"
+  expect tab.count(css(".dot.usable")) == 7 and price(tab) == "¥11,985"
   tab.type("Try a speed", "1100")
   expect line(tab).ends_with("kW, too fast for the metal")
 }
