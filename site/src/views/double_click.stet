@@ -10,8 +10,8 @@ data Removal { x: F64, y: F64, time: F64, steps_left: Int }
 
 var last_removal: Removal? = none
 
-// Notes the click that has just removed a step.
-pub fn begin(click: PointerEvent) {
+// Call this once a click has removed a step.
+pub fn note_removal(click: PointerEvent) {
   steps_left = bench.sheet.steps.size
   @last_removal = Removal {
     x: click.client_x,
@@ -21,8 +21,9 @@ pub fn begin(click: PointerEvent) {
   }
 }
 
-// Whether this click is the rest of that one. A key never is, and nor is a click after Undo.
-pub fn is_rest(click: PointerEvent) -> Bool {
+// Whether this is the second half of a double click that removed a step. A key never is, and nor is
+// a click after Undo.
+pub fn repeats_removal(click: PointerEvent) -> Bool {
   first = @last_removal else return false
   click.click_count > 0
     and first.steps_left == bench.sheet.steps.size

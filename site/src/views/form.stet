@@ -53,31 +53,40 @@ view JobPart() {
       "and each later step is smaller and shorter."
     </p>
     for step in 0..@count { <StepEntries step={step} has_others={@count > 1}/> }
-    <button
-      disabled={@count == max_steps}
-      on.click={if not double_click.is_rest(event) { add_step() }}
-    >
+    <JobButton disabled={@count == max_steps} on.press={add_step()}>
       <Icon name={icons.plus}/>"Add a step"
-    </button>
+    </JobButton>
     if @count == max_steps { <p class="hint">"A job has {max_steps} steps at most."</p> }
   </div>
   <MetalChoice/>
 }
 
+// Every button under Job has to be one of these, and a test checks that. Removing a step moves and
+// scrolls the form, so the second half of a double click on Remove can land on any of them, even
+// the last. It would then change the job unseen, and could take away the Undo for the step.
+view JobButton(children: view(), on.press: PointerEvent, ...button) {
+  <button
+    ...
+    data-job-button=""
+    on.click={if not double_click.repeats_removal(event) { on.press(event) }}
+  >
+    children()
+  </button>
+}
+
 view StepEntries(step: Size, has_others: Bool) {
   fn remove(click: PointerEvent) {
-    if double_click.is_rest(click) { return }
     bench.remove_step(step)
-    double_click.begin(click)
+    double_click.note_removal(click)
   }
 
   <div class="entries step" role="group" aria-label="Step {step + 1}">
     if has_others {
       <header class="full">
         <strong>"Step {step + 1}"</strong>
-        <button class="ghost small" aria-label="Remove step {step + 1}" on.click={remove(event)}>
+        <JobButton class="ghost small" aria-label="Remove step {step + 1}" on.press={remove(value)}>
           <Icon name={icons.trash}/>"Remove"
-        </button>
+        </JobButton>
       </header>
     }
     <Entry field={:finished} step={step}/>
@@ -98,14 +107,14 @@ view FinishMarks(step: Size, whose: Str) {
   <div class="marks full" role="group" aria-label="Finish marks{whose}">
     for mark in FinishMark.all {
       text = Field.roughness.write(mark.roughness)
-      <button
+      <JobButton
         aria-label="{mark.label} finish{whose}"
         aria-pressed={@wanted == mark.roughness}
-        on.click={if not double_click.is_rest(event) { bench.enter(:roughness, text, step) }}
+        on.press={bench.enter(:roughness, text, step)}
       >
         <span>{mark.symbol}</span>
         <small>"{mark.label}, {text}"</small>
-      </button>
+      </JobButton>
     }
   </div>
 }
@@ -128,14 +137,9 @@ view MetalChoice() {
   if bench.sheet.has_own_figures() {
     <p class="full hint">
       "You're using your own cutting figures. Choosing a metal or a tool replaces them. "
-      <button
-        class="link"
-        on.click={
-          if not double_click.is_rest(event) { bench.look_up(bench.sheet.metal, bench.sheet.tool) }
-        }
-      >
+      <JobButton class="link" on.press={bench.look_up(bench.sheet.metal, bench.sheet.tool)}>
         "Use the handbook's"
-      </button>
+      </JobButton>
     </p>
   }
 }

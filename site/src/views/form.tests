@@ -140,6 +140,34 @@ test "so it does when the form scrolls back, and brings a finish mark under the 
   expect diameters(tab) == steps.map(it => it.0)
 }
 
+test "nor does the rest of it take the handbook's figures in place of the workshop's own" {
+  link = "Use the handbook's"
+  tab = open_steps(fine_steps, [(:rough_speed, "60")])
+  tab.resize(1280, 700)
+
+  // Remove is scrolled to where the link will be, once the form is scrolled to its end.
+  tab.scroll_by(css(".form"), 0.0, 9999.0)
+  tab.focus(link)
+  wait(1s)
+  (place, remove) = (tab.bounding_box(link), tab.bounding_box("Remove step 3"))
+  tab.scroll_by(css(".form"), 0.0, remove.y - place.y)
+  wait(1s)
+  tab.point_at("Remove step 3", 5.0, 5.0)
+  tab.click("Remove step 3")
+  tab.scroll_by(css(".form"), 0.0, 9999.0)
+  tab.click(link)
+  expect tab.is_visible(link) and notices(tab) == ["Removed step 3."]
+  wait(1s)
+  tab.click(link)
+  expect not tab.is_visible(link)
+}
+
+test "every button under Job is a JobButton, which ignores the rest of a double click" {
+  tab = open_steps(fine_steps, [(:rough_speed, "60")])
+  expect tab.count(css("[data-job-button]")) > 0
+  expect tab.texts(css(".entries button:not([data-job-button])")) == []
+}
+
 test "two clicks on Remove that are a second apart take two steps" {
   tab = open_steps(fine_steps)
   click_twice(tab, "Remove step 2", 1s)
