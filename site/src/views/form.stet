@@ -8,6 +8,14 @@ import ../rules/dial { Scale }
 import ../rules/shaft { max_steps }
 import ./double_click
 
+fn field_id(field: Field, step: Size) -> HtmlName { "field-{field.name}-{step}" }
+
+// Opens a field's tab, and puts the cursor in it.
+pub fn go_to(field: Field, step: Size) {
+  bench.open(field.part)
+  Window.focus(field_id(field, step))
+}
+
 pub view Form() {
   <aside class="form card" aria-label="Figures">
     <tabs.Tabs
@@ -42,7 +50,7 @@ view JobPart() {
 
   fn add_step() {
     bench.add_step()
-    Window.focus("field-finished-{@count - 1}")
+    go_to(:finished, @count - 1)
   }
 
   <Entry field={:start}/>
@@ -213,34 +221,33 @@ view PricePart() {
 view Entry(field: Field, step: Size = 0, is_wide: Bool = false, hint: Str = "") {
   live mistake = bench.mistakes.first_where(it => it.field == field and it.step == step)
   live is_wrong = @mistake is not none
+  live id = field_id(field, step)
 
   <div class="entry" class.full={is_wide}>
-    <label for="field-{field.name}-{step}">{field.label}</label>
+    <label for={@id}>{field.label}</label>
     <div class="input">
       if field.is_list() {
         <textarea
-          id="field-{field.name}-{step}"
+          id={@id}
           aria-invalid={@is_wrong}
-          aria-describedby="unit-{field.name}-{step} about-{field.name}-{step}"
+          aria-describedby="{@id}-unit {@id}-about"
           value={bench.sheet.text(field, step)}
           on.input={bench.enter(field, value, step)}
         ></textarea>
       } else {
         <input
-          id="field-{field.name}-{step}"
+          id={@id}
           inputmode="decimal"
           autocomplete="off"
           aria-label={bench.sheet.label(field, step)}
           aria-invalid={@is_wrong}
-          aria-describedby="unit-{field.name}-{step} about-{field.name}-{step}"
+          aria-describedby="{@id}-unit {@id}-about"
           value={bench.sheet.text(field, step)}
           on.input={bench.enter(field, value, step)}
         />
       }
-      <span id="unit-{field.name}-{step}">{field.unit}</span>
+      <span id="{@id}-unit">{field.unit}</span>
     </div>
-    <p id="about-{field.name}-{step}" class="hint" class.danger={@is_wrong}>
-      {@mistake?.advice else hint}
-    </p>
+    <p id="{@id}-about" class="hint" class.danger={@is_wrong}>{@mistake?.advice else hint}</p>
   </div>
 }

@@ -85,7 +85,7 @@ test "steps are removed down to one, even the one on show, and come back one at 
 }
 
 fn diameters(tab: BrowserTab) -> List<Text> {
-  List.filled_by(tab.count(css(".step")), step => tab.value(css("#field-finished-{step}")))
+  List.filled_by(tab.count(css(".step")), step => tab.value(css("#{field_id(:finished, step)}")))
 }
 
 const fine_steps: List<(Text, Text, Text)> = [

@@ -10,6 +10,7 @@ import ../rules/plan { Plan, max_rough_cuts, whole_divisions }
 import ../rules/sequence { Sequence }
 import ../rules/shaft { Shaft }
 import ../words
+import ./form
 
 pub view Cautions(sequence: Sequence) {
   live neediest = cautions.neediest(sequence.shaft)
@@ -157,18 +158,10 @@ pub view Refused(obstacle: Obstacle, shaft: Shaft, lathe: Lathe) {
   </section>
 }
 
-// Opens a field's tab, and puts the cursor in it.
 pub view FieldLink(field: Field, step: Size = 0) {
   live label = bench.sheet.label(field, step)
 
-  <button
-    class="link"
-    aria-label="Go to {@label}"
-    on.click={
-      bench.open(field.part)
-      Window.focus("field-{field.name}-{step}")
-    }
-  >
+  <button class="link" aria-label="Go to {@label}" on.click={form.go_to(field, step)}>
     {@label}
   </button>
 }
