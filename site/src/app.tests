@@ -11,6 +11,22 @@ test "the page opens with a job already planned" {
   expect summary(tab, "size") == ["Ø32.00", "Exactly to size"]
 }
 
+test "README.md's example comes out as it's shown there" {
+  tab = open_tab("/")
+  headings = ["Pass", "Dial", "Turns", "Wind in", "To Ø mm", "rpm", "mm/rev", "kW", "Cutting"]
+  cells = headings.map(heading => column(tab, heading))
+  expect List.filled_by(cells[0].size, i => cells.map(it => it[i]).join(" | ")) == [
+    "1 Rough | 43 | 0 | +43 | 45.70 | 440 | 0.25 | 1.36 | 1:06",
+    "2 Rough | 7 | 1 | +44 | 41.30 | 440 | 0.32 | 1.63 | 0:52",
+    "3 Rough | 51 | 1 | +44 | 36.90 | 440 | 0.32 | 1.47 | 0:52",
+    "4 Rough | 15 | 2 | +44 | 32.50 | 700 | 0.25 | 1.64 | 0:42",
+    "5 Finish | 20 | 2 | +5 | 32.00 | 1100 | 0.12 | 0.12 | 0:55",
+  ]
+  expect tab.has_text(css(".passes .lead"), "Support the end with the tailstock.")
+  expect summary(tab, "time") == ["6:07", "4:27 of it cutting"]
+  expect tab.texts(css(".amount")) == ["¥1,500", "¥5,505", "¥900", "¥7,200", "¥15,105"]
+}
+
 test "a lathe, a metal and a job are typed in, and summed up" {
   tab = open_tab("/")
   fill(tab, "Lathe", [
@@ -114,9 +130,9 @@ test "Undo takes back a tool and then a metal, one at a time" {
   expect price(tab) == "¥15,915" and tab.value("Roughing speed") == "60"
 }
 
-test "dismissing the latest notice leaves no Undo for the earlier one either" {
+test "dismissing the latest notice, or a reload, leaves no Undo for the earlier one either" {
   tab = open_with_figures_replaced_twice()
-  tab.click("Dismiss")
+  if each(true, false) { tab.click("Dismiss") } else { tab.reload() }
   expect not tab.is_visible("Undo") and price(tab) == "¥22,065"
 }
 
