@@ -349,6 +349,8 @@ pub proof fn ends_on_a_division(way: Plan) {
 
   spec wound = last.reading.wound(collar)
   prove last.cut.after == way.operation.start - wound * collar.bite()
+
+  // Only one whole number of divisions leaves less than a division on.
   prove wound == whole_divisions(way.operation, way.lathe)
 }
 

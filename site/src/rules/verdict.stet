@@ -49,6 +49,7 @@ pub proof fn allowed_is_within_every_limit(
         operation, lathe, cut.before, cut.after, setting.rpm, setting.feed,
       ))
 
+  // `judge` says so just when the setting is within the three limits that the code works out.
   cutting.limits_are_the_formulas(operation, lathe, cut, setting)
 }
 
